@@ -1,0 +1,1 @@
+// Adjusts a wind grid so that air flows over and around terrain, and samples it along routes.
