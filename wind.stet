@@ -1,1 +1,2 @@
 // Adjusts a wind grid so that air flows over and around terrain, and samples it along routes.
+import ./src/terrains

@@ -1,0 +1,52 @@
+// The shape of a grid, and where each of its cells and faces is kept in an array.
+import ./problems { Problem }
+
+// A line of `count` cells that begins at `start`. Each is `step` long. Lengths are in meters.
+pub data Axis { start: F64, step: F64, count: Int }
+
+// A box of cells. x runs east, y runs north and z runs up, and i, j and k number the cells along
+// them.
+pub data Grid { x: Axis, y: Axis, z: Axis }
+
+// Returns where cell n begins, which is also where cell n - 1 ends.
+pub fn Axis.edge(self, n: Int) -> F64 { @start + F64(n) * @step }
+
+pub fn Axis.end(self) -> F64 { @edge(@count) }
+
+// Returns how many cells lie wholly at or before a position.
+pub fn Axis.cells_before(self, position: F64) -> Int {
+  require @count >= 0
+
+  // A division could round to the other side of an edge, so this searches the edges themselves.
+  var low = 0, high = @count
+  while low < high {
+    middle = high - (high - low) / 2
+    if @edge(middle) <= position { low = middle } else { high = middle - 1 }
+  }
+
+  low
+}
+
+// A step can be so small beside `start` that it's lost in rounding, and that happens first at one
+// of the ends.
+fn Axis.is_valid(self) -> Bool {
+  @count >= 1 and @start < @edge(1) and @edge(@count - 1) < @end() and (@end() - @start).is_finite()
+}
+
+// No array in Stet has more items than this.
+const max_array_size = 1 << 48
+
+pub fn Grid.validate(self) {
+  if not @x.is_valid() { fail Problem.bad_axis(:x) }
+  if not @y.is_valid() { fail Problem.bad_axis(:y) }
+  if not @z.is_valid() { fail Problem.bad_axis(:z) }
+
+  corners = (F64(@x.count) + 1.0) * (F64(@y.count) + 1.0) * (F64(@z.count) + 1.0)
+  if corners > F64(max_array_size) { fail Problem.grid_too_large }
+}
+
+pub fn Grid.column_count(self) -> Int { @x.count * @y.count }
+
+pub fn Grid.column_index(self, i: Int, j: Int) -> Int { j * @x.count + i }
+
+pub fn Grid.has_column(self, i: Int, j: Int) -> Bool { 0 <= i < @x.count and 0 <= j < @y.count }

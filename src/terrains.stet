@@ -1,0 +1,30 @@
+// The ground under a grid, and the cells that it blocks.
+import ./grids { Grid }
+import ./problems { Problem, WrongSize }
+
+// A grid and its ground. It never changes, so one Terrain serves any number of forecasts.
+pub type Terrain { pub readonly grid: Grid, heights: List<F64>, floors: List<Int> }
+
+// Blocks the cells that lie wholly at or below the ground. The height of column (i, j) is
+// heights[j * x.count + i], on the same scale as z. The heights are copied.
+export fn Terrain.new(grid: Grid, heights: [F64]) -> Terrain fails Problem {
+  grid.validate()
+  if heights.size != grid.column_count() {
+    fail :wrong_height_count(WrongSize { expected: grid.column_count(), given: heights.size })
+  }
+
+  // Elevation files mark their gaps with NaN or a large negative number, and both end up here.
+  if heights.find_where(height => not height.is_finite() or height < grid.z.start) is some(index) {
+    fail :bad_height(index)
+  }
+
+  Terrain { grid, heights, floors: heights.map(height => grid.z.cells_before(height)) }
+}
+
+pub fn Terrain.height(self, i: Int, j: Int) -> F64 { @heights[@grid.column_index(i, j)] }
+
+// Returns how many of a column's cells are blocked, which is also the k of its lowest open cell.
+// Nothing is blocked beyond the sides of the grid.
+pub fn Terrain.floor(self, i: Int, j: Int) -> Int {
+  if @grid.has_column(i, j) { @floors[@grid.column_index(i, j)] } else { 0 }
+}
