@@ -23,3 +23,4 @@
 5. No headwind or downdraft on the way to that point is missed.
 
 ## Other rules
+- A first guess may hold anything on a ground face, even NaN, since it becomes zero.

@@ -50,3 +50,22 @@ pub fn Grid.column_count(self) -> Int { @x.count * @y.count }
 pub fn Grid.column_index(self, i: Int, j: Int) -> Int { j * @x.count + i }
 
 pub fn Grid.has_column(self, i: Int, j: Int) -> Bool { 0 <= i < @x.count and 0 <= j < @y.count }
+
+pub fn Grid.cell_count(self) -> Int { @column_count() * @z.count }
+
+pub fn Grid.cell_index(self, i: Int, j: Int, k: Int) -> Int { @column_index(i, j) * @z.count + k }
+
+// Winds are kept on the faces of cells. These give the places of a cell's west face in u, its south
+// face in v and its bottom face in w. Its other three faces belong to the next cell along each
+// axis, so each array is one longer in its own direction.
+pub fn Grid.u_index(self, i: Int, j: Int, k: Int) -> Int { (j * (@x.count + 1) + i) * @z.count + k }
+
+pub fn Grid.v_index(self, i: Int, j: Int, k: Int) -> Int { (j * @x.count + i) * @z.count + k }
+
+pub fn Grid.w_index(self, i: Int, j: Int, k: Int) -> Int { (j * @x.count + i) * (@z.count + 1) + k }
+
+pub fn Grid.u_count(self) -> Int { (@x.count + 1) * @y.count * @z.count }
+
+pub fn Grid.v_count(self) -> Int { @x.count * (@y.count + 1) * @z.count }
+
+pub fn Grid.w_count(self) -> Int { @x.count * @y.count * (@z.count + 1) }

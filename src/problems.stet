@@ -1,9 +1,16 @@
 // The reasons that a call can fail.
 
-pub type AxisName = x | y | z
+pub table AxisName | wind_name: Str {
+  x                | "u"
+  y                | "v"
+  z                | "w"
+}
 
 // An array that has the wrong number of items.
 pub data WrongSize { expected: Int, given: Int }
+
+// A place in one of the wind arrays, which is u for x, v for y and w for z.
+pub data Face { axis: AxisName, index: Int }
 
 // Why a call failed. A call that fails has changed nothing.
 pub type Problem =
@@ -14,6 +21,11 @@ pub type Problem =
   | wrong_height_count(WrongSize)
   // The height at this index isn't finite, or is below the bottom of the grid.
   | bad_height(Int)
+  | wrong_u_count(WrongSize)
+  | wrong_v_count(WrongSize)
+  | wrong_w_count(WrongSize)
+  // The wind on this face isn't finite.
+  | bad_wind(Face)
 
 Problem is Shown {
   fn text(self) -> Text { @message() }
@@ -26,5 +38,9 @@ export fn Problem.message(self) -> Text {
     :grid_too_large => "the grid has more faces than an array can hold"
     :wrong_height_count(size) => "the grid needs {size.expected} heights, but got {size.given}"
     :bad_height(index) => "height {index} isn't finite, or is below the bottom of the grid"
+    :wrong_u_count(size) => "u needs {size.expected} winds, but has {size.given}"
+    :wrong_v_count(size) => "v needs {size.expected} winds, but has {size.given}"
+    :wrong_w_count(size) => "w needs {size.expected} winds, but has {size.given}"
+    :bad_wind(face) => "{face.axis.wind_name}[{face.index}] isn't finite"
   }
 }

@@ -28,3 +28,11 @@ pub fn Terrain.height(self, i: Int, j: Int) -> F64 { @heights[@grid.column_index
 pub fn Terrain.floor(self, i: Int, j: Int) -> Int {
   if @grid.has_column(i, j) { @floors[@grid.column_index(i, j)] } else { 0 }
 }
+
+// A face is ground if there's a blocked cell on either side of it, or if it's at the bottom of the
+// grid. These return the k of a column's lowest west, south and bottom faces that aren't ground.
+pub fn Terrain.u_floor(self, i: Int, j: Int) -> Int { max(@floor(i - 1, j), @floor(i, j)) }
+
+pub fn Terrain.v_floor(self, i: Int, j: Int) -> Int { max(@floor(i, j - 1), @floor(i, j)) }
+
+pub fn Terrain.w_floor(self, i: Int, j: Int) -> Int { @floor(i, j) + 1 }
