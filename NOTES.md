@@ -24,3 +24,5 @@
 
 ## Other rules
 - A first guess may hold anything on a ground face, even NaN, since it becomes zero.
+- A tolerance that floats can't meet fails as soon as the solver stops gaining, without using up
+  the cycles. A failure reports the cycles and the imbalance that was left.

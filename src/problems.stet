@@ -12,6 +12,9 @@ pub data WrongSize { expected: Int, given: Int }
 // A place in one of the wind arrays, which is u for x, v for y and w for z.
 pub data Face { axis: AxisName, index: Int }
 
+// How many cycles the solver ran, and the largest imbalance that it left in any open cell.
+pub data Progress { cycles: Int, imbalance: F64 }
+
 // Why a call failed. A call that fails has changed nothing.
 pub type Problem =
   // This axis has no cells, or its edges aren't finite and rising.
@@ -26,6 +29,12 @@ pub type Problem =
   | wrong_w_count(WrongSize)
   // The wind on this face isn't finite.
   | bad_wind(Face)
+  // The tolerance is negative, or isn't finite.
+  | bad_tolerance
+  // The limit on cycles is negative.
+  | bad_max_cycles
+  // The tolerance wasn't met. If there were cycles to spare, floats can't meet it for these winds.
+  | not_balanced(Progress)
 
 Problem is Shown {
   fn text(self) -> Text { @message() }
@@ -42,5 +51,9 @@ export fn Problem.message(self) -> Text {
     :wrong_v_count(size) => "v needs {size.expected} winds, but has {size.given}"
     :wrong_w_count(size) => "w needs {size.expected} winds, but has {size.given}"
     :bad_wind(face) => "{face.axis.wind_name}[{face.index}] isn't finite"
+    :bad_tolerance => "the tolerance is negative, or isn't finite"
+    :bad_max_cycles => "the limit on cycles is negative"
+    :not_balanced(progress) =>
+      "an imbalance of {progress.imbalance} a second was left after {progress.cycles} cycles"
   }
 }

@@ -1,0 +1,110 @@
+// Searches for the smallest correction that balances a wind grid, by conjugate gradients. Nothing
+// here is trusted: the caller checks the winds that come out.
+import math
+import parallel
+import ./flow { Winds }
+import ./potentials
+import ./terrains { Terrain }
+
+// A search's running imbalances drift from the true ones by rounding. So once they've fallen to
+// this share of where they began, a new search starts from the corrected winds.
+const deepest_search = 1e-10
+
+// Corrects the winds until they meet the tolerance, the cycles run out or rounding stops all
+// progress. Returns how many cycles it ran.
+pub fn correct(edit winds: Winds, terrain: Terrain, tolerance: F64, max_cycles: Int) -> Int {
+  var cycles = 0, worst = winds.worst_imbalance(terrain)
+  while worst > tolerance and worst.is_finite() and cycles < max_cycles {
+    // Imbalances are scaled to at most 1, so that their squares neither overflow nor vanish.
+    var search = Search.new(scaled_imbalances(winds, terrain, worst))
+    target = max(tolerance / worst, deepest_search)
+    while cycles < max_cycles {
+      cycles += 1
+      if not search.run_cycle(terrain) > target { break }
+    }
+
+    for edit value in search.potential { value *= worst }
+    potentials.add_gradient(edit winds, terrain, search.potential)
+
+    before = replace(edit worst, winds.worst_imbalance(terrain))
+    if worst >= before { break }
+  }
+
+  cycles
+}
+
+fn scaled_imbalances(winds: Winds, terrain: Terrain, scale: F64) -> List<F64> {
+  grid = terrain.grid
+  var imbalances = List.filled(grid.cell_count(), 0.0)
+  parallel.each_index(grid.y.count, j => {
+    edit row = imbalances.chunk(j, grid.x.count * grid.z.count)
+    for i in 0..grid.x.count {
+      for k in terrain.floor(i, j)..grid.z.count {
+        row[i * grid.z.count + k] = winds.imbalance(grid, i, j, k) / scale
+      }
+    }
+  })
+
+  imbalances
+}
+
+type Search {
+  potential: List<F64>,
+  // The imbalance that the potential would leave in each cell.
+  residual: List<F64>,
+  // The way that the potential last moved, and how much a move of 1 that way lowers the residual.
+  direction: List<F64>,
+  relief: List<F64>,
+  // The dot product of the last cycle's residual with its estimate of the missing potential.
+  alignment: F64? = none,
+}
+
+fn Search.new(take residual: List<F64>) -> Search {
+  size = residual.size
+  Search {
+    potential: List.filled(size, 0.0),
+    residual,
+    direction: List.filled(size, 0.0),
+    relief: List.filled(size, 0.0),
+  }
+}
+
+// Improves the potential, and returns the size of the largest imbalance that it now leaves.
+fn Search.run_cycle(edit self, terrain: Terrain) -> F64 {
+  alignment = math.dot(@residual, @residual)
+  kept = if @alignment is some(last) { alignment / last } else { 0.0 }
+  @alignment = alignment
+  for at, edit value in @direction { value = @residual[at] + kept * value }
+
+  distance = alignment / potentials.find_relief(terrain, @direction, edit @relief)
+  @move(distance, terrain.grid.y.count)
+}
+
+fn Search.move(edit self, distance: F64, row_count: Int) -> F64 {
+  row_size = @residual.size / row_count
+  edit potential = @potential[..]
+  edit residual = @residual[..]
+  direction = @direction[..]
+  relief = @relief[..]
+
+  var worst = List.filled(row_count, 0.0)
+  parallel.each_index(row_count, j => {
+    add_multiple(edit potential.chunk(j, row_size), distance, direction.chunk(j, row_size))
+    add_multiple(edit residual.chunk(j, row_size), -distance, relief.chunk(j, row_size))
+    worst[j] = largest_size(residual.chunk(j, row_size))
+  })
+
+  largest_size(worst)
+}
+
+simd fn add_multiple(edit totals: [F64], factor: F64, values: [F64]) {
+  require totals.size == values.size
+
+  for at in 0..totals.size { totals[at] += factor * values[at] }
+}
+
+simd fn largest_size(values: [F64]) -> F64 {
+  var largest = 0.0
+  for value in values { largest = max(largest, value.abs()) }
+  largest
+}

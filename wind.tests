@@ -1,0 +1,106 @@
+import random
+import ./src/plain_flow { Air, end_to_end, largest_difference }
+import ./src/samples { grid_of, heights_of, random_winds, steady_winds, terrain_of }
+
+fn adjust_winds(terrain: Terrain, edit winds: Winds, tolerance: F64, max_cycles: Int) -> Progress {
+  adjust(terrain, edit winds.u, edit winds.v, edit winds.w, tolerance, max_cycles)
+}
+
+// A hill that's 40 m tall, in the middle of a grid that's 100 m tall.
+fn mesa() -> Terrain {
+  terrain_of(grid_of((9, 9, 10), (30.0, 30.0, 10.0)), mesa_height)
+}
+
+fn mesa_height(i: Int, j: Int) -> F64 {
+  if 3 <= i <= 5 and 3 <= j <= 5 { 40.0 } else { 0.0 }
+}
+
+test "the winds over a hill are the plain version's" {
+  grid = mesa().grid
+  var winds = steady_winds(grid, 8.0, 0.0, 0.0)
+  expected = Air.new(grid, heights_of(grid, mesa_height)).nearest_balanced(end_to_end(winds))
+  _ = adjust_winds(mesa(), edit winds, 1e-12, 200)
+  expect largest_difference(end_to_end(winds), expected) < 1e-7
+}
+
+type FewCells = Int where 1 <= it <= 5
+
+test "any small grid gets the plain version's winds" (
+  counts: (FewCells, FewCells, FewCells),
+  seed: u32,
+) {
+  var rng = random.new(seed)
+  steps = (10.0 + 30.0 * rng.float(), 10.0 + 30.0 * rng.float(), 10.0 + 30.0 * rng.float())
+  grid = grid_of(counts, steps)
+  heights = heights_of(grid, (_, _) => F64(rng.below(2 * counts.2 + 2)) * steps.2 / 2.0)
+  air = Air.new(grid, heights)
+
+  var winds = random_winds(grid, edit rng)
+  expected = air.nearest_balanced(end_to_end(winds))
+  _ = adjust_winds(Terrain.new(grid, heights), edit winds, 1e-11, 200)
+
+  speeds = end_to_end(winds)
+  expect speeds == air.closed(speeds)
+  expect air.worst_outflow(speeds) <= 1.01e-11  // The plain sum rounds differently.
+  expect largest_difference(speeds, expected) < 1e-7
+}
+
+test "air rises before a hill, speeds up over and beside it, and sinks behind it" {
+  grid = mesa().grid
+  var winds = steady_winds(grid, 8.0, 0.0, 0.0)
+  progress = adjust_winds(mesa(), edit winds, 1e-9, 200)
+  expect progress.imbalance == winds.worst_imbalance(mesa()) and progress.imbalance <= 1e-9
+  expect winds.w[grid.w_index(2, 4, 4)] > 1.0 and winds.w[grid.w_index(6, 4, 4)] < -1.0
+  expect winds.u[grid.u_index(4, 4, 4)] > 8.5 and winds.u[grid.u_index(4, 2, 0)] > 8.5
+  expect winds.v[grid.v_index(2, 3, 0)] < -1.0 and winds.v[grid.v_index(2, 6, 0)] > 1.0
+}
+
+test "a level wind over flat ground is left exactly as it is" {
+  terrain = terrain_of(grid_of((4, 3, 5), (30.0, 20.0, 10.0)), (_, _) => 0.0)
+  var winds = steady_winds(terrain.grid, 8.1, -2.7, 0.0)
+  expect adjust_winds(terrain, edit winds, 0.0, 0) == Progress { cycles: 0, imbalance: 0.0 }
+  expect winds == steady_winds(terrain.grid, 8.1, -2.7, 0.0)
+}
+
+test "a grid that's all rock is left with no wind" {
+  terrain = terrain_of(grid_of((2, 3, 2), (30.0, 20.0, 10.0)), (_, _) => 500.0)
+  var winds = steady_winds(terrain.grid, 8.0, 3.0, 1.0)
+  expect adjust_winds(terrain, edit winds, 1e-9, 200).cycles == 0
+  expect winds == steady_winds(terrain.grid, 0.0, 0.0, 0.0)
+}
+
+test "the winds are untouched when the cycles run out" {
+  allowed = each(0, 1, 2)
+  var winds = steady_winds(mesa().grid, 8.0, 1.0, 0.5)
+  expect adjust_winds(mesa(), edit winds, 1e-9, allowed) fails :not_balanced(Progress {
+    cycles: allowed,
+    ..,
+  })
+
+  expect winds == steady_winds(mesa().grid, 8.0, 1.0, 0.5)
+}
+
+test "a tolerance that floats can't meet fails, even with no end of cycles" {
+  var rng = random.new(1)
+  guess = random_winds(mesa().grid, edit rng)
+  var winds = copy guess
+  expect adjust_winds(mesa(), edit winds, each(0.0, 1e-30), Int.max_value()) fails :not_balanced(_)
+  expect winds == guess
+  expect adjust_winds(mesa(), edit winds, 1e-14, 1000) succeeds
+}
+
+test "winds of any size are balanced, unless their imbalance overflows" {
+  speed = each(1e-200, 1e200)
+  var winds = steady_winds(mesa().grid, speed, 0.0, 0.0)
+  expect adjust_winds(mesa(), edit winds, speed * 1e-9, 200).cycles > 0
+
+  (winds.u[0], winds.u[10]) = (-1e308, 1e308)
+  expect adjust_winds(mesa(), edit winds, 1e300, 200) fails :not_balanced(_)
+}
+
+test "bad limits are refused" {
+  var winds = steady_winds(mesa().grid, 8.0, 0.0, 0.0)
+  tolerance = each(-1e-9, F64.nan(), F64.infinity())
+  expect adjust_winds(mesa(), edit winds, tolerance, 200) fails :bad_tolerance
+  expect adjust_winds(mesa(), edit winds, 1e-9, -1) fails :bad_max_cycles
+}
