@@ -104,3 +104,52 @@ test "bad limits are refused" {
   expect adjust_winds(mesa(), edit winds, tolerance, 200) fails :bad_tolerance
   expect adjust_winds(mesa(), edit winds, 1e-9, -1) fails :bad_max_cycles
 }
+
+// Without the coarse grids, the cycles would grow with the width of the grid.
+test "a few cycles are enough, whatever the grid's size and the cells' shape" {
+  (counts, steps) = each(
+    ((16, 16, 12), (90.0, 90.0, 20.0)),
+    ((65, 47, 12), (90.0, 90.0, 20.0)),
+    ((65, 47, 12), (30.0, 30.0, 30.0)),
+    ((48, 48, 12), (1000.0, 1000.0, 2.0)),
+    ((64, 24, 12), (10.0, 200.0, 20.0)),
+    ((24, 64, 12), (200.0, 10.0, 20.0)),
+    ((48, 48, 12), (5.0, 5.0, 50.0)),
+    ((1, 300, 12), (3000.0, 10.0, 20.0)),
+  )
+
+  grid = grid_of(counts, steps)
+  terrain = terrain_of(grid, (i, j) => {
+    grid.z.end() * (0.25 + 0.12 * ((F64(i) / 5.0).sin() + (F64(j) / 7.0).cos()))
+  })
+
+  var winds = steady_winds(grid, 8.0, 3.0, 0.0)
+  expect adjust_winds(terrain, edit winds, 1e-8, 100).cycles <= 15
+}
+
+test "the wind over a round ridge is what the textbook gives for a cylinder" {
+  // The ridge runs north, so the grid is made too wide that way for air to leave by its ends.
+  grid = grid_of((240, 1, 120), (10.0, 1e6, 10.0))
+  radius = 200.0
+  terrain = terrain_of(grid, (i, _) => {
+    x = 10.0 * (F64(i) + 0.5) - 1200.0
+    max(radius * radius - x * x, 0.0).sqrt() + 5.0  // The 5 m rounds it to the nearest layer.
+  })
+
+  var winds = steady_winds(grid, 10.0, 0.0, 0.0)
+  _ = adjust_winds(terrain, edit winds, 1e-9, 100)
+
+  // The ridge adds strength * (1 / r - r / reach²) * cos(angle) to the potential, which is zero at
+  // the distance `reach`. The grid's square edge acts as a circle that's 1.08 times as wide.
+  reach = 1.08 * 1200.0
+  strength = 10.0 * radius * radius / (1.0 + (radius / reach).powi(2))
+  for k in [25, 30, 40, 60] {
+    z = 10.0 * (F64(k) + 0.5)
+    over_crest = 10.0 + strength * (1.0 / (z * z) - 1.0 / (reach * reach))
+    expect winds.u[grid.u_index(120, 0, k)].is_near(over_crest, 0.25)
+  }
+
+  rising = strength / (245.0 * 245.0 + 250.0 * 250.0)  // These two faces are on the diagonals.
+  expect winds.w[grid.w_index(95, 0, 25)].is_near(rising, 0.25)
+  expect winds.w[grid.w_index(144, 0, 25)].is_near(-rising, 0.25)
+}

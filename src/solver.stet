@@ -1,8 +1,9 @@
-// Searches for the smallest correction that balances a wind grid, by conjugate gradients. Nothing
-// here is trusted: the caller checks the winds that come out.
+// Searches for the smallest correction that balances a wind grid, by conjugate gradients that are
+// steered by multigrid cycles. Nothing here is trusted: the caller checks the winds that come out.
 import math
 import parallel
 import ./flow { Winds }
+import ./multigrid { Multigrid }
 import ./potentials
 import ./terrains { Terrain }
 
@@ -16,7 +17,7 @@ pub fn correct(edit winds: Winds, terrain: Terrain, tolerance: F64, max_cycles: 
   var cycles = 0, worst = winds.worst_imbalance(terrain)
   while worst > tolerance and worst.is_finite() and cycles < max_cycles {
     // Imbalances are scaled to at most 1, so that their squares neither overflow nor vanish.
-    var search = Search.new(scaled_imbalances(winds, terrain, worst))
+    var search = Search.new(terrain, scaled_imbalances(winds, terrain, worst))
     target = max(tolerance / worst, deepest_search)
     while cycles < max_cycles {
       cycles += 1
@@ -49,6 +50,7 @@ fn scaled_imbalances(winds: Winds, terrain: Terrain, scale: F64) -> List<F64> {
 }
 
 type Search {
+  multigrid: Multigrid,
   potential: List<F64>,
   // The imbalance that the potential would leave in each cell.
   residual: List<F64>,
@@ -59,9 +61,10 @@ type Search {
   alignment: F64? = none,
 }
 
-fn Search.new(take residual: List<F64>) -> Search {
+fn Search.new(terrain: Terrain, take residual: List<F64>) -> Search {
   size = residual.size
   Search {
+    multigrid: Multigrid.new(terrain),
     potential: List.filled(size, 0.0),
     residual,
     direction: List.filled(size, 0.0),
@@ -71,13 +74,20 @@ fn Search.new(take residual: List<F64>) -> Search {
 
 // Improves the potential, and returns the size of the largest imbalance that it now leaves.
 fn Search.run_cycle(edit self, terrain: Terrain) -> F64 {
-  alignment = math.dot(@residual, @residual)
+  rows = terrain.grid.y.count
+
+  // The last cycle's relief is spent, so its memory holds the estimate for now.
+  edit estimate = @relief[..]
+  @multigrid.estimate(@residual, edit estimate)
+  alignment = dot_by_rows(@residual, estimate, rows)
   kept = if @alignment is some(last) { alignment / last } else { 0.0 }
   @alignment = alignment
-  for at, edit value in @direction { value = @residual[at] + kept * value }
+  @direction.parallel_chunks(estimate.size / rows, (start, edit row) => {
+    turn(edit row, kept, estimate[start..][..row.size])
+  })
 
   distance = alignment / potentials.find_relief(terrain, @direction, edit @relief)
-  @move(distance, terrain.grid.y.count)
+  @move(distance, rows)
 }
 
 fn Search.move(edit self, distance: F64, row_count: Int) -> F64 {
@@ -95,6 +105,18 @@ fn Search.move(edit self, distance: F64, row_count: Int) -> F64 {
   })
 
   largest_size(worst)
+}
+
+// Each row has its own sum, so the result is the same on any number of cores.
+fn dot_by_rows(a: [F64], b: [F64], row_count: Int) -> F64 {
+  row_size = a.size / row_count
+  math.sum(parallel.filled_by(row_count, j => math.dot(a.chunk(j, row_size), b.chunk(j, row_size))))
+}
+
+simd fn turn(edit direction: [F64], kept: F64, estimate: [F64]) {
+  require direction.size == estimate.size
+
+  for at in 0..direction.size { direction[at] = estimate[at] + kept * direction[at] }
 }
 
 simd fn add_multiple(edit totals: [F64], factor: F64, values: [F64]) {
