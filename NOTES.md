@@ -26,3 +26,9 @@
 - A first guess may hold anything on a ground face, even NaN, since it becomes zero.
 - A tolerance that floats can't meet fails as soon as the solver stops gaining, without using up
   the cycles. A failure reports the cycles and the imbalance that was left.
+- A point is in terrain if it's below the ground of any column that it touches. So resting on the
+  ground is clear, and brushing the side or the corner of a taller column isn't.
+- The sides and the top of the grid are inside it. Going below its bottom is entering terrain, and
+  so is a point that's both in terrain and outside the grid.
+- A route needs two waypoints, which may be the same. A waypoint that isn't finite fails the whole
+  call, even if the route would be flagged before it.

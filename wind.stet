@@ -1,6 +1,7 @@
 // Adjusts a wind grid so that air flows over and around terrain, and samples it along routes.
 import ./src/flow { Winds }
 import ./src/problems { Problem, Progress }
+import ./src/routes
 import ./src/solver
 import ./src/terrains { Terrain }
 

@@ -35,6 +35,10 @@ pub type Problem =
   | bad_max_cycles
   // The tolerance wasn't met. If there were cycles to spare, floats can't meet it for these winds.
   | not_balanced(Progress)
+  // A route needs at least two.
+  | too_few_waypoints
+  // The waypoint at this index isn't finite, or the distance to it isn't.
+  | bad_waypoint(Int)
 
 Problem is Shown {
   fn text(self) -> Text { @message() }
@@ -55,5 +59,7 @@ export fn Problem.message(self) -> Text {
     :bad_max_cycles => "the limit on cycles is negative"
     :not_balanced(progress) =>
       "an imbalance of {progress.imbalance} a second was left after {progress.cycles} cycles"
+    :too_few_waypoints => "a route needs at least two waypoints"
+    :bad_waypoint(index) => "waypoint {index} isn't finite, or the distance to it isn't"
   }
 }

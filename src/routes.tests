@@ -1,0 +1,85 @@
+import ./samples { grid_of, terrain_of }
+
+fn at(x: F64, y: F64, z: F64) -> Point { Point { x, y, z } }
+
+// The grid is 400 m square and 100 m tall. Its ground is at 0, apart from a tower that's 55 m tall,
+// from 100 to 200 m in both x and y.
+fn tower() -> Terrain {
+  terrain_of(grid_of((4, 4, 10), (100.0, 100.0, 10.0)), (i, j) => if i == 1 and j == 1 {
+    55.0
+  } else {
+    0.0
+  })
+}
+
+fn flag_of(waypoints: [Point]) -> Flag { check_route(tower(), waypoints) }
+
+test "a route is flagged at the wall that it meets first, by the true height" {
+  (west, east) = (at(0.0, 150.0, 54.0), at(400.0, 150.0, 54.0))
+  expect flag_of([west, east])
+    == :enters_terrain(Place { leg: 0, distance: 100.0, position: at(100.0, 150.0, 54.0) })
+  expect flag_of([at(400.0, 0.0, 54.0), east, west, at(-9.0, 0.0, 0.0)])
+    == :enters_terrain(Place { leg: 1, distance: 350.0, position: at(200.0, 150.0, 54.0) })
+}
+
+test "a descent is flagged where it meets the ground" {
+  expect flag_of([at(150.0, 150.0, 95.0), at(150.0, 150.0, 15.0)])
+    == :enters_terrain(Place { leg: 0, distance: 40.0, position: at(150.0, 150.0, 55.0) })
+  expect flag_of([at(50.0, 50.0, 8.0), at(50.0, 50.0, -8.0)])
+    == :enters_terrain(Place { leg: 0, distance: 8.0, position: at(50.0, 50.0, 0.0) })
+}
+
+test "taking off, landing and flying along the edge of the grid are clear" {
+  expect flag_of([
+    at(0.0, 0.0, 0.0),
+    at(0.0, 0.0, 100.0),
+    at(400.0, 400.0, 100.0),
+    at(150.0, 150.0, 55.0),
+  ]) == :clear
+}
+
+test "a waypoint that's barely underground or barely outside is flagged" {
+  start = at(333.3, 377.7, 99.9)
+  expect flag_of([start, at(150.0, 150.0, 55.0.nextafter(0.0))]) is :enters_terrain(_)
+  expect flag_of([start, at(-1e-300, 350.0, 99.9)]) is :leaves_grid(_)
+}
+
+test "touching a wall or a corner below its top is entering terrain" {
+  (from, to) = each(
+    (at(0.0, 200.0, 30.0), at(200.0, 0.0, 30.0)),
+    (at(100.0, 0.0, 30.0), at(100.0, 400.0, 30.0)),
+    (at(0.0, 100.0, 30.0), at(400.0, 100.0, 30.0)),
+  )
+
+  expect flag_of([from, to]) is :enters_terrain(place) and place.position == at(100.0, 100.0, 30.0)
+}
+
+test "a route is flagged where it leaves the grid, however far it goes" {
+  start = at(300.0, 300.0, 50.0)
+  expect flag_of([start, at(300.0, 300.0, 150.0), start])
+    == :leaves_grid(Place { leg: 0, distance: 50.0, position: at(300.0, 300.0, 100.0) })
+  expect flag_of([start, at(-1e300, 300.0, 50.0)]) is :leaves_grid(place)
+    and place.distance.is_near(300.0, 1e-9)
+}
+
+test "a route that begins in the wrong place is flagged there" {
+  goal = at(300.0, 300.0, 50.0)
+  outside = at(-50.0, 150.0, 20.0)
+  expect flag_of([outside, goal])
+    == :leaves_grid(Place { leg: 0, distance: 0.0, position: outside })
+  buried = at(150.0, 150.0, each(20.0, -500.0))
+  expect flag_of([buried, each(goal, buried)])
+    == :enters_terrain(Place { leg: 0, distance: 0.0, position: buried })
+}
+
+test "a route that can't be measured is refused" {
+  good = at(10.0, 10.0, 10.0)
+  expect flag_of([]) fails :too_few_waypoints
+  expect flag_of([good]) fails :too_few_waypoints
+
+  number = each(F64.nan(), F64.infinity())
+  bad = each(at(number, 0.0, 0.0), at(0.0, number, 0.0), at(0.0, 0.0, number))
+  expect flag_of([bad, good]) fails :bad_waypoint(0)
+  expect flag_of([good, good, bad]) fails :bad_waypoint(2)
+  expect flag_of([good, at(1e308, 0.0, 0.0), at(-1e308, 0.0, 0.0)]) fails :bad_waypoint(2)
+}
