@@ -78,12 +78,20 @@ pub fn Leg.terrain_entry(self, terrain: Terrain) -> F64? {
   first
 }
 
+// This compares fractions and not heights. Each is rounded only once from round numbers, so a leg
+// that exactly grazes an edge gives a tie. The ends are settled by their own heights.
 fn Leg.entry_below(self, height: F64, part: Visit) -> F64? {
-  if @point_at(part.enters).z < height { return part.enters }
-  if @point_at(part.leaves).z >= height { return none }
-
-  // It crosses the height within this part, though the division may round to just outside it.
-  crossing(@from.z, @to.z, height).clamp(part.enters, part.leaves)
+  level = crossing(@from.z, @to.z, height)
+  match (@from.z < height, @to.z < height) {
+    (false, false) => none
+    (true, true) => part.enters
+    (true, false) => if part.enters < level or part.enters == 0.0 { part.enters } else { none }
+    (false, true) => if level < part.leaves or part.leaves == 1.0 {
+      max(level, part.enters)
+    } else {
+      none
+    }
+  }
 }
 
 // Returns where the leg first goes beyond the sides or the top of the grid. Going below the bottom

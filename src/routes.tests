@@ -83,3 +83,12 @@ test "a route that can't be measured is refused" {
   expect flag_of([good, good, bad]) fails :bad_waypoint(2)
   expect flag_of([good, at(1e308, 0.0, 0.0), at(-1e308, 0.0, 0.0)]) fails :bad_waypoint(2)
 }
+
+test "a slope that exactly grazes the edge of a cliff is clear, up or down" {
+  cliff =
+    terrain_of(grid_of((11, 1, 20), (100.0, 100.0, 10.0)), (i, _) => if i < 9 { 74.0 } else { 0.0 })
+  (high, low) = (at(0.0, 50.0, 200.0), at(1100.0, 50.0, 46.0))
+  expect check_route(cliff, [high, low, high]) == :clear
+  expect check_route(cliff, [high, Point { ..low, z: 45.999 }]) is :enters_terrain(_)
+  expect check_route(cliff, [Point { ..low, z: 45.999 }, high]) is :enters_terrain(_)
+}
