@@ -32,3 +32,6 @@
   so is a point that's both in terrain and outside the grid.
 - A route needs two waypoints, which may be the same. A waypoint that isn't finite fails the whole
   call, even if the route would be flagged before it.
+- A leg that runs exactly along a face is sampled in the cell to its east, its north or above it.
+- A survey only looks at the winds of the cells that its route crosses, and doesn't check that
+  they've been adjusted.

@@ -3,6 +3,7 @@ import ./src/flow { Winds }
 import ./src/problems { Problem, Progress }
 import ./src/routes
 import ./src/solver
+import ./src/surveys
 import ./src/terrains { Terrain }
 
 // Replaces a first guess with the nearest winds that don't blow through the ground or pile up air.

@@ -1,0 +1,119 @@
+// Samples the wind along a route.
+//
+// Inside a cell, each component of the wind changes linearly between the two faces that carry it.
+// That keeps the solver's balance at every point, and lets no air through the ground. It also makes
+// the wind linear along a straight flight, so its extremes are where the flight enters and leaves
+// each cell. Those are the points that are sampled.
+import ./flow
+import ./grids { Axis, Grid }
+import ./legs { Leg, Point, Visit, during, visits }
+import ./problems { AxisName, Face, Problem }
+import ./routes { Course, Flag, Place, courses_of }
+import ./terrains { Terrain }
+
+// The wind at one place, in meters a second.
+pub data Sample {
+  place: Place,
+  // The level wind against the leg's heading. A tailwind is negative. A leg that goes straight up
+  // or down has no heading, and gets 0.
+  headwind: F64,
+  // An updraft is negative.
+  downdraft: F64,
+}
+
+pub data Survey {
+  flag: Flag,
+  // Two for each cell that's crossed before the flag, in order: one on entering, one on leaving.
+  samples: List<Sample>,
+  // The first samples that have the largest of each. They're none if there are no samples.
+  worst_headwind: Sample?,
+  worst_downdraft: Sample?,
+}
+
+// Reports the winds along a route that's flown straight from each waypoint to the next, as far as
+// its flag. u, v and w are laid out as they are for `adjust`.
+export fn survey(terrain: Terrain, u: [F64], v: [F64], w: [F64], waypoints: [Point]) -> Survey
+    fails Problem {
+  flow.validate_sizes(terrain.grid, u, v, w)
+  field = Field { grid: terrain.grid, u, v, w }
+
+  var samples = List<Sample>(), flag = Flag.clear
+  for course in courses_of(waypoints) {
+    (found, flyable) = course.check(terrain)
+    for stretch in stretches(terrain, course.leg, flyable) {
+      samples.push(field.sample(course, stretch, stretch.enters))
+      samples.push(field.sample(course, stretch, stretch.leaves))
+    }
+
+    flag = found
+    if flag is not :clear { break }
+  }
+
+  worst_headwind = samples.max_by(sample => sample.headwind)
+  worst_downdraft = samples.max_by(sample => sample.downdraft)
+  Survey { flag, worst_headwind, worst_downdraft, samples }
+}
+
+// The part of a leg that's in cell (i, j, k).
+data Stretch { i: Int, j: Int, k: Int, enters: F64, leaves: F64 }
+
+// Returns the cells that a leg crosses before the fraction `end`, in order.
+fn stretches(terrain: Terrain, leg: Leg, end: F64) -> List<Stretch> {
+  grid = terrain.grid
+  columns = crossed(grid.x, leg.from.x, leg.to.x)
+  rows = crossed(grid.y, leg.from.y, leg.to.y)
+  layers = crossed(grid.z, leg.from.z, leg.to.z)
+
+  var found = List<Stretch>()
+  for x in during(columns, Visit { cell: 0, enters: 0.0, leaves: end }) {
+    for y in during(rows, x) {
+      for z in during(layers, y) {
+        // A leg that skims the ground can round into a sliver of a blocked cell.
+        if z.enters == z.leaves or z.cell < terrain.floor(x.cell, y.cell) { continue }
+        found.push(Stretch { i: x.cell, j: y.cell, k: z.cell, enters: z.enters, leaves: z.leaves })
+      }
+    }
+  }
+
+  found
+}
+
+// A leg that runs along an edge takes the later cell, since the one below an edge may be blocked.
+fn crossed(axis: Axis, from: F64, to: F64) -> List<Visit> {
+  all = visits(axis, from, to)
+  if from == to { copy all.last_items(1) } else { all }
+}
+
+// The caller's winds, borrowed.
+data Field { grid: Grid, u: [F64], v: [F64], w: [F64] }
+
+fn Field.sample(self, course: Course, stretch: Stretch, fraction: F64) -> Sample {
+  Stretch { i, j, k, .. } = stretch
+  place = course.place_at(fraction)
+  at = place.position
+  east = blend(:x, @u, @grid.u_index(i, j, k), @grid.u_index(i + 1, j, k), share(@grid.x, i, at.x))
+  north = blend(:y, @v, @grid.v_index(i, j, k), @grid.v_index(i, j + 1, k), share(@grid.y, j, at.y))
+  up = blend(:z, @w, @grid.w_index(i, j, k), @grid.w_index(i, j, k + 1), share(@grid.z, k, at.z))
+
+  // Subtracting from zero keeps calm air from being reported as -0.
+  Sample { place, headwind: 0.0 - tailwind(course.leg, east, north), downdraft: 0.0 - up }
+}
+
+// Returns how far across a cell a position is, which rounding may have put just outside it.
+fn share(axis: Axis, cell: Int, position: F64) -> F64 {
+  ((position - axis.edge(cell)) / axis.step).clamp(0.0, 1.0)
+}
+
+fn blend(axis: AxisName, speeds: [F64], near: Int, far: Int, far_share: F64) -> F64 {
+  for index in [near, far] {
+    if not speeds[index].is_finite() { fail Problem.bad_wind(Face { axis, index }) }
+  }
+
+  (1.0 - far_share) * speeds[near] + far_share * speeds[far]
+}
+
+fn tailwind(leg: Leg, east: F64, north: F64) -> F64 {
+  length = leg.level_length()
+  if length == 0.0 { return 0.0 }
+  east * ((leg.to.x - leg.from.x) / length) + north * ((leg.to.y - leg.from.y) / length)
+}
