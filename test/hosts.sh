@@ -1,0 +1,14 @@
+#!/bin/sh
+# Builds the library for C, and runs its callers. It runs in the package's folder.
+set -eu
+
+stet build --lib c wind.stet -o dist/c
+
+compile() {
+  cc -O2 -Wall -Wextra -Werror -iquote dist/c "hosts/c/$1.c" dist/c/wind_rt.c dist/c/libwind.a \
+    -pthread -lm -o "dist/$1"
+}
+
+compile planner
+dist/planner > dist/planner.txt
+diff hosts/c/planner.expected dist/planner.txt
