@@ -12,3 +12,7 @@ compile() {
 compile planner
 dist/planner > dist/planner.txt
 diff hosts/c/planner.expected dist/planner.txt
+
+compile checks
+dist/checks 37 23 9
+dist/checks 301 255 64

@@ -1,0 +1,154 @@
+// Checks the built library from C, on rough hills. Usage: checks NX NY NZ
+#include <math.h>
+#include <stdio.h>
+#include <stdlib.h>
+#include <string.h>
+#include <time.h>
+#include "wind.h"
+
+#define EXPECT(condition) \
+  ((condition) ? (void)0 : (fprintf(stderr, "line %d failed: %s\n", __LINE__, #condition), exit(1)))
+
+static const double DX = 90, DY = 75, BOTTOM = 1300, DEPTH = 2000, TOLERANCE = 1e-8;
+static long nx, ny, nz;
+static double dz, *heights;
+
+// u, v and w lie end to end in one block, which begins at u.data.
+typedef struct {
+  wind_MutableF64Slice u, v, w;
+  size_t bytes;
+} Winds;
+
+static Winds first_guess(void) {
+  size_t u_size = (nx + 1) * ny * nz, v_size = nx * (ny + 1) * nz, w_size = nx * ny * (nz + 1);
+  size_t bytes = (u_size + v_size + w_size) * sizeof(double);
+  double *all = malloc(bytes);
+  EXPECT(all != NULL);
+
+  Winds winds = {{all, u_size}, {all + u_size, v_size}, {all + u_size + v_size, w_size}, bytes};
+  for (size_t at = 0; at < u_size; at++) winds.u.data[at] = -5 - 6.0 * (at % nz) / nz;
+  for (size_t at = 0; at < v_size; at++) winds.v.data[at] = 3;
+  for (size_t at = 0; at < w_size; at++) winds.w.data[at] = 0.05;
+  return winds;
+}
+
+// Each octave has hills that are half as wide and half as tall as the last one's.
+static void make_hills(void) {
+  heights = malloc(nx * ny * sizeof(double));
+  EXPECT(heights != NULL);
+  for (long at = 0; at < nx * ny; at++) {
+    double x = at % nx * DX / 1500, y = at / nx * DY / 1500, height = BOTTOM + 600;
+    for (int scale = 1; scale <= 16; scale *= 2) {
+      height += 300.0 / scale * sin(scale * (x + 0.4 * y + 1)) * cos(scale * (y - 0.3 * x + 2));
+    }
+
+    heights[at] = height;
+  }
+}
+
+static wind_ProgressOrProblem adjust(const wind_Terrain *terrain, Winds winds, int max_cycles) {
+  return wind_adjust(terrain, winds.u, winds.v, winds.w, TOLERANCE, max_cycles);
+}
+
+static bool are_same(Winds a, Winds b) { return memcmp(a.u.data, b.u.data, a.bytes) == 0; }
+
+static void check_every_cell(Winds winds) {
+  for (long j = 0; j < ny; j++) {
+    for (long i = 0; i < nx; i++) {
+      double *west = &winds.u.data[(j * (nx + 1) + i) * nz], *east = west + nz;
+      double *south = &winds.v.data[(j * nx + i) * nz], *north = south + nx * nz;
+      double *w = &winds.w.data[(j * nx + i) * (nz + 1)];
+      EXPECT(w[0] == 0);
+      for (long k = 0; k < nz; k++) {
+        if (BOTTOM + (k + 1) * dz <= heights[j * nx + i]) {
+          EXPECT(west[k] == 0 && east[k] == 0 && south[k] == 0 && north[k] == 0 && w[k + 1] == 0);
+        } else {
+          double imbalance = (east[k] - west[k]) / DX + (north[k] - south[k]) / DY + (w[k + 1] - w[k]) / dz;
+          EXPECT(fabs(imbalance) <= TOLERANCE);
+        }
+      }
+    }
+  }
+}
+
+static void check_failures_change_nothing(const wind_Terrain *terrain) {
+  Winds winds = first_guess(), original = first_guess();
+  wind_ProgressOrProblem result = adjust(terrain, winds, 1);
+  EXPECT(result.kind == wind_ProgressOrProblem_failed && result.failed.kind == wind_Problem_not_balanced);
+  EXPECT(result.failed.not_balanced.cycles == 1 && result.failed.not_balanced.imbalance > TOLERANCE);
+  EXPECT(are_same(winds, original));
+
+  // There's room for a copy of the winds, but not for the solver.
+  wind_Heap heap = {.limit = 2 * winds.bytes};
+  EXPECT(wind_TRY(&heap, result = adjust(terrain, winds, 100)) == wind_OUT_OF_MEMORY);
+  EXPECT(are_same(winds, original));
+
+  free(winds.u.data);
+  free(original.u.data);
+}
+
+static void check_one_thread_agrees(const wind_Terrain *terrain, Winds adjusted) {
+  Winds winds = first_guess();
+  wind_limit_threads(1);
+  EXPECT(adjust(terrain, winds, 100).kind == wind_ProgressOrProblem_ok);
+  EXPECT(are_same(winds, adjusted));
+  free(winds.u.data);
+}
+
+// Crosses the whole grid a thousand times above the hills, and then dives into them.
+static void check_long_route(const wind_Terrain *terrain, Winds winds) {
+  enum { CROSSINGS = 1000 };
+  wind_Point route[CROSSINGS + 2];
+  for (int n = 0; n <= CROSSINGS; n++) {
+    route[n] = (wind_Point){n % 2 * nx * DX, ny * DY * n / CROSSINGS, BOTTOM + 1250};
+  }
+
+  route[CROSSINGS + 1] = (wind_Point){0, ny * DY, BOTTOM};
+  wind_SurveyOrProblem result = wind_survey(
+      terrain, (wind_F64Slice){winds.u.data, winds.u.size}, (wind_F64Slice){winds.v.data, winds.v.size},
+      (wind_F64Slice){winds.w.data, winds.w.size}, (wind_PointSlice){route, CROSSINGS + 2});
+  EXPECT(result.kind == wind_SurveyOrProblem_ok && result.ok.flag.kind == wind_Flag_enters_terrain);
+
+  wind_Place place = result.ok.flag.enters_terrain;
+  EXPECT(place.leg == CROSSINGS && fabs(place.position.z - heights[(ny - 1) * nx]) < 1e-9);
+  EXPECT(result.ok.samples.size >= (size_t)(2 * CROSSINGS * nx));
+  EXPECT(result.ok.samples.data[result.ok.samples.size - 1].place.distance == place.distance);
+  wind_drop_Survey(&result.ok);
+}
+
+static double now(void) {
+  struct timespec time;
+  clock_gettime(CLOCK_MONOTONIC, &time);
+  return time.tv_sec + time.tv_nsec / 1e9;
+}
+
+int main(int argc, char **argv) {
+  EXPECT(argc == 4);
+  nx = atol(argv[1]), ny = atol(argv[2]), nz = atol(argv[3]), dz = DEPTH / nz;
+  make_hills();
+  wind_Grid grid = {
+    .x = {.start = 0, .step = DX, .count = nx},
+    .y = {.start = 0, .step = DY, .count = ny},
+    .z = {.start = BOTTOM, .step = dz, .count = nz},
+  };
+  wind_TerrainOrProblem made = wind_Terrain_new(&grid, (wind_F64Slice){heights, nx * ny});
+  EXPECT(made.kind == wind_TerrainOrProblem_ok);
+
+  Winds winds = first_guess();
+  double start = now();
+  wind_ProgressOrProblem result = adjust(&made.ok, winds, 100);
+  EXPECT(result.kind == wind_ProgressOrProblem_ok && result.ok.cycles <= 15);
+  printf("%ld cells took %d cycles and %.2f s\n", nx * ny * nz, (int)result.ok.cycles, now() - start);
+  check_every_cell(winds);
+
+  start = now();
+  check_long_route(&made.ok, winds);
+  printf("A thousand crossings took %.2f s\n", now() - start);
+
+  check_failures_change_nothing(&made.ok);
+  check_one_thread_agrees(&made.ok, winds);
+
+  wind_drop_Terrain(&made.ok);
+  free(winds.u.data);
+  free(heights);
+}
