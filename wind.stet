@@ -2,6 +2,7 @@
 import ./src/flow { Winds }
 import ./src/problems { Problem, Progress }
 import ./src/routes
+import ./src/rules
 import ./src/solver
 import ./src/surveys
 import ./src/terrains { Terrain }
@@ -25,11 +26,22 @@ export fn adjust(
   tolerance: F64,
   max_cycles: Int,
 ) -> Progress fails Problem {
+  claim if succeeds { rules.is_sealed(terrain, u, v, w) }
+  claim if succeeds { rules.is_balanced(terrain, u, v, w, result.imbalance) }
+  claim if succeeds { result.imbalance <= tolerance }
+  claim if fails {
+    identical(u, old u) and identical(v, old v) and identical(w, old w)
+  }
+
   if not (tolerance.is_finite() and tolerance >= 0.0) { fail :bad_tolerance }
   if max_cycles < 0 { fail :bad_max_cycles }
 
   var draft = Winds.from_guess(terrain, u, v, w)
   cycles = solver.correct(edit draft, terrain, tolerance, max_cycles)
+
+  // The rules don't depend on the solver: whatever it did, the ground is closed and every open cell
+  // is measured.
+  draft.close_ground(terrain)
   progress = Progress { cycles, imbalance: draft.worst_imbalance(terrain) }
   if not progress.imbalance <= tolerance { fail :not_balanced(progress) }
 

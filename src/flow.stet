@@ -1,6 +1,7 @@
 // Winds on the faces of a grid, and how much air they pile up in each cell.
 import ./grids { Grid }
 import ./problems { Face, Problem, WrongSize }
+import ./rules
 import ./terrains { Terrain }
 
 // The wind through each face in meters a second. u blows east, v blows north and w blows up.
@@ -31,23 +32,46 @@ pub fn Winds.from_guess(terrain: Terrain, u: [F64], v: [F64], w: [F64]) -> Winds
   winds
 }
 
-fn Winds.close_ground(edit self, terrain: Terrain) {
-  grid = terrain.grid
-  for j in 0..grid.y.count {
-    for i in 0..=grid.x.count {
-      @u[grid.u_index(i, j, 0)..][..terrain.u_floor(i, j)].fill(0.0)
+pub fn Winds.close_ground(edit self, terrain: Terrain) {
+  claim rules.is_sealed(terrain, @u, @v, @w)
+
+  (nx, ny, nz) = (terrain.grid.x.count, terrain.grid.y.count, terrain.grid.z.count)
+  close_below(edit @u, nx + 1, ny, nz, (i, j) => terrain.u_floor(i, j))
+  prove rules.is_u_sealed(terrain, @u)
+  close_below(edit @v, nx, ny + 1, nz, (i, j) => terrain.v_floor(i, j))
+  prove rules.is_v_sealed(terrain, @v)
+  close_below(edit @w, nx, ny, nz + 1, (i, j) => terrain.w_floor(i, j))
+  prove rules.is_w_sealed(terrain, @w)
+}
+
+// Zeroes the faces below each column's floor, in an array of nx by ny by nz faces.
+fn close_below(edit speeds: [F64], nx: Int, ny: Int, nz: Int, floor: pure fn(Int, Int) -> Int) {
+  claim every j in 0..ny {
+    every i in 0..nx {
+      every k in 0..floor(i, j) { rules.is_zero(speeds, (j * nx + i) * nz + k) }
     }
   }
 
-  for j in 0..=grid.y.count {
-    for i in 0..grid.x.count {
-      @v[grid.v_index(i, j, 0)..][..terrain.v_floor(i, j)].fill(0.0)
+  for j in 0..ny {
+    invariant every b in 0..j {
+      every a in 0..nx {
+        every k in 0..floor(a, b) { rules.is_zero(speeds, (b * nx + a) * nz + k) }
+      }
     }
-  }
 
-  for j in 0..grid.y.count {
-    for i in 0..grid.x.count {
-      @w[grid.w_index(i, j, 0)..][..terrain.w_floor(i, j)].fill(0.0)
+    for i in 0..nx {
+      invariant every b in 0..j {
+        every a in 0..nx {
+          every k in 0..floor(a, b) { rules.is_zero(speeds, (b * nx + a) * nz + k) }
+        }
+      }
+
+      invariant every a in 0..i {
+        every k in 0..floor(a, j) { rules.is_zero(speeds, (j * nx + a) * nz + k) }
+      }
+
+      bottom = (j * nx + i) * nz
+      speeds[bottom..bottom + floor(i, j)].fill(0.0)
     }
   }
 }
@@ -77,16 +101,50 @@ pub inline fn Winds.imbalance(self, grid: Grid, i: Int, j: Int, k: Int) -> F64 {
 
 // Returns the size of the largest imbalance in any open cell. It's infinite if one overflows.
 pub fn Winds.worst_imbalance(self, terrain: Terrain) -> F64 {
+  claim if result.is_finite() { rules.is_balanced(terrain, @u, @v, @w, result) }
+
   grid = terrain.grid
   var worst = 0.0
   for j in 0..grid.y.count {
-    for i in 0..grid.x.count {
-      for k in terrain.floor(i, j)..grid.z.count {
-        size = @imbalance(grid, i, j, k).abs()
-        if not size.is_finite() { return F64.infinity() }
-        if size > worst { worst = size }
-      }
+    invariant worst.is_finite()
+    invariant every b in 0..j {
+      every a in 0..grid.x.count { rules.is_column_balanced(terrain, @u, @v, @w, a, b, worst) }
     }
+
+    for i in 0..grid.x.count {
+      invariant worst.is_finite()
+      invariant every b in 0..j {
+        every a in 0..grid.x.count { rules.is_column_balanced(terrain, @u, @v, @w, a, b, worst) }
+      }
+
+      invariant every a in 0..i { rules.is_column_balanced(terrain, @u, @v, @w, a, j, worst) }
+
+      size = @worst_in_column(terrain, i, j) else return F64.infinity()
+      if size > worst { worst = size }
+    }
+  }
+
+  worst
+}
+
+// Returns none if an imbalance overflows.
+fn Winds.worst_in_column(self, terrain: Terrain, i: Int, j: Int) -> F64? {
+  require terrain.grid.has_column(i, j)
+  claim if result is some(limit) {
+    limit.is_finite() and rules.is_column_balanced(terrain, @u, @v, @w, i, j, limit)
+  }
+
+  floor = terrain.floor(i, j)
+  var worst = 0.0
+  for k in floor..terrain.grid.z.count {
+    invariant worst.is_finite()
+    invariant every c in floor..k {
+      rules.outflow(terrain.grid, @u, @v, @w, i, j, c).abs() <= worst
+    }
+
+    size = @imbalance(terrain.grid, i, j, k).abs()
+    if not size.is_finite() { return none }
+    if size > worst { worst = size }
   }
 
   worst

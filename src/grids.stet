@@ -16,6 +16,9 @@ pub fn Axis.end(self) -> F64 { @edge(@count) }
 // Returns how many cells lie wholly at or before a position.
 pub fn Axis.cells_before(self, position: F64) -> Int {
   require @count >= 0
+  claim 0 <= result <= @count
+  claim result == 0 or @edge(result) <= position
+  claim result == @count or not @edge(result + 1) <= position
 
   // A division could round to the other side of an edge, so this searches the edges themselves.
   var low = 0, high = @count

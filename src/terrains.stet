@@ -3,11 +3,25 @@ import ./grids { Grid }
 import ./problems { Problem, WrongSize }
 
 // A grid and its ground. It never changes, so one Terrain serves any number of forecasts.
-pub type Terrain { pub readonly grid: Grid, heights: List<F64>, floors: List<Int> }
+pub type Terrain {
+  pub readonly grid: Grid,
+  pub readonly heights: List<F64>,
+  pub readonly floors: List<Int>,
+}
+  claim every floor in @floors { 0 <= floor <= @grid.z.count }
+  // The ground reaches the top of a column's last blocked cell, and not that of its first open one.
+  claim @floors.size == @heights.size and every column, floor in @floors {
+    (floor == 0 or @grid.z.edge(floor) <= @heights[column])
+      and (floor == @grid.z.count or not @grid.z.edge(floor + 1) <= @heights[column])
+  }
 
 // Blocks the cells that lie wholly at or below the ground. The height of column (i, j) is
 // heights[j * x.count + i], on the same scale as z. The heights are copied.
 export fn Terrain.new(grid: Grid, heights: [F64]) -> Terrain fails Problem {
+  claim if succeeds {
+    identical(result.grid, grid) and identical(result.heights[..], heights)
+  }
+
   grid.validate()
   if heights.size != grid.column_count() {
     fail :wrong_height_count(WrongSize { expected: grid.column_count(), given: heights.size })
