@@ -1,4 +1,5 @@
 // Finds the first point at which a route enters terrain or leaves the grid.
+import ./grids { Grid }
 import ./legs { Leg, Point }
 import ./problems { Problem }
 import ./terrains { Terrain }
@@ -26,7 +27,13 @@ pub fn Course.place_at(self, fraction: F64) -> Place {
   }
 }
 
-pub fn courses_of(waypoints: [Point]) -> List<Course> {
+fn courses_of(waypoints: [Point]) -> List<Course> {
+  claim if succeeds {
+    result.size == waypoints.size - 1 and every n, course in result {
+      course.index == n and identical(course.leg, Leg { from: waypoints[n], to: waypoints[n + 1] })
+    }
+  }
+
   if waypoints.size < 2 { fail Problem.too_few_waypoints }
   start = waypoints[0]
   if not (start.x.is_finite() and start.y.is_finite() and start.z.is_finite()) {
@@ -45,21 +52,66 @@ pub fn courses_of(waypoints: [Point]) -> List<Course> {
 }
 
 // Returns the leg's flag, and the fraction of it that can be flown. Terrain wins a tie.
-pub fn Course.check(self, terrain: Terrain) -> (Flag, F64) {
+fn Course.check(self, terrain: Terrain) -> (Flag, F64) {
   exit = @leg.grid_exit(terrain.grid)
-  if @leg.terrain_entry(terrain) is some(entry) and entry <= (exit else entry) {
-    return (:enters_terrain(@place_at(entry)), entry)
+  if @leg.terrain_entry(terrain) is some(entry) {
+    leaves_first = exit is some(fraction) and fraction < entry
+    if not leaves_first { return (:enters_terrain(@place_at(entry)), entry) }
   }
 
   if exit is some(fraction) { (:leaves_grid(@place_at(fraction)), fraction) } else { (:clear, 1.0) }
 }
 
-// Flags a route that's flown straight from each waypoint to the next. It needs no winds.
-export fn check_route(terrain: Terrain, waypoints: [Point]) -> Flag fails Problem {
-  for course in courses_of(waypoints) {
-    (flag, _) = course.check(terrain)
-    if flag is not :clear { return flag }
+// A route as far as its flag. Only `last_fraction` of the last course is flown.
+pub data Flight { flag: Flag, courses: List<Course>, last_fraction: F64 }
+
+pub fn fly(terrain: Terrain, waypoints: [Point]) -> Flight {
+  claim if succeeds { is_right_flag(terrain, waypoints, result.flag) }
+
+  courses = courses_of(waypoints)
+  for n, course in courses {
+    invariant every earlier in 0..n { is_clear_leg(terrain, waypoints, earlier) }
+
+    (flag, last_fraction) = course.check(terrain)
+    if flag is not :clear {
+      return Flight { flag, courses: courses[..=n], last_fraction }
+    }
   }
 
-  :clear
+  Flight { flag: :clear, courses, last_fraction: 1.0 }
+}
+
+// Flags a route that's flown straight from each waypoint to the next. It needs no winds.
+export fn check_route(terrain: Terrain, waypoints: [Point]) -> Flag fails Problem {
+  claim if succeeds { is_right_flag(terrain, waypoints, result) }
+
+  // Whatever the legs do, a route with a waypoint beyond the sides or the top is never clear.
+  claim if succeeds and result is :clear {
+    every waypoint in waypoints { is_within(terrain.grid, waypoint) }
+  }
+
+  fly(terrain, waypoints).flag
+}
+
+// A flag is on the first leg that enters terrain or leaves the grid, if there is one.
+pub spec fn is_right_flag(terrain: Terrain, waypoints: [Point], flag: Flag) -> Bool {
+  match flag {
+    :clear => every n in 0..waypoints.size - 1 { is_clear_leg(terrain, waypoints, n) }
+    :enters_terrain(place) | :leaves_grid(place) => 0 <= place.leg < waypoints.size - 1
+      and not is_clear_leg(terrain, waypoints, place.leg)
+      and every n in 0..place.leg { is_clear_leg(terrain, waypoints, n) }
+  }
+}
+
+spec fn is_clear_leg(terrain: Terrain, waypoints: [Point], n: Int) -> Bool {
+  require 0 <= n < waypoints.size - 1
+
+  leg = Leg { from: waypoints[n], to: waypoints[n + 1] }
+  leg.terrain_entry(terrain) is none and leg.grid_exit(terrain.grid) is none
+}
+
+pub spec fn is_within(grid: Grid, point: Point) -> Bool {
+  grid.x.start <= point.x <= grid.x.end()
+    and grid.y.start <= point.y <= grid.y.end()
+    and point.z <= grid.z.end()
 }

@@ -8,7 +8,7 @@ import ./flow
 import ./grids { Axis, Grid }
 import ./legs { Leg, Point, Visit, during, visits }
 import ./problems { AxisName, Face, Problem }
-import ./routes { Course, Flag, Place, courses_of }
+import ./routes { Course, Flag, Place }
 import ./terrains { Terrain }
 
 // The wind at one place, in meters a second.
@@ -34,24 +34,27 @@ pub data Survey {
 // its flag. u, v and w are laid out as they are for `adjust`.
 export fn survey(terrain: Terrain, u: [F64], v: [F64], w: [F64], waypoints: [Point]) -> Survey
     fails Problem {
+  claim if succeeds { routes.is_right_flag(terrain, waypoints, result.flag) }
+  claim if succeeds and result.flag is :clear {
+    every waypoint in waypoints { routes.is_within(terrain.grid, waypoint) }
+  }
+
   flow.validate_sizes(terrain.grid, u, v, w)
   field = Field { grid: terrain.grid, u, v, w }
+  flight = routes.fly(terrain, waypoints)
 
-  var samples = List<Sample>(), flag = Flag.clear
-  for course in courses_of(waypoints) {
-    (found, flyable) = course.check(terrain)
-    for stretch in stretches(terrain, course.leg, flyable) {
+  var samples = List<Sample>()
+  for n, course in flight.courses {
+    end = if n + 1 == flight.courses.size { flight.last_fraction } else { 1.0 }
+    for stretch in stretches(terrain, course.leg, end) {
       samples.push(field.sample(course, stretch, stretch.enters))
       samples.push(field.sample(course, stretch, stretch.leaves))
     }
-
-    flag = found
-    if flag is not :clear { break }
   }
 
   worst_headwind = samples.max_by(sample => sample.headwind)
   worst_downdraft = samples.max_by(sample => sample.downdraft)
-  Survey { flag, worst_headwind, worst_downdraft, samples }
+  Survey { flag: flight.flag, worst_headwind, worst_downdraft, samples }
 }
 
 // The part of a leg that's in cell (i, j, k).
