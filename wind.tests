@@ -153,3 +153,33 @@ test "the wind over a round ridge is what the textbook gives for a cylinder" {
   expect winds.w[grid.w_index(95, 0, 25)].is_near(rising, 0.25)
   expect winds.w[grid.w_index(144, 0, 25)].is_near(-rising, 0.25)
 }
+
+test "thin walls, deep shafts and columns of solid rock still balance" {
+  grid = grid_of((40, 33, 16), (90.0, 90.0, 20.0))
+  var rng = random.new(7)
+  heights = each(
+    heights_of(grid, (i, j) => if i % 7 == 3 or j % 9 == 4 { 300.0 } else { 0.0 }),
+    heights_of(grid, (i, j) => if (i + j) % 2 == 0 { 320.0 } else { 0.0 }),
+    heights_of(grid, (_, _) => 350.0 * rng.float()),
+  )
+
+  var winds = random_winds(grid, edit rng)
+  expect adjust_winds(Terrain.new(grid, heights), edit winds, 1e-9, 100).cycles <= 25
+  air = Air.new(grid, heights)
+  expect air.worst_outflow(end_to_end(winds)) <= 1.01e-9
+  expect end_to_end(winds) == air.closed(end_to_end(winds))
+}
+
+test "cells of absurd sizes end in balanced winds or a failure, and never a panic" {
+  sizes = [1e-300, 1e-20, 1.0, 1e20, 1e300]
+  grid = grid_of((3, 3, 3), (each(sizes), each(sizes), each(sizes)))
+  heights = heights_of(grid, (i, j) => if i == 1 and j == 1 { 0.0 } else { 1.5 * grid.z.step })
+  var winds = steady_winds(grid, 8.0, 3.0, 1.0)
+  _ = adjust_winds(Terrain.new(grid, heights), edit winds, 1e-6, 50) catch e {
+    expect e is :not_balanced(_) and winds == steady_winds(grid, 8.0, 3.0, 1.0)
+    return
+  }
+
+  expect end_to_end(winds).all(speed => speed.is_finite())
+  expect winds.worst_imbalance(Terrain.new(grid, heights)) <= 1e-6
+}

@@ -1,4 +1,6 @@
-import ./samples { grid_of, terrain_of }
+import random
+import ./grids { Axis }
+import ./samples { grid_of, heights_of, terrain_of }
 
 fn at(x: F64, y: F64, z: F64) -> Point { Point { x, y, z } }
 
@@ -91,4 +93,50 @@ test "a slope that exactly grazes the edge of a cliff is clear, up or down" {
   expect check_route(cliff, [high, low, high]) == :clear
   expect check_route(cliff, [high, Point { ..low, z: 45.999 }]) is :enters_terrain(_)
   expect check_route(cliff, [Point { ..low, z: 45.999 }, high]) is :enters_terrain(_)
+}
+
+// Returns how far above the ground a point is, or none if it's outside the grid.
+fn clearance(grid: Grid, heights: [F64], point: Point) -> F64? {
+  i = try ((point.x - grid.x.start) / grid.x.step).floor().to_int(0, grid.x.count - 1)
+  j = try ((point.y - grid.y.start) / grid.y.step).floor().to_int(0, grid.y.count - 1)
+  if point.z > grid.z.start + F64(grid.z.count) * grid.z.step { return none }
+  point.z - heights[j * grid.x.count + i]
+}
+
+test "on map coordinates, the way to a flag is open air and the way past it isn't" (seed: u32) {
+  var rng = random.new(seed)
+  grid = Grid {
+    x: Axis { start: 171_234.56, step: 30.7, count: 13 },
+    y: Axis { start: 9_783_210.1, step: 41.3, count: 7 },
+    z: Axis { start: 1388.8, step: 12.1, count: 9 },
+  }
+
+  heights = heights_of(grid, (_, _) => 1388.8 + 130.0 * rng.float().powi(4))
+  terrain = Terrain.new(grid, heights)
+  for _ in 0..20 {
+    ends = List.filled_by(2, _ => {
+      at(
+        171_220.0 + 430.0 * rng.float(),
+        9_783_200.0 + 310.0 * rng.float(),
+        1385.0 + 120.0 * rng.float(),
+      )
+    })
+
+    leg = Leg { from: ends[0], to: ends[1] }
+    flag = check_route(terrain, ends)
+    var flown = 1.0
+    if flag is :enters_terrain(place) | :leaves_grid(place) {
+      flown = place.distance / leg.length()
+      beyond = clearance(grid, heights, leg.point_at(flown + 1e-8))
+      expect (beyond is some(height) and height < 0.0) == (flag is :enters_terrain(_))
+        or flown == 0.0
+      expect (beyond else -1.0) < 0.0
+    }
+
+    if flown == 0.0 { continue }
+    for step in 0..500 {
+      expect clearance(grid, heights, leg.point_at(flown * F64(step) / 500.0)) is some(height)
+        and height >= 0.0
+    }
+  }
 }
