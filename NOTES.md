@@ -33,5 +33,6 @@
 - A route needs two waypoints, which may be the same. A waypoint that isn't finite fails the whole
   call, even if the route would be flagged before it.
 - A leg that runs exactly along a face is sampled in the cell to its east, its north or above it.
+  Where it skims a column that's blocked right up to the top of the grid, it gets no samples.
 - A survey only looks at the winds of the cells that its route crosses, and doesn't check that
   they've been adjusted.

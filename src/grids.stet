@@ -9,7 +9,12 @@ pub data Axis { start: F64, step: F64, count: Int }
 pub data Grid { x: Axis, y: Axis, z: Axis }
 
 // Returns where cell n begins, which is also where cell n - 1 ends.
-pub fn Axis.edge(self, n: Int) -> F64 { @start + F64(n) * @step }
+pub fn Axis.edge(self, n: Int) -> F64 {
+  // Terrain's claim is stated in edges, so this says what they are.
+  claim identical(result, @start + F64(n) * @step)
+
+  @start + F64(n) * @step
+}
 
 pub fn Axis.end(self) -> F64 { @edge(@count) }
 

@@ -33,7 +33,7 @@ pub type Problem =
   | bad_tolerance
   // The limit on cycles is negative.
   | bad_max_cycles
-  // The tolerance wasn't met. If there were cycles to spare, floats can't meet it for these winds.
+  // The tolerance wasn't met. If there were cycles to spare, rounding stopped the solver.
   | not_balanced(Progress)
   // A route needs at least two.
   | too_few_waypoints

@@ -111,7 +111,7 @@ spec fn is_clear_leg(terrain: Terrain, waypoints: [Point], n: Int) -> Bool {
 }
 
 pub spec fn is_within(grid: Grid, point: Point) -> Bool {
-  grid.x.start <= point.x <= grid.x.end()
-    and grid.y.start <= point.y <= grid.y.end()
-    and point.z <= grid.z.end()
+  grid.x.start <= point.x <= grid.x.start + F64(grid.x.count) * grid.x.step
+    and grid.y.start <= point.y <= grid.y.start + F64(grid.y.count) * grid.y.step
+    and point.z <= grid.z.start + F64(grid.z.count) * grid.z.step
 }
