@@ -35,13 +35,30 @@ pub fn Winds.from_guess(terrain: Terrain, u: [F64], v: [F64], w: [F64]) -> Winds
 pub fn Winds.close_ground(edit self, terrain: Terrain) {
   claim rules.is_sealed(terrain, @u, @v, @w)
 
-  (nx, ny, nz) = (terrain.grid.x.count, terrain.grid.y.count, terrain.grid.z.count)
-  close_below(edit @u, nx + 1, ny, nz, (i, j) => terrain.u_floor(i, j))
-  prove rules.is_u_sealed(terrain, @u)
-  close_below(edit @v, nx, ny + 1, nz, (i, j) => terrain.v_floor(i, j))
-  prove rules.is_v_sealed(terrain, @v)
-  close_below(edit @w, nx, ny, nz + 1, (i, j) => terrain.w_floor(i, j))
-  prove rules.is_w_sealed(terrain, @w)
+  close_u(edit @u, terrain)
+  close_v(edit @v, terrain)
+  close_w(edit @w, terrain)
+}
+
+fn close_u(edit u: [F64], terrain: Terrain) {
+  claim rules.is_u_sealed(terrain, u)
+
+  grid = terrain.grid
+  close_below(edit u, grid.x.count + 1, grid.y.count, grid.z.count, (i, j) => terrain.u_floor(i, j))
+}
+
+fn close_v(edit v: [F64], terrain: Terrain) {
+  claim rules.is_v_sealed(terrain, v)
+
+  grid = terrain.grid
+  close_below(edit v, grid.x.count, grid.y.count + 1, grid.z.count, (i, j) => terrain.v_floor(i, j))
+}
+
+fn close_w(edit w: [F64], terrain: Terrain) {
+  claim rules.is_w_sealed(terrain, w)
+
+  grid = terrain.grid
+  close_below(edit w, grid.x.count, grid.y.count, grid.z.count + 1, (i, j) => terrain.w_floor(i, j))
 }
 
 // Zeroes the faces below each column's floor, in an array of nx by ny by nz faces.
