@@ -1,6 +1,5 @@
 import random
-import ./grids { Axis }
-import ./samples { grid_of, heights_of, terrain_of }
+import ./samples { grid_of, heights_of, map_grid, terrain_of }
 
 fn at(x: F64, y: F64, z: F64) -> Point { Point { x, y, z } }
 
@@ -105,12 +104,7 @@ fn clearance(grid: Grid, heights: [F64], point: Point) -> F64? {
 
 test "on map coordinates, the way to a flag is open air and the way past it isn't" (seed: u32) {
   var rng = random.new(seed)
-  grid = Grid {
-    x: Axis { start: 171_234.56, step: 30.7, count: 13 },
-    y: Axis { start: 9_783_210.1, step: 41.3, count: 7 },
-    z: Axis { start: 1388.8, step: 12.1, count: 9 },
-  }
-
+  grid = map_grid
   heights = heights_of(grid, (_, _) => 1388.8 + 130.0 * rng.float().powi(4))
   terrain = Terrain.new(grid, heights)
   for _ in 0..20 {

@@ -13,6 +13,13 @@ pub fn grid_of(counts: (Int, Int, Int), steps: (F64, F64, F64)) -> Grid {
   }
 }
 
+// A grid near Kigali, on map coordinates. No two axes share a start, a step or a count.
+pub const map_grid = Grid {
+  x: Axis { start: 171_234.56, step: 30.7, count: 13 },
+  y: Axis { start: 9_783_210.1, step: 41.3, count: 7 },
+  z: Axis { start: 1388.8, step: 12.1, count: 9 },
+}
+
 pub fn heights_of(grid: Grid, height: fn(Int, Int) -> F64) -> List<F64> {
   List.filled_by(grid.column_count(), at => height(at % grid.x.count, at / grid.x.count))
 }

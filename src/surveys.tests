@@ -1,7 +1,8 @@
+import arrays
 import random
 import ./flow { Winds }
 import ./routes { check_route }
-import ./samples { grid_of, random_winds, steady_winds, terrain_of }
+import ./samples { grid_of, map_grid, random_winds, steady_winds, terrain_of }
 
 fn at(x: F64, y: F64, z: F64) -> Point { Point { x, y, z } }
 
@@ -75,28 +76,37 @@ test "bad winds on the route are refused" {
   expect survey_of(winds, route) fails :bad_wind(Face { axis: :y, index: 40 })
 }
 
-// Returns the headwind and the downdraft at a point in the plateau's grid that isn't on a face.
-fn plain_wind(winds: Winds, from: Point, to: Point, fraction: F64) -> (F64, F64) {
-  x = (from.x + fraction * (to.x - from.x)) / 100.0
-  y = (from.y + fraction * (to.y - from.y)) / 100.0
-  z = (from.z + fraction * (to.z - from.z)) / 10.0
+// Returns the headwind and the downdraft at a point in the grid that isn't on a face.
+fn plain_wind(grid: Grid, winds: Winds, from: Point, to: Point, fraction: F64) -> (F64, F64) {
+  x = (from.x - grid.x.start + fraction * (to.x - from.x)) / grid.x.step
+  y = (from.y - grid.y.start + fraction * (to.y - from.y)) / grid.y.step
+  z = (from.z - grid.z.start + fraction * (to.z - from.z)) / grid.z.step
   (i, j, k) = (x.floor().to_int_clamped(), y.floor().to_int_clamped(), z.floor().to_int_clamped())
-  (u, v, w) =
-    (winds.u[50 * j + 10 * i + k..], winds.v[40 * j + 10 * i + k..], winds.w[44 * j + 11 * i + k..])
-  east = u[0] + (u[10] - u[0]) * (x - F64(i))
-  north = v[0] + (v[40] - v[0]) * (y - F64(j))
+  (nx, nz) = (grid.x.count, grid.z.count)
+  u = winds.u[(j * (nx + 1) + i) * nz + k..]
+  v = winds.v[(j * nx + i) * nz + k..]
+  w = winds.w[(j * nx + i) * (nz + 1) + k..]
+  east = u[0] + (u[nz] - u[0]) * (x - F64(i))
+  north = v[0] + (v[nx * nz] - v[0]) * (y - F64(j))
   up = w[0] + (w[1] - w[0]) * (z - F64(k))
   heading = (to.y - from.y).atan2(to.x - from.x)
   (-east * heading.cos() - north * heading.sin(), -up)
 }
 
-test "the samples cover the route with no gap, and nothing between them is worse" (seed: u32) {
-  var rng = random.new(seed)
-  winds = random_winds(plateau().grid, edit rng)
-  waypoints =
-    List.filled_by(4, _ => at(420.0 * rng.float(), 420.0 * rng.float(), 105.0 * rng.float()))
-  report = survey_of(winds, waypoints)
-  expect report.flag == check_route(plateau(), waypoints)
+// Surveys a random route in random winds, and compares that with `plain_wind`.
+fn expect_plain_survey(terrain: Terrain, edit rng: random.Rng, tolerance: F64) {
+  grid = terrain.grid
+  winds = random_winds(grid, edit rng)
+  waypoints = List.filled_by(4, _ => {
+    [x, y, z] = arrays.map([grid.x, grid.y, grid.z], axis => {
+      axis.start + 1.05 * F64(axis.count) * axis.step * rng.float()
+    })
+
+    at(x, y, z)
+  })
+
+  report = survey(terrain, winds.u, winds.v, winds.w, waypoints)
+  expect report.flag == check_route(terrain, waypoints)
 
   lengths = [0, 1, 2].map(n => Leg { from: waypoints[n], to: waypoints[n + 1] }.length())
   var reached = 0.0
@@ -109,11 +119,14 @@ test "the samples cover the route with no gap, and nothing between them is worse
     for part in [0.01, 0.5, 0.99] {
       distance = first.place.distance + part * (reached - first.place.distance)
       fraction = (distance - lengths[..leg].sum()) / lengths[leg]
-      (headwind, downdraft) = plain_wind(winds, waypoints[leg], waypoints[leg + 1], fraction)
-      expect headwind.is_near(first.headwind + part * (last.headwind - first.headwind), 1e-9)
-      expect downdraft.is_near(first.downdraft + part * (last.downdraft - first.downdraft), 1e-9)
-      expect report.worst_headwind is some(worst) and headwind <= worst.headwind + 1e-9
-      expect report.worst_downdraft is some(worst) and downdraft <= worst.downdraft + 1e-9
+      (headwind, downdraft) = plain_wind(grid, winds, waypoints[leg], waypoints[leg + 1], fraction)
+      expect headwind.is_near(first.headwind + part * (last.headwind - first.headwind), tolerance)
+      expect downdraft.is_near(
+        first.downdraft + part * (last.downdraft - first.downdraft),
+        tolerance,
+      )
+      expect report.worst_headwind is some(worst) and headwind <= worst.headwind + tolerance
+      expect report.worst_downdraft is some(worst) and downdraft <= worst.downdraft + tolerance
     }
   }
 
@@ -121,6 +134,37 @@ test "the samples cover the route with no gap, and nothing between them is worse
     :clear => lengths.sum()
     :enters_terrain(place) | :leaves_grid(place) => place.distance
   }
+}
+
+test "the samples cover the route with no gap, and nothing between them is worse" (seed: u32) {
+  var rng = random.new(seed)
+  expect_plain_survey(plateau(), edit rng, 1e-9)
+}
+
+test "on map coordinates too, the samples have the winds of the places that they name" (seed: u32) {
+  var rng = random.new(seed)
+  terrain = terrain_of(map_grid, (_, _) => map_grid.z.start + 60.0 * rng.float().powi(4))
+
+  // A northing of ten million meters is only held to 2e-9 m, and the wind changes over that.
+  expect_plain_survey(terrain, edit rng, 1e-8)
+}
+
+test "a wind is blended by the distance from its cell's faces, wherever the grid's corner is" {
+  (x, y, z) = each((171_000.0, 9_783_000.0, 1400.0), (-5000.0, -70.0, -430.0))
+  grid = Grid {
+    x: Axis { start: x, step: 40.0, count: 1 },
+    y: Axis { start: y, step: 80.0, count: 1 },
+    z: Axis { start: z, step: 16.0, count: 1 },
+  }
+
+  route = [
+    at(x + 10.0, y + 10.0, z + 4.0),
+    at(x + 30.0, y + 10.0, z + 4.0),
+    at(x + 30.0, y + 50.0, z + 12.0),
+  ]
+  report = survey(Terrain.new(grid, [z]), [-4.0, -8.0], [8.0, 0.0], [0.0, -4.0], route)
+  expect report.samples.map(sample => (sample.headwind, sample.downdraft))
+    == [(5.0, 1.0), (7.0, 1.0), (-7.0, 1.0), (-3.0, 3.0)]
 }
 
 test "any route ends in a survey or a refusal, with no panic" (waypoints: List<Point>) {
