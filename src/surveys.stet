@@ -71,7 +71,7 @@ fn stretches(terrain: Terrain, leg: Leg, end: F64) -> List<Stretch> {
   for x in during(columns, Visit { cell: 0, enters: 0.0, leaves: end }) {
     for y in during(rows, x) {
       for z in during(layers, y) {
-        // A leg that skims the ground can round into a sliver of a blocked cell.
+        // A leg along the top of the grid may skim a column that has no open cell.
         if z.enters == z.leaves or z.cell < terrain.floor(x.cell, y.cell) { continue }
         found.push(Stretch { i: x.cell, j: y.cell, k: z.cell, enters: z.enters, leaves: z.leaves })
       }

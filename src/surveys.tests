@@ -61,6 +61,42 @@ test "a flight along the ground gets the wind of the cell above it" {
   expect report.flag == :clear and report.samples.map(sample => sample.headwind) == [5.0; 8]
 }
 
+// A clear leg can only be in a blocked cell along the top of the grid, where no cell is above it.
+test "a flight along the top of the grid isn't sampled over a column of solid rock" {
+  grid = plateau().grid
+  terrain = terrain_of(grid, (i, _) => if i == 1 { 100.0 } else { 0.0 })
+  var winds = steady_winds(grid, -5.0, 0.0, 0.0)
+  winds.w[grid.w_index(1, 1, 10)] = each(-99.0, F64.nan())
+
+  report =
+    survey(terrain, winds.u, winds.v, winds.w, [at(50.0, 150.0, 100.0), at(250.0, 150.0, 100.0)])
+  expect report.flag == :clear
+  expect report.samples.map(sample => (sample.place.distance, sample.headwind, sample.downdraft))
+    == [(0.0, 5.0, 0.0), (50.0, 5.0, 0.0), (150.0, 5.0, 0.0), (200.0, 5.0, 0.0)]
+}
+
+test "a leg along a face is sampled in the cell to its east, its north or above it" {
+  (from, to, cell) = each(
+    (at(100.0, 110.0, 75.0), at(100.0, 190.0, 75.0), (1, 1, 7)),
+    (at(110.0, 200.0, 75.0), at(190.0, 200.0, 75.0), (1, 2, 7)),
+    (at(110.0, 150.0, 70.0), at(190.0, 150.0, 70.0), (1, 1, 7)),
+    (at(200.0, 300.0, 72.0), at(200.0, 300.0, 78.0), (2, 3, 7)),
+    // There's no such cell along the far edges of the grid.
+    (at(400.0, 400.0, 100.0), at(400.0, 400.0, 100.0), (3, 3, 9)),
+  )
+
+  // A survey fails if it reads a NaN, and only this cell's faces have anything else.
+  (grid, (i, j, k)) = (plateau().grid, cell)
+  var winds = steady_winds(grid, F64.nan(), F64.nan(), F64.nan())
+  for side in [0, 1] {
+    winds.u[grid.u_index(i + side, j, k)] = 0.0
+    winds.v[grid.v_index(i, j + side, k)] = 0.0
+    winds.w[grid.w_index(i, j, k + side)] = -2.0
+  }
+
+  expect survey_of(winds, [from, to]).samples.map(sample => sample.downdraft) == [2.0, 2.0]
+}
+
 test "a route that's flagged at its start has no samples" {
   start = each(at(350.0, 50.0, 10.0), at(-1.0, 50.0, 10.0))
   report = survey_of(steady_winds(plateau().grid, 1.0, 1.0, 1.0), [start, at(50.0, 50.0, 90.0)])
