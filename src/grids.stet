@@ -35,8 +35,8 @@ pub fn Axis.cells_before(self, position: F64) -> Int {
   low
 }
 
-// A step can be so small beside `start` that it's lost in rounding, and that happens first at one
-// of the ends.
+// A step can be so small beside `start` that it's lost in rounding. Only the cells at the ends are
+// tested for that, so one between them may still have no width.
 fn Axis.is_valid(self) -> Bool {
   @count >= 1 and @start < @edge(1) and @edge(@count - 1) < @end() and (@end() - @start).is_finite()
 }

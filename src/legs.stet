@@ -34,8 +34,9 @@ pub fn visits(axis: Axis, from: F64, to: F64) -> List<Visit> {
   (low, high) = (min(from, to), max(from, to))
   if high < axis.start or low > axis.end() { return [] }
 
+  // Rounding can put several edges in one place, and every cell between them is touched.
   var first = axis.cells_before(low)
-  if first > 0 and axis.edge(first) == low { first -= 1 }
+  while first > 0 and axis.edge(first) == low { first -= 1 }
   last = min(axis.cells_before(high), axis.count - 1)
 
   var found = List<Visit>()

@@ -1,4 +1,5 @@
 import random
+import ./grids { Axis }
 import ./samples { grid_of, heights_of, map_grid, terrain_of }
 
 fn at(x: F64, y: F64, z: F64) -> Point { Point { x, y, z } }
@@ -53,6 +54,16 @@ test "touching a wall or a corner below its top is entering terrain" {
   )
 
   expect flag_of([from, to]) is :enters_terrain(place) and place.position == at(100.0, 100.0, 30.0)
+}
+
+test "a wall is touched even across a column that rounding has left with no width" {
+  // Floats are 2 m apart here, so the edges are 0, 2, 2 and 4 m from the start.
+  start = F64(1 << 53)
+  grid = Grid { ..tower().grid, x: Axis { start, step: 1.2, count: 3 } }
+  terrain = terrain_of(grid, (i, _) => if i == 0 { 55.0 } else { 0.0 })
+  by_wall = at(start + 2.0, 150.0, 30.0)
+  expect check_route(terrain, [by_wall, at(start + 4.0, 150.0, 30.0)])
+    == :enters_terrain(Place { leg: 0, distance: 0.0, position: by_wall })
 }
 
 test "a route is flagged where it leaves the grid, however far it goes" {
