@@ -18,6 +18,22 @@ pub fn Axis.edge(self, n: Int) -> F64 {
 
 pub fn Axis.end(self) -> F64 { @edge(@count) }
 
+// What the proofs know about the axes of a grid that has been validated.
+pub spec fn Axis.is_sound(self) -> Bool {
+  @count >= 1 and @step > 0.0 and @step.is_finite() and @start.is_finite() and @end().is_finite()
+}
+
+pub spec fn Grid.is_sound(self) -> Bool { @x.is_sound() and @y.is_sound() and @z.is_sound() }
+
+// Rounding never puts two edges in the wrong order.
+pub proof fn edges_rise(axis: Axis, n: Int, m: Int) {
+  require axis.is_sound(), 0 <= n <= m <= axis.count
+  claim axis.start == axis.edge(0) <= axis.edge(n) <= axis.edge(m) <= axis.end()
+
+  prove 0.0 <= F64(n) <= F64(m) <= F64(axis.count)
+  prove 0.0 <= F64(n) * axis.step <= F64(m) * axis.step <= F64(axis.count) * axis.step
+}
+
 // Returns how many cells lie wholly at or before a position.
 pub fn Axis.cells_before(self, position: F64) -> Int {
   require @count >= 0
@@ -38,6 +54,8 @@ pub fn Axis.cells_before(self, position: F64) -> Int {
 // A step can be so small beside `start` that it's lost in rounding. Only the cells at the ends are
 // tested for that, so one between them may still have no width.
 fn Axis.is_valid(self) -> Bool {
+  claim if result { @is_sound() }
+
   @count >= 1 and @start < @edge(1) and @edge(@count - 1) < @end() and (@end() - @start).is_finite()
 }
 
@@ -45,6 +63,8 @@ fn Axis.is_valid(self) -> Bool {
 const max_array_size = 1 << 48
 
 pub fn Grid.validate(self) {
+  claim if succeeds { @is_sound() }
+
   if not @x.is_valid() { fail Problem.bad_axis(:x) }
   if not @y.is_valid() { fail Problem.bad_axis(:y) }
   if not @z.is_valid() { fail Problem.bad_axis(:z) }

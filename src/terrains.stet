@@ -8,6 +8,9 @@ pub type Terrain {
   pub readonly heights: List<F64>,
   pub readonly floors: List<Int>,
 }
+  claim @grid.is_sound()
+  claim @heights.size == @grid.x.count * @grid.y.count
+  claim every height in @heights { height.is_finite() and height >= @grid.z.start }
   claim every floor in @floors { 0 <= floor <= @grid.z.count }
   // The ground reaches the top of a column's last blocked cell, and not that of its first open one.
   claim @floors.size == @heights.size and every column, floor in @floors {
