@@ -34,6 +34,17 @@ pub proof fn edges_rise(axis: Axis, n: Int, m: Int) {
   prove 0.0 <= F64(n) * axis.step <= F64(m) * axis.step <= F64(axis.count) * axis.step
 }
 
+pub proof fn all_edges_rise(axis: Axis) {
+  require axis.is_sound()
+  claim every n in 0..=axis.count {
+    every m in n..=axis.count {
+      axis.start == axis.edge(0) <= axis.edge(n) <= axis.edge(m) <= axis.end()
+    }
+  } by {
+    edges_rise(axis, n, m)
+  }
+}
+
 // Returns how many cells lie wholly at or before a position.
 pub fn Axis.cells_before(self, position: F64) -> Int {
   require @count >= 0

@@ -1,5 +1,8 @@
 // Follows a straight flight through a grid. How far along a leg something happens is a fraction,
 // from 0 at its start to 1 at its end.
+part proofs/legs
+
+import ./crossings { crossing, is_finite_move, is_in_cell }
 import ./grids { Axis, Grid }
 import ./terrains { Terrain }
 
@@ -8,7 +11,17 @@ pub data Point { x: F64, y: F64, z: F64 }
 
 pub data Leg { from: Point, to: Point }
 
-pub fn Leg.length(self) -> F64 { @level_length().hypot(@to.z - @from.z) }
+pub spec fn Leg.is_finite(self) -> Bool {
+  is_finite_move(@from.x, @to.x)
+    and is_finite_move(@from.y, @to.y)
+    and is_finite_move(@from.z, @to.z)
+}
+
+pub fn Leg.length(self) -> F64 {
+  claim if result.is_finite() { @is_finite() }
+
+  @level_length().hypot(@to.z - @from.z)
+}
 
 pub fn Leg.level_length(self) -> F64 { (@to.x - @from.x).hypot(@to.y - @from.y) }
 
@@ -21,36 +34,101 @@ pub fn Leg.point_at(self, fraction: F64) -> Point {
   }
 }
 
-// Returns the fraction at which a coordinate that goes from `from` to `to` passes `value`.
-fn crossing(from: F64, to: F64, value: F64) -> F64 { (value - from) / (to - from) }
-
 // The part of a leg that's in one cell of an axis, edges included.
 pub data Visit { cell: Int, enters: F64, leaves: F64 }
+
+pub spec fn Visit.covers(self, fraction: F64) -> Bool { @enters <= fraction <= @leaves }
+
+// The visit is all of the leg that's in its cell, and no more.
+pub spec fn Visit.is_exact(self, axis: Axis, from: F64, to: F64) -> Bool {
+  0 <= @cell < axis.count and 0.0 <= @enters <= @leaves <= 1.0 and every fraction: F64 {
+    @covers(fraction) == is_in_cell(axis, from, to, @cell, fraction)
+  }
+}
+
+pub spec fn is_ordered(all: [Visit]) -> Bool {
+  every n in 0..all.size {
+    all[n].enters <= all[n].leaves and every m in n..all.size {
+      all[n].enters <= all[m].enters and all[n].leaves <= all[m].leaves
+    }
+  }
+}
+
+pub spec fn touches(axis: Axis, from: F64, to: F64, cell: Int) -> Bool {
+  0 <= cell < axis.count
+    and axis.edge(cell) <= max(from, to)
+    and min(from, to) <= axis.edge(cell + 1)
+}
 
 // Returns every cell that a coordinate touches, in order. Two cells in a row work out their shared
 // edge in the same way, so rounding leaves no gap between them. A coordinate that stays on an edge
 // visits the cells on both sides for the whole leg.
 pub fn visits(axis: Axis, from: F64, to: F64) -> List<Visit> {
-  (low, high) = (min(from, to), max(from, to))
-  if high < axis.start or low > axis.end() { return [] }
-
-  // Rounding can put several edges in one place, and every cell between them is touched.
-  var first = axis.cells_before(low)
-  while first > 0 and axis.edge(first) == low { first -= 1 }
-  last = min(axis.cells_before(high), axis.count - 1)
-
-  var found = List<Visit>()
-  for cell in first..=last {
-    if from == to {
-      found.push(Visit { cell, enters: 0.0, leaves: 1.0 })
-    } else {
-      (a, b) = (crossing(from, to, axis.edge(cell)), crossing(from, to, axis.edge(cell + 1)))
-      found.push(Visit { cell, enters: max(min(a, b), 0.0), leaves: min(max(a, b), 1.0) })
+  proved require axis.is_sound() and is_finite_move(from, to)
+  claim every visit in result { visit.is_exact(axis, from, to) }
+  claim every cell in 0..axis.count {
+    if touches(axis, from, to, cell) {
+      any visit in result { visit.cell == cell }
     }
   }
 
-  if to < from { found.reverse() }
+  claim is_ordered(result)
+
+  (first, end) = touched_cells(axis, from, to)
+  found = List.filled_by(
+    end - first,
+    n => visit_to(axis, from, to, if to < from { end - 1 - n } else { first + n }),
+  )
+  prove every cell in first..end {
+    found[if to < from { end - 1 - cell } else { cell - first }].cell == cell
+  }
+
+  prove every n in 0..found.size {
+    every m in n..found.size {
+      found[n].enters <= found[m].enters and found[n].leaves <= found[m].leaves
+    }
+  } by {
+    visits_keep_order(axis, from, to, found[n], found[m])
+  }
+
   found
+}
+
+// Returns the first cell that a coordinate touches, and the one after the last.
+fn touched_cells(axis: Axis, from: F64, to: F64) -> (Int, Int) {
+  proved require axis.is_sound() and is_finite_move(from, to)
+  claim 0 <= result.0 <= result.1 <= axis.count
+  claim every cell in 0..axis.count {
+    touches(axis, from, to, cell) == (result.0 <= cell < result.1)
+  }
+
+  proof grids.all_edges_rise(axis)
+  (low, high) = (min(from, to), max(from, to))
+  if high < axis.start or low > axis.end() { return (0, 0) }
+
+  // Rounding can put several edges in one place, and every cell between them is touched.
+  var first = axis.cells_before(low)
+  while first > 0 and axis.edge(first) == low {
+    invariant 0 <= first <= axis.count and (first == 0 or axis.edge(first) <= low)
+    invariant first == axis.count or low <= axis.edge(first + 1)
+
+    first -= 1
+  }
+
+  (first, min(axis.cells_before(high), axis.count - 1) + 1)
+}
+
+fn visit_to(axis: Axis, from: F64, to: F64, cell: Int) -> Visit {
+  proved require axis.is_sound() and is_finite_move(from, to) and touches(axis, from, to, cell)
+  claim result.cell == cell and result.is_exact(axis, from, to)
+
+  if from == to { return Visit { cell, enters: 0.0, leaves: 1.0 } }
+  proof grids.edges_rise(axis, cell, cell + 1)
+  proof crossings.crossings_keep_order(from, to, axis.edge(cell), axis.edge(cell + 1))
+  proof crossings.crossing_keeps_to_its_side(from, to, axis.edge(cell))
+  proof crossings.crossing_keeps_to_its_side(from, to, axis.edge(cell + 1))
+  (a, b) = (crossing(from, to, axis.edge(cell)), crossing(from, to, axis.edge(cell + 1)))
+  Visit { cell, enters: max(min(a, b), 0.0), leaves: min(max(a, b), 1.0) }
 }
 
 // Returns the visits that overlap a part of the leg, each cut down to that part.
@@ -67,6 +145,8 @@ pub fn during(all: [Visit], part: Visit) -> List<Visit> {
 
 // Returns where the leg first goes below the ground of a column that it touches.
 pub fn Leg.terrain_entry(self, terrain: Terrain) -> F64? {
+  proved require @is_finite()
+
   rows = visits(terrain.grid.y, @from.y, @to.y)
   var first: F64? = none
   for across in visits(terrain.grid.x, @from.x, @to.x) {

@@ -30,7 +30,9 @@ pub fn Course.place_at(self, fraction: F64) -> Place {
 fn courses_of(waypoints: [Point]) -> List<Course> {
   claim if succeeds {
     result.size == waypoints.size - 1 and every n, course in result {
-      course.index == n and identical(course.leg, Leg { from: waypoints[n], to: waypoints[n + 1] })
+      course.index == n
+        and course.leg.is_finite()
+        and identical(course.leg, Leg { from: waypoints[n], to: waypoints[n + 1] })
     }
   }
 
@@ -53,6 +55,8 @@ fn courses_of(waypoints: [Point]) -> List<Course> {
 
 // Returns the leg's flag, and the fraction of it that can be flown. Terrain wins a tie.
 fn Course.check(self, terrain: Terrain) -> (Flag, F64) {
+  proved require @leg.is_finite()
+
   exit = @leg.grid_exit(terrain.grid)
   if @leg.terrain_entry(terrain) is some(entry) {
     leaves_first = exit is some(fraction) and fraction < entry
@@ -67,6 +71,13 @@ pub data Flight { flag: Flag, courses: List<Course>, last_fraction: F64 }
 
 pub fn fly(terrain: Terrain, waypoints: [Point]) -> Flight {
   claim if succeeds { is_right_flag(terrain, waypoints, result.flag) }
+  claim if succeeds and result.flag is :clear {
+    every waypoint in waypoints { is_within(terrain.grid, waypoint) }
+  }
+
+  claim if succeeds {
+    every course in result.courses { course.leg.is_finite() }
+  }
 
   courses = courses_of(waypoints)
   for n, course in courses {
@@ -76,6 +87,10 @@ pub fn fly(terrain: Terrain, waypoints: [Point]) -> Flight {
     if flag is not :clear {
       return Flight { flag, courses: courses[..=n], last_fraction }
     }
+  }
+
+  prove every n, waypoint in waypoints { is_within(terrain.grid, waypoint) } by {
+    prove is_clear_leg(terrain, waypoints, max(n - 1, 0))
   }
 
   Flight { flag: :clear, courses, last_fraction: 1.0 }
@@ -107,7 +122,7 @@ spec fn is_clear_leg(terrain: Terrain, waypoints: [Point], n: Int) -> Bool {
   require 0 <= n < waypoints.size - 1
 
   leg = Leg { from: waypoints[n], to: waypoints[n + 1] }
-  leg.terrain_entry(terrain) is none and leg.grid_exit(terrain.grid) is none
+  leg.is_finite() and leg.terrain_entry(terrain) is none and leg.grid_exit(terrain.grid) is none
 }
 
 pub spec fn is_within(grid: Grid, point: Point) -> Bool {

@@ -4,6 +4,7 @@
 // That keeps the solver's balance at every point, and lets no air through the ground. It also makes
 // the wind linear along a straight flight, so its extremes are where the flight enters and leaves
 // each cell. Those are the points that are sampled.
+import ./crossings { is_finite_move }
 import ./flow
 import ./grids { Axis, Grid }
 import ./legs { Leg, Point, Visit, during, visits }
@@ -62,6 +63,8 @@ data Stretch { i: Int, j: Int, k: Int, enters: F64, leaves: F64 }
 
 // Returns the cells that a leg crosses before the fraction `end`, in order.
 fn stretches(terrain: Terrain, leg: Leg, end: F64) -> List<Stretch> {
+  proved require leg.is_finite()
+
   grid = terrain.grid
   columns = crossed(grid.x, leg.from.x, leg.to.x)
   rows = crossed(grid.y, leg.from.y, leg.to.y)
@@ -83,6 +86,8 @@ fn stretches(terrain: Terrain, leg: Leg, end: F64) -> List<Stretch> {
 
 // A leg that runs along an edge takes the later cell, since the one below an edge may be blocked.
 fn crossed(axis: Axis, from: F64, to: F64) -> List<Visit> {
+  proved require axis.is_sound() and is_finite_move(from, to)
+
   all = visits(axis, from, to)
   if from == to { copy all.last_items(1) } else { all }
 }

@@ -1,0 +1,59 @@
+// Where one coordinate of a leg is, in terms of the fractions at which it passes given values.
+// Comparing those is exact, so the claims about legs are stated this way.
+import ./grids { Axis }
+
+// Returns the fraction at which a coordinate that goes from `from` to `to` passes `value`.
+pub fn crossing(from: F64, to: F64, value: F64) -> F64 { (value - from) / (to - from) }
+
+pub spec fn is_finite_move(from: F64, to: F64) -> Bool {
+  from.is_finite() and to.is_finite() and (to - from).is_finite()
+}
+
+pub spec fn is_at_least(from: F64, to: F64, value: F64, fraction: F64) -> Bool {
+  if from >= value {
+    to >= value or fraction <= crossing(from, to, value)
+  } else {
+    to >= value and fraction >= crossing(from, to, value)
+  }
+}
+
+pub spec fn is_at_most(from: F64, to: F64, value: F64, fraction: F64) -> Bool {
+  if from <= value {
+    to <= value or fraction <= crossing(from, to, value)
+  } else {
+    to <= value and fraction >= crossing(from, to, value)
+  }
+}
+
+pub spec fn is_between(from: F64, to: F64, low: F64, high: F64, fraction: F64) -> Bool {
+  0.0 <= fraction <= 1.0
+    and is_at_least(from, to, low, fraction)
+    and is_at_most(from, to, high, fraction)
+}
+
+pub spec fn is_in_cell(axis: Axis, from: F64, to: F64, cell: Int, fraction: F64) -> Bool {
+  0 <= cell < axis.count and is_between(from, to, axis.edge(cell), axis.edge(cell + 1), fraction)
+}
+
+// Rounding never puts two crossings in the wrong order.
+pub proof fn crossings_keep_order(from: F64, to: F64, low: F64, high: F64) {
+  require is_finite_move(from, to), low <= high
+  claim if from < to { crossing(from, to, low) <= crossing(from, to, high) }
+  claim if from > to { crossing(from, to, low) >= crossing(from, to, high) }
+}
+
+// Nor does it move a crossing past an end of the leg.
+pub proof fn crossing_keeps_to_its_side(from: F64, to: F64, value: F64) {
+  require is_finite_move(from, to), from != to, not value.is_nan()
+
+  spec fraction = crossing(from, to, value)
+
+  claim if from < to and value >= from or from > to and value <= from { fraction >= 0.0 }
+  claim if from < to and value <= from or from > to and value >= from { fraction <= 0.0 }
+  claim if from < to and value >= to or from > to and value <= to { fraction >= 1.0 }
+  claim if from < to and value <= to or from > to and value >= to { fraction <= 1.0 }
+
+  crossings_keep_order(from, to, min(from, value), max(from, value))
+  crossings_keep_order(from, to, min(to, value), max(to, value))
+  prove crossing(from, to, from) == 0.0 and crossing(from, to, to) == 1.0
+}
