@@ -25,6 +25,13 @@ pub spec fn is_at_most(from: F64, to: F64, value: F64, fraction: F64) -> Bool {
   }
 }
 
+// The ends of a leg are settled by their own values, whatever their fractions round to.
+pub spec fn is_below(from: F64, to: F64, value: F64, fraction: F64) -> Bool {
+  not is_at_least(from, to, value, fraction)
+    or fraction == 0.0 and from < value
+    or fraction == 1.0 and to < value
+}
+
 pub spec fn is_between(from: F64, to: F64, low: F64, high: F64, fraction: F64) -> Bool {
   0.0 <= fraction <= 1.0
     and is_at_least(from, to, low, fraction)
@@ -56,4 +63,15 @@ pub proof fn crossing_keeps_to_its_side(from: F64, to: F64, value: F64) {
   crossings_keep_order(from, to, min(from, value), max(from, value))
   crossings_keep_order(from, to, min(to, value), max(to, value))
   prove crossing(from, to, from) == 0.0 and crossing(from, to, to) == 1.0
+}
+
+pub proof fn ends_are_where_they_lie(from: F64, to: F64, low: F64, high: F64) {
+  require is_finite_move(from, to)
+  claim if low <= from <= high { is_between(from, to, low, high, 0.0) }
+  claim if low <= to <= high { is_between(from, to, low, high, 1.0) }
+
+  if from != to and low <= high {
+    crossing_keeps_to_its_side(from, to, low)
+    crossing_keeps_to_its_side(from, to, high)
+  }
 }

@@ -2,8 +2,9 @@
 // from 0 at its start to 1 at its end.
 part proofs/legs
 
-import ./crossings { crossing, is_finite_move, is_in_cell }
+import ./crossings { crossing, is_at_most, is_below, is_finite_move, is_in_cell }
 import ./grids { Axis, Grid }
+import ./route_rules { ground, is_within }
 import ./terrains { Terrain }
 
 // A position in meters, on the grid's own axes.
@@ -60,19 +61,22 @@ pub spec fn touches(axis: Axis, from: F64, to: F64, cell: Int) -> Bool {
     and min(from, to) <= axis.edge(cell + 1)
 }
 
+pub spec fn are_visits(all: [Visit], axis: Axis, from: F64, to: F64) -> Bool {
+  is_ordered(all)
+    and every visit in all { visit.is_exact(axis, from, to) }
+    and every cell in 0..axis.count {
+      if touches(axis, from, to, cell) {
+        any visit in all { visit.cell == cell }
+      }
+    }
+}
+
 // Returns every cell that a coordinate touches, in order. Two cells in a row work out their shared
 // edge in the same way, so rounding leaves no gap between them. A coordinate that stays on an edge
 // visits the cells on both sides for the whole leg.
 pub fn visits(axis: Axis, from: F64, to: F64) -> List<Visit> {
   proved require axis.is_sound() and is_finite_move(from, to)
-  claim every visit in result { visit.is_exact(axis, from, to) }
-  claim every cell in 0..axis.count {
-    if touches(axis, from, to, cell) {
-      any visit in result { visit.cell == cell }
-    }
-  }
-
-  claim is_ordered(result)
+  claim are_visits(result, axis, from, to)
 
   (first, end) = touched_cells(axis, from, to)
   found = List.filled_by(
@@ -131,29 +135,131 @@ fn visit_to(axis: Axis, from: F64, to: F64, cell: Int) -> Visit {
   Visit { cell, enters: max(min(a, b), 0.0), leaves: min(max(a, b), 1.0) }
 }
 
+pub spec fn Visit.overlaps(self, part: Visit) -> Bool {
+  @enters <= part.leaves and part.enters <= @leaves
+}
+
+pub spec fn Visit.is_cut_from(self, whole: Visit, part: Visit) -> Bool {
+  whole.overlaps(part)
+    and @cell == whole.cell
+    and @enters == max(whole.enters, part.enters)
+    and @leaves == min(whole.leaves, part.leaves)
+}
+
 // Returns the visits that overlap a part of the leg, each cut down to that part.
 pub fn during(all: [Visit], part: Visit) -> List<Visit> {
-  later = all[all.partition_point(visit => visit.leaves < part.enters)..]
-  later[..later.partition_point(visit => visit.enters <= part.leaves)].map(visit => {
+  proved require is_ordered(all) and part.enters <= part.leaves
+  claim every cut in result {
+    any visit in all { cut.is_cut_from(visit, part) }
+  }
+
+  claim every visit in all {
+    if visit.overlaps(part) {
+      any cut in result { cut.is_cut_from(visit, part) }
+    }
+  }
+
+  first = all.partition_point(visit => visit.leaves < part.enters)
+  end = first + all[first..].partition_point(visit => visit.enters <= part.leaves)
+  prove every n in 0..all.size { all[n].overlaps(part) == (first <= n < end) }
+
+  cuts = all[first..end].map(visit => {
     Visit {
       ..visit,
       enters: max(visit.enters, part.enters),
       leaves: min(visit.leaves, part.leaves),
     }
   })
+
+  prove every n in first..end { cuts[n - first].is_cut_from(all[n], part) }
+  prove every n in 0..cuts.size { cuts[n].is_cut_from(all[first + n], part) }
+  cuts
+}
+
+pub spec fn Leg.is_over(self, grid: Grid, i: Int, j: Int, fraction: F64) -> Bool {
+  is_in_cell(grid.x, @from.x, @to.x, i, fraction)
+    and is_in_cell(grid.y, @from.y, @to.y, j, fraction)
+}
+
+// The leg doesn't go below the ground of column (i, j) before `entry`, or at all if that's none.
+pub spec fn Leg.spares(self, terrain: Terrain, i: Int, j: Int, entry: F64?) -> Bool {
+  every fraction: F64 {
+    if @is_over(terrain.grid, i, j, fraction)
+        and is_below(@from.z, @to.z, ground(terrain, i, j), fraction) {
+      entry is some(first) and first <= fraction
+    }
+  }
+}
+
+// The leg is at or below the ground of a column, and one of its ends is lower than that.
+pub spec fn Leg.hits(self, terrain: Terrain, fraction: F64) -> Bool {
+  any i in 0..terrain.grid.x.count {
+    any j in 0..terrain.grid.y.count {
+      @is_over(terrain.grid, i, j, fraction)
+        and is_at_most(@from.z, @to.z, ground(terrain, i, j), fraction)
+        and min(@from.z, @to.z) < ground(terrain, i, j)
+    }
+  }
 }
 
 // Returns where the leg first goes below the ground of a column that it touches.
 pub fn Leg.terrain_entry(self, terrain: Terrain) -> F64? {
   proved require @is_finite()
+  claim if result is some(entry) { @hits(terrain, entry) }
+  claim every i in 0..terrain.grid.x.count {
+    every j in 0..terrain.grid.y.count { @spares(terrain, i, j, result) }
+  }
 
   rows = visits(terrain.grid.y, @from.y, @to.y)
+  columns = visits(terrain.grid.x, @from.x, @to.x)
   var first: F64? = none
-  for across in visits(terrain.grid.x, @from.x, @to.x) {
-    for along in during(rows, across) {
-      entry = @entry_below(terrain.height(across.cell, along.cell), along) else continue
-      first = min(entry, first else entry)
+  for n, across in columns {
+    invariant if first is some(entry) { @hits(terrain, entry) }
+    invariant every done in columns[..n] {
+      every j in 0..terrain.grid.y.count { @spares(terrain, done.cell, j, first) }
     }
+
+    entry = @entry_across(terrain, across, rows) else continue
+    first = min(entry, first else entry)
+  }
+
+  first
+}
+
+// Returns where the leg first goes below the ground while it's in one cell of the x axis.
+fn Leg.entry_across(self, terrain: Terrain, across: Visit, rows: [Visit]) -> F64? {
+  proved require @is_finite() and across.is_exact(terrain.grid.x, @from.x, @to.x)
+  proved require are_visits(rows, terrain.grid.y, @from.y, @to.y)
+  claim if result is some(entry) { @hits(terrain, entry) }
+  claim every j in 0..terrain.grid.y.count { @spares(terrain, across.cell, j, result) }
+
+  parts = during(rows, across)
+  prove every along in parts {
+    0.0 <= along.enters <= along.leaves <= 1.0
+      and 0 <= along.cell < terrain.grid.y.count
+      and every fraction: F64 {
+        along.covers(fraction) == @is_over(terrain.grid, across.cell, along.cell, fraction)
+      }
+  }
+
+  prove every j in 0..terrain.grid.y.count {
+    every fraction: F64 {
+      if @is_over(terrain.grid, across.cell, j, fraction) {
+        any along in parts { along.cell == j }
+      }
+    }
+  }
+
+  var first: F64? = none
+  for n, along in parts {
+    invariant if first is some(entry) { @hits(terrain, entry) }
+    invariant every done in parts[..n] { @spares(terrain, across.cell, done.cell, first) }
+
+    height = terrain.height(across.cell, along.cell)
+    prove identical(height, ground(terrain, across.cell, along.cell))
+    entry = @entry_below(height, along) else continue
+    prove @is_over(terrain.grid, across.cell, along.cell, entry)
+    first = min(entry, first else entry)
   }
 
   first
@@ -162,6 +268,20 @@ pub fn Leg.terrain_entry(self, terrain: Terrain) -> F64? {
 // This compares fractions and not heights. Each is rounded only once from round numbers, so a leg
 // that exactly grazes an edge gives a tie. The ends are settled by their own heights.
 fn Leg.entry_below(self, height: F64, part: Visit) -> F64? {
+  proved require @is_finite() and height.is_finite() and 0.0 <= part.enters <= part.leaves <= 1.0
+  claim if result is some(entry) {
+    part.covers(entry)
+      and is_at_most(@from.z, @to.z, height, entry)
+      and min(@from.z, @to.z) < height
+  }
+
+  claim every fraction: F64 {
+    if part.covers(fraction) and is_below(@from.z, @to.z, height, fraction) {
+      result is some(entry) and entry <= fraction
+    }
+  }
+
+  proof if @from.z != @to.z { crossings.crossing_keeps_to_its_side(@from.z, @to.z, height) }
   level = crossing(@from.z, @to.z, height)
   match (@from.z < height, @to.z < height) {
     (false, false) => none
@@ -178,6 +298,10 @@ fn Leg.entry_below(self, height: F64, part: Visit) -> F64? {
 // Returns where the leg first goes beyond the sides or the top of the grid. Going below the bottom
 // is entering terrain.
 pub fn Leg.grid_exit(self, grid: Grid) -> F64? {
+  proved require @is_finite()
+  claim (result is none) == (is_within(grid, @from) and is_within(grid, @to))
+  claim if result is some(exit) { 0.0 <= exit <= 1.0 }
+
   exits = [
     exit_from(grid.x.start, grid.x.end(), @from.x, @to.x),
     exit_from(grid.y.start, grid.y.end(), @from.y, @to.y),
@@ -188,7 +312,13 @@ pub fn Leg.grid_exit(self, grid: Grid) -> F64? {
 }
 
 fn exit_from(low: F64, high: F64, from: F64, to: F64) -> F64? {
+  proved require is_finite_move(from, to)
+  claim (result is none) == (low <= from <= high and low <= to <= high)
+  claim if result is some(exit) { 0.0 <= exit <= 1.0 }
+
   if not low <= from <= high { return 0.0 }
   if low <= to <= high { return none }
-  crossing(from, to, if to < low { low } else { high })
+  side = if to < low { low } else { high }
+  proof crossings.crossing_keeps_to_its_side(from, to, side)
+  crossing(from, to, side)
 }

@@ -1,7 +1,9 @@
 // Finds the first point at which a route enters terrain or leaves the grid.
-import ./grids { Grid }
+part proofs/routes
+
 import ./legs { Leg, Point }
 import ./problems { Problem }
+import ./route_rules
 import ./terrains { Terrain }
 
 // A point on a route.
@@ -29,7 +31,7 @@ pub fn Course.place_at(self, fraction: F64) -> Place {
 
 fn courses_of(waypoints: [Point]) -> List<Course> {
   claim if succeeds {
-    result.size == waypoints.size - 1 and every n, course in result {
+    result.size == waypoints.size - 1 >= 1 and every n, course in result {
       course.index == n
         and course.leg.is_finite()
         and identical(course.leg, Leg { from: waypoints[n], to: waypoints[n + 1] })
@@ -56,6 +58,7 @@ fn courses_of(waypoints: [Point]) -> List<Course> {
 // Returns the leg's flag, and the fraction of it that can be flown. Terrain wins a tie.
 fn Course.check(self, terrain: Terrain) -> (Flag, F64) {
   proved require @leg.is_finite()
+  claim 0.0 <= result.1 <= 1.0
 
   exit = @leg.grid_exit(terrain.grid)
   if @leg.terrain_entry(terrain) is some(entry) {
@@ -71,10 +74,11 @@ pub data Flight { flag: Flag, courses: List<Course>, last_fraction: F64 }
 
 pub fn fly(terrain: Terrain, waypoints: [Point]) -> Flight {
   claim if succeeds { is_right_flag(terrain, waypoints, result.flag) }
-  claim if succeeds and result.flag is :clear {
-    every waypoint in waypoints { is_within(terrain.grid, waypoint) }
+  claim if succeeds {
+    route_rules.flags_bad_waypoints(terrain, waypoints, result.flag)
   }
 
+  claim if succeeds { 0.0 <= result.last_fraction <= 1.0 }
   claim if succeeds {
     every course in result.courses { course.leg.is_finite() }
   }
@@ -85,25 +89,19 @@ pub fn fly(terrain: Terrain, waypoints: [Point]) -> Flight {
 
     (flag, last_fraction) = course.check(terrain)
     if flag is not :clear {
+      proof right_flag_flags_bad_waypoints(terrain, waypoints, flag)
       return Flight { flag, courses: courses[..=n], last_fraction }
     }
   }
 
-  prove every n, waypoint in waypoints { is_within(terrain.grid, waypoint) } by {
-    prove is_clear_leg(terrain, waypoints, max(n - 1, 0))
-  }
-
+  proof right_flag_flags_bad_waypoints(terrain, waypoints, :clear)
   Flight { flag: :clear, courses, last_fraction: 1.0 }
 }
 
 // Flags a route that's flown straight from each waypoint to the next. It needs no winds.
 export fn check_route(terrain: Terrain, waypoints: [Point]) -> Flag fails Problem {
   claim if succeeds { is_right_flag(terrain, waypoints, result) }
-
-  // Whatever the legs do, a route with a waypoint beyond the sides or the top is never clear.
-  claim if succeeds and result is :clear {
-    every waypoint in waypoints { is_within(terrain.grid, waypoint) }
-  }
+  claim if succeeds { route_rules.flags_bad_waypoints(terrain, waypoints, result) }
 
   fly(terrain, waypoints).flag
 }
@@ -123,10 +121,4 @@ spec fn is_clear_leg(terrain: Terrain, waypoints: [Point], n: Int) -> Bool {
 
   leg = Leg { from: waypoints[n], to: waypoints[n + 1] }
   leg.is_finite() and leg.terrain_entry(terrain) is none and leg.grid_exit(terrain.grid) is none
-}
-
-pub spec fn is_within(grid: Grid, point: Point) -> Bool {
-  grid.x.start <= point.x <= grid.x.start + F64(grid.x.count) * grid.x.step
-    and grid.y.start <= point.y <= grid.y.start + F64(grid.y.count) * grid.y.step
-    and point.z <= grid.z.start + F64(grid.z.count) * grid.z.step
 }

@@ -1,5 +1,5 @@
 import random
-import ./grids { Axis }
+import ./grids { Axis, Grid }
 import ./samples { grid_of, heights_of, map_grid, terrain_of }
 
 fn at(x: F64, y: F64, z: F64) -> Point { Point { x, y, z } }

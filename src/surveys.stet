@@ -9,6 +9,7 @@ import ./flow
 import ./grids { Axis, Grid }
 import ./legs { Leg, Point, Visit, during, visits }
 import ./problems { AxisName, Face, Problem }
+import ./route_rules
 import ./routes { Course, Flag, Place }
 import ./terrains { Terrain }
 
@@ -36,8 +37,8 @@ pub data Survey {
 export fn survey(terrain: Terrain, u: [F64], v: [F64], w: [F64], waypoints: [Point]) -> Survey
     fails Problem {
   claim if succeeds { routes.is_right_flag(terrain, waypoints, result.flag) }
-  claim if succeeds and result.flag is :clear {
-    every waypoint in waypoints { routes.is_within(terrain.grid, waypoint) }
+  claim if succeeds {
+    route_rules.flags_bad_waypoints(terrain, waypoints, result.flag)
   }
 
   flow.validate_sizes(terrain.grid, u, v, w)
@@ -63,7 +64,7 @@ data Stretch { i: Int, j: Int, k: Int, enters: F64, leaves: F64 }
 
 // Returns the cells that a leg crosses before the fraction `end`, in order.
 fn stretches(terrain: Terrain, leg: Leg, end: F64) -> List<Stretch> {
-  proved require leg.is_finite()
+  proved require leg.is_finite() and 0.0 <= end <= 1.0
 
   grid = terrain.grid
   columns = crossed(grid.x, leg.from.x, leg.to.x)
