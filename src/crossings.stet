@@ -1,6 +1,7 @@
 // Where one coordinate of a leg is, in terms of the fractions at which it passes given values.
 // Comparing those is exact, so the claims about legs are stated this way.
 import ./grids { Axis }
+import ./route_rules { along, map_limit, margin }
 
 // Returns the fraction at which a coordinate that goes from `from` to `to` passes `value`.
 pub fn crossing(from: F64, to: F64, value: F64) -> F64 { (value - from) / (to - from) }
@@ -74,4 +75,48 @@ pub proof fn ends_are_where_they_lie(from: F64, to: F64, low: F64, high: F64) {
     crossing_keeps_to_its_side(from, to, low)
     crossing_keeps_to_its_side(from, to, high)
   }
+}
+
+// Comparing fractions agrees with comparing meters, to within the margin.
+pub proof fn fractions_match_meters(from: F64, to: F64, value: F64, fraction: F64) {
+  require from.abs() <= map_limit, to.abs() <= map_limit, 0.0 <= fraction <= 1.0
+
+  spec position = along(from, to, fraction)
+
+  claim if is_at_least(from, to, value, fraction) { position + margin >= value }
+  claim if is_at_most(from, to, value, fraction) { position - margin <= value }
+
+  prove min(from, to) <= position + margin and position - margin <= max(from, to) by {
+    cases from <= to
+  }
+
+  if min(from, to) <= value <= max(from, to) and from != to {
+    level = crossing(from, to, value)
+    crossing_keeps_to_its_side(from, to, value)
+    if to - from >= 1e-9 {
+      prove (from + level * (to - from) - value).abs() <= 4e-7
+      prove (from + fraction * (to - from) - position).abs() <= 4e-7
+      prove if fraction <= level { from + fraction * (to - from) <= from + level * (to - from) }
+      prove if fraction >= level { from + fraction * (to - from) >= from + level * (to - from) }
+    } else if to - from <= -1e-9 {
+      prove (from + level * (to - from) - value).abs() <= 4e-7
+      prove (from + fraction * (to - from) - position).abs() <= 4e-7
+      prove if fraction <= level { from + fraction * (to - from) >= from + level * (to - from) }
+      prove if fraction >= level { from + fraction * (to - from) <= from + level * (to - from) }
+    } else {
+      prove (position - value).abs() <= 4e-7
+    }
+  }
+}
+
+// Returns a cell that the coordinate is in, out of the first `count`.
+pub spec fn cell_at(axis: Axis, from: F64, to: F64, fraction: F64, count: Int) -> Int {
+  require axis.is_sound(), is_finite_move(from, to), 1 <= count <= axis.count
+  require is_between(from, to, axis.edge(0), axis.edge(count), fraction)
+  claim is_in_cell(axis, from, to, result, fraction)
+
+  if is_at_least(from, to, axis.edge(count - 1), fraction) { return count - 1 }
+  proof grids.edges_rise(axis, count - 1, count)
+  proof if from != to { crossing_keeps_to_its_side(from, to, axis.edge(count - 1)) }
+  cell_at(axis, from, to, fraction, count - 1)
 }

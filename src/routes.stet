@@ -3,7 +3,7 @@ part proofs/routes
 
 import ./legs { Leg, Point }
 import ./problems { Problem }
-import ./route_rules
+import ./route_rules { distance_to, leg_of, point_on }
 import ./terrains { Terrain }
 
 // A point on a route.
@@ -21,7 +21,18 @@ pub type Flag = clear | enters_terrain(Place) | leaves_grid(Place)
 // A leg, and where it comes in its route.
 pub data Course { leg: Leg, index: Int, distance_before: F64 }
 
+pub spec fn Course.is_leg_of(self, waypoints: [Point], n: Int) -> Bool {
+  0 <= n < waypoints.size - 1
+    and @index == n
+    and @leg.is_finite()
+    and identical(@leg, leg_of(waypoints, n))
+    and identical(@distance_before, distance_to(waypoints, n))
+}
+
 pub fn Course.place_at(self, fraction: F64) -> Place {
+  claim result.leg == @index and identical(result.position, point_on(@leg, fraction))
+  claim identical(result.distance, @distance_before + fraction * route_rules.length_of(@leg))
+
   Place {
     leg: @index,
     distance: @distance_before + fraction * @leg.length(),
@@ -31,11 +42,8 @@ pub fn Course.place_at(self, fraction: F64) -> Place {
 
 fn courses_of(waypoints: [Point]) -> List<Course> {
   claim if succeeds {
-    result.size == waypoints.size - 1 >= 1 and every n, course in result {
-      course.index == n
-        and course.leg.is_finite()
-        and identical(course.leg, Leg { from: waypoints[n], to: waypoints[n + 1] })
-    }
+    result.size == waypoints.size - 1 >= 1
+      and every n, course in result { course.is_leg_of(waypoints, n) }
   }
 
   if waypoints.size < 2 { fail Problem.too_few_waypoints }
@@ -46,6 +54,9 @@ fn courses_of(waypoints: [Point]) -> List<Course> {
 
   var courses = List<Course>(), distance = 0.0
   for index in 0..waypoints.size - 1 {
+    invariant identical(distance, distance_to(waypoints, index)) and courses.size == index
+    invariant every n, course in courses { course.is_leg_of(waypoints, n) }
+
     leg = Leg { from: waypoints[index], to: waypoints[index + 1] }
     courses.push(Course { leg, index, distance_before: distance })
     distance += leg.length()
@@ -58,7 +69,13 @@ fn courses_of(waypoints: [Point]) -> List<Course> {
 // Returns the leg's flag, and the fraction of it that can be flown. Terrain wins a tie.
 fn Course.check(self, terrain: Terrain) -> (Flag, F64) {
   proved require @leg.is_finite()
-  claim 0.0 <= result.1 <= 1.0
+  claim @leg.is_open_until(terrain, result.1)
+  claim match result.0 {
+    :clear => result.1 == 1.0
+    :enters_terrain(place) => identical(place, @place_at(result.1)) and @leg.hits(terrain, result.1)
+    :leaves_grid(place) =>
+      identical(place, @place_at(result.1)) and @leg.leaves(terrain.grid, result.1)
+  }
 
   exit = @leg.grid_exit(terrain.grid)
   if @leg.terrain_entry(terrain) is some(entry) {
@@ -72,29 +89,39 @@ fn Course.check(self, terrain: Terrain) -> (Flag, F64) {
 // A route as far as its flag. Only `last_fraction` of the last course is flown.
 pub data Flight { flag: Flag, courses: List<Course>, last_fraction: F64 }
 
+// The flight follows the route from its start, and nothing stops it before its end.
+pub spec fn Flight.follows(self, terrain: Terrain, waypoints: [Point]) -> Bool {
+  last = @courses.size - 1
+  last >= 0
+    and @courses[last].leg.is_open_until(terrain, @last_fraction)
+    and every n, course in @courses { course.is_leg_of(waypoints, n) }
+    and every n in 0..last { @courses[n].leg.is_open_until(terrain, 1.0) }
+    and match @flag {
+      :clear => last == waypoints.size - 2 and @last_fraction == 1.0
+      :enters_terrain(place) => place.leg == last
+        and route_rules.is_place(waypoints, place, @last_fraction)
+        and @courses[last].leg.hits(terrain, @last_fraction)
+      :leaves_grid(place) => place.leg == last
+        and route_rules.is_place(waypoints, place, @last_fraction)
+        and @courses[last].leg.leaves(terrain.grid, @last_fraction)
+    }
+}
+
 pub fn fly(terrain: Terrain, waypoints: [Point]) -> Flight {
   claim if succeeds { is_right_flag(terrain, waypoints, result.flag) }
-  claim if succeeds {
-    route_rules.flags_bad_waypoints(terrain, waypoints, result.flag)
-  }
-
-  claim if succeeds { 0.0 <= result.last_fraction <= 1.0 }
-  claim if succeeds {
-    every course in result.courses { course.leg.is_finite() }
-  }
+  claim if succeeds { result.follows(terrain, waypoints) }
 
   courses = courses_of(waypoints)
   for n, course in courses {
     invariant every earlier in 0..n { is_clear_leg(terrain, waypoints, earlier) }
+    invariant every earlier in 0..n { courses[earlier].leg.is_open_until(terrain, 1.0) }
 
     (flag, last_fraction) = course.check(terrain)
     if flag is not :clear {
-      proof right_flag_flags_bad_waypoints(terrain, waypoints, flag)
       return Flight { flag, courses: courses[..=n], last_fraction }
     }
   }
 
-  proof right_flag_flags_bad_waypoints(terrain, waypoints, :clear)
   Flight { flag: :clear, courses, last_fraction: 1.0 }
 }
 
@@ -102,8 +129,11 @@ pub fn fly(terrain: Terrain, waypoints: [Point]) -> Flight {
 export fn check_route(terrain: Terrain, waypoints: [Point]) -> Flag fails Problem {
   claim if succeeds { is_right_flag(terrain, waypoints, result) }
   claim if succeeds { route_rules.flags_bad_waypoints(terrain, waypoints, result) }
+  claim if succeeds { route_rules.flags_first_point(terrain, waypoints, result) }
 
-  fly(terrain, waypoints).flag
+  flight = fly(terrain, waypoints)
+  proof flight_keeps_the_rules(terrain, waypoints, flight)
+  flight.flag
 }
 
 // A flag is on the first leg that enters terrain or leaves the grid, if there is one.

@@ -41,9 +41,14 @@ export fn survey(terrain: Terrain, u: [F64], v: [F64], w: [F64], waypoints: [Poi
     route_rules.flags_bad_waypoints(terrain, waypoints, result.flag)
   }
 
+  claim if succeeds {
+    route_rules.flags_first_point(terrain, waypoints, result.flag)
+  }
+
   flow.validate_sizes(terrain.grid, u, v, w)
   field = Field { grid: terrain.grid, u, v, w }
   flight = routes.fly(terrain, waypoints)
+  proof routes.flight_keeps_the_rules(terrain, waypoints, flight)
 
   var samples = List<Sample>()
   for n, course in flight.courses {

@@ -41,3 +41,80 @@ pub proof fn ends_of_a_spared_leg(terrain: Terrain, leg: Leg) {
     prove not (leg.is_over(terrain.grid, i, j, 1.0) and leg.to.z < ground(terrain, i, j))
   }
 }
+
+pub proof fn cell_matches_meters(axis: Axis, from: F64, to: F64, cell: Int, fraction: F64) {
+  require from.abs() <= route_rules.map_limit, to.abs() <= route_rules.map_limit
+  require is_in_cell(axis, from, to, cell, fraction)
+  claim route_rules.is_by_cell(axis, cell, route_rules.along(from, to, fraction))
+
+  crossings.fractions_match_meters(from, to, axis.edge(cell), fraction)
+  crossings.fractions_match_meters(from, to, axis.edge(cell + 1), fraction)
+}
+
+proof fn open_point_is_in_air(terrain: Terrain, leg: Leg, end: F64, fraction: F64) {
+  require route_rules.is_on_map(leg), leg.is_open_until(terrain, end), 0.0 <= fraction < end
+  claim route_rules.is_in_air(terrain, route_rules.point_on(leg, fraction))
+
+  Grid { x, y, z } = terrain.grid
+  prove leg.is_inside(terrain.grid, fraction)
+  prove identical(x.edge(0), x.start + 0.0) and x.edge(0) == x.start and y.edge(0) == y.start
+  i = crossings.cell_at(x, leg.from.x, leg.to.x, fraction, x.count)
+  j = crossings.cell_at(y, leg.from.y, leg.to.y, fraction, y.count)
+  cell_matches_meters(x, leg.from.x, leg.to.x, i, fraction)
+  cell_matches_meters(y, leg.from.y, leg.to.y, j, fraction)
+  prove leg.spares(terrain, i, j, end) and leg.is_over(terrain.grid, i, j, fraction)
+  prove is_at_least(leg.from.z, leg.to.z, ground(terrain, i, j), fraction)
+  crossings.fractions_match_meters(leg.from.z, leg.to.z, ground(terrain, i, j), fraction)
+  crossings.fractions_match_meters(leg.from.z, leg.to.z, z.end(), fraction)
+  prove route_rules.is_by_column(terrain.grid, i, j, route_rules.point_on(leg, fraction))
+}
+
+pub proof fn open_leg_is_in_air(terrain: Terrain, leg: Leg, end: F64) {
+  require leg.is_open_until(terrain, end)
+  claim route_rules.is_in_air_before(terrain, leg, end)
+
+  prove every fraction: F64 {
+    if route_rules.is_on_map(leg) and 0.0 <= fraction < end {
+      route_rules.is_in_air(terrain, route_rules.point_on(leg, fraction))
+    }
+  } by {
+    open_point_is_in_air(terrain, leg, end, fraction)
+  }
+}
+
+pub proof fn hit_has_reached_ground(terrain: Terrain, leg: Leg, fraction: F64) {
+  require leg.hits(terrain, fraction)
+
+  spec point = route_rules.point_on(leg, fraction)
+
+  claim route_rules.has_reached_ground(terrain, leg, point)
+
+  Grid { x, y, .. } = terrain.grid
+  prove every i in 0..x.count {
+    every j in 0..y.count {
+      if route_rules.is_on_map(leg)
+          and leg.is_over(terrain.grid, i, j, fraction)
+          and is_at_most(leg.from.z, leg.to.z, ground(terrain, i, j), fraction) {
+        route_rules.is_by_column(terrain.grid, i, j, point)
+          and point.z - route_rules.margin <= ground(terrain, i, j)
+      }
+    }
+  } by {
+    cell_matches_meters(x, leg.from.x, leg.to.x, i, fraction)
+    cell_matches_meters(y, leg.from.y, leg.to.y, j, fraction)
+    crossings.fractions_match_meters(leg.from.z, leg.to.z, ground(terrain, i, j), fraction)
+  }
+}
+
+pub proof fn exit_has_reached_edge(grid: Grid, leg: Leg, fraction: F64) {
+  require leg.leaves(grid, fraction), 0.0 <= fraction <= 1.0
+  claim route_rules.has_reached_edge(grid, leg, route_rules.point_on(leg, fraction))
+
+  if route_rules.is_on_map(leg) {
+    crossings.fractions_match_meters(leg.from.x, leg.to.x, grid.x.start, fraction)
+    crossings.fractions_match_meters(leg.from.x, leg.to.x, grid.x.end(), fraction)
+    crossings.fractions_match_meters(leg.from.y, leg.to.y, grid.y.start, fraction)
+    crossings.fractions_match_meters(leg.from.y, leg.to.y, grid.y.end(), fraction)
+    crossings.fractions_match_meters(leg.from.z, leg.to.z, grid.z.end(), fraction)
+  }
+}
