@@ -166,3 +166,8 @@ pub spec fn is_reached_by_air(terrain: Terrain, waypoints: [Point], place: Place
         and is_in_air_before(terrain, leg_of(waypoints, place.leg), fraction)
     }
 }
+
+// A route needs two waypoints, and a length that a float can hold.
+pub spec fn is_measurable(waypoints: [Point]) -> Bool {
+  waypoints.size >= 2 and every n in 0..waypoints.size { distance_to(waypoints, n).is_finite() }
+}

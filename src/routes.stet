@@ -41,6 +41,7 @@ pub fn Course.place_at(self, fraction: F64) -> Place {
 }
 
 fn courses_of(waypoints: [Point]) -> List<Course> {
+  claim succeeds == route_rules.is_measurable(waypoints)
   claim if succeeds {
     result.size == waypoints.size - 1 >= 1
       and every n, course in result { course.is_leg_of(waypoints, n) }
@@ -49,6 +50,8 @@ fn courses_of(waypoints: [Point]) -> List<Course> {
   if waypoints.size < 2 { fail Problem.too_few_waypoints }
   start = waypoints[0]
   if not (start.x.is_finite() and start.y.is_finite() and start.z.is_finite()) {
+    prove not leg_of(waypoints, 0).length().is_finite()
+    prove not distance_to(waypoints, 1).is_finite()
     fail Problem.bad_waypoint(0)
   }
 
@@ -56,10 +59,12 @@ fn courses_of(waypoints: [Point]) -> List<Course> {
   for index in 0..waypoints.size - 1 {
     invariant identical(distance, distance_to(waypoints, index)) and courses.size == index
     invariant every n, course in courses { course.is_leg_of(waypoints, n) }
+    invariant every n in 0..=index { distance_to(waypoints, n).is_finite() }
 
     leg = Leg { from: waypoints[index], to: waypoints[index + 1] }
     courses.push(Course { leg, index, distance_before: distance })
     distance += leg.length()
+    prove identical(distance, distance_to(waypoints, index + 1))
     if not distance.is_finite() { fail Problem.bad_waypoint(index + 1) }
   }
 
@@ -108,6 +113,7 @@ pub spec fn Flight.follows(self, terrain: Terrain, waypoints: [Point]) -> Bool {
 }
 
 pub fn fly(terrain: Terrain, waypoints: [Point]) -> Flight {
+  claim succeeds == route_rules.is_measurable(waypoints)
   claim if succeeds { is_right_flag(terrain, waypoints, result.flag) }
   claim if succeeds { result.follows(terrain, waypoints) }
 
@@ -127,6 +133,7 @@ pub fn fly(terrain: Terrain, waypoints: [Point]) -> Flight {
 
 // Flags a route that's flown straight from each waypoint to the next. It needs no winds.
 export fn check_route(terrain: Terrain, waypoints: [Point]) -> Flag fails Problem {
+  claim succeeds == route_rules.is_measurable(waypoints)
   claim if succeeds { is_right_flag(terrain, waypoints, result) }
   claim if succeeds { route_rules.flags_bad_waypoints(terrain, waypoints, result) }
   claim if succeeds { route_rules.flags_first_point(terrain, waypoints, result) }
