@@ -11,6 +11,7 @@ import ./legs { Leg, Point, Visit, during, visits }
 import ./problems { AxisName, Face, Problem }
 import ./route_rules
 import ./routes { Course, Flag, Place }
+import ./survey_rules
 import ./terrains { Terrain }
 
 // The wind at one place, in meters a second.
@@ -45,6 +46,11 @@ export fn survey(terrain: Terrain, u: [F64], v: [F64], w: [F64], waypoints: [Poi
     route_rules.flags_first_point(terrain, waypoints, result.flag)
   }
 
+  claim if succeeds {
+    survey_rules.is_worst(result.samples, result.worst_headwind, sample => sample.headwind)
+      and survey_rules.is_worst(result.samples, result.worst_downdraft, sample => sample.downdraft)
+  }
+
   flow.validate_sizes(terrain.grid, u, v, w)
   field = Field { grid: terrain.grid, u, v, w }
   flight = routes.fly(terrain, waypoints)
@@ -59,9 +65,21 @@ export fn survey(terrain: Terrain, u: [F64], v: [F64], w: [F64], waypoints: [Poi
     }
   }
 
-  worst_headwind = samples.max_by(sample => sample.headwind)
-  worst_downdraft = samples.max_by(sample => sample.downdraft)
+  worst_headwind = worst_of(samples, sample => sample.headwind)
+  worst_downdraft = worst_of(samples, sample => sample.downdraft)
   Survey { flag: flight.flag, worst_headwind, worst_downdraft, samples }
+}
+
+fn worst_of(samples: [Sample], speed: pure fn(Sample) -> F64) -> Sample? {
+  claim survey_rules.is_worst(samples, result, speed)
+
+  at = try samples.find_max_by(speed)
+  prove every sample in samples {
+    speed(sample) <= speed(samples[at]) or speed(sample).is_nan()
+  }
+
+  prove every earlier in samples[..at] { not speed(earlier) >= speed(samples[at]) }
+  samples[at]
 }
 
 // The part of a leg that's in cell (i, j, k).
