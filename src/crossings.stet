@@ -66,6 +66,13 @@ pub proof fn crossing_keeps_to_its_side(from: F64, to: F64, value: F64) {
   prove crossing(from, to, from) == 0.0 and crossing(from, to, to) == 1.0
 }
 
+pub proof fn below_is_at_most(from: F64, to: F64, value: F64, fraction: F64) {
+  require is_finite_move(from, to), not value.is_nan(), 0.0 <= fraction <= 1.0
+  claim if is_below(from, to, value, fraction) { is_at_most(from, to, value, fraction) }
+
+  if from != to { crossing_keeps_to_its_side(from, to, value) }
+}
+
 pub proof fn ends_are_where_they_lie(from: F64, to: F64, low: F64, high: F64) {
   require is_finite_move(from, to)
   claim if low <= from <= high { is_between(from, to, low, high, 0.0) }

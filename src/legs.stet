@@ -57,6 +57,26 @@ pub spec fn is_ordered(all: [Visit]) -> Bool {
   }
 }
 
+// Each visit begins where the one before it ends.
+pub spec fn is_chain(all: [Visit]) -> Bool {
+  every n in 1..all.size { all[n - 1].leaves == all[n].enters }
+}
+
+pub spec fn is_reached(all: [Visit], fraction: F64) -> Bool {
+  all.size > 0 and all[0].enters <= fraction <= all[all.size - 1].leaves
+}
+
+// Returns how far the first n parts of a visit have got.
+pub spec fn start_of(parts: [Visit], whole: Visit, n: Int) -> F64 {
+  if 0 < n <= parts.size { parts[n - 1].leaves } else { whole.enters }
+}
+
+// The parts make up the whole, with no gap.
+pub spec fn tiles(parts: [Visit], whole: Visit) -> Bool {
+  start_of(parts, whole, parts.size) == whole.leaves
+    and every n, part in parts { part.enters == start_of(parts, whole, n) }
+}
+
 pub spec fn touches(axis: Axis, from: F64, to: F64, cell: Int) -> Bool {
   0 <= cell < axis.count
     and axis.edge(cell) <= max(from, to)
@@ -65,6 +85,8 @@ pub spec fn touches(axis: Axis, from: F64, to: F64, cell: Int) -> Bool {
 
 pub spec fn are_visits(all: [Visit], axis: Axis, from: F64, to: F64) -> Bool {
   is_ordered(all)
+    and (from == to or is_chain(all))
+    and (to < from or every visit in all { visit.cell <= all[all.size - 1].cell })
     and every visit in all { visit.is_exact(axis, from, to) }
     and every cell in 0..axis.count {
       if touches(axis, from, to, cell) {
@@ -95,6 +117,10 @@ pub fn visits(axis: Axis, from: F64, to: F64) -> List<Visit> {
     }
   } by {
     visits_keep_order(axis, from, to, found[n], found[m])
+  }
+
+  prove every n in 1..found.size { from == to or found[n - 1].leaves == found[n].enters } by {
+    if from != to { neighbors_meet(axis, from, to, found[n - 1], found[n]) }
   }
 
   found
@@ -161,6 +187,12 @@ pub fn during(all: [Visit], part: Visit) -> List<Visit> {
     }
   }
 
+  claim if is_chain(all)
+      and (part.enters == part.leaves
+        or is_reached(all, part.enters) and is_reached(all, part.leaves)) {
+    tiles(result, part)
+  }
+
   first = all.partition_point(visit => visit.leaves < part.enters)
   end = first + all[first..].partition_point(visit => visit.enters <= part.leaves)
   prove every n in 0..all.size { all[n].overlaps(part) == (first <= n < end) }
@@ -175,6 +207,11 @@ pub fn during(all: [Visit], part: Visit) -> List<Visit> {
 
   prove every n in first..end { cuts[n - first].is_cut_from(all[n], part) }
   prove every n in 0..cuts.size { cuts[n].is_cut_from(all[first + n], part) }
+  prove if is_chain(all) and is_reached(all, part.enters) and is_reached(all, part.leaves) {
+    first < end and all[first].enters <= part.enters and part.leaves <= all[end - 1].leaves
+  }
+
+  prove if is_chain(all) { is_chain(cuts) }
   cuts
 }
 
@@ -183,12 +220,17 @@ pub spec fn Leg.is_over(self, grid: Grid, i: Int, j: Int, fraction: F64) -> Bool
     and is_in_cell(grid.y, @from.y, @to.y, j, fraction)
 }
 
-// The leg doesn't go below the ground of column (i, j) before `entry`, or at all if that's none.
+// If the leg goes below the ground of column (i, j), it doesn't reach that ground before `entry`.
 pub spec fn Leg.spares(self, terrain: Terrain, i: Int, j: Int, entry: F64?) -> Bool {
-  every fraction: F64 {
-    if @is_over(terrain.grid, i, j, fraction)
-        and is_below(@from.z, @to.z, ground(terrain, i, j), fraction) {
-      entry is some(first) and first <= fraction
+  height = ground(terrain, i, j)
+  every at: F64 {
+    every below: F64 {
+      if @is_over(terrain.grid, i, j, at)
+          and is_at_most(@from.z, @to.z, height, at)
+          and @is_over(terrain.grid, i, j, below)
+          and is_below(@from.z, @to.z, height, below) {
+        entry is some(first) and first <= at
+      }
     }
   }
 }
@@ -277,9 +319,14 @@ fn Leg.entry_below(self, height: F64, part: Visit) -> F64? {
       and min(@from.z, @to.z) < height
   }
 
-  claim every fraction: F64 {
-    if part.covers(fraction) and is_below(@from.z, @to.z, height, fraction) {
-      result is some(entry) and entry <= fraction
+  claim every at: F64 {
+    every below: F64 {
+      if part.covers(at)
+          and is_at_most(@from.z, @to.z, height, at)
+          and part.covers(below)
+          and is_below(@from.z, @to.z, height, below) {
+        result is some(entry) and entry <= at
+      }
     }
   }
 

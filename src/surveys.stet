@@ -4,10 +4,10 @@
 // That keeps the solver's balance at every point, and lets no air through the ground. It also makes
 // the wind linear along a straight flight, so its extremes are where the flight enters and leaves
 // each cell. Those are the points that are sampled.
-import ./crossings { is_finite_move }
 import ./flow
 import ./grids { Axis, Grid }
-import ./legs { Leg, Point, Visit, during, visits }
+import ./legs { Leg, Point }
+import ./paths { Stretch, stretches }
 import ./problems { AxisName, Face, Problem }
 import ./route_rules
 import ./routes { Course, Flag, Place }
@@ -80,40 +80,6 @@ fn worst_of(samples: [Sample], speed: pure fn(Sample) -> F64) -> Sample? {
 
   prove every earlier in samples[..at] { not speed(earlier) >= speed(samples[at]) }
   samples[at]
-}
-
-// The part of a leg that's in cell (i, j, k).
-data Stretch { i: Int, j: Int, k: Int, enters: F64, leaves: F64 }
-
-// Returns the cells that a leg crosses before the fraction `end`, in order.
-fn stretches(terrain: Terrain, leg: Leg, end: F64) -> List<Stretch> {
-  proved require leg.is_finite() and 0.0 <= end <= 1.0
-
-  grid = terrain.grid
-  columns = crossed(grid.x, leg.from.x, leg.to.x)
-  rows = crossed(grid.y, leg.from.y, leg.to.y)
-  layers = crossed(grid.z, leg.from.z, leg.to.z)
-
-  var found = List<Stretch>()
-  for x in during(columns, Visit { cell: 0, enters: 0.0, leaves: end }) {
-    for y in during(rows, x) {
-      for z in during(layers, y) {
-        // A leg along the top of the grid may skim a column that has no open cell.
-        if z.enters == z.leaves or z.cell < terrain.floor(x.cell, y.cell) { continue }
-        found.push(Stretch { i: x.cell, j: y.cell, k: z.cell, enters: z.enters, leaves: z.leaves })
-      }
-    }
-  }
-
-  found
-}
-
-// A leg that runs along an edge takes the later cell, since the one below an edge may be blocked.
-fn crossed(axis: Axis, from: F64, to: F64) -> List<Visit> {
-  proved require axis.is_sound() and is_finite_move(from, to)
-
-  all = visits(axis, from, to)
-  if from == to { copy all.last_items(1) } else { all }
 }
 
 // The caller's winds, borrowed.

@@ -19,6 +19,45 @@ proof fn visits_keep_order(axis: Axis, from: F64, to: F64, a: Visit, b: Visit) {
   prove if b.leaves < a.leaves { is_in_cell(axis, from, to, b.cell, a.leaves) }
 }
 
+proof fn neighbors_meet(axis: Axis, from: F64, to: F64, a: Visit, b: Visit) {
+  require axis.is_sound(), is_finite_move(from, to), from != to
+  require a.is_exact(axis, from, to), b.is_exact(axis, from, to)
+  require b.cell == if to < from { a.cell - 1 } else { a.cell + 1 }
+  claim a.leaves == b.enters
+
+  shared = max(a.cell, b.cell)
+  grids.edges_rise(axis, shared - 1, shared)
+  grids.edges_rise(axis, shared, shared + 1)
+  crossings.crossing_keeps_to_its_side(from, to, axis.edge(shared))
+  crossings.crossings_keep_order(from, to, axis.edge(shared - 1), axis.edge(shared))
+  crossings.crossings_keep_order(from, to, axis.edge(shared), axis.edge(shared + 1))
+  level = crossing(from, to, axis.edge(shared))
+  prove a.covers(a.leaves) and b.covers(b.enters)
+  prove a.leaves <= level <= b.enters
+  prove is_in_cell(axis, from, to, a.cell, level) and is_in_cell(axis, from, to, b.cell, level)
+  prove a.covers(level) and b.covers(level)
+}
+
+pub proof fn entry_comes_first(
+  terrain: Terrain,
+  leg: Leg,
+  i: Int,
+  j: Int,
+  entry: F64?,
+  fraction: F64,
+) {
+  require leg.is_finite(), leg.spares(terrain, i, j, entry)
+  claim if leg.is_over(terrain.grid, i, j, fraction)
+      and is_below(leg.from.z, leg.to.z, ground(terrain, i, j), fraction) {
+    entry is some(first) and first <= fraction
+  }
+
+  if leg.is_over(terrain.grid, i, j, fraction) {
+    route_rules.column_has_ground(terrain, i, j)
+    crossings.below_is_at_most(leg.from.z, leg.to.z, ground(terrain, i, j), fraction)
+  }
+}
+
 pub proof fn ends_of_a_spared_leg(terrain: Terrain, leg: Leg) {
   require leg.is_finite()
   require every i in 0..terrain.grid.x.count {
@@ -37,8 +76,8 @@ pub proof fn ends_of_a_spared_leg(terrain: Terrain, leg: Leg) {
   } by {
     crossings.ends_are_where_they_lie(leg.from.x, leg.to.x, x.edge(i), x.edge(i + 1))
     crossings.ends_are_where_they_lie(leg.from.y, leg.to.y, y.edge(j), y.edge(j + 1))
-    prove not (leg.is_over(terrain.grid, i, j, 0.0) and leg.from.z < ground(terrain, i, j))
-    prove not (leg.is_over(terrain.grid, i, j, 1.0) and leg.to.z < ground(terrain, i, j))
+    entry_comes_first(terrain, leg, i, j, none, 0.0)
+    entry_comes_first(terrain, leg, i, j, none, 1.0)
   }
 }
 
@@ -57,12 +96,13 @@ proof fn open_point_is_in_air(terrain: Terrain, leg: Leg, end: F64, fraction: F6
 
   Grid { x, y, z } = terrain.grid
   prove leg.is_inside(terrain.grid, fraction)
-  prove identical(x.edge(0), x.start + 0.0) and x.edge(0) == x.start and y.edge(0) == y.start
+  grids.edges_rise(x, 0, 0)
+  grids.edges_rise(y, 0, 0)
   i = crossings.cell_at(x, leg.from.x, leg.to.x, fraction, x.count)
   j = crossings.cell_at(y, leg.from.y, leg.to.y, fraction, y.count)
   cell_matches_meters(x, leg.from.x, leg.to.x, i, fraction)
   cell_matches_meters(y, leg.from.y, leg.to.y, j, fraction)
-  prove leg.spares(terrain, i, j, end) and leg.is_over(terrain.grid, i, j, fraction)
+  entry_comes_first(terrain, leg, i, j, end, fraction)
   prove is_at_least(leg.from.z, leg.to.z, ground(terrain, i, j), fraction)
   crossings.fractions_match_meters(leg.from.z, leg.to.z, ground(terrain, i, j), fraction)
   crossings.fractions_match_meters(leg.from.z, leg.to.z, z.end(), fraction)
