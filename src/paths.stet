@@ -23,12 +23,14 @@ pub spec fn Stretch.is_on(self, terrain: Terrain, leg: Leg, end: F64) -> Bool {
     and not rules.is_blocked(terrain, @i, @j, @k)
 }
 
+// Returns the fraction that the first n stretches have got to.
+pub spec fn reach(all: [Stretch], n: Int) -> F64 {
+  if 0 < n <= all.size { all[n - 1].leaves } else { 0.0 }
+}
+
 // The stretches go from the start of their leg to the fraction `end`, with no gap.
 pub spec fn leads_to(all: [Stretch], end: F64) -> Bool {
-  every n in 0..=all.size {
-    (if n == 0 { 0.0 } else { all[n - 1].leaves })
-      == if n == all.size { end } else { all[n].enters }
-  }
+  reach(all, all.size) == end and every n, stretch in all { stretch.enters == reach(all, n) }
 }
 
 // Returns the cells that a leg crosses before the fraction `end`, in order.

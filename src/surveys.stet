@@ -4,14 +4,18 @@
 // That keeps the solver's balance at every point, and lets no air through the ground. It also makes
 // the wind linear along a straight flight, so its extremes are where the flight enters and leaves
 // each cell. Those are the points that are sampled.
+part proofs/surveys
+
+import ./crossings
 import ./flow
 import ./grids { Axis, Grid }
 import ./legs { Leg, Point }
 import ./paths { Stretch, stretches }
 import ./problems { AxisName, Face, Problem }
 import ./route_rules
-import ./routes { Course, Flag, Place }
-import ./survey_rules
+import ./routes { Course, Flag, Flight, Place }
+import ./rules
+import ./survey_rules { are_pairs }
 import ./terrains { Terrain }
 
 // The wind at one place, in meters a second.
@@ -46,6 +50,11 @@ export fn survey(terrain: Terrain, u: [F64], v: [F64], w: [F64], waypoints: [Poi
     route_rules.flags_first_point(terrain, waypoints, result.flag)
   }
 
+  claim if succeeds { are_pairs(terrain, waypoints, result.flag, result.samples) }
+  claim if succeeds {
+    survey_rules.reaches_flag(terrain, waypoints, result.flag, result.samples)
+  }
+
   claim if succeeds {
     survey_rules.is_worst(result.samples, result.worst_headwind, sample => sample.headwind)
       and survey_rules.is_worst(result.samples, result.worst_downdraft, sample => sample.downdraft)
@@ -58,11 +67,29 @@ export fn survey(terrain: Terrain, u: [F64], v: [F64], w: [F64], waypoints: [Poi
 
   var samples = List<Sample>()
   for n, course in flight.courses {
+    invariant are_samples_to(terrain, waypoints, flight.flag, samples, flown(flight, waypoints, n))
+
     end = if n + 1 == flight.courses.size { flight.last_fraction } else { 1.0 }
-    for stretch in stretches(terrain, course.leg, end) {
-      samples.push(field.sample(course, stretch, stretch.enters))
-      samples.push(field.sample(course, stretch, stretch.leaves))
+    proof course_is_flown(terrain, waypoints, flight, n, end)
+    path = stretches(terrain, course.leg, end)
+    for m, stretch in path {
+      invariant are_samples_to(
+        terrain,
+        waypoints,
+        flight.flag,
+        samples,
+        distance_at(waypoints, n, paths.reach(path, m)),
+      )
+
+      first = field.sample(course, stretch, stretch.enters)
+      last = field.sample(course, stretch, stretch.leaves)
+      proof stretch_gives_a_pair(terrain, waypoints, flight, n, end, stretch, first, last)
+      proof same_fraction_same_distance(waypoints, n, stretch.enters, paths.reach(path, m))
+      proof pair_extends(terrain, waypoints, flight.flag, samples, first, last)
+      samples.extend([first, last])
     }
+
+    proof same_fraction_same_distance(waypoints, n, end, paths.reach(path, path.size))
   }
 
   worst_headwind = worst_of(samples, sample => sample.headwind)
@@ -86,6 +113,8 @@ fn worst_of(samples: [Sample], speed: pure fn(Sample) -> F64) -> Sample? {
 data Field { grid: Grid, u: [F64], v: [F64], w: [F64] }
 
 fn Field.sample(self, course: Course, stretch: Stretch, fraction: F64) -> Sample {
+  claim if succeeds { identical(result.place, course.place_at(fraction)) }
+
   Stretch { i, j, k, .. } = stretch
   place = course.place_at(fraction)
   at = place.position
