@@ -54,7 +54,7 @@ pub spec fn is_w_sealed(terrain: Terrain, w: [F64]) -> Bool {
   }
 }
 
-spec fn speed_at(speeds: [F64], index: Int) -> F64 { speeds.get(index) else F64.nan() }
+pub spec fn speed_at(speeds: [F64], index: Int) -> F64 { speeds.get(index) else F64.nan() }
 
 pub spec fn outflow(grid: Grid, u: [F64], v: [F64], w: [F64], i: Int, j: Int, k: Int) -> F64 {
   (nx, nz) = (grid.x.count, grid.z.count)

@@ -41,6 +41,12 @@ pub data Survey {
 // its flag. u, v and w are laid out as they are for `adjust`.
 export fn survey(terrain: Terrain, u: [F64], v: [F64], w: [F64], waypoints: [Point]) -> Survey
     fails Problem {
+  // Nothing is refused but a route that can't be measured, or winds that don't fit or aren't
+  // finite.
+  claim if route_rules.is_measurable(waypoints) and survey_rules.are_usable(terrain.grid, u, v, w) {
+    succeeds
+  }
+
   claim if succeeds { routes.is_right_flag(terrain, waypoints, result.flag) }
   claim if succeeds {
     route_rules.flags_bad_waypoints(terrain, waypoints, result.flag)
@@ -50,7 +56,16 @@ export fn survey(terrain: Terrain, u: [F64], v: [F64], w: [F64], waypoints: [Poi
     route_rules.flags_first_point(terrain, waypoints, result.flag)
   }
 
-  claim if succeeds { are_pairs(terrain, waypoints, result.flag, result.samples) }
+  claim if succeeds {
+    are_pairs(
+      terrain,
+      Field { grid: terrain.grid, u, v, w },
+      waypoints,
+      result.flag,
+      result.samples,
+    )
+  }
+
   claim if succeeds {
     survey_rules.reaches_flag(terrain, waypoints, result.flag, result.samples)
   }
@@ -67,7 +82,14 @@ export fn survey(terrain: Terrain, u: [F64], v: [F64], w: [F64], waypoints: [Poi
 
   var samples = List<Sample>()
   for n, course in flight.courses {
-    invariant are_samples_to(terrain, waypoints, flight.flag, samples, flown(flight, waypoints, n))
+    invariant are_samples_to(
+      terrain,
+      field,
+      waypoints,
+      flight.flag,
+      samples,
+      flown(flight, waypoints, n),
+    )
 
     end = if n + 1 == flight.courses.size { flight.last_fraction } else { 1.0 }
     proof course_is_flown(terrain, waypoints, flight, n, end)
@@ -75,6 +97,7 @@ export fn survey(terrain: Terrain, u: [F64], v: [F64], w: [F64], waypoints: [Poi
     for m, stretch in path {
       invariant are_samples_to(
         terrain,
+        field,
         waypoints,
         flight.flag,
         samples,
@@ -83,9 +106,9 @@ export fn survey(terrain: Terrain, u: [F64], v: [F64], w: [F64], waypoints: [Poi
 
       first = field.sample(course, stretch, stretch.enters)
       last = field.sample(course, stretch, stretch.leaves)
-      proof stretch_gives_a_pair(terrain, waypoints, flight, n, end, stretch, first, last)
+      proof stretch_gives_a_pair(terrain, field, waypoints, flight, n, end, stretch, first, last)
       proof same_fraction_same_distance(waypoints, n, stretch.enters, paths.reach(path, m))
-      proof pair_extends(terrain, waypoints, flight.flag, samples, first, last)
+      proof pair_extends(terrain, field, waypoints, flight.flag, samples, first, last)
       samples.extend([first, last])
     }
 
@@ -110,10 +133,12 @@ fn worst_of(samples: [Sample], speed: pure fn(Sample) -> F64) -> Sample? {
 }
 
 // The caller's winds, borrowed.
-data Field { grid: Grid, u: [F64], v: [F64], w: [F64] }
+pub data Field { grid: Grid, u: [F64], v: [F64], w: [F64] }
 
 fn Field.sample(self, course: Course, stretch: Stretch, fraction: F64) -> Sample {
+  claim if survey_rules.are_usable(@grid, @u, @v, @w) { succeeds }
   claim if succeeds { identical(result.place, course.place_at(fraction)) }
+  claim if succeeds { survey_rules.has_winds(self, course.leg, stretch, result) }
 
   Stretch { i, j, k, .. } = stretch
   place = course.place_at(fraction)

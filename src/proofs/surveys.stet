@@ -18,12 +18,13 @@ spec fn flown(flight: Flight, waypoints: [Point], n: Int) -> F64 {
 
 spec fn are_samples_to(
   terrain: Terrain,
+  field: Field,
   waypoints: [Point],
   flag: Flag,
   samples: [Sample],
   distance: F64,
 ) -> Bool {
-  are_pairs(terrain, waypoints, flag, samples)
+  are_pairs(terrain, field, waypoints, flag, samples)
     and (survey_rules.has_skim(terrain, waypoints)
       or survey_rules.is_unbroken(samples) and survey_rules.reach(samples) == distance)
 }
@@ -69,6 +70,7 @@ proof fn course_is_flown(terrain: Terrain, waypoints: [Point], flight: Flight, n
 
 proof fn stretch_gives_a_pair(
   terrain: Terrain,
+  field: Field,
   waypoints: [Point],
   flight: Flight,
   n: Int,
@@ -85,23 +87,26 @@ proof fn stretch_gives_a_pair(
   spec course = flight.courses[n]
 
   require stretch.is_on(terrain, course.leg, end)
+  require survey_rules.has_winds(field, course.leg, stretch, first),
+    survey_rules.has_winds(field, course.leg, stretch, last)
   require identical(first.place, course.place_at(stretch.enters)),
     identical(last.place, course.place_at(stretch.leaves))
 
-  claim survey_rules.is_pair(terrain, waypoints, flight.flag, first, last)
+  claim survey_rules.is_pair(terrain, field, waypoints, flight.flag, first, last)
   claim identical(first.place.distance, distance_at(waypoints, n, stretch.enters))
   claim last.place.distance == distance_at(waypoints, n, stretch.leaves)
 
   prove course.is_leg_of(waypoints, n)
   same_fraction_same_distance(waypoints, n, stretch.leaves, stretch.leaves)
-  place_is_in_cell(terrain, waypoints, course, stretch, stretch.enters, first)
-  place_is_in_cell(terrain, waypoints, course, stretch, stretch.leaves, last)
+  place_is_in_cell(terrain, field, waypoints, course, stretch, stretch.enters, first)
+  place_is_in_cell(terrain, field, waypoints, course, stretch, stretch.leaves, last)
   prove survey_rules.is_no_later(waypoints, n, stretch.leaves, flight.flag)
-  prove survey_rules.is_pair_for(stretch, terrain, waypoints, flight.flag, first, last)
+  prove survey_rules.is_pair_for(stretch, terrain, field, waypoints, flight.flag, first, last)
 }
 
 proof fn place_is_in_cell(
   terrain: Terrain,
+  field: Field,
   waypoints: [Point],
   course: Course,
   stretch: Stretch,
@@ -114,9 +119,10 @@ proof fn place_is_in_cell(
     identical(sample.place, course.place_at(fraction))
   require course.leg.is_over(grid, stretch.i, stretch.j, fraction),
     crossings.is_in_cell(grid.z, from.z, to.z, stretch.k, fraction)
+  require survey_rules.has_winds(field, course.leg, stretch, sample)
   require not rules.is_blocked(terrain, stretch.i, stretch.j, stretch.k)
 
-  claim survey_rules.is_sample(terrain, waypoints, stretch, fraction, sample)
+  claim survey_rules.is_sample(terrain, field, waypoints, stretch, fraction, sample)
 
   if route_rules.is_on_map(course.leg) {
     legs.cell_matches_meters(grid.x, from.x, to.x, stretch.i, fraction)
@@ -127,15 +133,16 @@ proof fn place_is_in_cell(
 
 proof fn pair_extends(
   terrain: Terrain,
+  field: Field,
   waypoints: [Point],
   flag: Flag,
   samples: [Sample],
   first: Sample,
   last: Sample,
 ) {
-  require are_pairs(terrain, waypoints, flag, samples),
-    survey_rules.is_pair(terrain, waypoints, flag, first, last)
-  claim are_pairs(terrain, waypoints, flag, samples + [first, last])
+  require are_pairs(terrain, field, waypoints, flag, samples),
+    survey_rules.is_pair(terrain, field, waypoints, flag, first, last)
+  claim are_pairs(terrain, field, waypoints, flag, samples + [first, last])
   claim if survey_rules.is_unbroken(samples)
       and survey_rules.reach(samples) == first.place.distance {
     survey_rules.is_unbroken(samples + [first, last])
