@@ -1,6 +1,7 @@
 import random
+import ./src/grids { Grid }
 import ./src/plain_flow { Air, end_to_end, largest_difference }
-import ./src/samples { grid_of, heights_of, random_winds, steady_winds, terrain_of }
+import ./src/samples { grid_of, heights_of, map_grid, random_winds, steady_winds, terrain_of }
 
 fn adjust_winds(terrain: Terrain, edit winds: Winds, tolerance: F64, max_cycles: Int) -> Progress {
   adjust(terrain, edit winds.u, edit winds.v, edit winds.w, tolerance, max_cycles)
@@ -62,6 +63,33 @@ test "a level wind over flat ground is left exactly as it is" {
   expect winds == steady_winds(terrain.grid, 8.1, -2.7, 0.0)
 }
 
+test "winds that already meet the tolerance aren't changed again" {
+  var rng = random.new(1)
+  var winds = random_winds(mesa().grid, edit rng)
+  first = adjust_winds(mesa(), edit winds, 1e-4, 200)
+  before = copy winds
+  expect adjust_winds(mesa(), edit winds, first.imbalance, 200) == Progress { ..first, cycles: 0 }
+  expect winds == before
+}
+
+test "the winds don't depend on where the grid's corner is" (seed: u32) {
+  var rng = random.new(seed)
+  Grid { x, y, z } = map_grid
+  at_origin = grid_of((x.count, y.count, z.count), (x.step, y.step, z.step))
+  heights = heights_of(at_origin, (_, _) => (F64(rng.below(z.count + 1)) + 0.5) * z.step)
+
+  var winds = random_winds(map_grid, edit rng)
+  var expected = copy winds
+  _ = adjust_winds(Terrain.new(at_origin, heights), edit expected, 1e-9, 200)
+  _ = adjust_winds(
+    Terrain.new(map_grid, heights.map(height => z.start + height)),
+    edit winds,
+    1e-9,
+    200,
+  )
+  expect winds == expected
+}
+
 test "a grid that's all rock is left with no wind" {
   terrain = terrain_of(grid_of((2, 3, 2), (30.0, 20.0, 10.0)), (_, _) => 500.0)
   var winds = steady_winds(terrain.grid, 8.0, 3.0, 1.0)
@@ -87,6 +115,15 @@ test "a tolerance that floats can't meet fails, even with no end of cycles" {
   expect adjust_winds(mesa(), edit winds, each(0.0, 1e-30), Int.max_value()) fails :not_balanced(_)
   expect winds == guess
   expect adjust_winds(mesa(), edit winds, 1e-14, 1000) succeeds
+}
+
+test "the solver stops when rounding swallows its whole correction" {
+  // Nearly all of the correction falls on u, which is too large to take it.
+  terrain = terrain_of(grid_of((1, 1, 1), (1.0, 1e12, 1e12)), (_, _) => 0.0)
+  var winds = steady_winds(terrain.grid, 1e17, 0.0, 1.0)
+  expect adjust_winds(terrain, edit winds, 1e-13, 200) fails :not_balanced(left)
+    and left.cycles <= 2
+    and left.imbalance == 1e-12
 }
 
 test "winds of any size are balanced, unless their imbalance overflows" {

@@ -23,6 +23,9 @@ test "an axis without finite, rising edges is refused by name" {
     Axis { ..layers, step: 1e308 },
     Axis { ..layers, start: 1e300 },
     Axis { ..layers, start: -F64.infinity() },
+    // Rounding takes the width of only the first cell, or only the last.
+    Axis { start: -F64((1 << 53) + 2), step: 0.9, count: 100 },
+    Axis { start: F64((1 << 53) - 50), step: 0.9, count: 100 },
   )
 
   expect Grid { x: bad, y: layers, z: layers }.validate() fails :bad_axis(:x)
