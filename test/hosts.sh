@@ -15,4 +15,5 @@ diff hosts/c/planner.expected dist/planner.txt
 
 compile checks
 dist/checks 37 23 9
+dist/checks 128 96 32
 dist/checks 301 255 64

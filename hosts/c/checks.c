@@ -1,5 +1,6 @@
 // Checks the built library from C, on rough hills. Usage: checks NX NY NZ
 #include <math.h>
+#include <pthread.h>
 #include <stdio.h>
 #include <stdlib.h>
 #include <string.h>
@@ -95,6 +96,42 @@ static void check_one_thread_agrees(const wind_Terrain *terrain, Winds adjusted)
   free(winds.u.data);
 }
 
+typedef struct {
+  const wind_Terrain *terrain;
+  Winds winds;
+} Job;
+
+// Each number gives a different forecast.
+static Job make_job(const wind_Terrain *terrain, int number) {
+  Job job = {terrain, first_guess()};
+  for (size_t at = 0; at < job.winds.v.size; at++) job.winds.v.data[at] -= 4 * number;
+  return job;
+}
+
+static void *run_job(void *argument) {
+  Job *job = argument;
+  EXPECT(adjust(job->terrain, job->winds, 100).kind == wind_ProgressOrProblem_ok);
+  return NULL;
+}
+
+// Forecasts that share a terrain at the same time get the winds that each would get alone.
+static void check_callers_share_a_terrain(const wind_Terrain *terrain) {
+  enum { CALLERS = 4 };
+  Job jobs[CALLERS];
+  pthread_t threads[CALLERS];
+  for (int n = 0; n < CALLERS; n++) jobs[n] = make_job(terrain, n);
+  for (int n = 0; n < CALLERS; n++) EXPECT(pthread_create(&threads[n], NULL, run_job, &jobs[n]) == 0);
+  for (int n = 0; n < CALLERS; n++) EXPECT(pthread_join(threads[n], NULL) == 0);
+
+  for (int n = 0; n < CALLERS; n++) {
+    Job alone = make_job(terrain, n);
+    run_job(&alone);
+    EXPECT(are_same(jobs[n].winds, alone.winds));
+    free(alone.winds.u.data);
+    free(jobs[n].winds.u.data);
+  }
+}
+
 // Crosses the whole grid a thousand times above the hills, and then dives into them.
 static void check_long_route(const wind_Terrain *terrain, Winds winds) {
   enum { CROSSINGS = 1000 };
@@ -146,6 +183,8 @@ int main(int argc, char **argv) {
   printf("A thousand crossings took %.2f s\n", now() - start);
 
   check_failures_change_nothing(&made.ok);
+  // Each caller needs its own memory, so the largest grid is left out.
+  if (nx * ny * nz <= 1000000) check_callers_share_a_terrain(&made.ok);
   check_one_thread_agrees(&made.ok, winds);
 
   wind_drop_Terrain(&made.ok);
