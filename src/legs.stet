@@ -140,12 +140,7 @@ fn touched_cells(axis: Axis, from: F64, to: F64) -> (Int, Int) {
 
   // Rounding can put several edges in one place, and every cell between them is touched.
   var first = axis.cells_before(low)
-  while first > 0 and axis.edge(first) == low {
-    invariant 0 <= first <= axis.count and (first == 0 or axis.edge(first) <= low)
-    invariant first == axis.count or low <= axis.edge(first + 1)
-
-    first -= 1
-  }
+  while first > 0 and axis.edge(first) == low { first -= 1 }
 
   (first, min(axis.cells_before(high), axis.count - 1) + 1)
 }
@@ -195,7 +190,6 @@ pub fn during(all: [Visit], part: Visit) -> List<Visit> {
 
   first = all.partition_point(visit => visit.leaves < part.enters)
   end = first + all[first..].partition_point(visit => visit.enters <= part.leaves)
-  prove every n in 0..all.size { all[n].overlaps(part) == (first <= n < end) }
 
   cuts = all[first..end].map(visit => {
     Visit {
@@ -205,8 +199,6 @@ pub fn during(all: [Visit], part: Visit) -> List<Visit> {
     }
   })
 
-  prove every n in first..end { cuts[n - first].is_cut_from(all[n], part) }
-  prove every n in 0..cuts.size { cuts[n].is_cut_from(all[first + n], part) }
   prove if is_chain(all) and is_reached(all, part.enters) and is_reached(all, part.leaves) {
     first < end and all[first].enters <= part.enters and part.leaves <= all[end - 1].leaves
   }

@@ -47,11 +47,9 @@ pub fn stretches(terrain: Terrain, leg: Leg, end: F64) -> List<Stretch> {
   flown = Visit { cell: 0, enters: 0.0, leaves: end }
   prove end == 0.0 or leg.is_inside(grid, 0.0) and leg.is_inside(grid, end)
   xs = during(columns, flown)
-  prove tiles(xs, flown)
 
   var found = List<Stretch>()
   for a, x in xs {
-    invariant every stretch in found { stretch.is_on(terrain, leg, end) }
     invariant may_skim_rock(terrain, leg) or leads_to(found, legs.start_of(xs, flown, a))
 
     prove 0.0 <= x.enters <= x.leaves <= end
@@ -59,9 +57,7 @@ pub fn stretches(terrain: Terrain, leg: Leg, end: F64) -> List<Stretch> {
       and is_in_cell(grid.x, leg.from.x, leg.to.x, x.cell, x.leaves)
     prove end == 0.0 or leg.is_inside(grid, x.enters) and leg.is_inside(grid, x.leaves)
     ys = during(rows, x)
-    prove tiles(ys, x)
     for b, y in ys {
-      invariant every stretch in found { stretch.is_on(terrain, leg, end) }
       invariant may_skim_rock(terrain, leg) or leads_to(found, legs.start_of(ys, x, b))
 
       prove x.enters <= y.enters <= y.leaves <= x.leaves
@@ -101,7 +97,6 @@ fn add_layers(
   zs = during(layers, row)
   prove tiles(zs, row)
   for n, z in zs {
-    invariant every stretch in found { stretch.is_on(terrain, leg, end) }
     invariant may_skim_rock(terrain, leg) or leads_to(found, legs.start_of(zs, row, n))
 
     prove row.enters <= z.enters <= z.leaves <= row.leaves and z.enters == legs.start_of(zs, row, n)
@@ -111,7 +106,6 @@ fn add_layers(
     prove leg.is_over(terrain.grid, i, j, z.enters) and leg.is_over(terrain.grid, i, j, z.leaves)
     prove is_in_cell(terrain.grid.z, leg.from.z, leg.to.z, z.cell, z.enters)
       and is_in_cell(terrain.grid.z, leg.from.z, leg.to.z, z.cell, z.leaves)
-    prove is_last_choice(terrain.grid.z, leg.from.z, leg.to.z, z.cell)
 
     // A leg along the top of the grid may skim a column that has no open cell.
     if z.cell < terrain.floor(i, j) {
@@ -119,7 +113,6 @@ fn add_layers(
       continue
     }
 
-    prove stretch.is_on(terrain, leg, end)
     found.push(stretch)
   }
 }

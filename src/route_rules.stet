@@ -11,12 +11,6 @@ pub spec fn ground(terrain: Terrain, i: Int, j: Int) -> F64 {
   terrain.heights.get(j * terrain.grid.x.count + i) else F64.nan()
 }
 
-pub proof fn column_has_ground(terrain: Terrain, i: Int, j: Int) {
-  require 0 <= i < terrain.grid.x.count, 0 <= j < terrain.grid.y.count
-  claim 0 <= j * terrain.grid.x.count + i < terrain.heights.size
-  claim ground(terrain, i, j).is_finite() and ground(terrain, i, j) >= terrain.grid.z.start
-}
-
 pub spec fn is_within(grid: Grid, point: Point) -> Bool {
   grid.x.start <= point.x <= edge(grid.x, grid.x.count)
     and grid.y.start <= point.y <= edge(grid.y, grid.y.count)

@@ -58,7 +58,6 @@ fn courses_of(waypoints: [Point]) -> List<Course> {
   var courses = List<Course>(), distance = 0.0
   for index in 0..waypoints.size - 1 {
     invariant identical(distance, distance_to(waypoints, index)) and courses.size == index
-    invariant every n, course in courses { course.is_leg_of(waypoints, n) }
     invariant every n in 0..=index { distance_to(waypoints, n).is_finite() }
 
     leg = Leg { from: waypoints[index], to: waypoints[index + 1] }
@@ -120,7 +119,6 @@ pub fn fly(terrain: Terrain, waypoints: [Point]) -> Flight {
   courses = courses_of(waypoints)
   for n, course in courses {
     invariant every earlier in 0..n { is_clear_leg(terrain, waypoints, earlier) }
-    invariant every earlier in 0..n { courses[earlier].leg.is_open_until(terrain, 1.0) }
 
     (flag, last_fraction) = course.check(terrain)
     if flag is not :clear {

@@ -123,13 +123,7 @@ export fn survey(terrain: Terrain, u: [F64], v: [F64], w: [F64], waypoints: [Poi
 fn worst_of(samples: [Sample], speed: pure fn(Sample) -> F64) -> Sample? {
   claim survey_rules.is_worst(samples, result, speed)
 
-  at = try samples.find_max_by(speed)
-  prove every sample in samples {
-    speed(sample) <= speed(samples[at]) or speed(sample).is_nan()
-  }
-
-  prove every earlier in samples[..at] { not speed(earlier) >= speed(samples[at]) }
-  samples[at]
+  samples.max_by(speed)
 }
 
 // The caller's winds, borrowed.

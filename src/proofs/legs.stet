@@ -14,9 +14,6 @@ proof fn visits_keep_order(axis: Axis, from: F64, to: F64, a: Visit, b: Visit) {
   grids.edges_rise(axis, low + 1, high + 1)
   crossings.crossings_keep_order(from, to, axis.edge(low), axis.edge(high))
   crossings.crossings_keep_order(from, to, axis.edge(low + 1), axis.edge(high + 1))
-  prove a.covers(a.leaves) and b.covers(b.enters)
-  prove if b.enters < a.enters { is_in_cell(axis, from, to, a.cell, b.enters) }
-  prove if b.leaves < a.leaves { is_in_cell(axis, from, to, b.cell, a.leaves) }
 }
 
 proof fn neighbors_meet(axis: Axis, from: F64, to: F64, a: Visit, b: Visit) {
@@ -26,16 +23,7 @@ proof fn neighbors_meet(axis: Axis, from: F64, to: F64, a: Visit, b: Visit) {
   claim a.leaves == b.enters
 
   shared = max(a.cell, b.cell)
-  grids.edges_rise(axis, shared - 1, shared)
-  grids.edges_rise(axis, shared, shared + 1)
   crossings.crossing_keeps_to_its_side(from, to, axis.edge(shared))
-  crossings.crossings_keep_order(from, to, axis.edge(shared - 1), axis.edge(shared))
-  crossings.crossings_keep_order(from, to, axis.edge(shared), axis.edge(shared + 1))
-  level = crossing(from, to, axis.edge(shared))
-  prove a.covers(a.leaves) and b.covers(b.enters)
-  prove a.leaves <= level <= b.enters
-  prove is_in_cell(axis, from, to, a.cell, level) and is_in_cell(axis, from, to, b.cell, level)
-  prove a.covers(level) and b.covers(level)
 }
 
 pub proof fn entry_comes_first(
@@ -53,7 +41,6 @@ pub proof fn entry_comes_first(
   }
 
   if leg.is_over(terrain.grid, i, j, fraction) {
-    route_rules.column_has_ground(terrain, i, j)
     crossings.below_is_at_most(leg.from.z, leg.to.z, ground(terrain, i, j), fraction)
   }
 }
@@ -103,10 +90,8 @@ proof fn open_point_is_in_air(terrain: Terrain, leg: Leg, end: F64, fraction: F6
   cell_matches_meters(x, leg.from.x, leg.to.x, i, fraction)
   cell_matches_meters(y, leg.from.y, leg.to.y, j, fraction)
   entry_comes_first(terrain, leg, i, j, end, fraction)
-  prove is_at_least(leg.from.z, leg.to.z, ground(terrain, i, j), fraction)
   crossings.fractions_match_meters(leg.from.z, leg.to.z, ground(terrain, i, j), fraction)
   crossings.fractions_match_meters(leg.from.z, leg.to.z, z.end(), fraction)
-  prove route_rules.is_by_column(terrain.grid, i, j, route_rules.point_on(leg, fraction))
 }
 
 pub proof fn open_leg_is_in_air(terrain: Terrain, leg: Leg, end: F64) {
@@ -141,7 +126,6 @@ pub proof fn hit_has_reached_ground(terrain: Terrain, leg: Leg, fraction: F64) {
     }
   } by {
     cell_matches_meters(x, leg.from.x, leg.to.x, i, fraction)
-    cell_matches_meters(y, leg.from.y, leg.to.y, j, fraction)
     crossings.fractions_match_meters(leg.from.z, leg.to.z, ground(terrain, i, j), fraction)
   }
 }

@@ -20,11 +20,8 @@ proof fn last_visit_is_last_choice(all: [Visit], axis: Axis, from: F64, to: F64)
 
   claim is_last_choice(axis, from, to, last.cell) and last.covers(0.0) and last.covers(1.0)
 
-  prove last.covers(last.enters)
-  prove is_in_cell(axis, from, to, last.cell, 0.0) and is_in_cell(axis, from, to, last.cell, 1.0)
   if not is_last_choice(axis, from, to, last.cell) {
     grids.edges_rise(axis, last.cell + 1, last.cell + 2)
-    prove legs.touches(axis, from, to, last.cell + 1)
   }
 }
 
@@ -46,19 +43,12 @@ proof fn part_is_above_ground(
   claim is_at_least(leg.from.z, leg.to.z, height, enters)
     and is_at_least(leg.from.z, leg.to.z, height, leaves)
 
-  route_rules.column_has_ground(terrain, i, j)
   legs.entry_comes_first(terrain, leg, i, j, end, enters)
-  if leg.from.z != leg.to.z {
-    crossings.crossing_keeps_to_its_side(leg.from.z, leg.to.z, height)
-  }
 
-  prove is_at_least(leg.from.z, leg.to.z, height, enters)
   if not is_at_least(leg.from.z, leg.to.z, height, leaves) {
     level = crossings.crossing(leg.from.z, leg.to.z, height)
-    prove enters <= level < leaves
     prove leg.is_over(terrain.grid, i, j, level)
       and crossings.is_at_most(leg.from.z, leg.to.z, height, level)
-    prove crossings.is_below(leg.from.z, leg.to.z, height, leaves)
   }
 }
 
@@ -80,13 +70,7 @@ proof fn part_is_in_layers(
     and is_between(leg.from.z, leg.to.z, z.start, z.end(), leaves)
 
   part_is_above_ground(terrain, leg, end, i, j, enters, leaves)
-  prove leg.is_inside(terrain.grid, enters) and leg.is_inside(terrain.grid, leaves)
-  route_rules.column_has_ground(terrain, i, j)
   crossings.crossings_keep_order(leg.from.z, leg.to.z, z.start, ground(terrain, i, j))
-  if leg.from.z != leg.to.z {
-    crossings.crossing_keeps_to_its_side(leg.from.z, leg.to.z, z.start)
-    crossings.crossing_keeps_to_its_side(leg.from.z, leg.to.z, ground(terrain, i, j))
-  }
 }
 
 proof fn only_a_skim_is_blocked(terrain: Terrain, leg: Leg, end: F64, stretch: Stretch) {
@@ -102,16 +86,11 @@ proof fn only_a_skim_is_blocked(terrain: Terrain, leg: Leg, end: F64, stretch: S
   claim may_skim_rock(terrain, leg)
 
   part_is_above_ground(terrain, leg, end, i, j, enters, leaves)
-  route_rules.column_has_ground(terrain, i, j)
   floor = terrain.floors[j * terrain.grid.x.count + i]
   height = ground(terrain, i, j)
   grids.edges_rise(z, k + 1, floor)
-  prove z.edge(k + 1) <= height
   crossings.crossings_keep_order(leg.from.z, leg.to.z, z.edge(k + 1), height)
   if leg.from.z != leg.to.z {
     crossings.crossing_keeps_to_its_side(leg.from.z, leg.to.z, z.edge(k + 1))
-    crossings.crossing_keeps_to_its_side(leg.from.z, leg.to.z, height)
   }
-
-  prove leg.from.z == leg.to.z == z.end() == height
 }

@@ -30,7 +30,6 @@ pub proof fn flight_keeps_the_rules(terrain: Terrain, waypoints: [Point], flight
   claim route_rules.flags_first_point(terrain, waypoints, flight.flag)
 
   last = flight.courses.size - 1
-  prove flight.courses[last].is_leg_of(waypoints, last)
   right_flag_flags_bad_waypoints(terrain, waypoints, flight.flag)
   prove every n in 0..last {
     route_rules.is_in_air_before(terrain, leg_of(waypoints, n), 1.0)
@@ -39,7 +38,6 @@ pub proof fn flight_keeps_the_rules(terrain: Terrain, waypoints: [Point], flight
   }
 
   leg = flight.courses[last].leg
-  legs.open_leg_is_in_air(terrain, leg, flight.last_fraction)
   if flight.flag is :enters_terrain(_) {
     legs.hit_has_reached_ground(terrain, leg, flight.last_fraction)
   }

@@ -33,9 +33,6 @@ proof fn share_of_a_length(before: F64, length: F64, a: F64, b: F64) {
   require (before + length).is_finite()
   claim before + 0.0 * length == before and before + 1.0 * length == before + length
   claim if 0.0 <= a <= 1.0 and a == b { before + a * length == before + b * length }
-
-  prove before.is_finite() and length.is_finite()
-  prove if 0.0 <= a <= 1.0 and a == b { (a * length).is_finite() and a * length == b * length }
 }
 
 proof fn same_fraction_same_distance(waypoints: [Point], n: Int, a: F64, b: F64) {
@@ -62,8 +59,6 @@ proof fn course_is_flown(terrain: Terrain, waypoints: [Point], flight: Flight, n
     and flight.courses[n].leg.is_open_until(terrain, end)
   claim distance_at(waypoints, n, 0.0) == flown(flight, waypoints, n)
   claim distance_at(waypoints, n, end) == flown(flight, waypoints, n + 1)
-
-  prove flight.courses[n].is_leg_of(waypoints, n)
 
   same_fraction_same_distance(waypoints, n, end, end)
 }
@@ -99,9 +94,7 @@ proof fn stretch_gives_a_pair(
   prove course.is_leg_of(waypoints, n)
   same_fraction_same_distance(waypoints, n, stretch.leaves, stretch.leaves)
   place_is_in_cell(terrain, field, waypoints, course, stretch, stretch.enters, first)
-  place_is_in_cell(terrain, field, waypoints, course, stretch, stretch.leaves, last)
   prove survey_rules.is_no_later(waypoints, n, stretch.leaves, flight.flag)
-  prove survey_rules.is_pair_for(stretch, terrain, field, waypoints, flight.flag, first, last)
 }
 
 proof fn place_is_in_cell(
@@ -126,8 +119,6 @@ proof fn place_is_in_cell(
 
   if route_rules.is_on_map(course.leg) {
     legs.cell_matches_meters(grid.x, from.x, to.x, stretch.i, fraction)
-    legs.cell_matches_meters(grid.y, from.y, to.y, stretch.j, fraction)
-    legs.cell_matches_meters(grid.z, from.z, to.z, stretch.k, fraction)
   }
 }
 
