@@ -3,11 +3,12 @@ part proofs/paths
 
 import ./crossings { is_at_least, is_between, is_finite_move, is_in_cell }
 import ./grids { Axis }
-import ./legs { Leg, Visit, during, is_chain, is_ordered, is_reached, tiles, visits }
+import ./legs { Leg }
 import ./route_rules { ground }
 import ./rules
 import ./survey_rules { may_skim_rock }
 import ./terrains { Terrain }
+import ./visiting { Visit, during, is_chain, is_ordered, is_reached, start_of, tiles, visits }
 
 // The part of a leg that's in cell (i, j, k).
 pub data Stretch { i: Int, j: Int, k: Int, enters: F64, leaves: F64 }
@@ -50,7 +51,7 @@ pub fn stretches(terrain: Terrain, leg: Leg, end: F64) -> List<Stretch> {
 
   var found = List<Stretch>()
   for a, x in xs {
-    invariant may_skim_rock(terrain, leg) or leads_to(found, legs.start_of(xs, flown, a))
+    invariant may_skim_rock(terrain, leg) or leads_to(found, start_of(xs, flown, a))
 
     prove 0.0 <= x.enters <= x.leaves <= end
     prove is_in_cell(grid.x, leg.from.x, leg.to.x, x.cell, x.enters)
@@ -58,7 +59,7 @@ pub fn stretches(terrain: Terrain, leg: Leg, end: F64) -> List<Stretch> {
     prove end == 0.0 or leg.is_inside(grid, x.enters) and leg.is_inside(grid, x.leaves)
     ys = during(rows, x)
     for b, y in ys {
-      invariant may_skim_rock(terrain, leg) or leads_to(found, legs.start_of(ys, x, b))
+      invariant may_skim_rock(terrain, leg) or leads_to(found, start_of(ys, x, b))
 
       prove x.enters <= y.enters <= y.leaves <= x.leaves
       prove leg.is_over(grid, x.cell, y.cell, y.enters)
@@ -97,9 +98,9 @@ fn add_layers(
   zs = during(layers, row)
   prove tiles(zs, row)
   for n, z in zs {
-    invariant may_skim_rock(terrain, leg) or leads_to(found, legs.start_of(zs, row, n))
+    invariant may_skim_rock(terrain, leg) or leads_to(found, start_of(zs, row, n))
 
-    prove row.enters <= z.enters <= z.leaves <= row.leaves and z.enters == legs.start_of(zs, row, n)
+    prove row.enters <= z.enters <= z.leaves <= row.leaves and z.enters == start_of(zs, row, n)
     if z.enters == z.leaves { continue }
 
     stretch = Stretch { i, j, k: z.cell, enters: z.enters, leaves: z.leaves }
@@ -117,10 +118,12 @@ fn add_layers(
   }
 }
 
+// A coordinate that stays on an edge is given the later cell, if there is one.
 spec fn is_last_choice(axis: Axis, from: F64, to: F64, cell: Int) -> Bool {
   from != to or cell == axis.count - 1 or from < axis.edge(cell + 1)
 }
 
+// The visits follow one another, and cover all of the leg that's within the axis.
 spec fn are_crossed(all: [Visit], axis: Axis, from: F64, to: F64) -> Bool {
   is_ordered(all)
     and is_chain(all)

@@ -141,7 +141,8 @@ export fn check_route(terrain: Terrain, waypoints: [Point]) -> Flag fails Proble
   flight.flag
 }
 
-// A flag is on the first leg that enters terrain or leaves the grid, if there is one.
+// A flag is on the first leg in which the code finds terrain or an exit, if there is one. The rules
+// in route_rules say that it finds the right ones.
 pub spec fn is_right_flag(terrain: Terrain, waypoints: [Point], flag: Flag) -> Bool {
   match flag {
     :clear => every n in 0..waypoints.size - 1 { is_clear_leg(terrain, waypoints, n) }

@@ -1,31 +1,6 @@
 // Lemmas about legs.
 part of legs
 
-proof fn visits_keep_order(axis: Axis, from: F64, to: F64, a: Visit, b: Visit) {
-  require axis.is_sound(),
-    is_finite_move(from, to),
-    a.is_exact(axis, from, to),
-    b.is_exact(axis, from, to)
-  require if to < from { a.cell >= b.cell } else { a.cell <= b.cell }
-  claim a.enters <= b.enters and a.leaves <= b.leaves
-
-  (low, high) = (min(a.cell, b.cell), max(a.cell, b.cell))
-  grids.edges_rise(axis, low, high)
-  grids.edges_rise(axis, low + 1, high + 1)
-  crossings.crossings_keep_order(from, to, axis.edge(low), axis.edge(high))
-  crossings.crossings_keep_order(from, to, axis.edge(low + 1), axis.edge(high + 1))
-}
-
-proof fn neighbors_meet(axis: Axis, from: F64, to: F64, a: Visit, b: Visit) {
-  require axis.is_sound(), is_finite_move(from, to), from != to
-  require a.is_exact(axis, from, to), b.is_exact(axis, from, to)
-  require b.cell == if to < from { a.cell - 1 } else { a.cell + 1 }
-  claim a.leaves == b.enters
-
-  shared = max(a.cell, b.cell)
-  crossings.crossing_keeps_to_its_side(from, to, axis.edge(shared))
-}
-
 pub proof fn entry_comes_first(
   terrain: Terrain,
   leg: Leg,

@@ -2,18 +2,18 @@
 part of paths
 
 proof fn visits_reach(all: [Visit], axis: Axis, from: F64, to: F64, fraction: F64) {
-  require axis.is_sound(), is_finite_move(from, to), legs.are_visits(all, axis, from, to)
+  require axis.is_sound(), is_finite_move(from, to), visiting.are_visits(all, axis, from, to)
   require is_between(from, to, axis.start, axis.end(), fraction)
   claim is_reached(all, fraction)
 
   grids.edges_rise(axis, 0, 0)
   cell = crossings.cell_at(axis, from, to, fraction, axis.count)
-  prove legs.touches(axis, from, to, cell)
+  prove visiting.touches(axis, from, to, cell)
   prove any visit in all { visit.cell == cell and visit.covers(fraction) }
 }
 
 proof fn last_visit_is_last_choice(all: [Visit], axis: Axis, from: F64, to: F64) {
-  require axis.is_sound(), is_finite_move(from, to), legs.are_visits(all, axis, from, to)
+  require axis.is_sound(), is_finite_move(from, to), visiting.are_visits(all, axis, from, to)
   require from == to, all.size > 0
 
   spec last = all[all.size - 1]
