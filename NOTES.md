@@ -23,6 +23,8 @@
 5. No headwind or downdraft on the way to that point is missed.
 
 ## Other rules
+- An axis is refused if its step is so small that rounding leaves its first or last cell with no
+  width. A cell between them may have none, and a route that touches it touches both its neighbors.
 - A first guess may hold anything on a ground face, even NaN, since it becomes zero.
 - A tolerance that floats can't meet fails as soon as the solver stops gaining, without using up
   the cycles. A failure reports the cycles and the imbalance that was left.

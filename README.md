@@ -67,27 +67,52 @@ more if the cells are also much taller than they're wide.
 
 ## What's proved, and what's only tested
 
-Proved, for every call that returns:
-- After `wind_adjust` succeeds, the wind is exactly zero on every face of a blocked cell and on the
-  bottom of the grid. The ground reaches the top of each column's last blocked cell, and doesn't
-  reach the top of its first open one.
-- When `wind_adjust` fails, the caller's winds are unchanged.
-- A route with a waypoint beyond the sides or the top of the grid is never reported clear.
-- A route's flag is on the first leg in which terrain or an exit was found, and it's clear only if
-  none was. Finding them, and the point along the leg, is only tested.
+The proofs are about the floats that the library really uses, and cover every call that returns.
+
+Proved of `wind_adjust`:
+- After it succeeds, the wind is exactly zero on every face of a blocked cell and on the bottom of
+  the grid. The ground reaches the top of each column's last blocked cell, and doesn't reach the top
+  of its first open one.
+- When it fails, the caller's winds are unchanged.
+
+Proved of a route's flag, from `wind_check_route` or `wind_survey`:
+- A route with a waypoint under the ground, or beyond the sides or the top of the grid, is never
+  clear. It's flagged no later than the leg that reaches that waypoint.
+- A flag's position and distance are those of one point on the leg that it names.
+- Every point before the flag, or on a clear route, is in the grid's air. †
+- A flag that says terrain is at or below the ground of a column, and its leg goes lower than that
+  ground. One that says the route leaves the grid is at or beyond a side or the top, and its leg
+  goes beyond that. †
+- A route is only refused if it has fewer than two waypoints, or its length isn't finite. A survey
+  can also be refused for winds that are the wrong size or aren't finite, and for nothing else.
+
+Proved of `wind_survey`'s samples:
+- They come in pairs on the route, and none is past the flag.
+- Each pair has the winds of one open cell, blended for its two points. Both are in that cell. †
+- The first pair begins at the start of the route, each other one where the one before it ends, and
+  the last ends at the flag, or at the end of a clear route. This leaves out a route with a leg that
+  runs exactly along the top of the grid, if some column's ground is exactly that high too.
+- The worst headwind and downdraft are samples, and no sample has a larger one.
+
+† This is to within a micrometer along each axis, for a leg whose coordinates are within 100,000 km
+of zero. Closer than that, a graze may be judged either way.
 
 Checked on every call:
 - The imbalance meets the tolerance in every open cell before the winds are replaced. It's proved
   that this check covers every open cell, and the very winds that the caller gets.
 
 Only tested:
-- That the solver reaches the tolerance, and gives the same winds on one thread as on several.
+- That the solver reaches the tolerance, and gives the same winds on one thread as on several, or
+  when several callers share a terrain.
 - That the correction is the smallest, to within what the tolerance leaves. It's compared with a
   plain solver of another kind, and with the textbook flow over a cylinder.
-- The first point in terrain or outside the grid, against a plain version in exact arithmetic. A
-  route that passes within rounding error of the ground may be judged either way.
-- Headwinds and downdrafts, and that no worse one lies between two samples.
-- That bad input is refused, and that nothing panics. Indexes are checked at run time.
+- Exact grazes and ties between waypoints, such as brushing a wall, or meeting terrain just as the
+  route leaves the grid. They're compared with a plain version in exact arithmetic.
+- That no worse wind lies between the two samples of a pair. The formula for a sample's winds is
+  also compared with a plain one, at the origin and on map coordinates.
+- Which cell is sampled when a leg runs along a face, and what's sampled along the top of the grid.
+- That `wind_Terrain_new` and `wind_adjust` accept good input, that each kind of bad input gets the
+  right failure, and that nothing panics. Indexes are checked at run time.
 
 test/hosts.sh runs the demo, and hosts/c/checks.c, which checks every cell of a grid of five million
 from C.
@@ -98,8 +123,10 @@ from C.
 |-|-|
 | wind.stet | `adjust`, which decides whether the caller's winds are replaced |
 | src/grids, terrains, flow | Cells, blocked cells, and winds with their imbalance |
-| src/rules | The rules about winds, as the proofs state them |
+| src/rules, route_rules, survey_rules | The rules about winds, flags and samples, as the proofs state them |
 | src/solver, potentials | Conjugate gradients, and the correction that they search for |
 | src/multigrid, levels, smoothing | The cycle that steers them, and its coarser grids |
-| src/legs, routes, surveys | Geometry, flags and samples |
+| src/crossings, visiting, legs, routes | Where a leg meets edges, cells and the ground, and a route's flag |
+| src/paths, surveys | The open cells that a leg crosses, and their samples |
+| src/proofs/ | Lemmas for the modules of the same names |
 | src/problems | Failures |
