@@ -60,6 +60,10 @@ proof fn open_point_is_in_air(terrain: Terrain, leg: Leg, end: F64, fraction: F6
   prove leg.is_inside(terrain.grid, fraction)
   grids.edges_rise(x, 0, 0)
   grids.edges_rise(y, 0, 0)
+
+  // Saying this first saves a long search.
+  prove is_between(leg.from.x, leg.to.x, x.edge(0), x.edge(x.count), fraction)
+  prove is_between(leg.from.y, leg.to.y, y.edge(0), y.edge(y.count), fraction)
   i = crossings.cell_at(x, leg.from.x, leg.to.x, fraction, x.count)
   j = crossings.cell_at(y, leg.from.y, leg.to.y, fraction, y.count)
   cell_matches_meters(x, leg.from.x, leg.to.x, i, fraction)
