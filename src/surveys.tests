@@ -1,4 +1,3 @@
-import arrays
 import random
 import ./flow { Winds }
 import ./routes { check_route }
@@ -129,16 +128,21 @@ fn plain_wind(grid: Grid, winds: Winds, from: Point, to: Point, fraction: F64) -
   (-east * heading.cos() - north * heading.sin(), -up)
 }
 
+// It's sometimes past the end of the axis, so that some routes leave the grid.
+fn random_position(axis: Axis, edit rng: random.Rng) -> F64 {
+  axis.start + 1.05 * F64(axis.count) * axis.step * rng.float()
+}
+
 // Surveys a random route in random winds, and compares that with `plain_wind`.
 fn expect_plain_survey(terrain: Terrain, edit rng: random.Rng, tolerance: F64) {
   grid = terrain.grid
   winds = random_winds(grid, edit rng)
   waypoints = List.filled_by(4, _ => {
-    [x, y, z] = arrays.map([grid.x, grid.y, grid.z], axis => {
-      axis.start + 1.05 * F64(axis.count) * axis.step * rng.float()
-    })
-
-    at(x, y, z)
+    at(
+      random_position(grid.x, edit rng),
+      random_position(grid.y, edit rng),
+      random_position(grid.z, edit rng),
+    )
   })
 
   report = survey(terrain, winds.u, winds.v, winds.w, waypoints)
