@@ -1,7 +1,9 @@
 import random
 import ./src/grids { Grid }
+import ./src/legs { Point }
 import ./src/plain_flow { Air, end_to_end, largest_difference }
 import ./src/samples { grid_of, heights_of, map_grid, random_winds, steady_winds, terrain_of }
+import ./src/surveys { survey }
 
 fn adjust_winds(terrain: Terrain, edit winds: Winds, tolerance: F64, max_cycles: Int) -> Progress {
   adjust(terrain, edit winds.u, edit winds.v, edit winds.w, tolerance, max_cycles)
@@ -54,6 +56,17 @@ test "air rises before a hill, speeds up over and beside it, and sinks behind it
   expect winds.w[grid.w_index(2, 4, 4)] > 1.0 and winds.w[grid.w_index(6, 4, 4)] < -1.0
   expect winds.u[grid.u_index(4, 4, 4)] > 8.5 and winds.u[grid.u_index(4, 2, 0)] > 8.5
   expect winds.v[grid.v_index(2, 3, 0)] < -1.0 and winds.v[grid.v_index(2, 6, 0)] > 1.0
+}
+
+test "a flight along a hill's lee rim meets the downdraft behind it, in an east or a west wind" {
+  (speed, rim, behind) = each((8.0, 180.0, 6), (-8.0, 90.0, 2))
+  grid = mesa().grid
+  var winds = steady_winds(grid, speed, 0.0, 0.0)
+  _ = adjust_winds(mesa(), edit winds, 1e-9, 200)
+
+  route = [Point { x: rim, y: 100.0, z: 50.0 }, Point { x: rim, y: 170.0, z: 50.0 }]
+  expect survey(mesa(), winds.u, winds.v, winds.w, route).worst_downdraft is some(worst)
+    and worst.downdraft.is_near(-winds.w[grid.w_index(behind, 4, 5)], 1e-12)
 }
 
 test "a level wind over flat ground is left exactly as it is" {

@@ -96,6 +96,18 @@ test "a leg along a face is sampled in the cell to its east, its north or above 
   expect survey_of(winds, [from, to]).samples.map(sample => sample.downdraft) == [2.0, 2.0]
 }
 
+test "a flight along the top of the grid gets the wind beside a column of solid rock" {
+  grid = plateau().grid
+  terrain = terrain_of(grid, (i, _) => if i == 1 { 100.0 } else { 0.0 })
+  winds = steady_winds(grid, 0.0, -5.0, -2.0)
+  x = each(100.0, 200.0)
+
+  report = survey(terrain, winds.u, winds.v, winds.w, [at(x, 100.0, 100.0), at(x, 200.0, 100.0)])
+  expect report.flag == :clear
+  expect report.samples.map(sample => (sample.place.distance, sample.headwind, sample.downdraft))
+    == [(0.0, 5.0, 2.0), (100.0, 5.0, 2.0)]
+}
+
 test "a route that's flagged at its start has no samples" {
   start = each(at(350.0, 50.0, 10.0), at(-1.0, 50.0, 10.0))
   report = survey_of(steady_winds(plateau().grid, 1.0, 1.0, 1.0), [start, at(50.0, 50.0, 90.0)])
