@@ -34,7 +34,9 @@
   so is a point that's both in terrain and outside the grid.
 - A route needs two waypoints, which may be the same. A waypoint that isn't finite fails the whole
   call, even if the route would be flagged before it.
-- A leg that runs exactly along a face is sampled in the cell to its east, its north or above it.
-  Where it skims a column that's blocked right up to the top of the grid, it gets no samples.
-- A survey only looks at the winds of the cells that its route crosses, and doesn't check that
-  they've been adjusted.
+- A leg that runs exactly along a face gets the worst headwind and the worst downdraft of the open
+  cells that share it. A cell that a moving leg only touches at one point doesn't count.
+- Where a leg skims solid rock along the top of the grid, with no open cell beside it, it gets no
+  samples.
+- A survey only looks at the winds of the cells that its route crosses or runs along, and doesn't
+  check that they've been adjusted.

@@ -46,7 +46,8 @@ routes, since air escapes freely through the top and the sides, which weakens th
 near them.
 
 A route is straight between its waypoints. It's sampled where it enters and leaves each cell, and
-the wind is linear in between. [NOTES.md](NOTES.md) has the edge cases.
+the wind is linear in between. A leg that runs exactly along a face gets the worse of the winds on
+its two sides. [NOTES.md](NOTES.md) has the edge cases.
 
 Running out of memory, or passing wind arrays that overlap, aborts the process unless the call is
 inside `wind_TRY` (see out/wind_rt.h).
@@ -88,10 +89,12 @@ Proved of a route's flag, from `wind_check_route` or `wind_survey`:
 
 Proved of `wind_survey`'s samples:
 - They come in pairs on the route, and none is past the flag.
-- Each pair has the winds of one open cell, blended for its two points. Both are in that cell. †
+- Both points of a pair are in one open cell. †
+- They have that cell's winds, or along a face, the worst winds of the open cells that share it.
 - The first pair begins at the start of the route, each other one where the one before it ends, and
   the last ends at the flag, or at the end of a clear route. This leaves out a route with a leg that
-  runs exactly along the top of the grid, if some column's ground is exactly that high too.
+  runs exactly along the top of the grid, if a column within that leg's span has ground exactly that
+  high, and the leg doesn't run along open air beside it.
 - The worst headwind and downdraft are samples, and no sample has a larger one.
 
 † This is to within a micrometer along each axis, for a leg whose coordinates are within 100,000 km
@@ -110,7 +113,7 @@ Only tested:
   route leaves the grid. They're compared with a plain version in exact arithmetic.
 - That no worse wind lies between the two samples of a pair. The formula for a sample's winds is
   also compared with a plain one, at the origin and on map coordinates.
-- Which cell is sampled when a leg runs along a face, and what's sampled along the top of the grid.
+- What's sampled on a route that skims rock along the top of the grid.
 - That `wind_Terrain_new` and `wind_adjust` accept good input, that each kind of bad input gets the
   right failure, and that nothing panics. Indexes are checked at run time.
 
@@ -127,6 +130,6 @@ from C.
 | src/solver, potentials | Conjugate gradients, and the correction that they search for |
 | src/multigrid, levels, smoothing | The cycle that steers them, and its coarser grids |
 | src/crossings, visiting, legs, routes | Where a leg meets edges, cells and the ground, and a route's flag |
-| src/paths, surveys | The open cells that a leg crosses, and their samples |
+| src/paths, surveys | The open cells that a leg crosses or runs along, and their samples |
 | src/proofs/ | Lemmas for the modules of the same names |
 | src/problems | Failures |

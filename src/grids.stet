@@ -8,6 +8,8 @@ pub data Axis { start: F64, step: F64, count: Int }
 // them.
 pub data Grid { x: Axis, y: Axis, z: Axis }
 
+pub data Cell { i: Int, j: Int, k: Int }
+
 // Returns where cell n begins, which is also where cell n - 1 ends.
 pub fn Axis.edge(self, n: Int) -> F64 {
   // Terrain's claim is stated in edges, so this says what they are.

@@ -2,26 +2,35 @@
 part proofs/paths
 
 import ./crossings { is_at_least, is_between, is_finite_move, is_in_cell }
-import ./grids { Axis }
+import ./grids { Axis, Cell }
 import ./legs { Leg }
 import ./route_rules { ground }
 import ./rules
-import ./survey_rules { may_skim_rock }
+import ./survey_rules { is_air_beside, is_alongside, may_skim_rock }
 import ./terrains { Terrain }
 import ./visiting { Visit, during, is_chain, is_ordered, is_reached, start_of, tiles, visits }
 
-// The part of a leg that's in cell (i, j, k).
-pub data Stretch { i: Int, j: Int, k: Int, enters: F64, leaves: F64 }
+// A part of a leg, and the open cells that hold all of it. There's more than one only if the leg
+// runs along a face.
+pub data Stretch { cells: List<Cell>, enters: F64, leaves: F64 }
 
-// The stretch is in an open cell, and is over by the fraction `end`.
+pub spec fn holds(terrain: Terrain, leg: Leg, cell: Cell, fraction: F64) -> Bool {
+  leg.is_over(terrain.grid, cell.i, cell.j, fraction)
+    and is_in_cell(terrain.grid.z, leg.from.z, leg.to.z, cell.k, fraction)
+}
+
+// The list has just the open cells that a leg is in while it crosses `cell`.
+pub spec fn is_all_air(cells: [Cell], terrain: Terrain, leg: Leg, cell: Cell) -> Bool {
+  every other: Cell { cells.has(other) == is_air_beside(terrain, leg, cell, other) }
+}
+
+// The stretch has all of its open cells, and is over by the fraction `end`.
 pub spec fn Stretch.is_on(self, terrain: Terrain, leg: Leg, end: F64) -> Bool {
-  grid = terrain.grid
   @enters < @leaves <= end
-    and leg.is_over(grid, @i, @j, @enters)
-    and is_in_cell(grid.z, leg.from.z, leg.to.z, @k, @enters)
-    and leg.is_over(grid, @i, @j, @leaves)
-    and is_in_cell(grid.z, leg.from.z, leg.to.z, @k, @leaves)
-    and not rules.is_blocked(terrain, @i, @j, @k)
+    and @cells.size > 0
+    and holds(terrain, leg, @cells[0], @enters)
+    and holds(terrain, leg, @cells[0], @leaves)
+    and is_all_air(@cells, terrain, leg, @cells[0])
 }
 
 // Returns the fraction that the first n stretches have got to.
@@ -34,7 +43,7 @@ pub spec fn leads_to(all: [Stretch], end: F64) -> Bool {
   reach(all, all.size) == end and every n, stretch in all { stretch.enters == reach(all, n) }
 }
 
-// Returns the cells that a leg crosses before the fraction `end`, in order.
+// Returns the stretches of a leg before the fraction `end`, in order.
 pub fn stretches(terrain: Terrain, leg: Leg, end: F64) -> List<Stretch> {
   proved require leg.is_open_until(terrain, end)
   claim every stretch in result { stretch.is_on(terrain, leg, end) }
@@ -71,7 +80,7 @@ pub fn stretches(terrain: Terrain, leg: Leg, end: F64) -> List<Stretch> {
   found
 }
 
-// Adds the cells that a leg crosses while it's over the column (i, row.cell).
+// Adds the stretches of a leg while it's over the column (i, row.cell).
 fn add_layers(
   edit found: List<Stretch>,
   terrain: Terrain,
@@ -103,19 +112,61 @@ fn add_layers(
     prove row.enters <= z.enters <= z.leaves <= row.leaves and z.enters == start_of(zs, row, n)
     if z.enters == z.leaves { continue }
 
-    stretch = Stretch { i, j, k: z.cell, enters: z.enters, leaves: z.leaves }
+    cell = Cell { i, j, k: z.cell }
     prove leg.is_over(terrain.grid, i, j, z.enters) and leg.is_over(terrain.grid, i, j, z.leaves)
     prove is_in_cell(terrain.grid.z, leg.from.z, leg.to.z, z.cell, z.enters)
       and is_in_cell(terrain.grid.z, leg.from.z, leg.to.z, z.cell, z.leaves)
 
-    // A leg along the top of the grid may skim a column that has no open cell.
-    if z.cell < terrain.floor(i, j) {
-      proof only_a_skim_is_blocked(terrain, leg, end, stretch)
+    // A leg along the top of the grid may skim rock that has no air beside it.
+    cells = air_beside(terrain, leg, cell)
+    if cells.is_empty() {
+      proof only_a_skim_has_no_air(terrain, leg, end, cell, z.enters, z.leaves)
       continue
     }
 
+    stretch = Stretch { cells, enters: z.enters, leaves: z.leaves }
+    proof air_makes_a_stretch(terrain, leg, end, cell, stretch)
     found.push(stretch)
   }
+}
+
+// Returns the open cells that a leg is in while it crosses `cell`, which may be one of them.
+fn air_beside(terrain: Terrain, leg: Leg, cell: Cell) -> List<Cell> {
+  proved require leg.is_finite()
+  proved require terrain.grid.has_column(cell.i, cell.j) and 0 <= cell.k < terrain.grid.z.count
+  claim is_all_air(result, terrain, leg, cell)
+
+  (west, east) = alongside(terrain.grid.x, leg.from.x, leg.to.x, cell.i)
+  (south, north) = alongside(terrain.grid.y, leg.from.y, leg.to.y, cell.j)
+  (low, high) = alongside(terrain.grid.z, leg.from.z, leg.to.z, cell.k)
+
+  var cells = List<Cell>()
+  for i in west..east {
+    invariant has_air_before(cells, terrain, leg, cell, Cell { i, j: south, k: low })
+
+    for j in south..north {
+      invariant has_air_before(cells, terrain, leg, cell, Cell { i, j, k: low })
+
+      for k in low..high {
+        invariant has_air_before(cells, terrain, leg, cell, Cell { i, j, k })
+
+        if k >= terrain.floor(i, j) { cells.push(Cell { i, j, k }) }
+      }
+    }
+  }
+
+  cells
+}
+
+// Returns the first cell that a coordinate is in while it crosses `cell`, and the one after the
+// last.
+fn alongside(axis: Axis, from: F64, to: F64, cell: Int) -> (Int, Int) {
+  proved require axis.is_sound() and is_finite_move(from, to) and 0 <= cell < axis.count
+  claim every other: Int {
+    is_alongside(axis, from, to, cell, other) == (result.0 <= other < result.1)
+  }
+
+  if from == to { visiting.touched_cells(axis, from, to) } else { (cell, cell + 1) }
 }
 
 // A coordinate that stays on an edge is given the later cell, if there is one.
@@ -135,7 +186,8 @@ spec fn are_crossed(all: [Visit], axis: Axis, from: F64, to: F64) -> Bool {
     }
 }
 
-// A leg that runs along an edge takes the later cell, since the one below an edge may be blocked.
+// A coordinate that stays on an edge is followed through just one of its cells, so that no part of
+// the leg comes twice.
 fn crossed(axis: Axis, from: F64, to: F64) -> List<Visit> {
   proved require axis.is_sound() and is_finite_move(from, to)
   claim are_crossed(result, axis, from, to)

@@ -1,8 +1,7 @@
 // The rules about a survey's samples, as terms for claims. They work out their own indexes and
 // sums, so that a slip in the code's isn't repeated here.
-import ./grids { Axis, Grid }
+import ./grids { Axis, Cell, Grid }
 import ./legs { Leg, Point }
-import ./paths { Stretch }
 import ./route_rules { distance_to, edge, is_by_cell, is_by_column, is_on_map, is_place, leg_of }
 import ./routes { Flag }
 import ./rules
@@ -30,10 +29,37 @@ pub spec fn is_worst(samples: [Sample], worst: Sample?, speed: pure fn(Sample) -
     }
 }
 
-// The leg runs exactly along the top of the grid, and so does the ground of some column.
+// A coordinate is in the cell `other` for all the time that it's in `cell`.
+pub spec fn is_alongside(axis: Axis, from: F64, to: F64, cell: Int, other: Int) -> Bool {
+  0 <= other < axis.count
+    and if from == to { edge(axis, other) <= from <= edge(axis, other + 1) } else { other == cell }
+}
+
+// `other` is open, and it's either the cell that a leg is crossing or one that it's running along.
+pub spec fn is_air_beside(terrain: Terrain, leg: Leg, cell: Cell, other: Cell) -> Bool {
+  is_alongside(terrain.grid.x, leg.from.x, leg.to.x, cell.i, other.i)
+    and is_alongside(terrain.grid.y, leg.from.y, leg.to.y, cell.j, other.j)
+    and is_alongside(terrain.grid.z, leg.from.z, leg.to.z, cell.k, other.k)
+    and not rules.is_blocked(terrain, other.i, other.j, other.k)
+}
+
+// The leg runs exactly along the top of the grid, and so does the ground of a column within its
+// span. There's no air beside it there.
 pub spec fn may_skim_rock(terrain: Terrain, leg: Leg) -> Bool {
-  top = edge(terrain.grid.z, terrain.grid.z.count)
-  leg.from.z == top and leg.to.z == top and any height in terrain.heights { height == top }
+  Grid { x, y, z } = terrain.grid
+  top = edge(z, z.count)
+  leg.from.z == top and leg.to.z == top and any cell: Cell {
+    spans(x, leg.from.x, leg.to.x, cell.i)
+      and spans(y, leg.from.y, leg.to.y, cell.j)
+      and route_rules.ground(terrain, cell.i, cell.j) == top
+      and every other: Cell { not is_air_beside(terrain, leg, cell, other) }
+  }
+}
+
+spec fn spans(axis: Axis, from: F64, to: F64, cell: Int) -> Bool {
+  0 <= cell < axis.count
+    and edge(axis, cell) <= max(from, to)
+    and min(from, to) <= edge(axis, cell + 1)
 }
 
 // The samples come in pairs, and each pair crosses an open cell on the way to the flag.
@@ -58,13 +84,16 @@ pub spec fn is_pair(
   last: Sample,
 ) -> Bool {
   opaque
-  any stretch: Stretch {
-    is_pair_for(stretch, terrain, field, waypoints, flag, first, last)
+  any passage: Passage {
+    is_pair_for(passage, terrain, field, waypoints, flag, first, last)
   }
 }
 
+// A cell, and the fractions of a leg at which a pair of samples is taken in it.
+pub data Passage { cell: Cell, enters: F64, leaves: F64 }
+
 pub spec fn is_pair_for(
-  stretch: Stretch,
+  passage: Passage,
   terrain: Terrain,
   field: Field,
   waypoints: [Point],
@@ -73,35 +102,58 @@ pub spec fn is_pair_for(
   last: Sample,
 ) -> Bool {
   first.place.leg == last.place.leg
-    and stretch.enters < stretch.leaves
-    and is_sample(terrain, field, waypoints, stretch, stretch.enters, first)
-    and is_sample(terrain, field, waypoints, stretch, stretch.leaves, last)
-    and is_no_later(waypoints, last.place.leg, stretch.leaves, flag)
+    and passage.enters < passage.leaves
+    and is_sample(terrain, field, waypoints, passage.cell, passage.enters, first)
+    and is_sample(terrain, field, waypoints, passage.cell, passage.leaves, last)
+    and is_no_later(waypoints, last.place.leg, passage.leaves, flag)
 }
 
-// The sample is at this fraction of its leg, in the stretch's cell, which is open. It has that
-// cell's winds.
+// The sample is at this fraction of its leg, in the cell, which is open.
 pub spec fn is_sample(
   terrain: Terrain,
   field: Field,
   waypoints: [Point],
-  stretch: Stretch,
+  cell: Cell,
   fraction: F64,
   sample: Sample,
 ) -> Bool {
   if not is_place(waypoints, sample.place, fraction) { return false }
   (grid, leg, at) = (terrain.grid, leg_of(waypoints, sample.place.leg), sample.place.position)
-  Stretch { i, j, k, .. } = stretch
-  grid.has_column(i, j)
-    and 0 <= k < grid.z.count
-    and not rules.is_blocked(terrain, i, j, k)
-    and has_winds(field, leg, stretch, sample)
+  Cell { i, j, k } = cell
+  is_air_beside(terrain, leg, cell, cell)
+    and has_worst_winds(terrain, field, leg, cell, sample)
     and (not is_on_map(leg) or is_by_column(grid, i, j, at) and is_by_cell(grid.z, k, at.z))
 }
 
+// Each of the sample's winds is that of an open cell that the leg is in, and no such cell has a
+// worse one.
+pub spec fn has_worst_winds(
+  terrain: Terrain,
+  field: Field,
+  leg: Leg,
+  cell: Cell,
+  sample: Sample,
+) -> Bool {
+  at = sample.place.position
+  every other: Cell {
+    if is_air_beside(terrain, leg, cell, other) {
+      not headwind_in(field, leg, other, at) > sample.headwind
+        and not downdraft_in(field, other, at) > sample.downdraft
+    }
+  }
+    and any other: Cell {
+      is_air_beside(terrain, leg, cell, other)
+        and identical(sample.headwind, headwind_in(field, leg, other, at))
+    }
+    and any other: Cell {
+      is_air_beside(terrain, leg, cell, other)
+        and identical(sample.downdraft, downdraft_in(field, other, at))
+    }
+}
+
 // Each component of the wind is linear between the two faces of the cell that carry it.
-pub spec fn has_winds(field: Field, leg: Leg, cell: Stretch, sample: Sample) -> Bool {
-  (grid, at, i, j, k) = (field.grid, sample.place.position, cell.i, cell.j, cell.k)
+pub spec fn headwind_in(field: Field, leg: Leg, cell: Cell, at: Point) -> F64 {
+  (grid, i, j, k) = (field.grid, cell.i, cell.j, cell.k)
   (nx, nz) = (grid.x.count, grid.z.count)
   east = between(
     field.u,
@@ -111,17 +163,16 @@ pub spec fn has_winds(field: Field, leg: Leg, cell: Stretch, sample: Sample) -> 
   )
   north =
     between(field.v, (j * nx + i) * nz + k, ((j + 1) * nx + i) * nz + k, across(grid.y, j, at.y))
-  up = between(
-    field.w,
-    (j * nx + i) * (nz + 1) + k,
-    (j * nx + i) * (nz + 1) + k + 1,
-    across(grid.z, k, at.z),
-  )
 
   (dx, dy) = (leg.to.x - leg.from.x, leg.to.y - leg.from.y)
   level = dx.hypot(dy)
-  ahead = if level == 0.0 { 0.0 } else { east * (dx / level) + north * (dy / level) }
-  identical(sample.headwind, 0.0 - ahead) and identical(sample.downdraft, 0.0 - up)
+  0.0 - if level == 0.0 { 0.0 } else { east * (dx / level) + north * (dy / level) }
+}
+
+pub spec fn downdraft_in(field: Field, cell: Cell, at: Point) -> F64 {
+  grid = field.grid
+  bottom = (cell.j * grid.x.count + cell.i) * (grid.z.count + 1) + cell.k
+  0.0 - between(field.w, bottom, bottom + 1, across(grid.z, cell.k, at.z))
 }
 
 spec fn across(axis: Axis, cell: Int, position: F64) -> F64 {

@@ -3,19 +3,20 @@
 // Inside a cell, each component of the wind changes linearly between the two faces that carry it.
 // That keeps the solver's balance at every point, and lets no air through the ground. It also makes
 // the wind linear along a straight flight, so its extremes are where the flight enters and leaves
-// each cell. Those are the points that are sampled.
+// each cell. Those are the points that are sampled. The wind along a face can differ from one side
+// of it to the other, so a flight along a face gets the worse of the two.
 part proofs/surveys
 
 import ./crossings
 import ./flow
-import ./grids { Axis, Grid }
+import ./grids { Axis, Cell, Grid }
 import ./legs { Leg, Point }
 import ./paths { Stretch, stretches }
 import ./problems { AxisName, Face, Problem }
 import ./route_rules
 import ./routes { Course, Flag, Flight, Place }
 import ./rules
-import ./survey_rules { are_pairs }
+import ./survey_rules { are_pairs, downdraft_in, headwind_in }
 import ./terrains { Terrain }
 
 // The wind at one place, in meters a second.
@@ -31,6 +32,7 @@ pub data Sample {
 pub data Survey {
   flag: Flag,
   // Two for each cell that's crossed before the flag, in order: one on entering, one on leaving.
+  // Along a face, one pair has the worst winds of the open cells on both sides.
   samples: List<Sample>,
   // The first samples that have the largest of each. They're none if there are no samples.
   worst_headwind: Sample?,
@@ -104,8 +106,8 @@ export fn survey(terrain: Terrain, u: [F64], v: [F64], w: [F64], waypoints: [Poi
         distance_at(waypoints, n, paths.reach(path, m)),
       )
 
-      first = field.sample(course, stretch, stretch.enters)
-      last = field.sample(course, stretch, stretch.leaves)
+      first = field.sample(course, stretch.cells, stretch.enters)
+      last = field.sample(course, stretch.cells, stretch.leaves)
       proof stretch_gives_a_pair(terrain, field, waypoints, flight, n, end, stretch, first, last)
       proof same_fraction_same_distance(waypoints, n, stretch.enters, paths.reach(path, m))
       proof pair_extends(terrain, field, waypoints, flight.flag, samples, first, last)
@@ -129,12 +131,35 @@ fn worst_of(samples: [Sample], speed: pure fn(Sample) -> F64) -> Sample? {
 // The caller's winds, borrowed.
 pub data Field { grid: Grid, u: [F64], v: [F64], w: [F64] }
 
-fn Field.sample(self, course: Course, stretch: Stretch, fraction: F64) -> Sample {
+// Returns the worst headwind and the worst downdraft that any of a stretch's cells has at a point.
+fn Field.sample(self, course: Course, cells: [Cell], fraction: F64) -> Sample {
+  require cells.size > 0
   claim if survey_rules.are_usable(@grid, @u, @v, @w) { succeeds }
   claim if succeeds { identical(result.place, course.place_at(fraction)) }
-  claim if succeeds { survey_rules.has_winds(self, course.leg, stretch, result) }
+  claim if succeeds { has_worst_of(self, course.leg, cells, result) }
 
-  Stretch { i, j, k, .. } = stretch
+  var worst = @sample_in(course, cells[0], fraction)
+  for n in 1..cells.size {
+    invariant identical(worst.place, course.place_at(fraction))
+    invariant has_worst_of(self, course.leg, cells[..n], worst)
+
+    other = @sample_in(course, cells[n], fraction)
+    if other.headwind > worst.headwind { worst.headwind = other.headwind }
+    if other.downdraft > worst.downdraft { worst.downdraft = other.downdraft }
+  }
+
+  worst
+}
+
+fn Field.sample_in(self, course: Course, cell: Cell, fraction: F64) -> Sample {
+  claim if survey_rules.are_usable(@grid, @u, @v, @w) { succeeds }
+  claim if succeeds { identical(result.place, course.place_at(fraction)) }
+  claim if succeeds {
+    identical(result.headwind, headwind_in(self, course.leg, cell, result.place.position))
+      and identical(result.downdraft, downdraft_in(self, cell, result.place.position))
+  }
+
+  Cell { i, j, k } = cell
   place = course.place_at(fraction)
   at = place.position
   east = blend(:x, @u, @grid.u_index(i, j, k), @grid.u_index(i + 1, j, k), share(@grid.x, i, at.x))

@@ -74,26 +74,38 @@ test "a flight along the top of the grid isn't sampled over a column of solid ro
     == [(0.0, 5.0, 0.0), (50.0, 5.0, 0.0), (150.0, 5.0, 0.0), (200.0, 5.0, 0.0)]
 }
 
-test "a leg along a face is sampled in the cell to its east, its north or above it" {
-  (from, to, cell) = each(
-    (at(100.0, 110.0, 75.0), at(100.0, 190.0, 75.0), (1, 1, 7)),
-    (at(110.0, 200.0, 75.0), at(190.0, 200.0, 75.0), (1, 2, 7)),
-    (at(110.0, 150.0, 70.0), at(190.0, 150.0, 70.0), (1, 1, 7)),
-    (at(200.0, 300.0, 72.0), at(200.0, 300.0, 78.0), (2, 3, 7)),
-    // There's no such cell along the far edges of the grid.
-    (at(400.0, 400.0, 100.0), at(400.0, 400.0, 100.0), (3, 3, 9)),
+test "a leg along a face gets the worst winds of the cells on both sides, and of no others" {
+  (from, to, cells): (Point, Point, List<(Int, Int, Int)>) = each(
+    (at(100.0, 110.0, 75.0), at(100.0, 190.0, 75.0), [(0, 1, 7), (1, 1, 7)]),
+    (at(110.0, 200.0, 75.0), at(190.0, 200.0, 75.0), [(1, 1, 7), (1, 2, 7)]),
+    (at(110.0, 150.0, 70.0), at(190.0, 150.0, 70.0), [(1, 1, 6), (1, 1, 7)]),
+    (at(200.0, 300.0, 72.0), at(200.0, 300.0, 78.0), [(1, 2, 7), (2, 2, 7), (1, 3, 7), (2, 3, 7)]),
+    // There's no air beyond the grid, or in a blocked cell.
+    (at(400.0, 400.0, 100.0), at(400.0, 400.0, 100.0), [(3, 3, 9)]),
+    (at(310.0, 150.0, 50.0), at(390.0, 150.0, 50.0), [(3, 1, 5)]),
   )
 
-  // A survey fails if it reads a NaN, and only this cell's faces have anything else.
-  (grid, (i, j, k)) = (plateau().grid, cell)
+  // A survey fails if it reads a NaN, and only these cells' faces have anything else.
+  grid = plateau().grid
   var winds = steady_winds(grid, F64.nan(), F64.nan(), F64.nan())
-  for side in [0, 1] {
-    winds.u[grid.u_index(i + side, j, k)] = 0.0
-    winds.v[grid.v_index(i, j + side, k)] = 0.0
-    winds.w[grid.w_index(i, j, k + side)] = -2.0
-  }
+  for (i, j, k) in cells { set_cell(edit winds, Cell { i, j, k }, 1.0) }
 
-  expect survey_of(winds, [from, to]).samples.map(sample => sample.downdraft) == [2.0, 2.0]
+  (i, j, k) = cells[each(0..cells.size)]
+  set_cell(edit winds, Cell { i, j, k }, 2.0)
+  headwind = if from.x == to.x and from.y == to.y { 0.0 } else { 2.0 }
+  expect survey_of(winds, [from, to]).samples.map(sample => (sample.headwind, sample.downdraft))
+    == [(headwind, 2.0), (headwind, 2.0)]
+}
+
+// Makes the air on a cell's faces go west, south and down.
+fn set_cell(edit winds: Winds, cell: Cell, speed: F64) {
+  grid = plateau().grid
+  Cell { i, j, k } = cell
+  for side in [0, 1] {
+    winds.u[grid.u_index(i + side, j, k)] = -speed
+    winds.v[grid.v_index(i, j + side, k)] = -speed
+    winds.w[grid.w_index(i, j, k + side)] = -speed
+  }
 }
 
 test "a flight along the top of the grid gets the wind beside a column of solid rock" {

@@ -94,7 +94,7 @@ pub fn visits(axis: Axis, from: F64, to: F64) -> List<Visit> {
 }
 
 // Returns the first cell that a coordinate touches, and the one after the last.
-fn touched_cells(axis: Axis, from: F64, to: F64) -> (Int, Int) {
+pub fn touched_cells(axis: Axis, from: F64, to: F64) -> (Int, Int) {
   proved require axis.is_sound() and is_finite_move(from, to)
   claim 0 <= result.0 <= result.1 <= axis.count
   claim every cell in 0..axis.count {

@@ -73,18 +73,25 @@ proof fn part_is_in_layers(
   crossings.crossings_keep_order(leg.from.z, leg.to.z, z.start, ground(terrain, i, j))
 }
 
-proof fn only_a_skim_is_blocked(terrain: Terrain, leg: Leg, end: F64, stretch: Stretch) {
+proof fn only_a_skim_has_no_air(
+  terrain: Terrain,
+  leg: Leg,
+  end: F64,
+  cell: Cell,
+  enters: F64,
+  leaves: F64,
+) {
   spec z = terrain.grid.z
-  spec (i, j, k, enters, leaves) = (stretch.i, stretch.j, stretch.k, stretch.enters, stretch.leaves)
+  spec (i, j, k) = (cell.i, cell.j, cell.k)
 
   require leg.is_open_until(terrain, end), enters < leaves <= end
-  require leg.is_over(terrain.grid, i, j, enters), leg.is_over(terrain.grid, i, j, leaves)
-  require is_in_cell(z, leg.from.z, leg.to.z, k, enters),
-    is_in_cell(z, leg.from.z, leg.to.z, k, leaves)
-  require is_last_choice(z, leg.from.z, leg.to.z, k), rules.is_blocked(terrain, i, j, k)
+  require holds(terrain, leg, cell, enters), holds(terrain, leg, cell, leaves)
+  require is_last_choice(z, leg.from.z, leg.to.z, k), is_all_air([], terrain, leg, cell)
 
   claim may_skim_rock(terrain, leg)
 
+  prove not is_air_beside(terrain, leg, cell, cell)
+  prove rules.is_blocked(terrain, i, j, k)
   part_is_above_ground(terrain, leg, end, i, j, enters, leaves)
   floor = terrain.floors[j * terrain.grid.x.count + i]
   height = ground(terrain, i, j)
@@ -93,4 +100,22 @@ proof fn only_a_skim_is_blocked(terrain: Terrain, leg: Leg, end: F64, stretch: S
   if leg.from.z != leg.to.z {
     crossings.crossing_keeps_to_its_side(leg.from.z, leg.to.z, z.edge(k + 1))
   }
+}
+
+// The list is complete as far as `next`, in the order that `air_beside` looks.
+spec fn has_air_before(cells: [Cell], terrain: Terrain, leg: Leg, cell: Cell, next: Cell) -> Bool {
+  every other: Cell {
+    is_earlier = other.i < next.i
+      or other.i == next.i and (other.j < next.j or other.j == next.j and other.k < next.k)
+    cells.has(other) == (is_earlier and is_air_beside(terrain, leg, cell, other))
+  }
+}
+
+proof fn air_makes_a_stretch(terrain: Terrain, leg: Leg, end: F64, cell: Cell, stretch: Stretch) {
+  require holds(terrain, leg, cell, stretch.enters), holds(terrain, leg, cell, stretch.leaves)
+  require stretch.enters < stretch.leaves <= end
+  require stretch.cells.size > 0, is_all_air(stretch.cells, terrain, leg, cell)
+  claim stretch.is_on(terrain, leg, end)
+
+  prove is_air_beside(terrain, leg, cell, stretch.cells[0])
 }

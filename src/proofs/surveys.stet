@@ -29,6 +29,19 @@ spec fn are_samples_to(
       or survey_rules.is_unbroken(samples) and survey_rules.reach(samples) == distance)
 }
 
+// Each of the sample's winds is the worst that any of the cells has.
+spec fn has_worst_of(field: Field, leg: Leg, cells: [Cell], sample: Sample) -> Bool {
+  at = sample.place.position
+  every cell in cells {
+    not headwind_in(field, leg, cell, at) > sample.headwind
+      and not downdraft_in(field, cell, at) > sample.downdraft
+  }
+    and any cell in cells {
+      identical(sample.headwind, headwind_in(field, leg, cell, at))
+    }
+    and any cell in cells { identical(sample.downdraft, downdraft_in(field, cell, at)) }
+}
+
 proof fn share_of_a_length(before: F64, length: F64, a: F64, b: F64) {
   require (before + length).is_finite()
   claim before + 0.0 * length == before and before + 1.0 * length == before + length
@@ -82,8 +95,8 @@ proof fn stretch_gives_a_pair(
   spec course = flight.courses[n]
 
   require stretch.is_on(terrain, course.leg, end)
-  require survey_rules.has_winds(field, course.leg, stretch, first),
-    survey_rules.has_winds(field, course.leg, stretch, last)
+  require has_worst_of(field, course.leg, stretch.cells, first),
+    has_worst_of(field, course.leg, stretch.cells, last)
   require identical(first.place, course.place_at(stretch.enters)),
     identical(last.place, course.place_at(stretch.leaves))
 
@@ -93,8 +106,16 @@ proof fn stretch_gives_a_pair(
 
   prove course.is_leg_of(waypoints, n)
   same_fraction_same_distance(waypoints, n, stretch.leaves, stretch.leaves)
-  place_is_in_cell(terrain, field, waypoints, course, stretch, stretch.enters, first)
+  place_is_in_cell(terrain, field, waypoints, course, stretch.cells, stretch.enters, first)
+  place_is_in_cell(terrain, field, waypoints, course, stretch.cells, stretch.leaves, last)
   prove survey_rules.is_no_later(waypoints, n, stretch.leaves, flight.flag)
+  passage = survey_rules.Passage {
+    cell: stretch.cells[0],
+    enters: stretch.enters,
+    leaves: stretch.leaves,
+  }
+
+  prove survey_rules.is_pair_for(passage, terrain, field, waypoints, flight.flag, first, last)
 }
 
 proof fn place_is_in_cell(
@@ -102,7 +123,7 @@ proof fn place_is_in_cell(
   field: Field,
   waypoints: [Point],
   course: Course,
-  stretch: Stretch,
+  cells: [Cell],
   fraction: F64,
   sample: Sample,
 ) {
@@ -110,15 +131,18 @@ proof fn place_is_in_cell(
 
   require course.is_leg_of(waypoints, course.index),
     identical(sample.place, course.place_at(fraction))
-  require course.leg.is_over(grid, stretch.i, stretch.j, fraction),
-    crossings.is_in_cell(grid.z, from.z, to.z, stretch.k, fraction)
-  require survey_rules.has_winds(field, course.leg, stretch, sample)
-  require not rules.is_blocked(terrain, stretch.i, stretch.j, stretch.k)
+  require cells.size > 0, paths.holds(terrain, course.leg, cells[0], fraction)
+  require paths.is_all_air(cells, terrain, course.leg, cells[0])
+  require has_worst_of(field, course.leg, cells, sample)
 
-  claim survey_rules.is_sample(terrain, field, waypoints, stretch, fraction, sample)
+  claim survey_rules.is_sample(terrain, field, waypoints, cells[0], fraction, sample)
 
+  prove survey_rules.is_air_beside(terrain, course.leg, cells[0], cells[0])
+  prove survey_rules.has_worst_winds(terrain, field, course.leg, cells[0], sample)
   if route_rules.is_on_map(course.leg) {
-    legs.cell_matches_meters(grid.x, from.x, to.x, stretch.i, fraction)
+    legs.cell_matches_meters(grid.x, from.x, to.x, cells[0].i, fraction)
+    legs.cell_matches_meters(grid.y, from.y, to.y, cells[0].j, fraction)
+    legs.cell_matches_meters(grid.z, from.z, to.z, cells[0].k, fraction)
   }
 }
 
