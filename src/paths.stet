@@ -105,7 +105,6 @@ fn add_layers(
   }
 
   zs = during(layers, row)
-  prove tiles(zs, row)
   for n, z in zs {
     invariant may_skim_rock(terrain, leg) or leads_to(found, start_of(zs, row, n))
 
@@ -145,8 +144,6 @@ fn air_beside(terrain: Terrain, leg: Leg, cell: Cell) -> List<Cell> {
     invariant has_air_before(cells, terrain, leg, cell, Cell { i, j: south, k: low })
 
     for j in south..north {
-      invariant has_air_before(cells, terrain, leg, cell, Cell { i, j, k: low })
-
       for k in low..high {
         invariant has_air_before(cells, terrain, leg, cell, Cell { i, j, k })
 

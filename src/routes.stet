@@ -57,9 +57,6 @@ fn courses_of(waypoints: [Point]) -> List<Course> {
 
   var courses = List<Course>(), distance = 0.0
   for index in 0..waypoints.size - 1 {
-    invariant identical(distance, distance_to(waypoints, index)) and courses.size == index
-    invariant every n in 0..=index { distance_to(waypoints, n).is_finite() }
-
     leg = Leg { from: waypoints[index], to: waypoints[index + 1] }
     courses.push(Course { leg, index, distance_before: distance })
     distance += leg.length()

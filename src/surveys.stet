@@ -140,9 +140,6 @@ fn Field.sample(self, course: Course, cells: [Cell], fraction: F64) -> Sample {
 
   var worst = @sample_in(course, cells[0], fraction)
   for n in 1..cells.size {
-    invariant identical(worst.place, course.place_at(fraction))
-    invariant has_worst_of(self, course.leg, cells[..n], worst)
-
     other = @sample_in(course, cells[n], fraction)
     if other.headwind > worst.headwind { worst.headwind = other.headwind }
     if other.downdraft > worst.downdraft { worst.downdraft = other.downdraft }

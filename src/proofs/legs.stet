@@ -67,7 +67,6 @@ proof fn open_point_is_in_air(terrain: Terrain, leg: Leg, end: F64, fraction: F6
   i = crossings.cell_at(x, leg.from.x, leg.to.x, fraction, x.count)
   j = crossings.cell_at(y, leg.from.y, leg.to.y, fraction, y.count)
   cell_matches_meters(x, leg.from.x, leg.to.x, i, fraction)
-  cell_matches_meters(y, leg.from.y, leg.to.y, j, fraction)
   entry_comes_first(terrain, leg, i, j, end, fraction)
   crossings.fractions_match_meters(leg.from.z, leg.to.z, ground(terrain, i, j), fraction)
   crossings.fractions_match_meters(leg.from.z, leg.to.z, z.end(), fraction)

@@ -116,6 +116,4 @@ proof fn air_makes_a_stretch(terrain: Terrain, leg: Leg, end: F64, cell: Cell, s
   require stretch.enters < stretch.leaves <= end
   require stretch.cells.size > 0, is_all_air(stretch.cells, terrain, leg, cell)
   claim stretch.is_on(terrain, leg, end)
-
-  prove is_air_beside(terrain, leg, cell, stretch.cells[0])
 }

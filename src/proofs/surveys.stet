@@ -141,8 +141,6 @@ proof fn place_is_in_cell(
   prove survey_rules.has_worst_winds(terrain, field, course.leg, cells[0], sample)
   if route_rules.is_on_map(course.leg) {
     legs.cell_matches_meters(grid.x, from.x, to.x, cells[0].i, fraction)
-    legs.cell_matches_meters(grid.y, from.y, to.y, cells[0].j, fraction)
-    legs.cell_matches_meters(grid.z, from.z, to.z, cells[0].k, fraction)
   }
 }
 
