@@ -64,7 +64,8 @@ These are for rough hills and a tolerance of 1e-8, on four cores. Each took 11 c
 
 It needs about 120 bytes for each cell while it runs. It uses every core unless you call
 `wind_limit_threads`. Ground that's full of thin walls or shafts can take hundreds of cycles, and
-more if the cells are also much taller than they're wide.
+more if the cells are also much taller than they're wide. At worst the solver never settles, so
+give it a limit on cycles that you can wait for.
 
 ## What's proved, and what's only tested
 
@@ -109,8 +110,9 @@ Only tested:
   when several callers share a terrain.
 - That the correction is the smallest, to within what the tolerance leaves. It's compared with a
   plain solver of another kind, and with the textbook flow over a cylinder.
-- Exact grazes and ties between waypoints, such as brushing a wall, or meeting terrain just as the
-  route leaves the grid. They're compared with a plain version in exact arithmetic.
+- Exact grazes and ties, such as brushing a wall between waypoints, taking off from a hilltop for
+  somewhere lower, or meeting terrain just as the route leaves the grid. They're compared with a
+  plain version in exact arithmetic.
 - That no worse wind lies between the two samples of a pair. The formula for a sample's winds is
   also compared with a plain one, at the origin and on map coordinates.
 - What's sampled on a route that skims rock along the top of the grid.

@@ -1,10 +1,10 @@
 // Samples the wind along a route.
 //
 // Inside a cell, each component of the wind changes linearly between the two faces that carry it.
-// That keeps the solver's balance at every point, and lets no air through the ground. It also makes
-// the wind linear along a straight flight, so its extremes are where the flight enters and leaves
-// each cell. Those are the points that are sampled. The wind along a face can differ from one side
-// of it to the other, so a flight along a face gets the worse of the two.
+// That keeps the solver's balance at every point, and lets no air through a ground face. It also
+// makes the wind linear along a straight flight, so its extremes are where the flight enters and
+// leaves each cell. Those are the points that are sampled. The wind along a face can differ from
+// one side of it to the other, so a flight along a face gets the worse of the two.
 part proofs/surveys
 
 import ./crossings
