@@ -105,15 +105,40 @@ test "a slope that exactly grazes the edge of a cliff is clear, up or down" {
   expect check_route(cliff, [Point { ..low, z: 45.999 }, high]) is :enters_terrain(_)
 }
 
-// Returns how far above the ground a point is, or none if it's outside the grid.
-fn clearance(grid: Grid, heights: [F64], point: Point) -> F64? {
-  i = try ((point.x - grid.x.start) / grid.x.step).floor().to_int(0, grid.x.count - 1)
-  j = try ((point.y - grid.y.start) / grid.y.step).floor().to_int(0, grid.y.count - 1)
-  if point.z > grid.z.start + F64(grid.z.count) * grid.z.step { return none }
-  point.z - heights[j * grid.x.count + i]
+// Returns how far past a value one coordinate of a leg is. It subtracts first, since a position on
+// the map is too coarse to hold a small step.
+fn past(value: F64, from: F64, to: F64, fraction: F64) -> F64 {
+  (from - value) + fraction * (to - from)
+}
+
+fn cell_of(axis: Axis, from: F64, to: F64, fraction: F64) -> Int? {
+  for n in 0..=axis.count {
+    if past(axis.start + F64(n) * axis.step, from, to, fraction) < 0.0 {
+      return if n == 0 { none } else { n - 1 }
+    }
+  }
+
+  none
+}
+
+// Returns how far above the ground a point of a leg is, or none if it's outside the grid.
+fn clearance(grid: Grid, heights: [F64], leg: Leg, fraction: F64) -> F64? {
+  i = try cell_of(grid.x, leg.from.x, leg.to.x, fraction)
+  j = try cell_of(grid.y, leg.from.y, leg.to.y, fraction)
+  top = grid.z.start + F64(grid.z.count) * grid.z.step
+  if past(top, leg.from.z, leg.to.z, fraction) > 0.0 { return none }
+  past(heights[j * grid.x.count + i], leg.from.z, leg.to.z, fraction)
 }
 
 test "on map coordinates, the way to a flag is open air and the way past it isn't" (seed: u32) {
+  expect_air_until_flags(seed)
+}
+
+test "on map coordinates, a wall that's met at a very shallow angle is flagged" {
+  expect_air_until_flags(2338552286)  // One leg drifts 4 cm south in 88 m, and meets a wall.
+}
+
+fn expect_air_until_flags(seed: u32) {
   var rng = random.new(seed)
   grid = map_grid
   heights = heights_of(grid, (_, _) => 1388.8 + 130.0 * rng.float().powi(4))
@@ -132,7 +157,7 @@ test "on map coordinates, the way to a flag is open air and the way past it isn'
     var flown = 1.0
     if flag is :enters_terrain(place) | :leaves_grid(place) {
       flown = place.distance / leg.length()
-      beyond = clearance(grid, heights, leg.point_at(flown + 1e-8))
+      beyond = clearance(grid, heights, leg, flown + 1e-8)
       expect (beyond is some(height) and height < 0.0) == (flag is :enters_terrain(_))
         or flown == 0.0
       expect (beyond else -1.0) < 0.0
@@ -140,7 +165,7 @@ test "on map coordinates, the way to a flag is open air and the way past it isn'
 
     if flown == 0.0 { continue }
     for step in 0..500 {
-      expect clearance(grid, heights, leg.point_at(flown * F64(step) / 500.0)) is some(height)
+      expect clearance(grid, heights, leg, flown * F64(step) / 500.0) is some(height)
         and height >= 0.0
     }
   }
