@@ -31,6 +31,12 @@ test "a headwind is the level wind against the heading, and a downdraft is sinki
   }
 }
 
+test "the shortest leg that floats can hold gets the headwind of a long one" {
+  route = [at(5e-324, 5e-324, 0.0), at(0.0, 0.0, 0.0)]
+  expect survey_of(steady_winds(plateau().grid, 1.0, 1.0, 0.0), route).worst_headwind is some(worst)
+    and worst.headwind.is_near(2.0.sqrt(), 1e-12)
+}
+
 test "a gust on one face is found, and the samples stop at the flag" {
   grid = plateau().grid
   var winds = steady_winds(grid, 0.0, 0.0, 0.0)
