@@ -37,6 +37,20 @@ test "the shortest leg that floats can hold gets the headwind of a long one" {
     and worst.headwind.is_near(2.0.sqrt(), 1e-12)
 }
 
+test "a headwind depends on a leg's heading, and not on its length" (seed: u32) {
+  var rng = random.new(seed)
+  (east, north) = (F64(rng.below(10)), F64(1 + rng.below(9)))
+  expected = -(10.0 * east + 5.0 * north) / (east * east + north * north).sqrt()
+  winds = steady_winds(plateau().grid, 10.0, 5.0, 0.0)
+
+  var scale = 8.0
+  while scale > 0.0 {
+    report = survey_of(winds, [at(0.0, 0.0, 5.0), at(scale * east, scale * north, 5.0)])
+    expect report.worst_headwind is some(worst) and worst.headwind.is_near(expected, 1e-12)
+    scale /= 8.0
+  }
+}
+
 test "a gust on one face is found, and the samples stop at the flag" {
   grid = plateau().grid
   var winds = steady_winds(grid, 0.0, 0.0, 0.0)
