@@ -24,10 +24,8 @@ pub spec fn Leg.is_finite(self) -> Bool {
 pub fn Leg.length(self) -> F64 {
   claim if result.is_finite() { @is_finite() }
 
-  @level_length().hypot(@to.z - @from.z)
+  (@to.x - @from.x).hypot(@to.y - @from.y).hypot(@to.z - @from.z)
 }
-
-pub fn Leg.level_length(self) -> F64 { (@to.x - @from.x).hypot(@to.y - @from.y) }
 
 pub fn Leg.point_at(self, fraction: F64) -> Point {
   if fraction == 1.0 { return @to }  // The sums below could round to somewhere else.

@@ -165,8 +165,10 @@ pub spec fn headwind_in(field: Field, leg: Leg, cell: Cell, at: Point) -> F64 {
     between(field.v, (j * nx + i) * nz + k, ((j + 1) * nx + i) * nz + k, across(grid.y, j, at.y))
 
   (dx, dy) = (leg.to.x - leg.from.x, leg.to.y - leg.from.y)
-  level = dx.hypot(dy)
-  0.0 - if level == 0.0 { 0.0 } else { east * (dx / level) + north * (dy / level) }
+  scale = max(dx.abs(), dy.abs())
+  if scale == 0.0 { return 0.0 }
+  (x, y) = (dx / scale, dy / scale)
+  0.0 - (east * (x / x.hypot(y)) + north * (y / x.hypot(y)))
 }
 
 pub spec fn downdraft_in(field: Field, cell: Cell, at: Point) -> F64 {

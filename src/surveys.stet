@@ -181,7 +181,12 @@ fn blend(axis: AxisName, speeds: [F64], near: Int, far: Int, far_share: F64) -> 
 }
 
 fn tailwind(leg: Leg, east: F64, north: F64) -> F64 {
-  length = leg.level_length()
-  if length == 0.0 { return 0.0 }
-  east * ((leg.to.x - leg.from.x) / length) + north * ((leg.to.y - leg.from.y) / length)
+  (dx, dy) = (leg.to.x - leg.from.x, leg.to.y - leg.from.y)
+  longer = max(dx.abs(), dy.abs())
+  if longer == 0.0 { return 0.0 }
+
+  // A tiny leg's own length is rounded too coarsely to divide by.
+  (x, y) = (dx / longer, dy / longer)
+  length = x.hypot(y)
+  east * (x / length) + north * (y / length)
 }
