@@ -5,7 +5,13 @@ inside hills, and finds the smallest correction that stops air from piling up, b
 reports headwinds and downdrafts along routes. Flight decisions stay with the caller.
 
 It only conserves air. It doesn't model turbulence, rotors behind a ridge or thermals, so a real
-downdraft can be stronger than the one that it reports.
+downdraft can be stronger than the one that it reports. Two more things can mislead you:
+- A cell is blocked only if it lies wholly at or below the ground, so the air sees the ground as up
+  to one layer lower than it is. A hill that blocks no further cell, such as a 24 m one under 25 m
+  layers, makes no downdraft. And a point on the true ground can get one.
+- A survey covers the line of its route alone, and the wind just beside it can be much worse. Just
+  inside a 200 m cliff's lee rim in an 8 m/s wind, the worst downdraft is 1.4 m/s. On the rim it's
+  6.0.
 
 ## Build it and run the demo
 
@@ -65,7 +71,8 @@ These are for rough hills and a tolerance of 1e-8, on four cores. Each took 11 c
 It needs about 120 bytes for each cell while it runs. It uses every core unless you call
 `wind_limit_threads`. Ground that's full of thin walls or shafts can take hundreds of cycles, and
 more if the cells are also much taller than they're wide. At worst the solver never settles, so
-give it a limit on cycles that you can wait for.
+give it a limit on cycles that you can wait for. If a call fails at that limit, check your units:
+x and y in degrees or kilometers are a likely cause.
 
 ## What's proved, and what's only tested
 
