@@ -4,9 +4,9 @@ part proofs/paths
 import ./crossings { is_at_least, is_between, is_finite_move, is_in_cell }
 import ./grids { Axis, Cell }
 import ./legs { Leg }
-import ./route_rules { ground }
+import ./route_rules { ground, is_alongside }
 import ./rules
-import ./survey_rules { is_air_beside, is_alongside, may_skim_rock }
+import ./survey_rules { is_air_beside, may_skim_rock }
 import ./terrains { Terrain }
 import ./visiting { Visit, during, is_chain, is_ordered, is_reached, start_of, tiles, visits }
 

@@ -14,15 +14,18 @@ pub spec fn ground(terrain: Terrain, i: Int, j: Int) -> F64 {
 pub spec fn is_within(grid: Grid, point: Point) -> Bool {
   grid.x.start <= point.x <= edge(grid.x, grid.x.count)
     and grid.y.start <= point.y <= edge(grid.y, grid.y.count)
-    and point.z <= edge(grid.z, grid.z.count)
+    and point.z <= top(grid)
 }
 
-// The point touches column (i, j), and is below its ground.
+pub spec fn top(grid: Grid) -> F64 { edge(grid.z, grid.z.count) }
+
+pub spec fn touches_column(grid: Grid, i: Int, j: Int, point: Point) -> Bool {
+  edge(grid.x, i) <= point.x <= edge(grid.x, i + 1)
+    and edge(grid.y, j) <= point.y <= edge(grid.y, j + 1)
+}
+
 pub spec fn is_under(terrain: Terrain, i: Int, j: Int, point: Point) -> Bool {
-  Grid { x, y, .. } = terrain.grid
-  edge(x, i) <= point.x <= edge(x, i + 1)
-    and edge(y, j) <= point.y <= edge(y, j + 1)
-    and point.z < ground(terrain, i, j)
+  touches_column(terrain.grid, i, j, point) and point.z < ground(terrain, i, j)
 }
 
 pub spec fn is_underground(terrain: Terrain, point: Point) -> Bool {
@@ -31,11 +34,26 @@ pub spec fn is_underground(terrain: Terrain, point: Point) -> Bool {
   }
 }
 
+// The point is at the top of the grid, and so is the ground of every column that it touches. It
+// isn't underground, but no open cell holds it, so it's outside the grid.
+pub spec fn is_airless(terrain: Terrain, point: Point) -> Bool {
+  grid = terrain.grid
+  is_within(grid, point) and point.z == top(grid) and every i in 0..grid.x.count {
+    every j in 0..grid.y.count {
+      if touches_column(grid, i, j, point) { ground(terrain, i, j) == top(grid) }
+    }
+  }
+}
+
+pub spec fn is_bad(terrain: Terrain, point: Point) -> Bool {
+  is_underground(terrain, point) or not is_within(terrain.grid, point) or is_airless(terrain, point)
+}
+
 // A waypoint that's underground or outside the grid is flagged, by the leg that reaches it at the
 // latest.
 pub spec fn flags_bad_waypoints(terrain: Terrain, waypoints: [Point], flag: Flag) -> Bool {
   every n, waypoint in waypoints {
-    if is_underground(terrain, waypoint) or not is_within(terrain.grid, waypoint) {
+    if is_bad(terrain, waypoint) {
       flag is :enters_terrain(place) | :leaves_grid(place) and place.leg <= max(n - 1, 0)
     }
   }
@@ -100,12 +118,15 @@ pub spec fn is_by_column(grid: Grid, i: Int, j: Int, point: Point) -> Bool {
   is_by_cell(grid.x, i, point.x) and is_by_cell(grid.y, j, point.y)
 }
 
-// The point is over one of the grid's columns, between its ground and the top.
+// The point is over one of the grid's columns that has an open cell, between its ground and the
+// top.
 pub spec fn is_in_air(terrain: Terrain, point: Point) -> Bool {
   grid = terrain.grid
-  point.z - margin <= edge(grid.z, grid.z.count) and any i in 0..grid.x.count {
+  point.z - margin <= top(grid) and any i in 0..grid.x.count {
     any j in 0..grid.y.count {
-      is_by_column(grid, i, j, point) and point.z + margin >= ground(terrain, i, j)
+      is_by_column(grid, i, j, point)
+        and point.z + margin >= ground(terrain, i, j)
+        and ground(terrain, i, j) < top(grid)
     }
   }
 }
@@ -145,6 +166,44 @@ spec fn has_reached_end(axis: Axis, from: F64, to: F64, position: F64) -> Bool {
   position + margin >= edge(axis, axis.count) and max(from, to) > edge(axis, axis.count)
 }
 
+// A coordinate is in the cell `other` for all the time that it's in `cell`.
+pub spec fn is_alongside(axis: Axis, from: F64, to: F64, cell: Int, other: Int) -> Bool {
+  0 <= other < axis.count
+    and if from == to { edge(axis, other) <= from <= edge(axis, other + 1) } else { other == cell }
+}
+
+// The leg runs along the top of the grid, and while it crosses column (i, j), every column that it
+// touches has ground exactly that high.
+pub spec fn is_skim(terrain: Terrain, leg: Leg, i: Int, j: Int) -> Bool {
+  grid = terrain.grid
+  leg.from.z == top(grid) and leg.to.z == top(grid) and every other_i in 0..grid.x.count {
+    every other_j in 0..grid.y.count {
+      if is_alongside(grid.x, leg.from.x, leg.to.x, i, other_i)
+          and is_alongside(grid.y, leg.from.y, leg.to.y, j, other_j) {
+        ground(terrain, other_i, other_j) == top(grid)
+      }
+    }
+  }
+}
+
+// A coordinate that moves does more than reach an edge of the cell.
+pub spec fn goes_into(axis: Axis, from: F64, to: F64, cell: Int) -> Bool {
+  from == to or edge(axis, cell) < max(from, to) and min(from, to) < edge(axis, cell + 1)
+}
+
+// The point has no air, or it has reached a column that the leg skims, and not just at the rim.
+pub spec fn has_reached_rock(terrain: Terrain, leg: Leg, point: Point) -> Bool {
+  grid = terrain.grid
+  not is_on_map(leg) or is_airless(terrain, point) or any i in 0..grid.x.count {
+    any j in 0..grid.y.count {
+      is_by_column(grid, i, j, point)
+        and is_skim(terrain, leg, i, j)
+        and goes_into(grid.x, leg.from.x, leg.to.x, i)
+        and goes_into(grid.y, leg.from.y, leg.to.y, j)
+    }
+  }
+}
+
 // The whole way to a flag is in the grid's air, and its point has reached what its kind says.
 pub spec fn flags_first_point(terrain: Terrain, waypoints: [Point], flag: Flag) -> Bool {
   match flag {
@@ -154,7 +213,8 @@ pub spec fn flags_first_point(terrain: Terrain, waypoints: [Point], flag: Flag) 
     :enters_terrain(place) => is_reached_by_air(terrain, waypoints, place)
       and has_reached_ground(terrain, leg_of(waypoints, place.leg), place.position)
     :leaves_grid(place) => is_reached_by_air(terrain, waypoints, place)
-      and has_reached_edge(terrain.grid, leg_of(waypoints, place.leg), place.position)
+      and (has_reached_edge(terrain.grid, leg_of(waypoints, place.leg), place.position)
+        or has_reached_rock(terrain, leg_of(waypoints, place.leg), place.position))
   }
 }
 

@@ -2,7 +2,9 @@
 // sums, so that a slip in the code's isn't repeated here.
 import ./grids { Axis, Cell, Grid }
 import ./legs { Leg, Point }
-import ./route_rules { distance_to, edge, is_by_cell, is_by_column, is_on_map, is_place, leg_of }
+import ./route_rules {
+  distance_to, edge, is_alongside, is_by_cell, is_by_column, is_on_map, is_place, leg_of,
+}
 import ./routes { Flag }
 import ./rules
 import ./surveys { Field, Sample }
@@ -27,12 +29,6 @@ pub spec fn is_worst(samples: [Sample], worst: Sample?, speed: pure fn(Sample) -
       identical(sample, found)
         and every earlier in samples[..n] { not speed(earlier) >= speed(found) }
     }
-}
-
-// A coordinate is in the cell `other` for all the time that it's in `cell`.
-pub spec fn is_alongside(axis: Axis, from: F64, to: F64, cell: Int, other: Int) -> Bool {
-  0 <= other < axis.count
-    and if from == to { edge(axis, other) <= from <= edge(axis, other + 1) } else { other == cell }
 }
 
 // `other` is open, and it's either the cell that a leg is crossing or one that it's running along.
@@ -204,20 +200,14 @@ pub spec fn is_unbroken(samples: [Sample]) -> Bool {
   every n in 0..samples.size / 2 { samples[2 * n].place.distance == reach(samples[..2 * n]) }
 }
 
-// The samples leave no gap up to the flag, or to the end of a clear route. Only skimming rock can
-// leave one.
-pub spec fn reaches_flag(
-  terrain: Terrain,
-  waypoints: [Point],
-  flag: Flag,
-  samples: [Sample],
-) -> Bool {
+// The samples leave no gap up to the flag, or to the end of a clear route.
+pub spec fn reaches_flag(waypoints: [Point], flag: Flag, samples: [Sample]) -> Bool {
   distance = match flag {
     :clear => distance_to(waypoints, waypoints.size - 1)
     :enters_terrain(place) | :leaves_grid(place) => place.distance
   }
 
-  has_skim(terrain, waypoints) or is_unbroken(samples) and reach(samples) == distance
+  is_unbroken(samples) and reach(samples) == distance
 }
 
 pub spec fn has_skim(terrain: Terrain, waypoints: [Point]) -> Bool {

@@ -69,7 +69,7 @@ export fn survey(terrain: Terrain, u: [F64], v: [F64], w: [F64], waypoints: [Poi
   }
 
   claim if succeeds {
-    survey_rules.reaches_flag(terrain, waypoints, result.flag, result.samples)
+    survey_rules.reaches_flag(waypoints, result.flag, result.samples)
   }
 
   claim if succeeds {
