@@ -1,19 +1,18 @@
 # Notes
 
 ## Open questions about the spec
-- **Is a route clear if it rests on rock that reaches exactly to the top of the grid?** Here it is,
-  though it has no winds there. A planner that cuts its heights off at the top of the grid, and
-  flies at that height, is told that a route through a taller hill is clear. The alternative is to
-  flag it as leaving the grid.
+None.
 
 ## Rules that must always hold
 1. No air flows through the ground: the wind on every ground face is exactly zero.
 2. My winds are replaced only when the imbalance meets my tolerance in every open cell. Otherwise
    I get them back untouched.
 3. My forecast is changed no more than it has to be.
-4. A route that enters terrain or leaves the grid is flagged at its first such point, even between
-   waypoints, and no other route is flagged.
+4. A route is flagged at its first point that's in terrain or outside the grid, even between
+   waypoints, and no other route is flagged. Checking it and surveying it give the same flag.
 5. No headwind or downdraft on the way to that point is missed.
+6. Every survey's samples run without a gap from the start of the route to its flag, or to its end
+   if it's clear.
 
 ## Other rules
 - A cell is blocked only if it lies wholly at or below the ground. Routes are checked against the
@@ -31,15 +30,19 @@
 - A tolerance that floats can't meet fails once rounding stops the solver's gains. That leaves
   cycles to spare, unless the solver never settles. A failure reports the cycles and the imbalance
   that was left.
-- A point is in terrain if it's below the ground of any column that it touches. So resting on the
-  ground is clear, and brushing the side or the corner of a taller column isn't.
-- The sides and the top of the grid are inside it. Going below its bottom is entering terrain, and
-  so is a point that's both in terrain and outside the grid.
+- A point is in terrain if it's below the ground of any column that it touches. So resting on
+  ground that's lower than the top of the grid is clear, and brushing the side or the corner of a
+  taller column isn't.
+- A point that isn't in terrain is outside the grid if no open cell holds it, even on a face, an
+  edge or a corner. That's beyond the sides or the top, or at the very top where every column that
+  the point touches has ground exactly that high.
+- A route is flagged where its stretch on such rock begins, as it is at a side. One that only
+  reaches the rim, or runs along it beside an open cell, is clear.
+- Going below the bottom of the grid is entering terrain. Terrain also wins if a route enters it and
+  leaves the grid at the same point.
 - A route needs two waypoints, which may be the same. A waypoint that isn't finite fails the whole
   call, even if the route would be flagged before it.
 - A leg that runs exactly along a face gets the worst headwind and the worst downdraft of the open
   cells that share it. A cell that a moving leg only touches at one point doesn't count.
-- Where a leg skims solid rock along the top of the grid, with no open cell beside it, it gets no
-  samples.
 - A survey only looks at the winds of the cells that its route crosses or runs along, and doesn't
   check that they've been adjusted.

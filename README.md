@@ -46,6 +46,11 @@ same scale as z. Winds are on the faces of cells, so each array is one longer in
     double v[ny + 1][nx][nz];  // northward, on its south face
     double w[ny][nx][nz + 1];  // upward, on its bottom face
 
+Pass true heights, even those above the top of the grid. A height that's cut off just under the top
+can't be told from a real hilltop, so a route through that hill could be called clear. Ground that's
+exactly as high as the top has no air over it. A route that rests there, with no open cell beside
+it, is flagged as leaving the grid.
+
 A cell's *imbalance* is the share of its air that it gains or loses in a second. A tolerance of
 1e-7 and a limit of 100 cycles suit most jobs. Leave plenty of air above the hills and around the
 routes, since air escapes freely through the top and the sides, which weakens the hills' effect
@@ -85,13 +90,17 @@ Proved of `wind_adjust`:
 - When it fails, the caller's winds are unchanged.
 
 Proved of a route's flag, from `wind_check_route` or `wind_survey`:
-- A route with a waypoint under the ground, or beyond the sides or the top of the grid, is never
-  clear. It's flagged no later than the leg that reaches that waypoint.
+- A route is never clear if a waypoint is under the ground, beyond the sides or the top of the grid,
+  or on rock at the top with no open cell beside it. It's flagged no later than the leg that reaches
+  that waypoint.
 - A flag's position and distance are those of one point on the leg that it names.
-- Every point before the flag, or on a clear route, is in the grid's air. †
+- Every point before the flag, or on a clear route, is in the grid's air: over a column that has an
+  open cell, between its ground and the top. †
 - A flag that says terrain is at or below the ground of a column, and its leg goes lower than that
-  ground. One that says the route leaves the grid is at or beyond a side or the top, and its leg
-  goes beyond that. †
+  ground. †
+- A flag that says the route leaves the grid is at or beyond a side or the top, and its leg goes
+  beyond that. Or else it's on rock that's exactly as high as the top, and either that point has no
+  air, or the leg runs along the top past that rock's rim, with no open cell beside it. †
 - A route is only refused if it has fewer than two waypoints, or its length isn't finite. A survey
   can also be refused for winds that are the wrong size or aren't finite, and for nothing else.
 
@@ -100,9 +109,7 @@ Proved of `wind_survey`'s samples:
 - Both points of a pair are in one open cell. †
 - They have that cell's winds, or along a face, the worst winds of the open cells that share it.
 - The first pair begins at the start of the route, each other one where the one before it ends, and
-  the last ends at the flag, or at the end of a clear route. This leaves out a route with a leg that
-  runs exactly along the top of the grid, if a column within that leg's span has ground exactly that
-  high, and the leg doesn't run along open air beside it.
+  the last ends at the flag, or at the end of a clear route.
 - The worst headwind and downdraft are samples, and no sample has a larger one.
 
 † This is to within a micrometer along each axis, for a leg whose coordinates are within 100,000 km
@@ -118,11 +125,11 @@ Only tested:
 - That the correction is the smallest, to within what the tolerance leaves. It's compared with a
   plain solver of another kind, and with the textbook flow over a cylinder.
 - Exact grazes and ties, such as brushing a wall between waypoints, taking off from a hilltop for
-  somewhere lower, or meeting terrain just as the route leaves the grid. They're compared with a
-  plain version in exact arithmetic.
+  somewhere lower, touching just the corner of rock at the top, or meeting terrain just as the route
+  leaves the grid. They're compared with a plain version in exact arithmetic.
+- That checking a route and surveying it give the very same flag. Both get it from one function.
 - That no worse wind lies between the two samples of a pair. The formula for a sample's winds is
   also compared with a plain one, at the origin and on map coordinates.
-- What's sampled on a route that skims rock along the top of the grid.
 - That `wind_Terrain_new` and `wind_adjust` accept good input, that each kind of bad input gets the
   right failure, and that nothing panics. Indexes are checked at run time.
 
@@ -139,6 +146,7 @@ from C.
 | src/solver, potentials | Conjugate gradients, and the correction that they search for |
 | src/multigrid, levels, smoothing | The cycle that steers them, and its coarser grids |
 | src/crossings, visiting, legs, routes | Where a leg meets edges, cells and the ground, and a route's flag |
+| src/skims | Where a leg has no air, on rock at the top of the grid |
 | src/paths, surveys | The open cells that a leg crosses or runs along, and their samples |
 | src/proofs/ | Lemmas for the modules of the same names |
 | src/problems | Failures |

@@ -127,3 +127,39 @@ pub spec fn cell_at(axis: Axis, from: F64, to: F64, fraction: F64, count: Int) -
   proof if from != to { crossing_keeps_to_its_side(from, to, axis.edge(count - 1)) }
   cell_at(axis, from, to, fraction, count - 1)
 }
+
+// Returns a cell, out of the first `count`, that the coordinate is in from `fraction` until a later
+// fraction, and that later one.
+pub spec fn cell_ahead(
+  axis: Axis,
+  from: F64,
+  to: F64,
+  fraction: F64,
+  end: F64,
+  count: Int,
+) -> (Int, F64) {
+  require axis.is_sound(), is_finite_move(from, to), 1 <= count <= axis.count, fraction < end
+  require is_between(from, to, axis.edge(0), axis.edge(count), fraction)
+  require is_between(from, to, axis.edge(0), axis.edge(count), end)
+  claim fraction < result.1 <= end
+  claim is_in_cell(axis, from, to, result.0, fraction)
+    and is_in_cell(axis, from, to, result.0, result.1)
+
+  low = axis.edge(count - 1)
+  if is_at_least(from, to, low, fraction) and is_at_least(from, to, low, end) {
+    return (count - 1, end)
+  }
+
+  proof grids.edges_rise(axis, count - 1, count)
+  proof if from != to { crossing_keeps_to_its_side(from, to, low) }
+  if is_at_most(from, to, low, fraction) and is_at_most(from, to, low, end) {
+    return cell_ahead(axis, from, to, fraction, end, count - 1)
+  }
+
+  level = crossing(from, to, low)
+  if to < from {
+    (count - 1, level)
+  } else {
+    cell_ahead(axis, from, to, fraction, level, count - 1)
+  }
+}

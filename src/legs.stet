@@ -7,6 +7,7 @@ import ./crossings {
 }
 import ./grids { Axis, Grid }
 import ./route_rules { ground, is_within }
+import ./skims
 import ./terrains { Terrain }
 import ./visiting { Visit, are_visits, during, visits }
 
@@ -98,23 +99,7 @@ fn Leg.entry_across(self, terrain: Terrain, across: Visit, rows: [Visit]) -> F64
   claim if result is some(entry) { @hits(terrain, entry) }
   claim every j in 0..terrain.grid.y.count { @spares(terrain, across.cell, j, result) }
 
-  parts = during(rows, across)
-  prove every along in parts {
-    0.0 <= along.enters <= along.leaves <= 1.0
-      and 0 <= along.cell < terrain.grid.y.count
-      and every fraction: F64 {
-        along.covers(fraction) == @is_over(terrain.grid, across.cell, along.cell, fraction)
-      }
-  }
-
-  prove every j in 0..terrain.grid.y.count {
-    every fraction: F64 {
-      if @is_over(terrain.grid, across.cell, j, fraction) {
-        any along in parts { along.cell == j }
-      }
-    }
-  }
-
+  parts = @parts_across(terrain.grid, across, rows)
   var first: F64? = none
   for n, along in parts {
     invariant if first is some(entry) { @hits(terrain, entry) }
@@ -128,6 +113,29 @@ fn Leg.entry_across(self, terrain: Terrain, across: Visit, rows: [Visit]) -> F64
   }
 
   first
+}
+
+// Returns the leg's visits to the rows of the grid while it's in one cell of the x axis.
+pub fn Leg.parts_across(self, grid: Grid, across: Visit, rows: [Visit]) -> List<Visit> {
+  proved require @is_finite() and grid.is_sound() and across.is_exact(grid.x, @from.x, @to.x)
+  proved require are_visits(rows, grid.y, @from.y, @to.y)
+  claim every along in result {
+    0.0 <= along.enters <= along.leaves <= 1.0
+      and 0 <= along.cell < grid.y.count
+      and every fraction: F64 {
+        along.covers(fraction) == @is_over(grid, across.cell, along.cell, fraction)
+      }
+  }
+
+  claim every j in 0..grid.y.count {
+    every fraction: F64 {
+      if @is_over(grid, across.cell, j, fraction) {
+        any along in result { along.cell == j }
+      }
+    }
+  }
+
+  during(rows, across)
 }
 
 // This compares fractions and not heights. Each is rounded only once from round numbers, so a leg
@@ -176,6 +184,7 @@ pub spec fn Leg.is_open_until(self, terrain: Terrain, end: F64) -> Bool {
   @is_finite()
     and 0.0 <= end <= 1.0
     and @stays_inside(terrain.grid, end)
+    and skims.has_air_until(terrain, self, end)
     and every i in 0..terrain.grid.x.count {
       every j in 0..terrain.grid.y.count { @spares(terrain, i, j, end) }
     }

@@ -4,11 +4,13 @@ part proofs/paths
 import ./crossings { is_at_least, is_between, is_finite_move, is_in_cell }
 import ./grids { Axis, Cell }
 import ./legs { Leg }
-import ./route_rules { ground, is_alongside }
+import ./route_rules { ground }
 import ./rules
-import ./survey_rules { is_air_beside, may_skim_rock }
+import ./survey_rules { is_air_beside }
 import ./terrains { Terrain }
-import ./visiting { Visit, during, is_chain, is_ordered, is_reached, start_of, tiles, visits }
+import ./visiting {
+  Visit, alongside, during, is_chain, is_ordered, is_reached, start_of, tiles, visits,
+}
 
 // A part of a leg, and the open cells that hold all of it. There's more than one only if the leg
 // runs along a face.
@@ -47,7 +49,7 @@ pub spec fn leads_to(all: [Stretch], end: F64) -> Bool {
 pub fn stretches(terrain: Terrain, leg: Leg, end: F64) -> List<Stretch> {
   proved require leg.is_open_until(terrain, end)
   claim every stretch in result { stretch.is_on(terrain, leg, end) }
-  claim may_skim_rock(terrain, leg) or leads_to(result, end)
+  claim leads_to(result, end)
 
   grid = terrain.grid
   columns = crossed(grid.x, leg.from.x, leg.to.x)
@@ -60,7 +62,7 @@ pub fn stretches(terrain: Terrain, leg: Leg, end: F64) -> List<Stretch> {
 
   var found = List<Stretch>()
   for a, x in xs {
-    invariant may_skim_rock(terrain, leg) or leads_to(found, start_of(xs, flown, a))
+    invariant leads_to(found, start_of(xs, flown, a))
 
     prove 0.0 <= x.enters <= x.leaves <= end
     prove is_in_cell(grid.x, leg.from.x, leg.to.x, x.cell, x.enters)
@@ -68,7 +70,7 @@ pub fn stretches(terrain: Terrain, leg: Leg, end: F64) -> List<Stretch> {
     prove end == 0.0 or leg.is_inside(grid, x.enters) and leg.is_inside(grid, x.leaves)
     ys = during(rows, x)
     for b, y in ys {
-      invariant may_skim_rock(terrain, leg) or leads_to(found, start_of(ys, x, b))
+      invariant leads_to(found, start_of(ys, x, b))
 
       prove x.enters <= y.enters <= y.leaves <= x.leaves
       prove leg.is_over(grid, x.cell, y.cell, y.enters)
@@ -95,9 +97,9 @@ fn add_layers(
   proved require leg.is_over(terrain.grid, i, row.cell, row.enters)
     and leg.is_over(terrain.grid, i, row.cell, row.leaves)
   proved require every stretch in found { stretch.is_on(terrain, leg, end) }
-  proved require may_skim_rock(terrain, leg) or leads_to(found, row.enters)
+  proved require leads_to(found, row.enters)
   claim every stretch in found { stretch.is_on(terrain, leg, end) }
-  claim may_skim_rock(terrain, leg) or leads_to(found, row.leaves)
+  claim leads_to(found, row.leaves)
 
   j = row.cell
   proof if row.enters < row.leaves {
@@ -106,7 +108,7 @@ fn add_layers(
 
   zs = during(layers, row)
   for n, z in zs {
-    invariant may_skim_rock(terrain, leg) or leads_to(found, start_of(zs, row, n))
+    invariant leads_to(found, start_of(zs, row, n))
 
     prove row.enters <= z.enters <= z.leaves <= row.leaves and z.enters == start_of(zs, row, n)
     if z.enters == z.leaves { continue }
@@ -116,13 +118,8 @@ fn add_layers(
     prove is_in_cell(terrain.grid.z, leg.from.z, leg.to.z, z.cell, z.enters)
       and is_in_cell(terrain.grid.z, leg.from.z, leg.to.z, z.cell, z.leaves)
 
-    // A leg along the top of the grid may skim rock that has no air beside it.
     cells = air_beside(terrain, leg, cell)
-    if cells.is_empty() {
-      proof only_a_skim_has_no_air(terrain, leg, end, cell, z.enters, z.leaves)
-      continue
-    }
-
+    proof part_has_air(terrain, leg, end, cell, z.enters, z.leaves, cells)
     stretch = Stretch { cells, enters: z.enters, leaves: z.leaves }
     proof air_makes_a_stretch(terrain, leg, end, cell, stretch)
     found.push(stretch)
@@ -153,17 +150,6 @@ fn air_beside(terrain: Terrain, leg: Leg, cell: Cell) -> List<Cell> {
   }
 
   cells
-}
-
-// Returns the first cell that a coordinate is in while it crosses `cell`, and the one after the
-// last.
-fn alongside(axis: Axis, from: F64, to: F64, cell: Int) -> (Int, Int) {
-  proved require axis.is_sound() and is_finite_move(from, to) and 0 <= cell < axis.count
-  claim every other: Int {
-    is_alongside(axis, from, to, cell, other) == (result.0 <= other < result.1)
-  }
-
-  if from == to { visiting.touched_cells(axis, from, to) } else { (cell, cell + 1) }
 }
 
 // A coordinate that stays on an edge is given the later cell, if there is one.

@@ -4,6 +4,7 @@ part proofs/routes
 import ./legs { Leg, Point }
 import ./problems { Problem }
 import ./route_rules { distance_to, leg_of, point_on }
+import ./skims
 import ./terrains { Terrain }
 
 // A point on a route.
@@ -15,7 +16,8 @@ pub data Place {
   position: Point,
 }
 
-// Whether a route stays in the grid's air, and if not, the first point where it doesn't.
+// Whether a route stays in the grid's air, and if not, the first point where it doesn't. It also
+// leaves the grid where it rests on rock at the very top, with no open cell beside it.
 pub type Flag = clear | enters_terrain(Place) | leaves_grid(Place)
 
 // A leg, and where it comes in its route.
@@ -67,6 +69,20 @@ fn courses_of(waypoints: [Point]) -> List<Course> {
   courses
 }
 
+pub spec fn is_exit(terrain: Terrain, leg: Leg, fraction: F64) -> Bool {
+  leg.leaves(terrain.grid, fraction) or skims.runs_out_of_air(terrain, leg, fraction)
+}
+
+// Returns where a leg first leaves the grid: by a side, by the top, or onto rock with no air over
+// it.
+fn first_exit(terrain: Terrain, leg: Leg) -> F64? {
+  proved require leg.is_finite()
+
+  beyond = leg.grid_exit(terrain.grid)
+  airless = skims.air_exit(terrain, leg) else return beyond
+  min(airless, beyond else airless)
+}
+
 // Returns the leg's flag, and the fraction of it that can be flown. Terrain wins a tie.
 fn Course.check(self, terrain: Terrain) -> (Flag, F64) {
   proved require @leg.is_finite()
@@ -75,10 +91,10 @@ fn Course.check(self, terrain: Terrain) -> (Flag, F64) {
     :clear => result.1 == 1.0
     :enters_terrain(place) => identical(place, @place_at(result.1)) and @leg.hits(terrain, result.1)
     :leaves_grid(place) =>
-      identical(place, @place_at(result.1)) and @leg.leaves(terrain.grid, result.1)
+      identical(place, @place_at(result.1)) and is_exit(terrain, @leg, result.1)
   }
 
-  exit = @leg.grid_exit(terrain.grid)
+  exit = first_exit(terrain, @leg)
   if @leg.terrain_entry(terrain) is some(entry) {
     leaves_first = exit is some(fraction) and fraction < entry
     if not leaves_first { return (:enters_terrain(@place_at(entry)), entry) }
@@ -104,7 +120,7 @@ pub spec fn Flight.follows(self, terrain: Terrain, waypoints: [Point]) -> Bool {
         and @courses[last].leg.hits(terrain, @last_fraction)
       :leaves_grid(place) => place.leg == last
         and route_rules.is_place(waypoints, place, @last_fraction)
-        and @courses[last].leg.leaves(terrain.grid, @last_fraction)
+        and is_exit(terrain, @courses[last].leg, @last_fraction)
     }
 }
 
@@ -153,5 +169,5 @@ spec fn is_clear_leg(terrain: Terrain, waypoints: [Point], n: Int) -> Bool {
   require 0 <= n < waypoints.size - 1
 
   leg = Leg { from: waypoints[n], to: waypoints[n + 1] }
-  leg.is_finite() and leg.terrain_entry(terrain) is none and leg.grid_exit(terrain.grid) is none
+  leg.is_finite() and leg.terrain_entry(terrain) is none and first_exit(terrain, leg) is none
 }

@@ -39,25 +39,6 @@ pub spec fn is_air_beside(terrain: Terrain, leg: Leg, cell: Cell, other: Cell) -
     and not rules.is_blocked(terrain, other.i, other.j, other.k)
 }
 
-// The leg runs exactly along the top of the grid, and so does the ground of a column within its
-// span. There's no air beside it there.
-pub spec fn may_skim_rock(terrain: Terrain, leg: Leg) -> Bool {
-  Grid { x, y, z } = terrain.grid
-  top = edge(z, z.count)
-  leg.from.z == top and leg.to.z == top and any cell: Cell {
-    spans(x, leg.from.x, leg.to.x, cell.i)
-      and spans(y, leg.from.y, leg.to.y, cell.j)
-      and route_rules.ground(terrain, cell.i, cell.j) == top
-      and every other: Cell { not is_air_beside(terrain, leg, cell, other) }
-  }
-}
-
-spec fn spans(axis: Axis, from: F64, to: F64, cell: Int) -> Bool {
-  0 <= cell < axis.count
-    and edge(axis, cell) <= max(from, to)
-    and min(from, to) <= edge(axis, cell + 1)
-}
-
 // The samples come in pairs, and each pair crosses an open cell on the way to the flag.
 pub spec fn are_pairs(
   terrain: Terrain,
@@ -208,8 +189,4 @@ pub spec fn reaches_flag(waypoints: [Point], flag: Flag, samples: [Sample]) -> B
   }
 
   is_unbroken(samples) and reach(samples) == distance
-}
-
-pub spec fn has_skim(terrain: Terrain, waypoints: [Point]) -> Bool {
-  any n in 0..waypoints.size - 1 { may_skim_rock(terrain, leg_of(waypoints, n)) }
 }

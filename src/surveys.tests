@@ -80,8 +80,7 @@ test "a flight along the ground gets the wind of the cell above it" {
   expect report.flag == :clear and report.samples.map(sample => sample.headwind) == [5.0; 8]
 }
 
-// A clear leg can only be in a blocked cell along the top of the grid, where no cell is above it.
-test "a flight along the top of the grid isn't sampled over a column of solid rock" {
+test "a flight along the top of the grid stops at a column of solid rock, and reads none of it" {
   grid = plateau().grid
   terrain = terrain_of(grid, (i, _) => if i == 1 { 100.0 } else { 0.0 })
   var winds = steady_winds(grid, -5.0, 0.0, 0.0)
@@ -89,9 +88,9 @@ test "a flight along the top of the grid isn't sampled over a column of solid ro
 
   report =
     survey(terrain, winds.u, winds.v, winds.w, [at(50.0, 150.0, 100.0), at(250.0, 150.0, 100.0)])
-  expect report.flag == :clear
+  expect report.flag is :leaves_grid(place) and place.distance == 50.0
   expect report.samples.map(sample => (sample.place.distance, sample.headwind, sample.downdraft))
-    == [(0.0, 5.0, 0.0), (50.0, 5.0, 0.0), (150.0, 5.0, 0.0), (200.0, 5.0, 0.0)]
+    == [(0.0, 5.0, 0.0), (50.0, 5.0, 0.0)]
 }
 
 test "a leg along a face gets the worst winds of the cells on both sides, and of no others" {

@@ -1,6 +1,7 @@
 // Follows one coordinate of a leg through the cells of its axis.
 import ./crossings { crossing, is_finite_move, is_in_cell }
 import ./grids { Axis }
+import ./route_rules { is_alongside }
 
 // The part of a leg that's in one cell of an axis, edges included.
 pub data Visit { cell: Int, enters: F64, leaves: F64 }
@@ -110,6 +111,18 @@ pub fn touched_cells(axis: Axis, from: F64, to: F64) -> (Int, Int) {
   while first > 0 and axis.edge(first) == low { first -= 1 }
 
   (first, min(axis.cells_before(high), axis.count - 1) + 1)
+}
+
+// Returns the first cell that a coordinate is in while it crosses `cell`, and the one after the
+// last.
+pub fn alongside(axis: Axis, from: F64, to: F64, cell: Int) -> (Int, Int) {
+  proved require axis.is_sound() and is_finite_move(from, to) and 0 <= cell < axis.count
+  claim 0 <= result.0 and result.1 <= axis.count
+  claim every other: Int {
+    is_alongside(axis, from, to, cell, other) == (result.0 <= other < result.1)
+  }
+
+  if from == to { touched_cells(axis, from, to) } else { (cell, cell + 1) }
 }
 
 fn visit_to(axis: Axis, from: F64, to: F64, cell: Int) -> Visit {

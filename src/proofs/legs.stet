@@ -52,24 +52,135 @@ pub proof fn cell_matches_meters(axis: Axis, from: F64, to: F64, cell: Int, frac
   crossings.fractions_match_meters(from, to, axis.edge(cell + 1), fraction)
 }
 
+// A part of an open leg that's over one column is on or above its ground at both ends.
+pub proof fn part_is_above_ground(
+  terrain: Terrain,
+  leg: Leg,
+  end: F64,
+  i: Int,
+  j: Int,
+  enters: F64,
+  leaves: F64,
+) {
+  require leg.is_open_until(terrain, end), enters < leaves <= end
+  require leg.is_over(terrain.grid, i, j, enters), leg.is_over(terrain.grid, i, j, leaves)
+
+  spec height = ground(terrain, i, j)
+
+  claim is_at_least(leg.from.z, leg.to.z, height, enters)
+    and is_at_least(leg.from.z, leg.to.z, height, leaves)
+
+  entry_comes_first(terrain, leg, i, j, end, enters)
+
+  if not is_at_least(leg.from.z, leg.to.z, height, leaves) {
+    level = crossing(leg.from.z, leg.to.z, height)
+    prove leg.is_over(terrain.grid, i, j, level) and is_at_most(leg.from.z, leg.to.z, height, level)
+  }
+}
+
+// Column (i, j) has an open cell, or the leg runs along the top of the grid beside one that does.
+pub spec fn has_air_by(terrain: Terrain, leg: Leg, i: Int, j: Int) -> Bool {
+  Grid { x, y, z } = terrain.grid
+  ground(terrain, i, j) < z.end()
+    or leg.from.z == z.end() and leg.to.z == z.end() and any other_i in 0..x.count {
+      any other_j in 0..y.count {
+        route_rules.is_alongside(x, leg.from.x, leg.to.x, i, other_i)
+          and route_rules.is_alongside(y, leg.from.y, leg.to.y, j, other_j)
+          and ground(terrain, other_i, other_j) < z.end()
+      }
+    }
+}
+
+pub proof fn open_part_has_air(
+  terrain: Terrain,
+  leg: Leg,
+  end: F64,
+  i: Int,
+  j: Int,
+  enters: F64,
+  leaves: F64,
+) {
+  require leg.is_open_until(terrain, end), enters < leaves <= end
+  require leg.is_over(terrain.grid, i, j, enters), leg.is_over(terrain.grid, i, j, leaves)
+  claim has_air_by(terrain, leg, i, j)
+
+  Grid { x, y, z } = terrain.grid
+  part_is_above_ground(terrain, leg, end, i, j, enters, leaves)
+  prove leg.is_inside(terrain.grid, enters) and leg.is_inside(terrain.grid, leaves)
+  prove ground(terrain, i, j).is_finite()
+  if ground(terrain, i, j) >= z.end() {
+    crossings.crossings_keep_order(leg.from.z, leg.to.z, z.end(), ground(terrain, i, j))
+    if leg.from.z != leg.to.z {
+      crossings.crossing_keeps_to_its_side(leg.from.z, leg.to.z, z.end())
+    }
+
+    prove leg.from.z == z.end() and leg.to.z == z.end()
+    prove skims.skims_no_sooner(terrain, leg, i, j, end)
+    prove not route_rules.is_skim(terrain, leg, i, j)
+    prove every other_i in 0..x.count {
+      every other_j in 0..y.count {
+        if route_rules.is_alongside(x, leg.from.x, leg.to.x, i, other_i)
+            and route_rules.is_alongside(y, leg.from.y, leg.to.y, j, other_j) {
+          ground(terrain, other_i, other_j) <= z.end()
+        }
+      }
+    } by {
+      prove leg.is_over(terrain.grid, other_i, other_j, enters)
+      prove ground(terrain, other_i, other_j).is_finite()
+      entry_comes_first(terrain, leg, other_i, other_j, end, enters)
+    }
+  }
+}
+
+proof fn column_has_air(terrain: Terrain, leg: Leg, end: F64, i: Int, j: Int, fraction: F64) {
+  require route_rules.is_on_map(leg), leg.is_open_until(terrain, end), fraction < end
+  require leg.is_over(terrain.grid, i, j, fraction), ground(terrain, i, j) < terrain.grid.z.end()
+  claim route_rules.is_in_air(terrain, route_rules.point_on(leg, fraction))
+
+  Grid { x, y, z } = terrain.grid
+  prove leg.is_inside(terrain.grid, fraction)
+  cell_matches_meters(x, leg.from.x, leg.to.x, i, fraction)
+  cell_matches_meters(y, leg.from.y, leg.to.y, j, fraction)
+  entry_comes_first(terrain, leg, i, j, end, fraction)
+  crossings.fractions_match_meters(leg.from.z, leg.to.z, ground(terrain, i, j), fraction)
+  crossings.fractions_match_meters(leg.from.z, leg.to.z, z.end(), fraction)
+}
+
 proof fn open_point_is_in_air(terrain: Terrain, leg: Leg, end: F64, fraction: F64) {
   require route_rules.is_on_map(leg), leg.is_open_until(terrain, end), 0.0 <= fraction < end
   claim route_rules.is_in_air(terrain, route_rules.point_on(leg, fraction))
 
   Grid { x, y, z } = terrain.grid
-  prove leg.is_inside(terrain.grid, fraction)
+  prove leg.is_inside(terrain.grid, fraction) and leg.is_inside(terrain.grid, end)
   grids.edges_rise(x, 0, 0)
   grids.edges_rise(y, 0, 0)
 
   // Saying this first saves a long search.
   prove is_between(leg.from.x, leg.to.x, x.edge(0), x.edge(x.count), fraction)
   prove is_between(leg.from.y, leg.to.y, y.edge(0), y.edge(y.count), fraction)
-  i = crossings.cell_at(x, leg.from.x, leg.to.x, fraction, x.count)
-  j = crossings.cell_at(y, leg.from.y, leg.to.y, fraction, y.count)
-  cell_matches_meters(x, leg.from.x, leg.to.x, i, fraction)
-  entry_comes_first(terrain, leg, i, j, end, fraction)
-  crossings.fractions_match_meters(leg.from.z, leg.to.z, ground(terrain, i, j), fraction)
-  crossings.fractions_match_meters(leg.from.z, leg.to.z, z.end(), fraction)
+  prove is_between(leg.from.x, leg.to.x, x.edge(0), x.edge(x.count), end)
+  (i, leaves_x) = crossings.cell_ahead(x, leg.from.x, leg.to.x, fraction, end, x.count)
+  prove leg.is_inside(terrain.grid, leaves_x)
+  prove is_between(leg.from.y, leg.to.y, y.edge(0), y.edge(y.count), leaves_x)
+  (j, leaves) = crossings.cell_ahead(y, leg.from.y, leg.to.y, fraction, leaves_x, y.count)
+  open_part_has_air(terrain, leg, end, i, j, fraction, leaves)
+  prove any open_i in 0..x.count {
+    any open_j in 0..y.count {
+      leg.is_over(terrain.grid, open_i, open_j, fraction)
+        and ground(terrain, open_i, open_j) < z.end()
+    }
+  }
+
+  prove every open_i in 0..x.count {
+    every open_j in 0..y.count {
+      if leg.is_over(terrain.grid, open_i, open_j, fraction)
+          and ground(terrain, open_i, open_j) < z.end() {
+        route_rules.is_in_air(terrain, route_rules.point_on(leg, fraction))
+      }
+    }
+  } by {
+    column_has_air(terrain, leg, end, open_i, open_j, fraction)
+  }
 }
 
 pub proof fn open_leg_is_in_air(terrain: Terrain, leg: Leg, end: F64) {

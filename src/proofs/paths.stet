@@ -25,33 +25,6 @@ proof fn last_visit_is_last_choice(all: [Visit], axis: Axis, from: F64, to: F64)
   }
 }
 
-// A part of an open leg that's over one column is on or above its ground at both ends.
-proof fn part_is_above_ground(
-  terrain: Terrain,
-  leg: Leg,
-  end: F64,
-  i: Int,
-  j: Int,
-  enters: F64,
-  leaves: F64,
-) {
-  require leg.is_open_until(terrain, end), enters < leaves <= end
-  require leg.is_over(terrain.grid, i, j, enters), leg.is_over(terrain.grid, i, j, leaves)
-
-  spec height = ground(terrain, i, j)
-
-  claim is_at_least(leg.from.z, leg.to.z, height, enters)
-    and is_at_least(leg.from.z, leg.to.z, height, leaves)
-
-  legs.entry_comes_first(terrain, leg, i, j, end, enters)
-
-  if not is_at_least(leg.from.z, leg.to.z, height, leaves) {
-    level = crossings.crossing(leg.from.z, leg.to.z, height)
-    prove leg.is_over(terrain.grid, i, j, level)
-      and crossings.is_at_most(leg.from.z, leg.to.z, height, level)
-  }
-}
-
 proof fn part_is_in_layers(
   terrain: Terrain,
   leg: Leg,
@@ -69,36 +42,55 @@ proof fn part_is_in_layers(
   claim is_between(leg.from.z, leg.to.z, z.start, z.end(), enters)
     and is_between(leg.from.z, leg.to.z, z.start, z.end(), leaves)
 
-  part_is_above_ground(terrain, leg, end, i, j, enters, leaves)
+  legs.part_is_above_ground(terrain, leg, end, i, j, enters, leaves)
   crossings.crossings_keep_order(leg.from.z, leg.to.z, z.start, ground(terrain, i, j))
 }
 
-proof fn only_a_skim_has_no_air(
+proof fn part_has_air(
   terrain: Terrain,
   leg: Leg,
   end: F64,
   cell: Cell,
   enters: F64,
   leaves: F64,
+  cells: [Cell],
 ) {
   spec z = terrain.grid.z
   spec (i, j, k) = (cell.i, cell.j, cell.k)
 
   require leg.is_open_until(terrain, end), enters < leaves <= end
   require holds(terrain, leg, cell, enters), holds(terrain, leg, cell, leaves)
-  require is_last_choice(z, leg.from.z, leg.to.z, k), is_all_air([], terrain, leg, cell)
+  require is_last_choice(z, leg.from.z, leg.to.z, k), is_all_air(cells, terrain, leg, cell)
 
-  claim may_skim_rock(terrain, leg)
+  claim cells.size > 0
 
-  prove not is_air_beside(terrain, leg, cell, cell)
-  prove rules.is_blocked(terrain, i, j, k)
-  part_is_above_ground(terrain, leg, end, i, j, enters, leaves)
-  floor = terrain.floors[j * terrain.grid.x.count + i]
-  height = ground(terrain, i, j)
-  grids.edges_rise(z, k + 1, floor)
-  crossings.crossings_keep_order(leg.from.z, leg.to.z, z.edge(k + 1), height)
-  if leg.from.z != leg.to.z {
-    crossings.crossing_keeps_to_its_side(leg.from.z, leg.to.z, z.edge(k + 1))
+  legs.open_part_has_air(terrain, leg, end, i, j, enters, leaves)
+  if rules.is_blocked(terrain, i, j, k) {
+    legs.part_is_above_ground(terrain, leg, end, i, j, enters, leaves)
+    floor = terrain.floors[j * terrain.grid.x.count + i]
+    height = ground(terrain, i, j)
+    grids.edges_rise(z, k + 1, floor)
+    crossings.crossings_keep_order(leg.from.z, leg.to.z, z.edge(k + 1), height)
+    if leg.from.z != leg.to.z {
+      crossings.crossing_keeps_to_its_side(leg.from.z, leg.to.z, z.edge(k + 1))
+    }
+
+    prove k == z.count - 1 and height >= z.end()
+    prove every other_i in 0..terrain.grid.x.count {
+      every other_j in 0..terrain.grid.y.count {
+        if route_rules.is_alongside(terrain.grid.x, leg.from.x, leg.to.x, i, other_i)
+            and route_rules.is_alongside(terrain.grid.y, leg.from.y, leg.to.y, j, other_j)
+            and ground(terrain, other_i, other_j) < z.end() {
+          cells.size > 0
+        }
+      }
+    } by {
+      prove is_air_beside(terrain, leg, cell, Cell { i: other_i, j: other_j, k })
+      prove cells.has(Cell { i: other_i, j: other_j, k })
+    }
+  } else {
+    prove is_air_beside(terrain, leg, cell, cell)
+    prove cells.has(cell)
   }
 }
 

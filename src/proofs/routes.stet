@@ -7,10 +7,8 @@ proof fn right_flag_flags_bad_waypoints(terrain: Terrain, waypoints: [Point], fl
 
   prove every n in 0..waypoints.size - 1 {
     if is_clear_leg(terrain, waypoints, n) {
-      not route_rules.is_underground(terrain, waypoints[n])
-        and not route_rules.is_underground(terrain, waypoints[n + 1])
-        and route_rules.is_within(terrain.grid, waypoints[n])
-        and route_rules.is_within(terrain.grid, waypoints[n + 1])
+      not route_rules.is_bad(terrain, waypoints[n])
+        and not route_rules.is_bad(terrain, waypoints[n + 1])
     }
   } by {
     legs.ends_of_a_spared_leg(terrain, Leg { from: waypoints[n], to: waypoints[n + 1] })
@@ -18,8 +16,7 @@ proof fn right_flag_flags_bad_waypoints(terrain: Terrain, waypoints: [Point], fl
 
   prove every n in 0..waypoints.size {
     if is_clear_leg(terrain, waypoints, max(n - 1, 0)) {
-      not route_rules.is_underground(terrain, waypoints[n])
-        and route_rules.is_within(terrain.grid, waypoints[n])
+      not route_rules.is_bad(terrain, waypoints[n])
     }
   }
 }
@@ -42,7 +39,11 @@ pub proof fn flight_keeps_the_rules(terrain: Terrain, waypoints: [Point], flight
     legs.hit_has_reached_ground(terrain, leg, flight.last_fraction)
   }
 
-  if flight.flag is :leaves_grid(_) {
+  if leg.leaves(terrain.grid, flight.last_fraction) {
     legs.exit_has_reached_edge(terrain.grid, leg, flight.last_fraction)
+  }
+
+  if skims.runs_out_of_air(terrain, leg, flight.last_fraction) {
+    skims.exit_has_reached_rock(terrain, leg, flight.last_fraction)
   }
 }

@@ -25,8 +25,8 @@ spec fn are_samples_to(
   distance: F64,
 ) -> Bool {
   are_pairs(terrain, field, waypoints, flag, samples)
-    and (survey_rules.has_skim(terrain, waypoints)
-      or survey_rules.is_unbroken(samples) and survey_rules.reach(samples) == distance)
+    and survey_rules.is_unbroken(samples)
+    and survey_rules.reach(samples) == distance
 }
 
 // Each of the sample's winds is the worst that any of the cells has.
