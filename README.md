@@ -90,6 +90,7 @@ Proved of `wind_adjust`:
 - When it fails, the caller's winds are unchanged.
 
 Proved of a route's flag, from `wind_check_route` or `wind_survey`:
+- A survey that succeeds has the same flag as a check of its route.
 - A route is never clear if a waypoint is under the ground, beyond the sides or the top of the grid,
   or on rock at the top with no open cell beside it. It's flagged no later than the leg that reaches
   that waypoint.
@@ -127,7 +128,6 @@ Only tested:
 - Exact grazes and ties, such as brushing a wall between waypoints, taking off from a hilltop for
   somewhere lower, touching just the corner of rock at the top, or meeting terrain just as the route
   leaves the grid. They're compared with a plain version in exact arithmetic.
-- That checking a route and surveying it give the very same flag. Both get it from one function.
 - That no worse wind lies between the two samples of a pair. The formula for a sample's winds is
   also compared with a plain one, at the origin and on map coordinates.
 - That `wind_Terrain_new` and `wind_adjust` accept good input, that each kind of bad input gets the

@@ -49,6 +49,10 @@ export fn survey(terrain: Terrain, u: [F64], v: [F64], w: [F64], waypoints: [Poi
     succeeds
   }
 
+  claim if succeeds {
+    identical(result.flag, routes.check_route(terrain, waypoints))
+  }
+
   claim if succeeds { routes.is_right_flag(terrain, waypoints, result.flag) }
   claim if succeeds {
     route_rules.flags_bad_waypoints(terrain, waypoints, result.flag)
