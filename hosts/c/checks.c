@@ -153,6 +153,42 @@ static void check_long_route(const wind_Terrain *terrain, Winds winds) {
   wind_drop_Survey(&result.ok);
 }
 
+// Crosses the whole grid a thousand times along its top, and then meets a column that's cut off
+// exactly that high.
+static void check_route_along_the_top(const wind_Grid *grid, Winds winds) {
+  enum { CROSSINGS = 1000 };
+  double top = BOTTOM + nz * dz, corner = heights[0];
+  heights[0] = top;
+  wind_TerrainOrProblem made = wind_Terrain_new(grid, (wind_F64Slice){heights, nx * ny});
+  heights[0] = corner;
+  EXPECT(made.kind == wind_TerrainOrProblem_ok);
+
+  wind_Point route[CROSSINGS + 3];
+  for (int n = 0; n <= CROSSINGS; n++) {
+    route[n] = (wind_Point){(n + 1) % 2 * nx * DX, ny * DY - (ny - 1) * DY * n / CROSSINGS, top};
+  }
+
+  route[CROSSINGS + 1] = (wind_Point){nx * DX, DY / 2, top};
+  route[CROSSINGS + 2] = (wind_Point){0, DY / 2, top};
+  wind_SurveyOrProblem result = wind_survey(
+      &made.ok, (wind_F64Slice){winds.u.data, winds.u.size}, (wind_F64Slice){winds.v.data, winds.v.size},
+      (wind_F64Slice){winds.w.data, winds.w.size}, (wind_PointSlice){route, CROSSINGS + 3});
+  EXPECT(result.kind == wind_SurveyOrProblem_ok && result.ok.flag.kind == wind_Flag_leaves_grid);
+
+  wind_Place place = result.ok.flag.leaves_grid;
+  EXPECT(place.leg == CROSSINGS + 1 && fabs(place.position.x - DX) < 1e-9);
+
+  double reached = 0;
+  for (size_t at = 0; at < result.ok.samples.size; at += 2) {
+    EXPECT(result.ok.samples.data[at].place.distance == reached);
+    reached = result.ok.samples.data[at + 1].place.distance;
+  }
+
+  EXPECT(reached == place.distance);
+  wind_drop_Survey(&result.ok);
+  wind_drop_Terrain(&made.ok);
+}
+
 static double now(void) {
   struct timespec time;
   clock_gettime(CLOCK_MONOTONIC, &time);
@@ -181,6 +217,7 @@ int main(int argc, char **argv) {
   start = now();
   check_long_route(&made.ok, winds);
   printf("A thousand crossings took %.2f s\n", now() - start);
+  check_route_along_the_top(&grid, winds);
 
   check_failures_change_nothing(&made.ok);
   // Each caller needs its own memory, so the largest grid is left out.
