@@ -107,16 +107,18 @@ pub proof fn open_part_has_air(
   Grid { x, y, z } = terrain.grid
   part_is_above_ground(terrain, leg, end, i, j, enters, leaves)
   prove leg.is_inside(terrain.grid, enters) and leg.is_inside(terrain.grid, leaves)
-  prove ground(terrain, i, j).is_finite()
   if ground(terrain, i, j) >= z.end() {
     crossings.crossings_keep_order(leg.from.z, leg.to.z, z.end(), ground(terrain, i, j))
     if leg.from.z != leg.to.z {
       crossings.crossing_keeps_to_its_side(leg.from.z, leg.to.z, z.end())
     }
 
+    // The leg is between the ground and the top for a while, so it has to be level.
     prove leg.from.z == z.end() and leg.to.z == z.end()
     prove skims.skims_no_sooner(terrain, leg, i, j, end)
     prove not route_rules.is_skim(terrain, leg, i, j)
+
+    // So a column beside it has another height, and a taller one would be terrain.
     prove every other_i in 0..x.count {
       every other_j in 0..y.count {
         if route_rules.is_alongside(x, leg.from.x, leg.to.x, i, other_i)
@@ -126,7 +128,6 @@ pub proof fn open_part_has_air(
       }
     } by {
       prove leg.is_over(terrain.grid, other_i, other_j, enters)
-      prove ground(terrain, other_i, other_j).is_finite()
       entry_comes_first(terrain, leg, other_i, other_j, end, enters)
     }
   }
@@ -140,7 +141,6 @@ proof fn column_has_air(terrain: Terrain, leg: Leg, end: F64, i: Int, j: Int, fr
   Grid { x, y, z } = terrain.grid
   prove leg.is_inside(terrain.grid, fraction)
   cell_matches_meters(x, leg.from.x, leg.to.x, i, fraction)
-  cell_matches_meters(y, leg.from.y, leg.to.y, j, fraction)
   entry_comes_first(terrain, leg, i, j, end, fraction)
   crossings.fractions_match_meters(leg.from.z, leg.to.z, ground(terrain, i, j), fraction)
   crossings.fractions_match_meters(leg.from.z, leg.to.z, z.end(), fraction)

@@ -13,12 +13,6 @@ proof fn right_flag_flags_bad_waypoints(terrain: Terrain, waypoints: [Point], fl
   } by {
     legs.ends_of_a_spared_leg(terrain, Leg { from: waypoints[n], to: waypoints[n + 1] })
   }
-
-  prove every n in 0..waypoints.size {
-    if is_clear_leg(terrain, waypoints, max(n - 1, 0)) {
-      not route_rules.is_bad(terrain, waypoints[n])
-    }
-  }
 }
 
 pub proof fn flight_keeps_the_rules(terrain: Terrain, waypoints: [Point], flight: Flight) {

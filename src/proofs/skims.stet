@@ -7,7 +7,6 @@ proof fn stay_goes_into(axis: grids.Axis, from: F64, to: F64, cell: Int, at: F64
     crossings.is_in_cell(axis, from, to, cell, later)
   claim route_rules.goes_into(axis, from, to, cell)
 
-  grids.edges_rise(axis, cell, cell + 1)
   if from != to {
     crossings.crossing_keeps_to_its_side(from, to, axis.edge(cell))
     crossings.crossing_keeps_to_its_side(from, to, axis.edge(cell + 1))
@@ -29,8 +28,6 @@ pub proof fn exit_has_reached_rock(terrain: Terrain, leg: Leg, fraction: F64) {
   grids.Grid { x, y, .. } = terrain.grid
   if fraction == 0.0 {
     start_is_from(leg.from.x, leg.to.x, fraction)
-    start_is_from(leg.from.y, leg.to.y, fraction)
-    start_is_from(leg.from.z, leg.to.z, fraction)
     prove if is_airless(terrain, leg.from) { is_airless(terrain, point) }
   }
 
@@ -49,7 +46,6 @@ pub proof fn exit_has_reached_rock(terrain: Terrain, leg: Leg, fraction: F64) {
     }
   } by {
     legs.cell_matches_meters(x, leg.from.x, leg.to.x, i, fraction)
-    legs.cell_matches_meters(y, leg.from.y, leg.to.y, j, fraction)
     stay_goes_into(x, leg.from.x, leg.to.x, i, fraction, later)
     stay_goes_into(y, leg.from.y, leg.to.y, j, fraction, later)
   }
