@@ -13,6 +13,12 @@ None.
 5. No headwind or downdraft on the way to that point is missed.
 6. Every survey's samples run without a gap from the start of the route to its flag, or to its end
    if it's clear.
+7. A corridor is flagged at the first place where a drone within its margins could be in terrain or
+   outside the grid, and no other corridor is flagged. Checking it and surveying it agree.
+8. Up to the flag, no wind in a leg's boxes is worse than reported, and each reported wind really
+   blows there.
+9. With every margin zero, a corridor's flag and its worst headwind and downdraft are those of the
+   route's survey.
 
 ## Other rules
 - A cell is blocked only if it lies wholly at or below the ground. Routes are checked against the
@@ -22,7 +28,7 @@ None.
   so a height below it is refused.
 - The "smallest" correction has the least squared change of the wind over the volume of air, with
   vertical and horizontal changes counted alike.
-- A survey covers the line of its route alone, and none of the air around it.
+- A route's survey covers its line alone. The air around it takes a corridor.
 - Cells of any shape are accepted. The limit on cycles ends a call that doesn't settle.
 - An axis is refused if its step is so small that rounding leaves its first or last cell with no
   width. A cell between them may have none, and a route that touches it touches both its neighbors.
@@ -46,3 +52,21 @@ None.
   cells that share it. A cell that a moving leg only touches at one point doesn't count.
 - A survey only looks at the winds of the cells that its route crosses or runs along, and doesn't
   check that they've been adjusted.
+- Each leg of a corridor has three margins: level, below and above. Each place on it has a box,
+  surface included, that reaches the level margin east, west, north and south, whatever the heading.
+- A corridor's flag is at the first place whose box holds a point that's in terrain or outside the
+  grid, by the rules for a point. It's given on the route's own line. A waypoint between two legs
+  has both boxes, the earlier leg's first.
+- A leg's clearance is the least height of its box's bottom above any column that the box touches,
+  even for an instant, and even past the flag. It comes with the first place that's that low, to
+  within rounding. A leg whose boxes touch no column has none.
+- An open cell's winds count if the box is in it or touches it for more than an instant before the
+  flag. On a leg that doesn't move, every open cell that the box touches counts. No other cell's
+  winds are looked at.
+- Each worst wind comes with the first place where it's met, and a point of that box where it blows.
+  Rounding may decide a near tie.
+- A crosswind is never negative. On a leg with no heading, it's the level wind's whole speed.
+- A leg that's flagged at its start, or comes after the flag, has no winds.
+- A corridor needs one set of margins for each leg. A margin that's negative or isn't finite fails
+  the whole call, even past the flag. There's no upper limit. A bad route is reported before bad
+  margins.
