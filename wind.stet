@@ -1,4 +1,5 @@
 // Adjusts a wind grid so that air flows over and around terrain, and samples it along routes.
+import ./src/corridors
 import ./src/flow { Winds }
 import ./src/problems { Problem, Progress }
 import ./src/routes

@@ -140,8 +140,8 @@ pub fn Leg.parts_across(self, grid: Grid, across: Visit, rows: [Visit]) -> List<
 
 // This compares fractions and not heights. Each is rounded only once from round numbers, so a leg
 // that exactly grazes an edge gives a tie. The ends are settled by their own heights.
-fn Leg.entry_below(self, height: F64, part: Visit) -> F64? {
-  proved require @is_finite() and height.is_finite() and 0.0 <= part.enters <= part.leaves <= 1.0
+pub fn Leg.entry_below(self, height: F64, part: Visit) -> F64? {
+  proved require @is_finite() and not height.is_nan() and 0.0 <= part.enters <= part.leaves <= 1.0
   claim if result is some(entry) {
     part.covers(entry)
       and is_at_most(@from.z, @to.z, height, entry)
@@ -226,7 +226,7 @@ pub fn Leg.grid_exit(self, grid: Grid) -> F64? {
   exits.filter_map(exit => exit).min_by(exit => exit)
 }
 
-fn exit_from(low: F64, high: F64, from: F64, to: F64) -> F64? {
+pub fn exit_from(low: F64, high: F64, from: F64, to: F64) -> F64? {
   proved require is_finite_move(from, to) and not low.is_nan() and not high.is_nan()
   claim (result is none) == (low <= from <= high and low <= to <= high)
   claim if result is some(exit) { 0.0 <= exit <= 1.0 and is_leaving(low, high, from, to, exit) }

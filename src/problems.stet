@@ -39,6 +39,10 @@ pub type Problem =
   | too_few_waypoints
   // The waypoint at this index isn't finite, or the distance to it isn't.
   | bad_waypoint(Int)
+  // A corridor needs one set of margins for each leg.
+  | wrong_margin_count(WrongSize)
+  // One of this leg's margins is negative, or isn't finite.
+  | bad_margin(Int)
 
 Problem is Shown {
   fn text(self) -> Text { @message() }
@@ -61,5 +65,8 @@ export fn Problem.message(self) -> Text {
       "an imbalance of {progress.imbalance} a second was left after {progress.cycles} cycles"
     :too_few_waypoints => "a route needs at least two waypoints"
     :bad_waypoint(index) => "waypoint {index} isn't finite, or the distance to it isn't"
+    :wrong_margin_count(size) =>
+      "the route needs {size.expected} sets of margins, but got {size.given}"
+    :bad_margin(leg) => "a margin of leg {leg} is negative, or isn't finite"
   }
 }

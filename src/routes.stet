@@ -42,7 +42,7 @@ pub fn Course.place_at(self, fraction: F64) -> Place {
   }
 }
 
-fn courses_of(waypoints: [Point]) -> List<Course> {
+pub fn courses_of(waypoints: [Point]) -> List<Course> {
   claim succeeds == route_rules.is_measurable(waypoints)
   claim if succeeds {
     result.size == waypoints.size - 1 >= 1
@@ -83,7 +83,7 @@ fn first_exit(terrain: Terrain, leg: Leg) -> F64? {
   min(airless, beyond else airless)
 }
 
-// Returns the leg's flag, and the fraction of it that can be flown. Terrain wins a tie.
+// Returns the leg's flag, and the fraction of it that can be flown.
 fn Course.check(self, terrain: Terrain) -> (Flag, F64) {
   proved require @leg.is_finite()
   claim @leg.is_open_until(terrain, result.1)
@@ -94,8 +94,12 @@ fn Course.check(self, terrain: Terrain) -> (Flag, F64) {
       identical(place, @place_at(result.1)) and is_exit(terrain, @leg, result.1)
   }
 
-  exit = first_exit(terrain, @leg)
-  if @leg.terrain_entry(terrain) is some(entry) {
+  @first_flag(@leg.terrain_entry(terrain), first_exit(terrain, @leg))
+}
+
+// Flags whichever comes first, and returns its fraction too. Terrain wins a tie.
+pub fn Course.first_flag(self, terrain_entry: F64?, exit: F64?) -> (Flag, F64) {
+  if terrain_entry is some(entry) {
     leaves_first = exit is some(fraction) and fraction < entry
     if not leaves_first { return (:enters_terrain(@place_at(entry)), entry) }
   }

@@ -1,0 +1,41 @@
+// Checks the corridor around a route, which is all the air that a drone could drift into.
+import ./lanes { Contact, Lane, Margins }
+import ./legs { Point }
+import ./problems { Problem, WrongSize }
+import ./routes { Course, Flag }
+import ./terrains { Terrain }
+
+pub data CorridorCheck {
+  // The first place on the route whose box holds a point that's in terrain or outside the grid.
+  flag: Flag,
+}
+
+// Flags the corridor around a route. margins[n] is for the leg from waypoint n to waypoint n + 1.
+// It needs no winds.
+export fn check_corridor(terrain: Terrain, waypoints: [Point], margins: [Margins]) -> CorridorCheck
+    fails Problem {
+  courses = routes.courses_of(waypoints)
+  validate(margins, courses.size)
+
+  var flag = Flag.clear
+  for n, course in courses {
+    lane = Lane { leg: course.leg, margins: margins[n] }
+    contacts = lane.contacts(terrain.grid, 1.0)
+    if flag is :clear { flag = check_lane(terrain, course, lane, contacts).0 }
+  }
+
+  CorridorCheck { flag }
+}
+
+fn validate(margins: [Margins], leg_count: Int) {
+  if margins.size != leg_count {
+    fail Problem.wrong_margin_count(WrongSize { expected: leg_count, given: margins.size })
+  }
+
+  if margins.find_where(each => not each.are_valid()) is some(leg) { fail Problem.bad_margin(leg) }
+}
+
+// Returns a lane's flag, and the fraction of it that can be flown.
+fn check_lane(terrain: Terrain, course: Course, lane: Lane, contacts: [Contact]) -> (Flag, F64) {
+  course.first_flag(lane.terrain_entry(terrain, contacts), lane.grid_exit(terrain.grid))
+}

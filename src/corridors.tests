@@ -1,0 +1,66 @@
+import ./corridor_samples { at, eastward, is_at, overshoot, room, take_off, tower }
+
+fn flag_of(route: [Point], margins: [Margins]) -> Flag {
+  check_corridor(tower(120.0), route, margins).flag
+}
+
+test "a corridor that stays in open air is clear" {
+  margins = each(room(0.0, 0.0, 0.0), room(-0.0, -0.0, -0.0), room(49.0, 20.0, 20.0))
+  expect flag_of(eastward(100.0), [margins]) == :clear
+  expect flag_of([at(30.0, 30.0, 60.0), at(150.0, 120.0, 60.0)], [room(20.0, 10.0, 10.0)]) == :clear
+}
+
+test "a box that brushes a wall enters terrain, and the flag is on the route's own line" {
+  expect flag_of(eastward(100.0), [room(50.0, 20.0, 20.0)]) is :enters_terrain(place)
+    and is_at(place, 0, 100.0, at(150.0, 150.0, 100.0))
+}
+
+test "a box may rest on the ground, and touch the sides and the top of the grid" {
+  expect flag_of(eastward(140.0), [room(50.0, 20.0, each(20.0, 60.0))]) == :clear
+}
+
+test "a box leaves the grid where it first goes beyond a side or the top" {
+  expect flag_of(eastward(140.0), [room(50.0, 20.0, 61.0)]) is :leaves_grid(start)
+    and is_at(start, 0, 0.0, at(50.0, 150.0, 140.0))
+  expect flag_of(overshoot, [room(20.0, 0.0, 0.0); 2]) is :leaves_grid(place)
+    and is_at(place, 0, 330.0, at(380.0, 50.0, 100.0))
+}
+
+test "terrain wins a tie, however large the margins are" {
+  margins = each(room(150.0, 21.0, 61.0), room(F64.max_value(), F64.max_value(), F64.max_value()))
+  expect flag_of(eastward(140.0), [margins]) is :enters_terrain(place)
+    and is_at(place, 0, 0.0, at(50.0, 150.0, 140.0))
+}
+
+test "each leg has its own margins, so a take-off can have none below" {
+  (climb, cruise) = (room(10.0, 0.0, 0.0), room(10.0, 30.0, 10.0))
+  expect flag_of(take_off, [climb, cruise]) == :clear
+  expect flag_of(take_off, [room(10.0, 30.0, 0.0), cruise]) is :enters_terrain(start)
+    and is_at(start, 0, 0.0, take_off[0])
+  expect flag_of(take_off, [climb, room(10.0, 101.0, 10.0)]) is :enters_terrain(turn)
+    and is_at(turn, 1, 100.0, take_off[1])
+}
+
+test "a waypoint has both of its legs' boxes, and the earlier leg's comes first" {
+  route = [at(50.0, 150.0, 100.0), at(150.0, 150.0, 100.0), at(150.0, 50.0, 100.0)]
+  expect flag_of(route, [room(50.0, 0.0, 0.0), room(0.0, 0.0, 101.0)]) is :enters_terrain(place)
+    and is_at(place, 0, 100.0, route[1])
+}
+
+test "the wrong number of margins is refused, with both counts" {
+  given = each(0, 1, 3)
+  expect flag_of(overshoot, List.filled(given, room(20.0, 0.0, 0.0))) fails :wrong_margin_count(
+    WrongSize { expected: 2, given }
+  )
+}
+
+test "a bad margin is refused by its leg, even past the flag" {
+  number = each(-1.0, -5e-324, F64.infinity(), F64.nan())
+  bad = each(room(number, 0.0, 0.0), room(0.0, number, 0.0), room(0.0, 0.0, number))
+  expect flag_of(overshoot, [room(20.0, 0.0, 0.0), bad]) fails :bad_margin(1)
+}
+
+test "a bad route is refused as it is without margins" {
+  expect flag_of([take_off[0]], []) fails :too_few_waypoints
+  expect flag_of([take_off[0], at(0.0, F64.nan(), 0.0)], []) fails :bad_waypoint(1)
+}
