@@ -37,5 +37,5 @@ fn validate(margins: [Margins], leg_count: Int) {
 
 // Returns a lane's flag, and the fraction of it that can be flown.
 fn check_lane(terrain: Terrain, course: Course, lane: Lane, contacts: [Contact]) -> (Flag, F64) {
-  course.first_flag(lane.terrain_entry(terrain, contacts), lane.grid_exit(terrain.grid))
+  course.first_flag(lane.terrain_entry(terrain, contacts), lane.first_exit(terrain, contacts))
 }

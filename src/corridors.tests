@@ -1,4 +1,5 @@
-import ./corridor_samples { at, eastward, is_at, overshoot, room, take_off, tower }
+import ./corridor_samples { at, eastward, is_at, overshoot, room, small_grid, take_off, tower }
+import ./samples { terrain_of }
 
 fn flag_of(route: [Point], margins: [Margins]) -> Flag {
   check_corridor(tower(120.0), route, margins).flag
@@ -45,6 +46,28 @@ test "a waypoint has both of its legs' boxes, and the earlier leg's comes first"
   route = [at(50.0, 150.0, 100.0), at(150.0, 150.0, 100.0), at(150.0, 50.0, 100.0)]
   expect flag_of(route, [room(50.0, 0.0, 0.0), room(0.0, 0.0, 101.0)]) is :enters_terrain(place)
     and is_at(place, 0, 100.0, route[1])
+}
+
+test "along the top of the grid, a box may reach the rim of rock that's as high, but not pass it" {
+  route = [at(50.0, 180.0, 200.0), at(350.0, 180.0, 200.0)]
+  expect check_corridor(tower(200.0), route, [room(20.0, 0.0, 0.0)]).flag == :clear
+  expect check_corridor(tower(200.0), route, [room(21.0, 0.0, 0.0)]).flag is :leaves_grid(rim)
+    and is_at(rim, 0, 129.0, at(179.0, 180.0, 200.0))
+  expect check_corridor(tower(200.0), route, [room(20.0, 1.0, 0.0)]).flag is :enters_terrain(wall)
+    and is_at(wall, 0, 130.0, at(180.0, 180.0, 200.0))
+}
+
+test "a box that ends barely past that rim is flagged, though its leg's fractions can't tell" {
+  terrain = terrain_of(small_grid, (i, _) => if i == 0 { 200.0 } else { 0.0 })
+  route = [at(350.0, 150.0, each(200.0, 120.0)), at(110.0.nextafter(0.0), 150.0, 200.0)]
+  expect check_corridor(terrain, route, [room(10.0, 0.0, 0.0)]).flag is not :clear
+}
+
+test "a margin that's lost in rounding doesn't hide the rock on both sides of a line" {
+  terrain = terrain_of(small_grid, (i, _) => if i == 2 { 200.0 } else { 0.0 })
+  route = [at(50.0, 100.0, 200.0), at(350.0, 100.0, 200.0)]
+  expect check_corridor(terrain, route, [room(1e-300, 0.0, 0.0)]).flag is :leaves_grid(place)
+    and is_at(place, 0, 150.0, at(200.0, 100.0, 200.0))
 }
 
 test "the wrong number of margins is refused, with both counts" {

@@ -1,6 +1,7 @@
 // Follows the box around a leg over the columns of a grid.
 import ./grids { Grid }
-import ./legs { Leg, exit_from }
+import ./legs { Leg, Point, exit_from }
+import ./skims
 import ./sweeps { Sweep }
 import ./terrains { Terrain }
 import ./visiting { Visit }
@@ -74,8 +75,15 @@ pub fn Lane.terrain_entry(self, terrain: Terrain, contacts: [Contact]) -> F64? {
   first
 }
 
+// Returns where the box first leaves the grid: by a side, by the top, or onto rock with no air over
+// it.
+pub fn Lane.first_exit(self, terrain: Terrain, contacts: [Contact]) -> F64? {
+  exits = [@grid_exit(terrain.grid), skims.air_exit(terrain, @leg), @air_exit(terrain, contacts)]
+  exits.filter_map(exit => exit).min_by(exit => exit)
+}
+
 // Returns where the box first goes beyond the sides or the top of the grid.
-pub fn Lane.grid_exit(self, grid: Grid) -> F64? {
+fn Lane.grid_exit(self, grid: Grid) -> F64? {
   Margins { level, above, .. } = @margins
   exits = [
     exit_from(grid.x.start + level, grid.x.end() - level, @leg.from.x, @leg.to.x),
@@ -84,4 +92,38 @@ pub fn Lane.grid_exit(self, grid: Grid) -> F64? {
   ]
 
   exits.filter_map(exit => exit).min_by(exit => exit)
+}
+
+// Returns where a box first has no air beside its leg's own line. That only matters while the leg
+// is at the top of the grid, since a box that's any lower is in terrain when it touches such rock.
+// The ends are settled by their own positions, whatever the fractions round to.
+fn Lane.air_exit(self, terrain: Terrain, contacts: [Contact]) -> F64? {
+  if @margins.level == 0.0 { return none }
+  if @overlaps_rock_at(terrain, @leg.from) { return 0.0 }
+  if @first_skim(terrain, contacts) is some(start) { return start }
+  if @overlaps_rock_at(terrain, @leg.to) { 1.0 } else { none }
+}
+
+fn Lane.overlaps_rock_at(self, terrain: Terrain, point: Point) -> Bool {
+  hover = Lane { ..self, leg: Leg { from: point, to: point } }
+  point.z == terrain.grid.z.end()
+    and hover.first_skim(terrain, hover.contacts(terrain.grid, 1.0)) is not none
+}
+
+// Returns where a box along the top of the grid first goes past the rim of rock that's as high.
+fn Lane.first_skim(self, terrain: Terrain, contacts: [Contact]) -> F64? {
+  grid = terrain.grid
+  if @leg.from.z != grid.z.end() or @leg.to.z != grid.z.end() { return none }
+
+  var first: F64? = none
+  for contact in contacts {
+    if terrain.height(contact.i, contact.j) == grid.z.end()
+        and contact.enters < contact.leaves
+        and @x(grid).goes_into(contact.i)
+        and @y(grid).goes_into(contact.j) {
+      first = min(contact.enters, first else contact.enters)
+    }
+  }
+
+  first
 }

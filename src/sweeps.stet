@@ -15,6 +15,13 @@ pub fn Sweep.low(self, cell: Int) -> F64 { @axis.edge(cell) - @after }
 
 pub fn Sweep.high(self, cell: Int) -> F64 { @axis.edge(cell + 1) + @before }
 
+// The box does more than reach an edge of the cell.
+pub fn Sweep.goes_into(self, cell: Int) -> Bool {
+  @axis.edge(cell) < @axis.edge(cell + 1)
+    and @low(cell) < max(@from, @to)
+    and min(@from, @to) < @high(cell)
+}
+
 // Cuts a part of the leg down to where the coordinate is at least `value`.
 pub fn Sweep.at_least(self, value: F64, part: Visit) -> Visit? {
   @cut(part, value, @from >= value, @to >= value)
