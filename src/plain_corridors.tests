@@ -89,6 +89,25 @@ fn World.flag(self) -> PlainFlag? {
   none
 }
 
+fn PlainLeg.touches(self, axis: Int, cell: Int, tick: Int) -> Bool {
+  (low, high) = @box(axis, tick)
+  low <= (2 * cell + 2) * ticks and 2 * cell * ticks <= high
+}
+
+// Returns the least height, and the first tick that has it.
+fn World.clearance(self, leg: PlainLeg) -> (Int, Int)? {
+  var met = List<(Int, Int)>()
+  for tick in 0..=ticks {
+    for column, height in @heights {
+      if leg.touches(0, column % 4, tick) and leg.touches(1, column / 4, tick) {
+        met.push((leg.box(2, tick).0 - height * ticks, tick))
+      }
+    }
+  }
+
+  met.min()
+}
+
 fn PlainLeg.length(self) -> F64 {
   F64([0, 1, 2].sum(axis => (@to[axis] - @from[axis]).pow(2))).sqrt()
 }
@@ -164,6 +183,19 @@ fn World.expect_plain_check(self) {
       expect @flag() is some(plain)
         and plain.is_terrain == (found.flag is :enters_terrain(_))
         and @is_at(place, plain.leg, plain.tick)
+    }
+  }
+
+  expect found.clearances.size == @legs.size
+  for n, leg in @legs {
+    match @clearance(leg) {
+      none => expect found.clearances[n] is none
+      some((height, tick)) => {
+        expect found.clearances[n] is some(clearance)
+          and clearance.height.is_near(F64(height) / F64(ticks), 1e-12)
+          and clearance.height.sign() == F64(height.sign())
+          and @is_at(clearance.place, n, tick)
+      }
     }
   }
 }
