@@ -160,37 +160,62 @@ fn Field.sample_in(self, course: Course, cell: Cell, fraction: F64) -> Sample {
       and identical(result.downdraft, downdraft_in(self, cell, result.place.position))
   }
 
-  Cell { i, j, k } = cell
   place = course.place_at(fraction)
   at = place.position
-  east = blend(:x, @u, @grid.u_index(i, j, k), @grid.u_index(i + 1, j, k), share(@grid.x, i, at.x))
-  north = blend(:y, @v, @grid.v_index(i, j, k), @grid.v_index(i, j + 1, k), share(@grid.y, j, at.y))
-  up = blend(:z, @w, @grid.w_index(i, j, k), @grid.w_index(i, j, k + 1), share(@grid.z, k, at.z))
+  (u, v, w) = @faces(cell)
+  east = u.blend(share(@grid.x, cell.i, at.x))
+  north = v.blend(share(@grid.y, cell.j, at.y))
+  up = w.blend(share(@grid.z, cell.k, at.z))
 
   // Subtracting from zero keeps calm air from being reported as -0.
-  Sample { place, headwind: 0.0 - tailwind(course.leg, east, north), downdraft: 0.0 - up }
+  headwind = 0.0 - tailwind(heading_of(course.leg), east, north)
+  Sample { place, headwind, downdraft: 0.0 - up }
 }
 
 // Returns how far across a cell a position is, which rounding may have put just outside it.
-fn share(axis: Axis, cell: Int, position: F64) -> F64 {
+pub fn share(axis: Axis, cell: Int, position: F64) -> F64 {
   ((position - axis.edge(cell)) / axis.step).clamp(0.0, 1.0)
 }
 
-fn blend(axis: AxisName, speeds: [F64], near: Int, far: Int, far_share: F64) -> F64 {
+// The winds on the two faces of a cell that carry one component.
+pub data Faces { near: F64, far: F64 }
+
+// Returns a cell's faces in u, v and w.
+pub fn Field.faces(self, cell: Cell) -> (Faces, Faces, Faces) {
+  Cell { i, j, k } = cell
+  (
+    read_faces(:x, @u, @grid.u_index(i, j, k), @grid.u_index(i + 1, j, k)),
+    read_faces(:y, @v, @grid.v_index(i, j, k), @grid.v_index(i, j + 1, k)),
+    read_faces(:z, @w, @grid.w_index(i, j, k), @grid.w_index(i, j, k + 1)),
+  )
+}
+
+fn read_faces(axis: AxisName, speeds: [F64], near: Int, far: Int) -> Faces {
   for index in [near, far] {
     if not speeds[index].is_finite() { fail Problem.bad_wind(Face { axis, index }) }
   }
 
-  (1.0 - far_share) * speeds[near] + far_share * speeds[far]
+  Faces { near: speeds[near], far: speeds[far] }
 }
 
-fn tailwind(leg: Leg, east: F64, north: F64) -> F64 {
+pub fn Faces.blend(self, far_share: F64) -> F64 { (1.0 - far_share) * @near + far_share * @far }
+
+// The level direction of a leg, which is 1 long.
+pub data Heading { east: F64, north: F64 }
+
+// Returns none if the leg goes straight up or down, or doesn't move.
+pub fn heading_of(leg: Leg) -> Heading? {
   (dx, dy) = (leg.to.x - leg.from.x, leg.to.y - leg.from.y)
   longer = max(dx.abs(), dy.abs())
-  if longer == 0.0 { return 0.0 }
+  if longer == 0.0 { return none }
 
   // A tiny leg's own length is rounded too coarsely to divide by.
   (x, y) = (dx / longer, dy / longer)
   length = x.hypot(y)
-  east * (x / length) + north * (y / length)
+  Heading { east: x / length, north: y / length }
+}
+
+pub fn tailwind(heading: Heading?, east: F64, north: F64) -> F64 {
+  toward = heading else return 0.0
+  east * toward.east + north * toward.north
 }
