@@ -1,8 +1,9 @@
 // The world of the corridor ticket's cases, for the tests to share.
+import ./flow { Winds }
 import ./lanes { Margins }
 import ./legs { Point }
 import ./routes { Place }
-import ./samples { grid_of, terrain_of }
+import ./samples { grid_of, steady_winds, terrain_of }
 import ./terrains { Terrain }
 
 pub fn at(x: F64, y: F64, z: F64) -> Point { Point { x, y, z } }
@@ -15,6 +16,15 @@ pub const small_grid = grid_of((4, 3, 4), (100.0, 100.0, 50.0))
 // The ground is at 0, apart from a tower from 200 to 300 m in both x and y.
 pub fn tower(height: F64) -> Terrain {
   terrain_of(small_grid, (i, j) => if i == 2 and j == 2 { height } else { 0.0 })
+}
+
+// The air goes west, north and down. It's faster on the faces at x = 200 that span y 0 to 100, and
+// sinks faster with height in the column west of the tower.
+pub fn gusty_winds() -> Winds {
+  var winds = steady_winds(small_grid, -8.0, 6.0, -1.0)
+  for k in 0..4 { winds.u[small_grid.u_index(2, 0, k)] = -12.0 }
+  for k in 0..=4 { winds.w[small_grid.w_index(1, 2, k)] = -2.0 * F64(k) }
+  winds
 }
 
 // It passes 50 m south of the tower.

@@ -1,9 +1,13 @@
-// Checks the corridor around a route, which is all the air that a drone could drift into.
+// Checks and surveys the corridor around a route, which is all the air that a drone could drift
+// into.
 import ./clearances { Clearance, clearance_of }
-import ./lanes { Contact, Lane, Margins }
+import ./flow
+import ./lane_winds { LegWinds, worst_winds }
+import ./lanes { Lane, Margins }
 import ./legs { Point }
 import ./problems { Problem, WrongSize }
 import ./routes { Course, Flag }
+import ./surveys { Field }
 import ./terrains { Terrain }
 
 pub data CorridorCheck {
@@ -14,22 +18,68 @@ pub data CorridorCheck {
   clearances: List<Clearance?>,
 }
 
+pub data CorridorSurvey {
+  // These two are the same as a check's.
+  flag: Flag,
+  clearances: List<Clearance?>,
+  // One for each leg. It's none if the leg is flagged at its start, or comes after the flag.
+  winds: List<LegWinds?>,
+}
+
 // Flags the corridor around a route, and finds each leg's clearance. It needs no winds. margins[n]
 // is for the leg from waypoint n to waypoint n + 1.
 export fn check_corridor(terrain: Terrain, waypoints: [Point], margins: [Margins]) -> CorridorCheck
     fails Problem {
+  passage = pass(terrain, waypoints, margins)
+  CorridorCheck { flag: passage.flag, clearances: passage.clearances }
+}
+
+// Checks a corridor, and finds each leg's worst winds as far as the flag. u, v and w are laid out
+// as they are for `adjust`.
+export fn survey_corridor(
+  terrain: Terrain,
+  u: [F64],
+  v: [F64],
+  w: [F64],
+  waypoints: [Point],
+  margins: [Margins],
+) -> CorridorSurvey fails Problem {
+  flow.validate_sizes(terrain.grid, u, v, w)
+  field = Field { grid: terrain.grid, u, v, w }
+  passage = pass(terrain, waypoints, margins)
+
+  var winds = List<LegWinds?>()
+  for n, course in passage.courses {
+    (lane, end) = (Lane { leg: course.leg, margins: margins[n] }, passage.flown[n])
+    winds.push(if end > 0.0 { worst_winds(terrain, field, course, lane, end) } else { none })
+  }
+
+  CorridorSurvey { flag: passage.flag, clearances: passage.clearances, winds }
+}
+
+// A corridor that has been checked. `flown` has the fraction of each leg that's before the flag.
+data Passage { courses: List<Course>, flag: Flag, flown: List<F64>, clearances: List<Clearance?> }
+
+fn pass(terrain: Terrain, waypoints: [Point], margins: [Margins]) -> Passage {
   courses = routes.courses_of(waypoints)
   validate(margins, courses.size)
 
-  var flag = Flag.clear, clearances = List<Clearance?>()
+  var flag = Flag.clear, flown = List<F64>(), clearances = List<Clearance?>()
   for n, course in courses {
     lane = Lane { leg: course.leg, margins: margins[n] }
     contacts = lane.contacts(terrain.grid, 1.0)
     clearances.push(clearance_of(terrain, course, lane, contacts))
-    if flag is :clear { flag = check_lane(terrain, course, lane, contacts).0 }
+
+    var end = 0.0
+    if flag is :clear {
+      (flag, end) =
+        course.first_flag(lane.terrain_entry(terrain, contacts), lane.first_exit(terrain, contacts))
+    }
+
+    flown.push(end)
   }
 
-  CorridorCheck { flag, clearances }
+  Passage { courses, flag, flown, clearances }
 }
 
 fn validate(margins: [Margins], leg_count: Int) {
@@ -38,9 +88,4 @@ fn validate(margins: [Margins], leg_count: Int) {
   }
 
   if margins.find_where(each => not each.are_valid()) is some(leg) { fail Problem.bad_margin(leg) }
-}
-
-// Returns a lane's flag, and the fraction of it that can be flown.
-fn check_lane(terrain: Terrain, course: Course, lane: Lane, contacts: [Contact]) -> (Flag, F64) {
-  course.first_flag(lane.terrain_entry(terrain, contacts), lane.first_exit(terrain, contacts))
 }

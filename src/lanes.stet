@@ -15,6 +15,8 @@ pub fn Margins.are_valid(self) -> Bool {
   [@level, @below, @above].all(margin => margin.is_finite() and margin >= 0.0)
 }
 
+pub fn Margins.are_zero(self) -> Bool { @level == 0.0 and @below == 0.0 and @above == 0.0 }
+
 // One leg of a corridor.
 pub data Lane { leg: Leg, margins: Margins }
 
@@ -35,6 +37,16 @@ pub fn Lane.y(self, grid: Grid) -> Sweep {
     to: @leg.to.y,
     before: @margins.level,
     after: @margins.level,
+  }
+}
+
+pub fn Lane.z(self, grid: Grid) -> Sweep {
+  Sweep {
+    axis: grid.z,
+    from: @leg.from.z,
+    to: @leg.to.z,
+    before: @margins.below,
+    after: @margins.above,
   }
 }
 

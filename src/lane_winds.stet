@@ -1,0 +1,197 @@
+// Finds the worst winds in the boxes around a leg.
+//
+// Inside a cell, each component of the wind is linear along its own axis. So at any place, the
+// worst winds are at corners of the part of the box that's in the cell. Those corners move in
+// straight lines, and only turn when a side of the box passes a face. So it's enough to look where
+// the box reaches the cell, where it leaves, and at those turns.
+import ./grids { Cell }
+import ./lanes { Lane }
+import ./legs { Point }
+import ./routes { Course, Place }
+import ./surveys { Faces, Field, Heading, heading_of, share, tailwind }
+import ./sweeps { Sweep }
+import ./terrains { Terrain }
+import ./visiting { Visit }
+
+pub data WorstWind {
+  // Meters a second.
+  speed: F64,
+  // The first place on the route whose box has this wind.
+  place: Place,
+  // A point of that box where it blows.
+  point: Point,
+}
+
+// The worst winds anywhere in a leg's boxes, as far as the flag.
+pub data LegWinds {
+  // The level wind against the leg's heading. A tailwind is negative. A leg with no heading gets 0.
+  headwind: WorstWind,
+  // The level wind across the heading, from either side. A leg with no heading gets all of it.
+  crosswind: WorstWind,
+  // An updraft is negative.
+  downdraft: WorstWind,
+}
+
+// Returns the worst winds before the fraction `end`, or none if no cell counts.
+pub fn worst_winds(
+  terrain: Terrain,
+  field: Field,
+  course: Course,
+  lane: Lane,
+  end: F64,
+) -> LegWinds? {
+  grid = terrain.grid
+  heading = heading_of(lane.leg)
+  var worst: Peaks? = none
+  for contact in lane.contacts(grid, end) {
+    for layer in lane.z(grid).visits(contact.part()) {
+      // A leg that doesn't move touches its cells from 0 to 1, so they all count.
+      if layer.enters == layer.leaves or layer.cell < terrain.floor(contact.i, contact.j) {
+        continue
+      }
+
+      cell = Cell { i: contact.i, j: contact.j, k: layer.cell }
+      worst = peaks_in(field, lane, heading, cell, layer).or_worse(worst)
+    }
+  }
+
+  Peaks { headwind, crosswind, downdraft } = try worst
+  LegWinds {
+    headwind: headwind.on(course),
+    crosswind: crosswind.on(course),
+    downdraft: downdraft.on(course),
+  }
+}
+
+// A wind that blows at `point`, in the box at this fraction of the leg.
+data Peak { speed: F64, fraction: F64, point: Point }
+
+fn Peak.on(self, course: Course) -> WorstWind {
+  WorstWind { speed: @speed, place: course.place_at(@fraction), point: @point }
+}
+
+// The earlier one wins a tie.
+fn Peak.or_worse(self, other: Peak) -> Peak {
+  if other.speed > @speed or other.speed == @speed and other.fraction < @fraction {
+    other
+  } else {
+    self
+  }
+}
+
+data Peaks { headwind: Peak, crosswind: Peak, downdraft: Peak }
+
+fn Peaks.or_worse(self, so_far: Peaks?) -> Peaks {
+  other = so_far else return self
+  Peaks {
+    headwind: @headwind.or_worse(other.headwind),
+    crosswind: @crosswind.or_worse(other.crosswind),
+    downdraft: @downdraft.or_worse(other.downdraft),
+  }
+}
+
+// Returns a cell's worst winds during the part of the leg in which the box touches it.
+fn peaks_in(field: Field, lane: Lane, heading: Heading?, cell: Cell, part: Visit) -> Peaks {
+  (u, v, w) = field.faces(cell)
+  x = Overlap.new(lane.x(field.grid), cell.i, u, part)
+  y = Overlap.new(lane.y(field.grid), cell.j, v, part)
+  z = Overlap.new(lane.z(field.grid), cell.k, w, part)
+
+  var worst = peaks_at(lane, heading, x, y, z, part.leaves)
+  worst = peaks_at(lane, heading, x, y, z, part.enters).or_worse(worst)
+  for held in [x.near, x.far, y.near, y.far, z.near, z.far] {
+    Visit { enters, leaves, .. } = held else continue
+    for turn in [enters, leaves] {
+      if part.enters < turn < part.leaves {
+        worst = peaks_at(lane, heading, x, y, z, turn).or_worse(worst)
+      }
+    }
+  }
+
+  worst
+}
+
+// Returns the worst winds in the part of one box that's in a cell.
+fn peaks_at(
+  lane: Lane,
+  heading: Heading?,
+  x: Overlap,
+  y: Overlap,
+  z: Overlap,
+  fraction: F64,
+) -> Peaks {
+  at = lane.leg.point_at(fraction)
+
+  // With no margins these are a survey's own sums, so the two agree to the last bit.
+  if lane.margins.are_zero() {
+    return corner(heading, fraction, x.side_at(at.x), y.side_at(at.y), z.side_at(at.z))
+  }
+
+  (west, east) = x.sides(fraction, at.x)
+  (south, north) = y.sides(fraction, at.y)
+  (bottom, top) = z.sides(fraction, at.z)
+
+  // A level wind doesn't depend on height, and a downdraft depends on nothing else, so four corners
+  // are enough.
+  corner(heading, fraction, west, south, bottom)
+    .or_worse(corner(heading, fraction, west, north, bottom))
+    .or_worse(corner(heading, fraction, east, south, top))
+    .or_worse(corner(heading, fraction, east, north, top))
+}
+
+fn corner(heading: Heading?, fraction: F64, x: Side, y: Side, z: Side) -> Peaks {
+  point = Point { x: x.position, y: y.position, z: z.position }
+  Peaks {
+    headwind: Peak { speed: 0.0 - tailwind(heading, x.speed, y.speed), fraction, point },
+    crosswind: Peak { speed: crosswind(heading, x.speed, y.speed), fraction, point },
+    downdraft: Peak { speed: 0.0 - z.speed, fraction, point },
+  }
+}
+
+fn crosswind(heading: Heading?, east: F64, north: F64) -> F64 {
+  toward = heading else return east.hypot(north)
+  (east * toward.north - north * toward.east).abs()
+}
+
+// A box and a cell, along one axis. `near` and `far` are the parts of the leg in which the box
+// holds each of the cell's faces.
+data Overlap { sweep: Sweep, cell: Int, faces: Faces, near: Visit?, far: Visit? }
+
+fn Overlap.new(sweep: Sweep, cell: Int, faces: Faces, part: Visit) -> Overlap {
+  near = sweep.at_most(sweep.high(cell - 1), part)
+  far = sweep.at_least(sweep.low(cell + 1), part)
+  Overlap { sweep, cell, faces, near, far }
+}
+
+// A position along an axis, and the component of the wind that blows along that axis there.
+data Side { position: F64, speed: F64 }
+
+// Returns the two sides of the part of the box that's in the cell. A box often holds its worst wind
+// for a long way, on a face or in even air. That has to be an exact tie, or rounding would pick
+// the place where it's first met.
+fn Overlap.sides(self, fraction: F64, position: F64) -> (Side, Side) {
+  near = Side { position: @sweep.axis.edge(@cell), speed: @faces.near }
+  far = Side { position: @sweep.axis.edge(@cell + 1), speed: @faces.far }
+  (
+    if is_during(@near, fraction) {
+      near
+    } else {
+      @side_between(near, far, position - @sweep.before)
+    },
+    if is_during(@far, fraction) { far } else { @side_between(near, far, position + @sweep.after) },
+  )
+}
+
+fn is_during(part: Visit?, fraction: F64) -> Bool {
+  part is some(visit) and visit.enters <= fraction <= visit.leaves
+}
+
+// Rounding could put the position just outside the cell, or the wind just beyond both faces'.
+fn Overlap.side_between(self, near: Side, far: Side, position: F64) -> Side {
+  side = @side_at(position.clamp(near.position, far.position))
+  Side { ..side, speed: side.speed.clamp(min(near.speed, far.speed), max(near.speed, far.speed)) }
+}
+
+fn Overlap.side_at(self, position: F64) -> Side {
+  Side { position, speed: @faces.blend(share(@sweep.axis, @cell, position)) }
+}
