@@ -6,11 +6,12 @@
 // at those places and at one between each pair. Whole numbers also make grazes and ties common.
 import random
 import ./corridor_samples
-import ./corridors { check_corridor }
+import ./corridors { check_corridor, survey_corridor }
+import ./flow { Winds }
 import ./lanes { Margins }
 import ./legs { Point }
 import ./routes { Place }
-import ./samples { grid_of }
+import ./samples { grid_of, random_winds }
 import ./terrains { Terrain }
 
 // Positions are multiplied by this, so that they stay whole.
@@ -208,4 +209,109 @@ test "every corridor gets the plain version's check" (seed: u32) {
 test "so does one that's mostly at the top, over ground that's often that high" (seed: u32) {
   var rng = random.new(seed)
   for _ in 0..10 { random_world_at_top(edit rng).expect_plain_check() }
+}
+
+// A cell counts from one even tick to the next if it's open, and the box touches it at both.
+fn World.counts(self, leg: PlainLeg, cell: [Int; 3], tick: Int) -> Bool {
+  2 * cell[2] + 2 > @heights[4 * cell[1] + cell[0]] and [0, 1, 2].all(axis => {
+    leg.touches(axis, cell[axis], tick) and leg.touches(axis, cell[axis], tick + 2)
+  })
+}
+
+// Returns a cell's headwind, crosswind and downdraft at a point.
+fn PlainLeg.speeds(self, winds: Winds, cell: [Int; 3], point: Point) -> [F64; 3] {
+  (i, j, k) = (cell[0], cell[1], cell[2])
+  u = winds.u[(5 * j + i) * 3 + k..]
+  v = winds.v[(4 * j + i) * 3 + k..]
+  w = winds.w[(4 * j + i) * 4 + k..]
+  east = u[0] + (u[3] - u[0]) * (point.x / 2.0 - F64(i))
+  north = v[0] + (v[12] - v[0]) * (point.y / 2.0 - F64(j))
+  up = w[0] + (w[1] - w[0]) * (point.z / 2.0 - F64(k))
+
+  (dx, dy) = (F64(@to[0] - @from[0]), F64(@to[1] - @from[1]))
+  speed = east.hypot(north)
+  if dx == 0.0 and dy == 0.0 { return [0.0, speed, -up] }
+  angle = north.atan2(east) - dy.atan2(dx)
+  [-speed * angle.cos(), (speed * angle.sin()).abs(), -up]
+}
+
+// Returns the two ends and the middle of the part of a box that's in a cell, in meters.
+fn PlainLeg.spots(self, axis: Int, cell: Int, tick: Int) -> List<F64> {
+  (low, high) = @box(axis, tick)
+  (first, last) = (max(low, 2 * cell * ticks), min(high, (2 * cell + 2) * ticks))
+  [first, (first + last) / 2, last].map(position => F64(position) / F64(ticks))
+}
+
+// The worst of each wind that one cell has in one box.
+data Meeting { tick: Int, cell: [Int; 3], speeds: [F64; 3] }
+
+fn PlainLeg.meeting(self, winds: Winds, cell: [Int; 3], tick: Int) -> Meeting {
+  var speeds = [-F64.infinity(); 3]
+  (xs, ys, zs) = (@spots(0, cell[0], tick), @spots(1, cell[1], tick), @spots(2, cell[2], tick))
+  for x in xs {
+    for y in ys {
+      for z in zs {
+        for kind, speed in @speeds(winds, cell, Point { x, y, z }) {
+          speeds[kind] = max(speeds[kind], speed)
+        }
+      }
+    }
+  }
+
+  Meeting { tick, cell, speeds }
+}
+
+fn World.meetings(self, winds: Winds, leg: PlainLeg, end: Int) -> List<Meeting> {
+  var met = List<Meeting>()
+  for tick in 0..end by 2 {
+    for index in 0..36 {
+      cell = [index % 4, index / 4 % 3, index / 12]
+      if @counts(leg, cell, tick) {
+        met.extend([leg.meeting(winds, cell, tick), leg.meeting(winds, cell, tick + 2)])
+      }
+    }
+  }
+
+  met
+}
+
+fn PlainLeg.holds(self, meeting: Meeting, point: Point) -> Bool {
+  [0, 1, 2].all(axis => {
+    spots = @spots(axis, meeting.cell[axis], meeting.tick)
+    spots[0] - 1e-12 <= [point.x, point.y, point.z][axis] <= spots[2] + 1e-12
+  })
+}
+
+fn World.expect_plain_survey(self, winds: Winds) {
+  found = survey_corridor(@terrain(), winds.u, winds.v, winds.w, @route(), @margins())
+  flag = @flag() else PlainFlag { is_terrain: false, leg: @legs.size, tick: 0 }
+  expect found.winds.size == @legs.size
+
+  for n, leg in @legs {
+    end = if n < flag.leg { ticks } else if n == flag.leg { flag.tick } else { 0 }
+    met = @meetings(winds, leg, end)
+    expect (found.winds[n] is none) == (end == 0)
+
+    worst = found.winds[n] else continue
+    for kind, wind in [worst.headwind, worst.crosswind, worst.downdraft] {
+      expect met.all(meeting => meeting.speeds[kind] <= wind.speed + 1e-12)
+
+      ties = met.filter(meeting => meeting.speeds[kind] >= wind.speed - 1e-12)
+      expect ties.map(meeting => meeting.tick).min() is some(first)
+        and @is_at(wind.place, n, first)
+        and ties.any(meeting => {
+          meeting.tick == first
+            and leg.holds(meeting, wind.point)
+            and leg.speeds(winds, meeting.cell, wind.point)[kind].is_near(wind.speed, 1e-12)
+        })
+    }
+  }
+}
+
+test "every leg gets the plain version's winds, first places and points" (seed: u32) {
+  var rng = random.new(seed)
+  for _ in 0..3 {
+    world = if rng.below(4) == 0 { random_world_at_top(edit rng) } else { random_world(edit rng) }
+    world.expect_plain_survey(random_winds(grid, edit rng))
+  }
 }
