@@ -189,6 +189,66 @@ static void check_route_along_the_top(const wind_Grid *grid, Winds winds) {
   wind_drop_Terrain(&made.ok);
 }
 
+static wind_CorridorSurvey survey_corridor(const wind_Terrain *terrain, Winds winds, wind_PointSlice route,
+                                           wind_MarginsSlice margins) {
+  wind_CorridorSurveyOrProblem result = wind_survey_corridor(
+      terrain, (wind_F64Slice){winds.u.data, winds.u.size}, (wind_F64Slice){winds.v.data, winds.v.size},
+      (wind_F64Slice){winds.w.data, winds.w.size}, route, margins);
+  EXPECT(result.kind == wind_CorridorSurveyOrProblem_ok);
+  return result.ok;
+}
+
+// Crosses the whole grid a thousand times above the hills with room to drift, and then dives into them.
+static void check_long_corridor(const wind_Terrain *terrain, Winds winds) {
+  enum { CROSSINGS = 1000, LEGS = CROSSINGS + 1 };
+  wind_Point route[LEGS + 1];
+  wind_Margins margins[LEGS];
+  for (int n = 0; n < LEGS; n++) {
+    route[n] = (wind_Point){30 + n % 2 * (nx * DX - 60), 30 + (ny * DY - 60) * n / CROSSINGS, BOTTOM + 1250};
+    margins[n] = (wind_Margins){.level = 30, .below = 15, .above = 15};
+  }
+
+  route[LEGS] = (wind_Point){30, ny * DY - 30, BOTTOM};
+  wind_PointSlice waypoints = {route, LEGS + 1};
+  wind_CorridorSurvey survey = survey_corridor(terrain, winds, waypoints, (wind_MarginsSlice){margins, LEGS});
+  wind_CorridorCheckOrProblem check = wind_check_corridor(terrain, waypoints, (wind_MarginsSlice){margins, LEGS});
+  EXPECT(check.kind == wind_CorridorCheckOrProblem_ok && check.ok.flag.kind == wind_Flag_enters_terrain);
+  EXPECT(survey.flag.kind == wind_Flag_enters_terrain);
+
+  wind_Place place = survey.flag.enters_terrain;
+  EXPECT(place.leg == CROSSINGS && fabs(place.position.z - 15 - heights[(ny - 1) * nx]) < 1e-9);
+  EXPECT(place.distance == check.ok.flag.enters_terrain.distance);
+  for (int n = 0; n < LEGS; n++) {
+    EXPECT(survey.winds.data[n].is_some && survey.clearances.data[n].is_some);
+    EXPECT((survey.clearances.data[n].value.height < 0) == (n == CROSSINGS));
+    EXPECT(survey.clearances.data[n].value.height == check.ok.clearances.data[n].value.height);
+  }
+
+  wind_drop_CorridorCheck(&check.ok);
+  wind_drop_CorridorSurvey(&survey);
+}
+
+// A box that's as wide as the grid sweeps its whole upper third, and so meets every face there.
+static void check_wide_corridor(const wind_Terrain *terrain, Winds winds) {
+  long lowest = nz - nz / 3;
+  double level = fmin(nx * DX, ny * DY) / 2, z = BOTTOM + (lowest + 0.5) * dz;
+  wind_Point route[] = {{level, level, z}, {nx * DX - level, ny * DY - level, z}};
+  wind_Margins margins = {.level = level, .below = z - (BOTTOM + lowest * dz), .above = BOTTOM + nz * dz - z};
+  wind_CorridorSurvey survey =
+      survey_corridor(terrain, winds, (wind_PointSlice){route, 2}, (wind_MarginsSlice){&margins, 1});
+
+  double peak = BOTTOM, downdraft = -INFINITY;
+  for (long at = 0; at < nx * ny; at++) {
+    peak = fmax(peak, heights[at]);
+    for (long k = lowest; k <= nz; k++) downdraft = fmax(downdraft, -winds.w.data[at * (nz + 1) + k]);
+  }
+
+  EXPECT(survey.flag.kind == wind_Flag_clear);
+  EXPECT(fabs(survey.clearances.data[0].value.height - (BOTTOM + lowest * dz - peak)) < 1e-9);
+  EXPECT(fabs(survey.winds.data[0].value.downdraft.speed - downdraft) < 1e-12);
+  wind_drop_CorridorSurvey(&survey);
+}
+
 static double now(void) {
   struct timespec time;
   clock_gettime(CLOCK_MONOTONIC, &time);
@@ -218,6 +278,13 @@ int main(int argc, char **argv) {
   check_long_route(&made.ok, winds);
   printf("A thousand crossings took %.2f s\n", now() - start);
   check_route_along_the_top(&grid, winds);
+
+  start = now();
+  check_long_corridor(&made.ok, winds);
+  printf("Checking and surveying a corridor around them took %.2f s\n", now() - start);
+  start = now();
+  check_wide_corridor(&made.ok, winds);
+  printf("A corridor over the whole grid took %.2f s\n", now() - start);
 
   check_failures_change_nothing(&made.ok);
   // Each caller needs its own memory, so the largest grid is left out.
