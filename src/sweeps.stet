@@ -2,13 +2,56 @@
 //
 // A box touches a cell just when its leg is in that cell widened by the margins. So the leg itself
 // is never shifted, and with no margins every fraction is the one that `visiting` gives.
-import ./crossings { crossing }
+part proofs/sweeps
+
+import ./crossings { crossing, is_at_least, is_at_most, is_between, is_finite_move }
 import ./grids { Axis }
+import ./route_rules { edge }
 import ./visiting { Visit }
 
 // A coordinate that goes from `from` to `to`. Its box reaches `before` toward the start of the
 // axis, and `after` toward the end.
 pub data Sweep { axis: Axis, from: F64, to: F64, before: F64, after: F64 }
+
+pub spec fn Sweep.is_sound(self) -> Bool {
+  @axis.is_sound()
+    and is_finite_move(@from, @to)
+    and @before.is_finite()
+    and @after.is_finite()
+    and @before >= 0.0
+    and @after >= 0.0
+}
+
+pub spec fn Sweep.touches(self, cell: Int, fraction: F64) -> Bool {
+  0 <= cell < @axis.count
+    and is_between(
+      @from,
+      @to,
+      edge(@axis, cell) - @after,
+      edge(@axis, cell + 1) + @before,
+      fraction,
+    )
+}
+
+pub spec fn is_part(part: Visit) -> Bool { 0.0 <= part.enters <= part.leaves <= 1.0 }
+
+pub spec fn covers(part: Visit?, fraction: F64) -> Bool {
+  part is some(visit) and visit.covers(fraction)
+}
+
+pub spec fn is_cut_from(cut: Visit?, part: Visit) -> Bool {
+  visit = cut else return true
+  visit.cell == part.cell and part.enters <= visit.enters <= visit.leaves <= part.leaves
+}
+
+// The visit is all of the part in which the box touches its cell, and no more.
+pub spec fn Sweep.is_visit(self, visit: Visit, part: Visit) -> Bool {
+  0 <= visit.cell < @axis.count
+    and part.enters <= visit.enters <= visit.leaves <= part.leaves
+    and every fraction: F64 {
+      visit.covers(fraction) == (part.covers(fraction) and @touches(visit.cell, fraction))
+    }
+}
 
 // The box touches a cell while the coordinate is between these two.
 pub fn Sweep.low(self, cell: Int) -> F64 { @axis.edge(cell) - @after }
@@ -24,10 +67,22 @@ pub fn Sweep.goes_into(self, cell: Int) -> Bool {
 
 // Cuts a part of the leg down to where the coordinate is at least `value`.
 pub fn Sweep.at_least(self, value: F64, part: Visit) -> Visit? {
+  proved require @is_sound() and is_part(part) and not value.is_nan()
+  claim is_cut_from(result, part)
+  claim every fraction: F64 {
+    covers(result, fraction) == (part.covers(fraction) and is_at_least(@from, @to, value, fraction))
+  }
+
   @cut(part, value, @from >= value, @to >= value)
 }
 
 pub fn Sweep.at_most(self, value: F64, part: Visit) -> Visit? {
+  proved require @is_sound() and is_part(part) and not value.is_nan()
+  claim is_cut_from(result, part)
+  claim every fraction: F64 {
+    covers(result, fraction) == (part.covers(fraction) and is_at_most(@from, @to, value, fraction))
+  }
+
   @cut(part, value, @from <= value, @to <= value)
 }
 
@@ -47,34 +102,80 @@ fn Sweep.cut(self, part: Visit, value: F64, keeps_start: Bool, keeps_end: Bool) 
 
 // Cuts a part of the leg down to where the box touches any cell of the axis.
 pub fn Sweep.on_axis(self, part: Visit) -> Visit? {
-  @at_most(@high(@axis.count - 1), try @at_least(@low(0), part))
-}
+  proved require @is_sound() and is_part(part)
+  claim is_cut_from(result, part)
+  claim every cell in 0..@axis.count {
+    every fraction: F64 {
+      if part.covers(fraction) and @touches(cell, fraction) { covers(result, fraction) }
+    }
+  } by {
+    touch_is_within(self, 0, cell, @axis.count - 1, fraction)
+  }
 
-fn Sweep.visit_to(self, cell: Int, part: Visit) -> Visit? {
-  @at_most(@high(cell), try @at_least(@low(cell), Visit { ..part, cell }))
+  @at_most(@high(@axis.count - 1), try @at_least(@low(0), part))
 }
 
 // Returns a visit for each cell that the box touches during a part of the leg, cut down to that
 // part. They're in the order of their cells.
 pub fn Sweep.visits(self, part: Visit) -> List<Visit> {
-  first = first_where(@axis.count, cell => @at_most(@high(cell), part) is not none)
-  end = first_where(@axis.count, cell => @at_least(@low(cell), part) is none)
+  proved require @is_sound() and is_part(part)
+  claim every visit in result { @is_visit(visit, part) }
+  claim every cell in 0..@axis.count {
+    every fraction: F64 {
+      if part.covers(fraction) and @touches(cell, fraction) {
+        any visit in result { visit.cell == cell }
+      }
+    }
+  }
 
   var found = List<Visit>()
-  for cell in first..end {
-    if @visit_to(cell, part) is some(visit) { found.push(visit) }
+  for cell in @cells_behind(part)..@axis.count {
+    invariant every visit in found { @is_visit(visit, part) }
+    invariant every done in 0..cell {
+      every fraction: F64 {
+        if part.covers(fraction) and @touches(done, fraction) {
+          any visit in found { visit.cell == done }
+        }
+      }
+    }
+
+    proof grids.edges_rise(@axis, cell, cell + 1)
+    reached = @at_least(@low(cell), Visit { ..part, cell }) else {
+      prove every later in cell..@axis.count {
+        every fraction: F64 { not (part.covers(fraction) and @touches(later, fraction)) }
+      } by {
+        if @touches(later, fraction) { touch_is_within(self, cell, later, later, fraction) }
+      }
+
+      return found
+    }
+
+    if @at_most(@high(cell), reached) is some(visit) { found.push(visit) }
   }
 
   found
 }
 
-// Returns the first cell that passes a test, or `count` if none does. Every cell after one that
-// passes has to pass too.
-fn first_where(count: Int, passes: pure fn(Int) -> Bool) -> Int {
-  var low = 0, high = count
+// Returns how many cells lie wholly before the box throughout a part of the leg.
+fn Sweep.cells_behind(self, part: Visit) -> Int {
+  proved require @is_sound() and is_part(part)
+  claim 0 <= result <= @axis.count
+  claim every cell in 0..result {
+    every fraction: F64 { not (part.covers(fraction) and @touches(cell, fraction)) }
+  } by {
+    if @touches(cell, fraction) { touch_is_within(self, cell, cell, result - 1, fraction) }
+  }
+
+  var low = 0, high = @axis.count
   while low < high {
+    invariant 0 <= low <= high <= @axis.count
+    invariant low == 0 or every fraction: F64 {
+      not (part.covers(fraction) and is_at_most(@from, @to, @high(low - 1), fraction))
+    }
+
     middle = low + (high - low) / 2
-    if passes(middle) { high = middle } else { low = middle + 1 }
+    proof grids.edges_rise(@axis, middle, middle + 1)
+    if @at_most(@high(middle), part) is none { low = middle + 1 } else { high = middle }
   }
 
   low
