@@ -20,6 +20,8 @@ pub fn clearance_of(
   lane: Lane,
   contacts: [Contact],
 ) -> Clearance? {
+  proved require lane.is_sound() and lane.has_contacts(contacts, terrain.grid, 1.0)
+
   heights = contacts.map(contact => {
     least_height(lane.leg, contact, lane.resting_height(terrain, contact))
   })

@@ -1,9 +1,10 @@
 // Checks and surveys the corridor around a route, which is all the air that a drone could drift
 // into.
 import ./clearances { Clearance, clearance_of }
+import ./corridor_rules { flags_first_box, is_corridor }
 import ./flow
 import ./lane_winds { LegWinds, worst_winds }
-import ./lanes { Lane, Margins }
+import ./lanes { Contact, Lane, Margins }
 import ./legs { Point }
 import ./problems { Problem, WrongSize }
 import ./routes { Course, Flag }
@@ -30,6 +31,9 @@ pub data CorridorSurvey {
 // is for the leg from waypoint n to waypoint n + 1.
 export fn check_corridor(terrain: Terrain, waypoints: [Point], margins: [Margins]) -> CorridorCheck
     fails Problem {
+  claim succeeds == is_corridor(waypoints, margins)
+  claim if succeeds { flags_first_box(terrain, waypoints, margins, result.flag) }
+
   passage = pass(terrain, waypoints, margins)
   CorridorCheck { flag: passage.flag, clearances: passage.clearances }
 }
@@ -44,6 +48,13 @@ export fn survey_corridor(
   waypoints: [Point],
   margins: [Margins],
 ) -> CorridorSurvey fails Problem {
+  claim if succeeds { is_corridor(waypoints, margins) }
+  claim if succeeds { flags_first_box(terrain, waypoints, margins, result.flag) }
+  claim if succeeds {
+    check = check_corridor(terrain, waypoints, margins)
+    identical(result.flag, check.flag) and identical(result.clearances, check.clearances)
+  }
+
   flow.validate_sizes(terrain.grid, u, v, w)
   field = Field { grid: terrain.grid, u, v, w }
   passage = pass(terrain, waypoints, margins)
@@ -61,21 +72,33 @@ export fn survey_corridor(
 data Passage { courses: List<Course>, flag: Flag, flown: List<F64>, clearances: List<Clearance?> }
 
 fn pass(terrain: Terrain, waypoints: [Point], margins: [Margins]) -> Passage {
+  claim succeeds == is_corridor(waypoints, margins)
+  claim if succeeds { flags_first_box(terrain, waypoints, margins, result.flag) }
+  claim if succeeds {
+    result.courses.size == result.flown.size == margins.size
+      and every n, course in result.courses { course.is_leg_of(waypoints, n) }
+      and every end in result.flown { 0.0 <= end <= 1.0 }
+  }
+
   courses = routes.courses_of(waypoints)
   validate(margins, courses.size)
 
   var flag = Flag.clear, flown = List<F64>(), clearances = List<Clearance?>()
   for n, course in courses {
+    invariant flown.size == n and every end in flown { 0.0 <= end <= 1.0 }
+    invariant if flag is :clear {
+      corridor_rules.are_free(terrain, waypoints, margins, n)
+    } else {
+      flags_first_box(terrain, waypoints, margins, flag)
+    }
+
+    prove course.is_leg_of(waypoints, n)
     lane = Lane { leg: course.leg, margins: margins[n] }
     contacts = lane.contacts(terrain.grid, 1.0)
     clearances.push(clearance_of(terrain, course, lane, contacts))
 
     var end = 0.0
-    if flag is :clear {
-      (flag, end) =
-        course.first_flag(lane.terrain_entry(terrain, contacts), lane.first_exit(terrain, contacts))
-    }
-
+    if flag is :clear { (flag, end) = check_lane(terrain, course, lane, contacts) }
     flown.push(end)
   }
 
@@ -83,9 +106,34 @@ fn pass(terrain: Terrain, waypoints: [Point], margins: [Margins]) -> Passage {
 }
 
 fn validate(margins: [Margins], leg_count: Int) {
+  claim succeeds
+    == (margins.size == leg_count and every room in margins { corridor_rules.are_sound(room) })
+
   if margins.size != leg_count {
     fail Problem.wrong_margin_count(WrongSize { expected: leg_count, given: margins.size })
   }
 
   if margins.find_where(each => not each.are_valid()) is some(leg) { fail Problem.bad_margin(leg) }
+}
+
+// Returns a lane's flag, and the fraction of it that can be flown.
+fn check_lane(terrain: Terrain, course: Course, lane: Lane, contacts: [Contact]) -> (Flag, F64) {
+  proved require lane.is_sound() and lane.has_contacts(contacts, terrain.grid, 1.0)
+  proved require identical(lane.leg, course.leg)
+  claim 0.0 <= result.1 <= 1.0
+    and corridor_rules.is_free_before(terrain, lane.leg, lane.margins, result.1)
+  claim match result.0 {
+    :clear => result.1 == 1.0
+    :enters_terrain(place) => identical(place, course.place_at(result.1))
+      and corridor_rules.has_reached_ground(terrain, lane.leg, lane.margins, place.position)
+    :leaves_grid(place) => identical(place, course.place_at(result.1))
+      and corridor_rules.has_left_grid(terrain, lane.leg, lane.margins, place.position)
+  }
+
+  (flag, end) =
+    course.first_flag(lane.terrain_entry(terrain, contacts), lane.first_exit(terrain, contacts))
+  proof lanes.open_lane_is_free(terrain, lane, end)
+  proof if flag is :enters_terrain(_) { lanes.hit_has_reached_ground(terrain, lane, end) }
+  proof if flag is :leaves_grid(_) { lanes.exit_has_left_grid(terrain, lane, end) }
+  (flag, end)
 }

@@ -40,6 +40,8 @@ pub fn worst_winds(
   lane: Lane,
   end: F64,
 ) -> LegWinds? {
+  proved require lane.is_sound() and identical(field.grid, terrain.grid) and 0.0 <= end <= 1.0
+
   grid = terrain.grid
   heading = heading_of(lane.leg)
   var worst: Peaks? = none
@@ -92,6 +94,9 @@ fn Peaks.or_worse(self, so_far: Peaks?) -> Peaks {
 
 // Returns a cell's worst winds during the part of the leg in which the box touches it.
 fn peaks_in(field: Field, lane: Lane, heading: Heading?, cell: Cell, part: Visit) -> Peaks {
+  proved require lane.is_sound() and field.grid.is_sound() and sweeps.is_part(part)
+  proved require field.grid.has_column(cell.i, cell.j) and 0 <= cell.k < field.grid.z.count
+
   (u, v, w) = field.faces(cell)
   x = Overlap.new(lane.x(field.grid), cell.i, u, part)
   y = Overlap.new(lane.y(field.grid), cell.j, v, part)
@@ -158,6 +163,9 @@ fn crosswind(heading: Heading?, east: F64, north: F64) -> F64 {
 data Overlap { sweep: Sweep, cell: Int, faces: Faces, near: Visit?, far: Visit? }
 
 fn Overlap.new(sweep: Sweep, cell: Int, faces: Faces, part: Visit) -> Overlap {
+  proved require sweep.is_sound() and sweeps.is_part(part) and 0 <= cell < sweep.axis.count
+
+  proof grids.edges_rise(sweep.axis, cell, cell + 1)
   near = sweep.at_most(sweep.high(cell - 1), part)
   far = sweep.at_least(sweep.low(cell + 1), part)
   Overlap { sweep, cell, faces, near, far }

@@ -1,6 +1,11 @@
 // Follows the box around a leg over the columns of a grid.
+part proofs/lanes
+
+import ./corridor_rules { goes_into }
+import ./crossings { is_at_least, is_at_most, is_below, is_between }
 import ./grids { Grid }
-import ./legs { Leg, Point, exit_from }
+import ./legs { Leg, Point, exit_from, is_leaving }
+import ./route_rules { edge, ground, is_on_map, point_on, top }
 import ./skims
 import ./sweeps { Sweep }
 import ./terrains { Terrain }
@@ -12,6 +17,8 @@ import ./visiting { Visit }
 pub data Margins { level: F64, below: F64, above: F64 }
 
 pub fn Margins.are_valid(self) -> Bool {
+  claim result == corridor_rules.are_sound(self)
+
   [@level, @below, @above].all(margin => margin.is_finite() and margin >= 0.0)
 }
 
@@ -19,6 +26,8 @@ pub fn Margins.are_zero(self) -> Bool { @level == 0.0 and @below == 0.0 and @abo
 
 // One leg of a corridor.
 pub data Lane { leg: Leg, margins: Margins }
+
+pub spec fn Lane.is_sound(self) -> Bool { @leg.is_finite() and corridor_rules.are_sound(@margins) }
 
 pub fn Lane.x(self, grid: Grid) -> Sweep {
   Sweep {
@@ -50,52 +59,203 @@ pub fn Lane.z(self, grid: Grid) -> Sweep {
   }
 }
 
+pub spec fn Lane.is_over(self, grid: Grid, i: Int, j: Int, fraction: F64) -> Bool {
+  @x(grid).touches(i, fraction) and @y(grid).touches(j, fraction)
+}
+
 // The part of a leg in which its box touches column (i, j). It may be a single point.
 pub data Contact { i: Int, j: Int, enters: F64, leaves: F64 }
 
 pub fn Contact.part(self) -> Visit { Visit { cell: 0, enters: @enters, leaves: @leaves } }
 
+// The contact is all of the lane that's over its column up to the fraction `end`, and no more.
+pub spec fn Contact.is_exact(self, lane: Lane, grid: Grid, end: F64) -> Bool {
+  grid.has_column(@i, @j) and 0.0 <= @enters <= @leaves <= end and every fraction: F64 {
+    (@enters <= fraction <= @leaves) == (fraction <= end and lane.is_over(grid, @i, @j, fraction))
+  }
+}
+
+pub spec fn has_column(all: [Contact], i: Int, j: Int) -> Bool {
+  any contact in all { contact.i == i and contact.j == j }
+}
+
+pub spec fn Lane.has_row(self, all: [Contact], grid: Grid, end: F64, j: Int) -> Bool {
+  every i in 0..grid.x.count {
+    every fraction: F64 {
+      if fraction <= end and @is_over(grid, i, j, fraction) { has_column(all, i, j) }
+    }
+  }
+}
+
+// There's an exact contact for each column that the box touches up to the fraction `end`.
+pub spec fn Lane.has_contacts(self, all: [Contact], grid: Grid, end: F64) -> Bool {
+  every contact in all { contact.is_exact(self, grid, end) }
+    and every j in 0..grid.y.count { @has_row(all, grid, end, j) }
+}
+
 // Returns every column that the box touches up to the fraction `end`, row by row.
 pub fn Lane.contacts(self, grid: Grid, end: F64) -> List<Contact> {
+  proved require @is_sound() and grid.is_sound() and 0.0 <= end <= 1.0
+  claim @has_contacts(result, grid, end)
+
   (x, y) = (@x(grid), @y(grid))
   var found = List<Contact>()
 
   // Rows that the box only passes while it's east or west of the grid would be wasted work.
   beside = x.on_axis(Visit { cell: 0, enters: 0.0, leaves: end }) else return found
-  for row in y.visits(beside) {
-    for visit in x.visits(row) {
-      found.push(Contact { i: visit.cell, j: row.cell, enters: visit.enters, leaves: visit.leaves })
+  rows = y.visits(beside)
+  for n, row in rows {
+    invariant every contact in found { contact.is_exact(self, grid, end) }
+    invariant every done in rows[..n] { @has_row(found, grid, end, done.cell) }
+
+    prove y.is_visit(row, beside)
+    columns = x.visits(row)
+    for m, visit in columns {
+      invariant every contact in found { contact.is_exact(self, grid, end) }
+      invariant every done in rows[..n] { @has_row(found, grid, end, done.cell) }
+      invariant every done in columns[..m] { has_column(found, done.cell, row.cell) }
+
+      prove x.is_visit(visit, row)
+      contact = Contact { i: visit.cell, j: row.cell, enters: visit.enters, leaves: visit.leaves }
+      prove contact.is_exact(self, grid, end)
+      found.push(contact)
     }
+
+    prove @has_row(found, grid, end, row.cell)
   }
 
   found
 }
 
+pub spec fn Lane.rest(self, terrain: Terrain, i: Int, j: Int) -> F64 {
+  ground(terrain, i, j) + @margins.below
+}
+
 // Returns how high the leg has to be for its box to rest on a column's ground.
 pub fn Lane.resting_height(self, terrain: Terrain, contact: Contact) -> F64 {
+  proved require @is_sound() and terrain.grid.has_column(contact.i, contact.j)
+  claim identical(result, @rest(terrain, contact.i, contact.j)) and not result.is_nan()
+
   terrain.height(contact.i, contact.j) + @margins.below
+}
+
+// The box is at or below the ground of a column, and an end of its leg takes it lower than that.
+pub spec fn Lane.hits(self, terrain: Terrain, fraction: F64) -> Bool {
+  any i in 0..terrain.grid.x.count {
+    any j in 0..terrain.grid.y.count {
+      @is_over(terrain.grid, i, j, fraction)
+        and is_at_most(@leg.from.z, @leg.to.z, @rest(terrain, i, j), fraction)
+        and min(@leg.from.z, @leg.to.z) < @rest(terrain, i, j)
+    }
+  }
+}
+
+// The box isn't below the ground of column (i, j) before the fraction `end`.
+pub spec fn Lane.spares(self, terrain: Terrain, i: Int, j: Int, end: F64) -> Bool {
+  every fraction: F64 {
+    if fraction < end and @is_over(terrain.grid, i, j, fraction) {
+      is_at_least(@leg.from.z, @leg.to.z, @rest(terrain, i, j), fraction)
+    }
+  }
+}
+
+pub spec fn Lane.stays_above(self, terrain: Terrain, end: F64) -> Bool {
+  every i in 0..terrain.grid.x.count {
+    every j in 0..terrain.grid.y.count { @spares(terrain, i, j, end) }
+  }
 }
 
 // Returns where the box first goes below the ground of a column that it touches.
 pub fn Lane.terrain_entry(self, terrain: Terrain, contacts: [Contact]) -> F64? {
+  proved require @is_sound() and @has_contacts(contacts, terrain.grid, 1.0)
+  claim if result is some(entry) { 0.0 <= entry <= 1.0 and @hits(terrain, entry) }
+  claim @stays_above(terrain, result else 1.0)
+
   var first: F64? = none
-  for contact in contacts {
-    entry = @leg.entry_below(@resting_height(terrain, contact), contact.part()) else continue
+  for n, contact in contacts {
+    invariant if first is some(entry) { 0.0 <= entry <= 1.0 and @hits(terrain, entry) }
+    invariant every done in contacts[..n] { @spares(terrain, done.i, done.j, first else 1.0) }
+
+    prove contact.is_exact(self, terrain.grid, 1.0)
+    height = @resting_height(terrain, contact)
+    prove every fraction: F64 {
+      if 0.0 <= fraction <= 1.0 and is_below(@leg.from.z, @leg.to.z, height, fraction) {
+        is_at_most(@leg.from.z, @leg.to.z, height, fraction)
+      }
+    } by {
+      crossings.below_is_at_most(@leg.from.z, @leg.to.z, height, fraction)
+    }
+
+    entry = @leg.entry_below(height, contact.part()) else continue
+    prove @is_over(terrain.grid, contact.i, contact.j, entry)
+    prove @spares(terrain, contact.i, contact.j, entry)
     first = min(entry, first else entry)
   }
 
   first
 }
 
+pub spec fn Lane.is_inside(self, grid: Grid, fraction: F64) -> Bool {
+  (from, to, level) = (@leg.from, @leg.to, @margins.level)
+  is_between(from.x, to.x, grid.x.start + level, grid.x.end() - level, fraction)
+    and is_between(from.y, to.y, grid.y.start + level, grid.y.end() - level, fraction)
+    and is_at_most(from.z, to.z, grid.z.end() - @margins.above, fraction)
+}
+
+pub spec fn Lane.stays_inside(self, grid: Grid, end: F64) -> Bool {
+  every fraction: F64 {
+    if 0.0 <= fraction < end { @is_inside(grid, fraction) }
+  }
+}
+
+pub spec fn Lane.leaves(self, grid: Grid, fraction: F64) -> Bool {
+  (from, to, level) = (@leg.from, @leg.to, @margins.level)
+  is_leaving(grid.x.start + level, grid.x.end() - level, from.x, to.x, fraction)
+    or is_leaving(grid.y.start + level, grid.y.end() - level, from.y, to.y, fraction)
+    or is_leaving(-F64.infinity(), grid.z.end() - @margins.above, from.z, to.z, fraction)
+}
+
+pub spec fn is_exactly(from: F64, to: F64, value: F64, fraction: F64) -> Bool {
+  (from == value or fraction == 1.0) and (to == value or fraction == 0.0)
+}
+
+// The box is at the top of the grid, and touches rock that's as high and that it goes into.
+pub spec fn Lane.starts_skim(self, terrain: Terrain, fraction: F64) -> Bool {
+  (grid, from, to) = (terrain.grid, @leg.from, @leg.to)
+  is_exactly(from.z, to.z, top(grid), fraction) and any i in 0..grid.x.count {
+    any j in 0..grid.y.count {
+      @is_over(grid, i, j, fraction)
+        and ground(terrain, i, j) == top(grid)
+        and goes_into(grid.x, from.x, to.x, @margins.level, i)
+        and goes_into(grid.y, from.y, to.y, @margins.level, j)
+    }
+  }
+}
+
+pub spec fn Lane.is_exit(self, terrain: Terrain, fraction: F64) -> Bool {
+  0.0 <= fraction <= 1.0
+    and (@leaves(terrain.grid, fraction)
+      or skims.runs_out_of_air(terrain, @leg, fraction)
+      or @starts_skim(terrain, fraction))
+}
+
 // Returns where the box first leaves the grid: by a side, by the top, or onto rock with no air over
 // it.
 pub fn Lane.first_exit(self, terrain: Terrain, contacts: [Contact]) -> F64? {
+  proved require @is_sound() and @has_contacts(contacts, terrain.grid, 1.0)
+  claim if result is some(exit) { @is_exit(terrain, exit) }
+  claim @stays_inside(terrain.grid, result else 1.0)
+
   exits = [@grid_exit(terrain.grid), skims.air_exit(terrain, @leg), @air_exit(terrain, contacts)]
   exits.filter_map(exit => exit).min_by(exit => exit)
 }
 
 // Returns where the box first goes beyond the sides or the top of the grid.
 fn Lane.grid_exit(self, grid: Grid) -> F64? {
+  proved require @is_sound() and grid.is_sound()
+  claim if result is some(exit) { 0.0 <= exit <= 1.0 and @leaves(grid, exit) }
+  claim @stays_inside(grid, result else 1.0)
+
   Margins { level, above, .. } = @margins
   exits = [
     exit_from(grid.x.start + level, grid.x.end() - level, @leg.from.x, @leg.to.x),
@@ -110,29 +270,49 @@ fn Lane.grid_exit(self, grid: Grid) -> F64? {
 // is at the top of the grid, since a box that's any lower is in terrain when it touches such rock.
 // The ends are settled by their own positions, whatever the fractions round to.
 fn Lane.air_exit(self, terrain: Terrain, contacts: [Contact]) -> F64? {
+  proved require @is_sound() and @has_contacts(contacts, terrain.grid, 1.0)
+  claim if result is some(exit) { 0.0 <= exit <= 1.0 and @starts_skim(terrain, exit) }
+
   if @margins.level == 0.0 { return none }
-  if @overlaps_rock_at(terrain, @leg.from) { return 0.0 }
+  if @overlaps_rock_at(terrain, 0.0) { return 0.0 }
   if @first_skim(terrain, contacts) is some(start) { return start }
-  if @overlaps_rock_at(terrain, @leg.to) { 1.0 } else { none }
+  if @overlaps_rock_at(terrain, 1.0) { 1.0 } else { none }
 }
 
-fn Lane.overlaps_rock_at(self, terrain: Terrain, point: Point) -> Bool {
+// `end` is 0 for the start of the leg, or 1 for its end.
+fn Lane.overlaps_rock_at(self, terrain: Terrain, end: F64) -> Bool {
+  proved require @is_sound() and (end == 0.0 or end == 1.0)
+  claim if result { @starts_skim(terrain, end) }
+
+  point = if end == 0.0 { @leg.from } else { @leg.to }
+  if point.z != terrain.grid.z.end() { return false }
+
   hover = Lane { ..self, leg: Leg { from: point, to: point } }
-  point.z == terrain.grid.z.end()
-    and hover.first_skim(terrain, hover.contacts(terrain.grid, 1.0)) is not none
+  start = hover.first_skim(terrain, hover.contacts(terrain.grid, 1.0))
+  proof if start is some(hovered) { hover_is_an_end(terrain, self, point, hovered, end) }
+  start is not none
 }
 
 // Returns where a box along the top of the grid first goes past the rim of rock that's as high.
 fn Lane.first_skim(self, terrain: Terrain, contacts: [Contact]) -> F64? {
+  proved require @is_sound() and @has_contacts(contacts, terrain.grid, 1.0)
+  claim if result is some(start) { 0.0 <= start <= 1.0 and @starts_skim(terrain, start) }
+
   grid = terrain.grid
   if @leg.from.z != grid.z.end() or @leg.to.z != grid.z.end() { return none }
 
   var first: F64? = none
   for contact in contacts {
+    invariant if first is some(start) { 0.0 <= start <= 1.0 and @starts_skim(terrain, start) }
+
+    prove contact.is_exact(self, grid, 1.0)
+    prove identical(terrain.height(contact.i, contact.j), ground(terrain, contact.i, contact.j))
     if terrain.height(contact.i, contact.j) == grid.z.end()
         and contact.enters < contact.leaves
         and @x(grid).goes_into(contact.i)
         and @y(grid).goes_into(contact.j) {
+      prove @is_over(grid, contact.i, contact.j, contact.enters)
+      prove @starts_skim(terrain, contact.enters)
       first = min(contact.enters, first else contact.enters)
     }
   }

@@ -1,0 +1,210 @@
+// Lemmas about lanes.
+part of lanes
+
+pub proof fn touch_matches_meters(sweep: Sweep, cell: Int, fraction: F64) {
+  require sweep.is_sound(), 0 <= cell < sweep.axis.count, 0.0 <= fraction <= 1.0
+  require sweep.from.abs() <= route_rules.map_limit, sweep.to.abs() <= route_rules.map_limit
+
+  spec (axis, from, to) = (sweep.axis, sweep.from, sweep.to)
+  spec position = route_rules.along(from, to, fraction)
+
+  claim if sweep.touches(cell, fraction) {
+    corridor_rules.may_reach(axis, sweep.before, sweep.after, cell, position)
+  }
+
+  claim if identical(sweep.before, sweep.after)
+      and corridor_rules.must_reach(axis, from, to, sweep.before, cell, position) {
+    sweep.touches(cell, fraction)
+  }
+
+  (low, high) = (edge(axis, cell) - sweep.after, edge(axis, cell + 1) + sweep.before)
+  grids.edges_rise(axis, cell, cell + 1)
+  crossings.fractions_match_meters(from, to, low, fraction)
+  crossings.fractions_match_meters(from, to, high, fraction)
+  if from != to {
+    crossings.crossing_keeps_to_its_side(from, to, low)
+    crossings.crossing_keeps_to_its_side(from, to, high)
+  }
+
+  prove is_at_least(from, to, low, fraction) or is_at_most(from, to, low, fraction)
+  prove is_at_least(from, to, high, fraction) or is_at_most(from, to, high, fraction)
+}
+
+pub proof fn column_matches_meters(grid: Grid, lane: Lane, i: Int, j: Int, fraction: F64) {
+  require grid.is_sound(), lane.is_sound(), is_on_map(lane.leg), grid.has_column(i, j)
+  require 0.0 <= fraction <= 1.0
+
+  spec point = point_on(lane.leg, fraction)
+
+  claim if lane.is_over(grid, i, j, fraction) {
+    corridor_rules.may_touch(grid, lane.margins, i, j, point)
+  }
+
+  claim if corridor_rules.must_touch(grid, lane.leg, lane.margins, i, j, point) {
+    lane.is_over(grid, i, j, fraction)
+  }
+
+  touch_matches_meters(lane.x(grid), i, fraction)
+  touch_matches_meters(lane.y(grid), j, fraction)
+}
+
+proof fn edges_match_meters(grid: Grid, lane: Lane, fraction: F64) {
+  require grid.is_sound(), lane.is_sound(), is_on_map(lane.leg), 0.0 <= fraction <= 1.0
+
+  spec point = point_on(lane.leg, fraction)
+
+  claim if lane.is_inside(grid, fraction) {
+    corridor_rules.is_box_within(grid, lane.margins, point)
+  }
+
+  claim if lane.leaves(grid, fraction) {
+    corridor_rules.has_reached_edge(grid, lane.leg, lane.margins, point)
+  }
+
+  (from, to, level) = (lane.leg.from, lane.leg.to, lane.margins.level)
+  crossings.fractions_match_meters(from.x, to.x, grid.x.start + level, fraction)
+  crossings.fractions_match_meters(from.x, to.x, grid.x.end() - level, fraction)
+  crossings.fractions_match_meters(from.y, to.y, grid.y.start + level, fraction)
+  crossings.fractions_match_meters(from.y, to.y, grid.y.end() - level, fraction)
+  crossings.fractions_match_meters(from.z, to.z, grid.z.end() - lane.margins.above, fraction)
+}
+
+proof fn open_box_is_free(terrain: Terrain, lane: Lane, end: F64, fraction: F64) {
+  require lane.is_sound(), is_on_map(lane.leg), 0.0 <= fraction < end <= 1.0
+  require lane.stays_inside(terrain.grid, end), lane.stays_above(terrain, end)
+
+  spec point = point_on(lane.leg, fraction)
+
+  claim corridor_rules.is_box_free(terrain, lane.leg, lane.margins, point)
+
+  edges_match_meters(terrain.grid, lane, fraction)
+  prove every i in 0..terrain.grid.x.count {
+    every j in 0..terrain.grid.y.count {
+      if corridor_rules.must_touch(terrain.grid, lane.leg, lane.margins, i, j, point) {
+        point.z + route_rules.margin >= lane.rest(terrain, i, j)
+      }
+    }
+  } by {
+    column_matches_meters(terrain.grid, lane, i, j, fraction)
+    prove lane.is_over(terrain.grid, i, j, fraction)
+    prove is_at_least(lane.leg.from.z, lane.leg.to.z, lane.rest(terrain, i, j), fraction)
+    crossings.fractions_match_meters(
+      lane.leg.from.z,
+      lane.leg.to.z,
+      lane.rest(terrain, i, j),
+      fraction,
+    )
+  }
+}
+
+pub proof fn open_lane_is_free(terrain: Terrain, lane: Lane, end: F64) {
+  require lane.is_sound(), end <= 1.0
+  require lane.stays_inside(terrain.grid, end), lane.stays_above(terrain, end)
+  claim corridor_rules.is_free_before(terrain, lane.leg, lane.margins, end)
+
+  prove every fraction: F64 {
+    if is_on_map(lane.leg) and 0.0 <= fraction < end {
+      corridor_rules.is_box_free(terrain, lane.leg, lane.margins, point_on(lane.leg, fraction))
+    }
+  } by {
+    open_box_is_free(terrain, lane, end, fraction)
+  }
+}
+
+pub proof fn hit_has_reached_ground(terrain: Terrain, lane: Lane, fraction: F64) {
+  require lane.is_sound(), lane.hits(terrain, fraction)
+
+  spec point = point_on(lane.leg, fraction)
+
+  claim corridor_rules.has_reached_ground(terrain, lane.leg, lane.margins, point)
+
+  prove every i in 0..terrain.grid.x.count {
+    every j in 0..terrain.grid.y.count {
+      if is_on_map(lane.leg)
+          and lane.is_over(terrain.grid, i, j, fraction)
+          and is_at_most(lane.leg.from.z, lane.leg.to.z, lane.rest(terrain, i, j), fraction) {
+        corridor_rules.may_touch(terrain.grid, lane.margins, i, j, point)
+          and point.z - route_rules.margin <= lane.rest(terrain, i, j)
+      }
+    }
+  } by {
+    column_matches_meters(terrain.grid, lane, i, j, fraction)
+    crossings.fractions_match_meters(
+      lane.leg.from.z,
+      lane.leg.to.z,
+      lane.rest(terrain, i, j),
+      fraction,
+    )
+  }
+}
+
+// What a hovering box overlaps, the box at either end of a leg that's there overlaps too.
+proof fn hover_is_an_end(terrain: Terrain, lane: Lane, at: Point, hovered: F64, fraction: F64) {
+  spec hover = Lane { ..lane, leg: Leg { from: at, to: at } }
+
+  require lane.is_sound(), hover.starts_skim(terrain, hovered), at.z == top(terrain.grid)
+  require fraction == 0.0 and identical(at, lane.leg.from)
+    or fraction == 1.0 and identical(at, lane.leg.to)
+
+  claim lane.starts_skim(terrain, fraction)
+
+  grid = terrain.grid
+  prove every i in 0..grid.x.count {
+    every j in 0..grid.y.count {
+      if hover.is_over(grid, i, j, hovered) { lane.is_over(grid, i, j, fraction) }
+    }
+  } by {
+    level = lane.margins.level
+    crossings.ends_are_where_they_lie(
+      lane.leg.from.x,
+      lane.leg.to.x,
+      edge(grid.x, i) - level,
+      edge(grid.x, i + 1) + level,
+    )
+    crossings.ends_are_where_they_lie(
+      lane.leg.from.y,
+      lane.leg.to.y,
+      edge(grid.y, j) - level,
+      edge(grid.y, j + 1) + level,
+    )
+  }
+}
+
+proof fn exactly_matches_meters(from: F64, to: F64, value: F64, fraction: F64) {
+  require crossings.is_finite_move(from, to), 0.0 <= fraction <= 1.0
+  require is_exactly(from, to, value, fraction)
+  claim route_rules.along(from, to, fraction) == value
+
+  if fraction != 1.0 {
+    prove fraction == 0.0 or to - from == 0.0
+    prove fraction * (to - from) == 0.0
+  }
+}
+
+pub proof fn exit_has_left_grid(terrain: Terrain, lane: Lane, fraction: F64) {
+  require lane.is_sound(), lane.is_exit(terrain, fraction)
+
+  spec point = point_on(lane.leg, fraction)
+
+  claim corridor_rules.has_left_grid(terrain, lane.leg, lane.margins, point)
+
+  if is_on_map(lane.leg) { edges_match_meters(terrain.grid, lane, fraction) }
+  if skims.runs_out_of_air(terrain, lane.leg, fraction) {
+    skims.exit_has_reached_rock(terrain, lane.leg, fraction)
+  }
+
+  prove every i in 0..terrain.grid.x.count {
+    every j in 0..terrain.grid.y.count {
+      if is_on_map(lane.leg) and lane.is_over(terrain.grid, i, j, fraction) {
+        corridor_rules.may_touch(terrain.grid, lane.margins, i, j, point)
+      }
+    }
+  } by {
+    column_matches_meters(terrain.grid, lane, i, j, fraction)
+  }
+
+  if lane.starts_skim(terrain, fraction) {
+    exactly_matches_meters(lane.leg.from.z, lane.leg.to.z, top(terrain.grid), fraction)
+    prove corridor_rules.has_reached_rock(terrain, lane.leg, lane.margins, point)
+  }
+}
