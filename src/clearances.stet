@@ -1,7 +1,11 @@
 // Finds how close the box around a leg comes to the ground.
+part proofs/clearances
+
+import ./corridor_rules { is_at_least_above, is_at_most_above }
 import ./crossings { crossing }
 import ./lanes { Contact, Lane }
 import ./legs { Leg }
+import ./route_rules { along, is_on_map, map_limit, point_on }
 import ./routes { Course, Place }
 import ./terrains { Terrain }
 
@@ -21,13 +25,21 @@ pub fn clearance_of(
   contacts: [Contact],
 ) -> Clearance? {
   proved require lane.is_sound() and lane.has_contacts(contacts, terrain.grid, 1.0)
+  claim corridor_rules.is_clearance(terrain, lane.leg, lane.margins, result)
 
+  proof if contacts.size == 0 { no_contact_no_clearance(terrain, lane, contacts) }
   heights = contacts.map(contact => {
     least_height(lane.leg, contact, lane.resting_height(terrain, contact))
   })
 
   height = try heights.min_by(height => height)
-  Clearance { height, place: course.place_at(first_lowest(terrain, lane.leg, contacts)) }
+  found = Clearance { height, place: course.place_at(first_lowest(terrain, lane.leg, contacts)) }
+  prove every n, contact in contacts {
+    identical(heights[n], least_height(lane.leg, contact, lane.rest(terrain, contact.i, contact.j)))
+  }
+
+  proof least_is_the_clearance(terrain, lane, contacts, heights, found)
+  found
 }
 
 // Returns the first fraction at which the leg is nearest the ground. The margin below is the same
@@ -60,6 +72,12 @@ fn lowest_fraction(leg: Leg, contact: Contact) -> F64 {
 // Returns how far above `level` the leg stays during a contact. It settles the leg's ends and an
 // exact graze as the flag does, so that rounding never makes a clear leg's clearance negative.
 fn least_height(leg: Leg, contact: Contact, level: F64) -> F64 {
+  claim if leg.is_finite()
+      and 0.0 <= contact.enters <= contact.leaves <= 1.0
+      and not level.is_nan() {
+    not result.is_nan()
+  }
+
   fraction = lowest_fraction(leg, contact)
   if fraction == 0.0 { return leg.from.z - level }
   if fraction == 1.0 { return leg.to.z - level }

@@ -1,10 +1,11 @@
 // The rules about corridors, as terms for claims. They're stated in meters, and use none of the
 // code that follows a box through the grid. As in route_rules, `margin` is the allowance for
 // rounding.
+import ./clearances { Clearance }
 import ./grids { Axis, Grid }
 import ./lanes { Margins }
 import ./legs { Leg, Point }
-import ./route_rules { edge, ground, is_on_map, is_place, leg_of, margin, point_on, top }
+import ./route_rules { edge, ground, is_on_map, is_place, leg_of, map_limit, margin, point_on, top }
 import ./routes { Flag, Place }
 import ./terrains { Terrain }
 
@@ -175,4 +176,63 @@ pub spec fn is_reached_freely(
       is_place(waypoints, place, fraction)
         and is_free_before(terrain, leg_of(waypoints, place.leg), margins[place.leg], fraction)
     }
+}
+
+// A box whose leg rests it on the ground at the height `rest` is at least `height` above it.
+// Rounding is only bounded while `rest` is on the map.
+pub spec fn is_at_least_above(height: F64, z: F64, rest: F64) -> Bool {
+  not rest.abs() <= map_limit or height <= z - rest + margin
+}
+
+pub spec fn is_at_most_above(height: F64, z: F64, rest: F64) -> Bool {
+  not rest.abs() <= map_limit or height >= z - rest - margin
+}
+
+// No box on the leg is nearer to the ground of a column that it touches.
+pub spec fn is_never_lower(terrain: Terrain, leg: Leg, room: Margins, found: Clearance?) -> Bool {
+  every i in 0..terrain.grid.x.count {
+    every j in 0..terrain.grid.y.count {
+      every fraction: F64 {
+        point = point_on(leg, fraction)
+        if 0.0 <= fraction <= 1.0 and must_touch(terrain.grid, leg, room, i, j, point) {
+          found is some(clearance)
+            and is_at_least_above(clearance.height, point.z, ground(terrain, i, j) + room.below)
+        }
+      }
+    }
+  }
+}
+
+// Some box on the leg is that near to the ground of a column that it touches.
+pub spec fn is_ever_as_low(terrain: Terrain, leg: Leg, room: Margins, height: F64) -> Bool {
+  any i in 0..terrain.grid.x.count {
+    any j in 0..terrain.grid.y.count {
+      any fraction: F64 {
+        point = point_on(leg, fraction)
+        0.0 <= fraction <= 1.0
+          and may_touch(terrain.grid, room, i, j, point)
+          and is_at_most_above(height, point.z, ground(terrain, i, j) + room.below)
+      }
+    }
+  }
+}
+
+pub spec fn is_clearance(terrain: Terrain, leg: Leg, room: Margins, found: Clearance?) -> Bool {
+  opaque
+  not is_on_map(leg)
+    or is_never_lower(terrain, leg, room, found) and match found {
+      none => true
+      some(clearance) => is_ever_as_low(terrain, leg, room, clearance.height)
+    }
+}
+
+pub spec fn are_clearances(
+  terrain: Terrain,
+  waypoints: [Point],
+  margins: [Margins],
+  all: [Clearance?],
+) -> Bool {
+  all.size == margins.size == waypoints.size - 1 and every n, found in all {
+    is_clearance(terrain, leg_of(waypoints, n), margins[n], found)
+  }
 }

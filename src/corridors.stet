@@ -1,12 +1,13 @@
 // Checks and surveys the corridor around a route, which is all the air that a drone could drift
 // into.
 import ./clearances { Clearance, clearance_of }
-import ./corridor_rules { flags_first_box, is_corridor }
+import ./corridor_rules { are_clearances, flags_first_box, is_corridor }
 import ./flow
 import ./lane_winds { LegWinds, worst_winds }
 import ./lanes { Contact, Lane, Margins }
 import ./legs { Point }
 import ./problems { Problem, WrongSize }
+import ./route_rules
 import ./routes { Course, Flag }
 import ./surveys { Field }
 import ./terrains { Terrain }
@@ -33,6 +34,9 @@ export fn check_corridor(terrain: Terrain, waypoints: [Point], margins: [Margins
     fails Problem {
   claim succeeds == is_corridor(waypoints, margins)
   claim if succeeds { flags_first_box(terrain, waypoints, margins, result.flag) }
+  claim if succeeds {
+    are_clearances(terrain, waypoints, margins, result.clearances)
+  }
 
   passage = pass(terrain, waypoints, margins)
   CorridorCheck { flag: passage.flag, clearances: passage.clearances }
@@ -50,6 +54,10 @@ export fn survey_corridor(
 ) -> CorridorSurvey fails Problem {
   claim if succeeds { is_corridor(waypoints, margins) }
   claim if succeeds { flags_first_box(terrain, waypoints, margins, result.flag) }
+  claim if succeeds {
+    are_clearances(terrain, waypoints, margins, result.clearances)
+  }
+
   claim if succeeds {
     check = check_corridor(terrain, waypoints, margins)
     identical(result.flag, check.flag) and identical(result.clearances, check.clearances)
@@ -75,6 +83,10 @@ fn pass(terrain: Terrain, waypoints: [Point], margins: [Margins]) -> Passage {
   claim succeeds == is_corridor(waypoints, margins)
   claim if succeeds { flags_first_box(terrain, waypoints, margins, result.flag) }
   claim if succeeds {
+    are_clearances(terrain, waypoints, margins, result.clearances)
+  }
+
+  claim if succeeds {
     result.courses.size == result.flown.size == margins.size
       and every n, course in result.courses { course.is_leg_of(waypoints, n) }
       and every end in result.flown { 0.0 <= end <= 1.0 }
@@ -86,6 +98,15 @@ fn pass(terrain: Terrain, waypoints: [Point], margins: [Margins]) -> Passage {
   var flag = Flag.clear, flown = List<F64>(), clearances = List<Clearance?>()
   for n, course in courses {
     invariant flown.size == n and every end in flown { 0.0 <= end <= 1.0 }
+    invariant clearances.size == n and every done, found in clearances {
+      corridor_rules.is_clearance(
+        terrain,
+        route_rules.leg_of(waypoints, done),
+        margins[done],
+        found,
+      )
+    }
+
     invariant if flag is :clear {
       corridor_rules.are_free(terrain, waypoints, margins, n)
     } else {
