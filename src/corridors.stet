@@ -9,8 +9,10 @@ import ./legs { Point }
 import ./problems { Problem, WrongSize }
 import ./route_rules
 import ./routes { Course, Flag }
+import ./survey_rules { is_no_later }
 import ./surveys { Field }
 import ./terrains { Terrain }
+import ./wind_rules { are_real }
 
 pub data CorridorCheck {
   // The first place on the route whose box holds a point that's in terrain or outside the grid.
@@ -52,7 +54,12 @@ export fn survey_corridor(
   waypoints: [Point],
   margins: [Margins],
 ) -> CorridorSurvey fails Problem {
+  // Nothing is refused but what a check refuses, or winds that don't fit or aren't finite.
   claim if succeeds { is_corridor(waypoints, margins) }
+  claim if is_corridor(waypoints, margins) and survey_rules.are_usable(terrain.grid, u, v, w) {
+    succeeds
+  }
+
   claim if succeeds { flags_first_box(terrain, waypoints, margins, result.flag) }
   claim if succeeds {
     are_clearances(terrain, waypoints, margins, result.clearances)
@@ -63,14 +70,39 @@ export fn survey_corridor(
     identical(result.flag, check.flag) and identical(result.clearances, check.clearances)
   }
 
+  claim if succeeds {
+    field = Field { grid: terrain.grid, u, v, w }
+    result.winds.size == margins.size and every n, found in result.winds {
+      are_real(terrain, field, waypoints, n, margins[n], result.flag, found)
+    }
+  }
+
   flow.validate_sizes(terrain.grid, u, v, w)
   field = Field { grid: terrain.grid, u, v, w }
   passage = pass(terrain, waypoints, margins)
 
   var winds = List<LegWinds?>()
   for n, course in passage.courses {
+    invariant winds.size == n and every done, found in winds {
+      are_real(terrain, field, waypoints, done, margins[done], passage.flag, found)
+    }
+
     (lane, end) = (Lane { leg: course.leg, margins: margins[n] }, passage.flown[n])
-    winds.push(if end > 0.0 { worst_winds(terrain, field, course, lane, end) } else { none })
+    prove course.is_leg_of(waypoints, n)
+    worst = if end > 0.0 { worst_winds(terrain, field, course, lane, end) } else { none }
+    proof if worst is some(met) {
+      lane_winds.met_is_real(
+        terrain, field, waypoints, passage.flag, course, lane, end, :headwind, met.headwind,
+      )
+      lane_winds.met_is_real(
+        terrain, field, waypoints, passage.flag, course, lane, end, :crosswind, met.crosswind,
+      )
+      lane_winds.met_is_real(
+        terrain, field, waypoints, passage.flag, course, lane, end, :downdraft, met.downdraft,
+      )
+    }
+
+    winds.push(worst)
   }
 
   CorridorSurvey { flag: passage.flag, clearances: passage.clearances, winds }
@@ -78,6 +110,12 @@ export fn survey_corridor(
 
 // A corridor that has been checked. `flown` has the fraction of each leg that's before the flag.
 data Passage { courses: List<Course>, flag: Flag, flown: List<F64>, clearances: List<Clearance?> }
+
+spec fn are_flown(waypoints: [Point], flag: Flag, flown: [F64]) -> Bool {
+  every n, end in flown {
+    end == 0.0 or 0.0 < end <= 1.0 and is_no_later(waypoints, n, end, flag)
+  }
+}
 
 fn pass(terrain: Terrain, waypoints: [Point], margins: [Margins]) -> Passage {
   claim succeeds == is_corridor(waypoints, margins)
@@ -89,7 +127,7 @@ fn pass(terrain: Terrain, waypoints: [Point], margins: [Margins]) -> Passage {
   claim if succeeds {
     result.courses.size == result.flown.size == margins.size
       and every n, course in result.courses { course.is_leg_of(waypoints, n) }
-      and every end in result.flown { 0.0 <= end <= 1.0 }
+      and are_flown(waypoints, result.flag, result.flown)
   }
 
   courses = routes.courses_of(waypoints)
@@ -97,7 +135,7 @@ fn pass(terrain: Terrain, waypoints: [Point], margins: [Margins]) -> Passage {
 
   var flag = Flag.clear, flown = List<F64>(), clearances = List<Clearance?>()
   for n, course in courses {
-    invariant flown.size == n and every end in flown { 0.0 <= end <= 1.0 }
+    invariant flown.size == n and are_flown(waypoints, flag, flown)
     invariant clearances.size == n and every done, found in clearances {
       corridor_rules.is_clearance(
         terrain,
@@ -120,6 +158,10 @@ fn pass(terrain: Terrain, waypoints: [Point], margins: [Margins]) -> Passage {
 
     var end = 0.0
     if flag is :clear { (flag, end) = check_lane(terrain, course, lane, contacts) }
+    prove if flag is :enters_terrain(place) | :leaves_grid(place) and end > 0.0 {
+      route_rules.is_place(waypoints, place, end)
+    }
+
     flown.push(end)
   }
 

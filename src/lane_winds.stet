@@ -4,14 +4,22 @@
 // worst winds are at corners of the part of the box that's in the cell. Those corners move in
 // straight lines, and only turn when a side of the box passes a face. So it's enough to look where
 // the box reaches the cell, where it leaves, and at those turns.
-import ./grids { Cell }
+part proofs/lane_winds
+
+import ./corridor_rules
+import ./crossings { is_at_least, is_at_most }
+import ./grids { Axis, Cell }
 import ./lanes { Lane }
-import ./legs { Point }
-import ./routes { Course, Place }
+import ./legs { Leg, Point }
+import ./route_rules { along, edge, map_limit, margin }
+import ./routes { Course, Flag, Place }
+import ./rules
+import ./survey_rules { are_usable }
 import ./surveys { Faces, Field, Heading, heading_of, share, tailwind }
 import ./sweeps { Sweep }
 import ./terrains { Terrain }
 import ./visiting { Visit }
+import ./wind_rules { Air, Kind, is_component, is_in_both, is_in_box, speed_of }
 
 pub data WorstWind {
   // Meters a second.
@@ -41,23 +49,43 @@ pub fn worst_winds(
   end: F64,
 ) -> LegWinds? {
   proved require lane.is_sound() and identical(field.grid, terrain.grid) and 0.0 <= end <= 1.0
+  claim if are_usable(field.grid, field.u, field.v, field.w) { succeeds }
+  claim if succeeds and result is some(winds) {
+    is_met(terrain, field, course, lane, end, :headwind, winds.headwind)
+      and is_met(terrain, field, course, lane, end, :crosswind, winds.crosswind)
+      and is_met(terrain, field, course, lane, end, :downdraft, winds.downdraft)
+  }
 
   grid = terrain.grid
   heading = heading_of(lane.leg)
   var worst: Peaks? = none
   for contact in lane.contacts(grid, end) {
+    invariant if worst is some(peaks) {
+      peaks.are_real(terrain, field, lane) and peaks.are_between(0.0, end)
+    }
+
+    prove contact.is_exact(lane, grid, end)
     for layer in lane.z(grid).visits(contact.part()) {
+      invariant if worst is some(peaks) {
+        peaks.are_real(terrain, field, lane) and peaks.are_between(0.0, end)
+      }
+
+      prove lane.z(grid).is_visit(layer, contact.part())
+
       // A leg that doesn't move touches its cells from 0 to 1, so they all count.
       if layer.enters == layer.leaves or layer.cell < terrain.floor(contact.i, contact.j) {
         continue
       }
 
       cell = Cell { i: contact.i, j: contact.j, k: layer.cell }
-      worst = peaks_in(field, lane, heading, cell, layer).or_worse(worst)
+      worst = peaks_in(terrain, field, lane, heading, cell, layer).or_worse(worst)
     }
   }
 
   Peaks { headwind, crosswind, downdraft } = try worst
+  proof peak_is_met(terrain, field, course, lane, end, :headwind, headwind)
+  proof peak_is_met(terrain, field, course, lane, end, :crosswind, crosswind)
+  proof peak_is_met(terrain, field, course, lane, end, :downdraft, downdraft)
   LegWinds {
     headwind: headwind.on(course),
     crosswind: crosswind.on(course),
@@ -93,26 +121,51 @@ fn Peaks.or_worse(self, so_far: Peaks?) -> Peaks {
 }
 
 // Returns a cell's worst winds during the part of the leg in which the box touches it.
-fn peaks_in(field: Field, lane: Lane, heading: Heading?, cell: Cell, part: Visit) -> Peaks {
-  proved require lane.is_sound() and field.grid.is_sound() and sweeps.is_part(part)
-  proved require field.grid.has_column(cell.i, cell.j) and 0 <= cell.k < field.grid.z.count
+fn peaks_in(
+  terrain: Terrain,
+  field: Field,
+  lane: Lane,
+  heading: Heading?,
+  cell: Cell,
+  part: Visit,
+) -> Peaks {
+  proved require lane.is_sound() and identical(field.grid, terrain.grid) and sweeps.is_part(part)
+  proved require identical(heading, heading_of(lane.leg)) and is_open(terrain, cell)
+  proved require every fraction: F64 {
+    if part.covers(fraction) {
+      lane.is_over(terrain.grid, cell.i, cell.j, fraction)
+        and lane.z(terrain.grid).touches(cell.k, fraction)
+    }
+  }
+
+  claim if are_usable(field.grid, field.u, field.v, field.w) { succeeds }
+  claim if succeeds {
+    result.are_real(terrain, field, lane) and result.are_between(part.enters, part.leaves)
+  }
 
   (u, v, w) = field.faces(cell)
-  x = Overlap.new(lane.x(field.grid), cell.i, u, part)
-  y = Overlap.new(lane.y(field.grid), cell.j, v, part)
-  z = Overlap.new(lane.z(field.grid), cell.k, w, part)
+  x = Overlap.new(lane.x(terrain.grid), cell.i, u, part)
+  y = Overlap.new(lane.y(terrain.grid), cell.j, v, part)
+  z = Overlap.new(lane.z(terrain.grid), cell.k, w, part)
 
   var worst = peaks_at(lane, heading, x, y, z, part.leaves)
   worst = peaks_at(lane, heading, x, y, z, part.enters).or_worse(worst)
   for held in [x.near, x.far, y.near, y.far, z.near, z.far] {
+    invariant worst.are_corners(lane.leg, x, y, z) and worst.are_between(part.enters, part.leaves)
+
     Visit { enters, leaves, .. } = held else continue
     for turn in [enters, leaves] {
+      invariant worst.are_corners(lane.leg, x, y, z) and worst.are_between(part.enters, part.leaves)
+
       if part.enters < turn < part.leaves {
         worst = peaks_at(lane, heading, x, y, z, turn).or_worse(worst)
       }
     }
   }
 
+  proof corner_is_real(terrain, field, lane, x, y, z, :headwind, worst.headwind)
+  proof corner_is_real(terrain, field, lane, x, y, z, :crosswind, worst.crosswind)
+  proof corner_is_real(terrain, field, lane, x, y, z, :downdraft, worst.downdraft)
   worst
 }
 
@@ -125,16 +178,40 @@ fn peaks_at(
   z: Overlap,
   fraction: F64,
 ) -> Peaks {
+  proved require identical(heading, heading_of(lane.leg))
+    and x.holds(fraction)
+    and y.holds(fraction)
+    and z.holds(fraction)
+  proved require is_lane(lane, x.sweep, y.sweep, z.sweep)
+  claim result.are_corners(lane.leg, x, y, z) and result.are_between(fraction, fraction)
+
   at = lane.leg.point_at(fraction)
 
   // With no margins these are a survey's own sums, so the two agree to the last bit.
   if lane.margins.are_zero() {
+    proof sides_are_in_box(x, fraction)
+    proof sides_are_in_box(y, fraction)
+    proof sides_are_in_box(z, fraction)
+    proof sides_make_corners(
+      lane.leg,
+      fraction,
+      x,
+      y,
+      z,
+      x.side_at(at.x),
+      y.side_at(at.y),
+      z.side_at(at.z),
+    )
     return corner(heading, fraction, x.side_at(at.x), y.side_at(at.y), z.side_at(at.z))
   }
 
   (west, east) = x.sides(fraction, at.x)
   (south, north) = y.sides(fraction, at.y)
   (bottom, top) = z.sides(fraction, at.z)
+  proof sides_make_corners(lane.leg, fraction, x, y, z, west, south, bottom)
+  proof sides_make_corners(lane.leg, fraction, x, y, z, west, north, bottom)
+  proof sides_make_corners(lane.leg, fraction, x, y, z, east, south, top)
+  proof sides_make_corners(lane.leg, fraction, x, y, z, east, north, top)
 
   // A level wind doesn't depend on height, and a downdraft depends on nothing else, so four corners
   // are enough.
@@ -164,6 +241,12 @@ data Overlap { sweep: Sweep, cell: Int, faces: Faces, near: Visit?, far: Visit? 
 
 fn Overlap.new(sweep: Sweep, cell: Int, faces: Faces, part: Visit) -> Overlap {
   proved require sweep.is_sound() and sweeps.is_part(part) and 0 <= cell < sweep.axis.count
+  proved require faces.near.is_finite() and faces.far.is_finite()
+  proved require every fraction: F64 {
+    if part.covers(fraction) { sweep.touches(cell, fraction) }
+  }
+
+  claim result.is_of(sweep, cell, part) and identical(result.faces, faces)
 
   proof grids.edges_rise(sweep.axis, cell, cell + 1)
   near = sweep.at_most(sweep.high(cell - 1), part)
@@ -178,6 +261,10 @@ data Side { position: F64, speed: F64 }
 // for a long way, on a face or in even air. That has to be an exact tie, or rounding would pick
 // the place where it's first met.
 fn Overlap.sides(self, fraction: F64, position: F64) -> (Side, Side) {
+  proved require @holds(fraction) and identical(position, along(@sweep.from, @sweep.to, fraction))
+  claim @has_side(fraction, result.0) and @has_side(fraction, result.1)
+
+  proof sides_are_in_box(self, fraction)
   near = Side { position: @sweep.axis.edge(@cell), speed: @faces.near }
   far = Side { position: @sweep.axis.edge(@cell + 1), speed: @faces.far }
   (

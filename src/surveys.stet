@@ -180,8 +180,26 @@ pub fn share(axis: Axis, cell: Int, position: F64) -> F64 {
 // The winds on the two faces of a cell that carry one component.
 pub data Faces { near: F64, far: F64 }
 
+pub spec fn Faces.are_at(self, speeds: [F64], near: Int, far: Int) -> Bool {
+  @near.is_finite()
+    and @far.is_finite()
+    and identical(@near, rules.speed_at(speeds, near))
+    and identical(@far, rules.speed_at(speeds, far))
+}
+
+pub spec fn Field.has_faces(self, cell: Cell, u: Faces, v: Faces, w: Faces) -> Bool {
+  Cell { i, j, k } = cell
+  (nx, nz) = (@grid.x.count, @grid.z.count)
+  u.are_at(@u, (j * (nx + 1) + i) * nz + k, (j * (nx + 1) + (i + 1)) * nz + k)
+    and v.are_at(@v, (j * nx + i) * nz + k, ((j + 1) * nx + i) * nz + k)
+    and w.are_at(@w, (j * nx + i) * (nz + 1) + k, (j * nx + i) * (nz + 1) + k + 1)
+}
+
 // Returns a cell's faces in u, v and w.
 pub fn Field.faces(self, cell: Cell) -> (Faces, Faces, Faces) {
+  claim if survey_rules.are_usable(@grid, @u, @v, @w) { succeeds }
+  claim if succeeds { @has_faces(cell, result.0, result.1, result.2) }
+
   Cell { i, j, k } = cell
   (
     read_faces(:x, @u, @grid.u_index(i, j, k), @grid.u_index(i + 1, j, k)),
