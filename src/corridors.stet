@@ -83,12 +83,7 @@ export fn survey_corridor(
 
   var winds = List<LegWinds?>()
   for n, course in passage.courses {
-    invariant winds.size == n and every done, found in winds {
-      are_real(terrain, field, waypoints, done, margins[done], passage.flag, found)
-    }
-
     (lane, end) = (Lane { leg: course.leg, margins: margins[n] }, passage.flown[n])
-    prove course.is_leg_of(waypoints, n)
     worst = if end > 0.0 { worst_winds(terrain, field, course, lane, end) } else { none }
     proof if worst is some(met) {
       lane_winds.met_is_real(
@@ -136,14 +131,6 @@ fn pass(terrain: Terrain, waypoints: [Point], margins: [Margins]) -> Passage {
   var flag = Flag.clear, flown = List<F64>(), clearances = List<Clearance?>()
   for n, course in courses {
     invariant flown.size == n and are_flown(waypoints, flag, flown)
-    invariant clearances.size == n and every done, found in clearances {
-      corridor_rules.is_clearance(
-        terrain,
-        route_rules.leg_of(waypoints, done),
-        margins[done],
-        found,
-      )
-    }
 
     invariant if flag is :clear {
       corridor_rules.are_free(terrain, waypoints, margins, n)

@@ -66,12 +66,6 @@ pub fn worst_winds(
 
     prove contact.is_exact(lane, grid, end)
     for layer in lane.z(grid).visits(contact.part()) {
-      invariant if worst is some(peaks) {
-        peaks.are_real(terrain, field, lane) and peaks.are_between(0.0, end)
-      }
-
-      prove lane.z(grid).is_visit(layer, contact.part())
-
       // A leg that doesn't move touches its cells from 0 to 1, so they all count.
       if layer.enters == layer.leaves or layer.cell < terrain.floor(contact.i, contact.j) {
         continue
@@ -151,12 +145,8 @@ fn peaks_in(
   var worst = peaks_at(lane, heading, x, y, z, part.leaves)
   worst = peaks_at(lane, heading, x, y, z, part.enters).or_worse(worst)
   for held in [x.near, x.far, y.near, y.far, z.near, z.far] {
-    invariant worst.are_corners(lane.leg, x, y, z) and worst.are_between(part.enters, part.leaves)
-
     Visit { enters, leaves, .. } = held else continue
     for turn in [enters, leaves] {
-      invariant worst.are_corners(lane.leg, x, y, z) and worst.are_between(part.enters, part.leaves)
-
       if part.enters < turn < part.leaves {
         worst = peaks_at(lane, heading, x, y, z, turn).or_worse(worst)
       }

@@ -111,11 +111,9 @@ pub fn Lane.contacts(self, grid: Grid, end: F64) -> List<Contact> {
     prove y.is_visit(row, beside)
     columns = x.visits(row)
     for m, visit in columns {
-      invariant every contact in found { contact.is_exact(self, grid, end) }
       invariant every done in rows[..n] { @has_row(found, grid, end, done.cell) }
       invariant every done in columns[..m] { has_column(found, done.cell, row.cell) }
 
-      prove x.is_visit(visit, row)
       contact = Contact { i: visit.cell, j: row.cell, enters: visit.enters, leaves: visit.leaves }
       prove contact.is_exact(self, grid, end)
       found.push(contact)
@@ -188,7 +186,6 @@ pub fn Lane.terrain_entry(self, terrain: Terrain, contacts: [Contact]) -> F64? {
 
     entry = @leg.entry_below(height, contact.part()) else continue
     prove @is_over(terrain.grid, contact.i, contact.j, entry)
-    prove @spares(terrain, contact.i, contact.j, entry)
     first = min(entry, first else entry)
   }
 
@@ -303,8 +300,6 @@ fn Lane.first_skim(self, terrain: Terrain, contacts: [Contact]) -> F64? {
 
   var first: F64? = none
   for contact in contacts {
-    invariant if first is some(start) { 0.0 <= start <= 1.0 and @starts_skim(terrain, start) }
-
     prove contact.is_exact(self, grid, 1.0)
     prove identical(terrain.height(contact.i, contact.j), ground(terrain, contact.i, contact.j))
     if terrain.height(contact.i, contact.j) == grid.z.end()
@@ -312,7 +307,6 @@ fn Lane.first_skim(self, terrain: Terrain, contacts: [Contact]) -> F64? {
         and @x(grid).goes_into(contact.i)
         and @y(grid).goes_into(contact.j) {
       prove @is_over(grid, contact.i, contact.j, contact.enters)
-      prove @starts_skim(terrain, contact.enters)
       first = min(contact.enters, first else contact.enters)
     }
   }

@@ -131,13 +131,6 @@ pub fn Sweep.visits(self, part: Visit) -> List<Visit> {
   var found = List<Visit>()
   for cell in @cells_behind(part)..@axis.count {
     invariant every visit in found { @is_visit(visit, part) }
-    invariant every done in 0..cell {
-      every fraction: F64 {
-        if part.covers(fraction) and @touches(done, fraction) {
-          any visit in found { visit.cell == done }
-        }
-      }
-    }
 
     proof grids.edges_rise(@axis, cell, cell + 1)
     reached = @at_least(@low(cell), Visit { ..part, cell }) else {

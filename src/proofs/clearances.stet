@@ -29,16 +29,7 @@ proof fn crossing_is_level(from: F64, to: F64, level: F64) {
 
   claim (from + fraction * (to - from) - level).abs() <= 4e-7
 
-  prove from != to
   crossings.crossing_keeps_to_its_side(from, to, level)
-  prove min(from, to) <= level <= max(from, to)
-  if to - from >= 1e-9 {
-    prove (from + fraction * (to - from) - level).abs() <= 4e-7
-  } else if to - from <= -1e-9 {
-    prove (from + fraction * (to - from) - level).abs() <= 4e-7
-  } else {
-    prove (from + fraction * (to - from) - level).abs() <= 4e-7
-  }
 }
 
 proof fn height_is_least(leg: Leg, contact: Contact, level: F64, height: F64, fraction: F64) {
@@ -112,8 +103,6 @@ proof fn least_is_the_clearance(
     prove corridor_rules.is_never_lower(terrain, leg, lane.margins, found)
     if heights.find_where(height => found.height == height) is some(n) {
       (contact, fraction) = (contacts[n], lowest_fraction(leg, contacts[n]))
-      prove contact.is_exact(lane, grid, 1.0)
-      prove lane.is_over(grid, contact.i, contact.j, fraction)
       lanes.column_matches_meters(grid, lane, contact.i, contact.j, fraction)
       height_is_least(
         leg,
@@ -122,7 +111,6 @@ proof fn least_is_the_clearance(
         found.height,
         fraction,
       )
-      prove corridor_rules.is_ever_as_low(terrain, leg, lane.margins, found.height)
     }
   }
 }

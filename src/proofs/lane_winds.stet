@@ -198,9 +198,6 @@ proof fn sides_make_corners(
   }
 
   speeds_match(leg, air)
-  prove peaks.headwind.is_corner_with(air, :headwind, leg, x, y, z)
-  prove peaks.crosswind.is_corner_with(air, :crosswind, leg, x, y, z)
-  prove peaks.downdraft.is_corner_with(air, :downdraft, leg, x, y, z)
 }
 
 spec fn Peak.is_real(self, kind: Kind, terrain: Terrain, field: Field, lane: Lane) -> Bool {
@@ -236,12 +233,6 @@ proof fn corner_is_real(
   require field.has_faces(cell, x.faces, y.faces, z.faces), peak.is_corner(kind, lane.leg, x, y, z)
 
   claim peak.is_real(kind, terrain, field, lane)
-
-  prove every air: Air {
-    if peak.is_corner_with(air, kind, lane.leg, x, y, z) {
-      is_in_box(terrain, field, lane.leg, lane.margins, peak.fraction, peak.point, air)
-    }
-  }
 }
 
 spec fn is_open(terrain: Terrain, cell: Cell) -> Bool {
@@ -297,13 +288,6 @@ pub proof fn met_is_real(
   require survey_rules.is_no_later(waypoints, course.index, end, flag)
   require is_met(terrain, field, course, lane, end, kind, wind)
   claim wind_rules.is_real(terrain, field, waypoints, course.index, lane.margins, flag, kind, wind)
-
-  prove every fraction: F64 {
-    if 0.0 <= fraction <= end and identical(wind.place, course.place_at(fraction)) {
-      route_rules.is_place(waypoints, wind.place, fraction)
-        and survey_rules.is_no_later(waypoints, course.index, fraction, flag)
-    }
-  }
 }
 
 spec fn is_lane(lane: Lane, x: Sweep, y: Sweep, z: Sweep) -> Bool {

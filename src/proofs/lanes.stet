@@ -25,9 +25,6 @@ pub proof fn touch_matches_meters(sweep: Sweep, cell: Int, fraction: F64) {
     crossings.crossing_keeps_to_its_side(from, to, low)
     crossings.crossing_keeps_to_its_side(from, to, high)
   }
-
-  prove is_at_least(from, to, low, fraction) or is_at_most(from, to, low, fraction)
-  prove is_at_least(from, to, high, fraction) or is_at_most(from, to, high, fraction)
 }
 
 pub proof fn column_matches_meters(grid: Grid, lane: Lane, i: Int, j: Int, fraction: F64) {
@@ -174,11 +171,6 @@ proof fn exactly_matches_meters(from: F64, to: F64, value: F64, fraction: F64) {
   require crossings.is_finite_move(from, to), 0.0 <= fraction <= 1.0
   require is_exactly(from, to, value, fraction)
   claim route_rules.along(from, to, fraction) == value
-
-  if fraction != 1.0 {
-    prove fraction == 0.0 or to - from == 0.0
-    prove fraction * (to - from) == 0.0
-  }
 }
 
 pub proof fn exit_has_left_grid(terrain: Terrain, lane: Lane, fraction: F64) {
@@ -205,6 +197,5 @@ pub proof fn exit_has_left_grid(terrain: Terrain, lane: Lane, fraction: F64) {
 
   if lane.starts_skim(terrain, fraction) {
     exactly_matches_meters(lane.leg.from.z, lane.leg.to.z, top(terrain.grid), fraction)
-    prove corridor_rules.has_reached_rock(terrain, lane.leg, lane.margins, point)
   }
 }
