@@ -94,7 +94,13 @@ fn Course.check(self, terrain: Terrain) -> (Flag, F64) {
       identical(place, @place_at(result.1)) and is_exit(terrain, @leg, result.1)
   }
 
-  @first_flag(@leg.terrain_entry(terrain), first_exit(terrain, @leg))
+  (flag, end) = @first_flag(@leg.terrain_entry(terrain), first_exit(terrain, @leg))
+
+  // Saying these first saves a long search.
+  prove 0.0 <= end <= 1.0
+  prove @leg.stays_inside(terrain.grid, end)
+  prove skims.has_air_until(terrain, @leg, end)
+  (flag, end)
 }
 
 // Flags whichever comes first, and returns its fraction too. Terrain wins a tie.
