@@ -2,16 +2,17 @@
 
 A library for C that makes a coarse wind forecast flow over and around terrain. It blocks the cells
 inside hills, and finds the smallest correction that stops air from piling up, by multigrid. Then it
-reports headwinds and downdrafts along routes. Flight decisions stay with the caller.
+reports headwinds and downdrafts along routes, and the clearance and worst winds in a corridor
+around them. Flight decisions stay with the caller.
 
 It only conserves air. It doesn't model turbulence, rotors behind a ridge or thermals, so a real
 downdraft can be stronger than the one that it reports. Two more things can mislead you:
 - A cell is blocked only if it lies wholly at or below the ground, so the air sees the ground as up
   to one layer lower than it is. A hill that blocks no further cell, such as a 24 m one under 25 m
   layers, makes no downdraft. And a point on the true ground can get one.
-- A survey covers the line of its route alone, and the wind just beside it can be much worse. Just
-  inside a 200 m cliff's lee rim in an 8 m/s wind, the worst downdraft is 1.4 m/s. On the rim it's
-  6.0.
+- `wind_survey` covers the line of its route alone, and the wind just beside it can be much worse.
+  Just inside a 200 m cliff's lee rim in an 8 m/s wind, the worst downdraft is 1.4 m/s. On the rim
+  it's 6.0. To allow for drift, survey a [corridor](#corridors).
 
 ## Build it and run the demo
 
@@ -19,7 +20,7 @@ downdraft can be stronger than the one that it reports. Two more things can misl
     cc -O2 -iquote out hosts/c/planner.c out/wind_rt.c out/libwind.a -pthread -lm -o out/planner
     out/planner
 
-That prints this, and then two more routes:
+That prints this, and then two more routes and a corridor with a take-off:
 
     Balanced in 8 cycles
     Over the top: clear
@@ -36,6 +37,8 @@ Start from [hosts/c/planner.c](hosts/c/planner.c). out/wind.h describes each fun
 | `wind_adjust` | Overwrites a first guess with balanced winds, or fails and leaves it untouched. |
 | `wind_survey` | Gives a route's flag, its samples, and its worst headwind and downdraft. Free that with `wind_drop_Survey`. |
 | `wind_check_route` | Gives just the flag, and needs no winds. |
+| `wind_check_corridor` | Gives the flag of a corridor around a route, and each leg's clearance. It needs no winds. Free that with `wind_drop_CorridorCheck`. |
+| `wind_survey_corridor` | Gives the same, and each leg's worst headwind, crosswind and downdraft. Free that with `wind_drop_CorridorSurvey`. |
 | `wind_Problem_message` | Puts a failure in words. Free them with `wind_drop_Text`. |
 
 Units are meters and seconds. x runs east, y north and z up, and heights and waypoints are on the
@@ -63,6 +66,27 @@ its two sides. [NOTES.md](NOTES.md) has the edge cases.
 Running out of memory, or passing wind arrays that overlap, aborts the process unless the call is
 inside `wind_TRY` (see out/wind_rt.h).
 
+## Corridors
+
+A drone doesn't hold its line, so a corridor gives each leg three margins in meters: `level`,
+`below` and `above`. A take-off or a landing can have none below. Each place on a leg has a *box*,
+surface included, that reaches `level` east, west, north and south, and the other two down and up.
+The box doesn't turn with the heading, so **a diagonal corridor is up to 41% wider** than one along
+an axis.
+
+- **The flag** is at the first place whose box holds a point that's in terrain or outside the grid.
+  Its leg, distance and position are on the route's own line.
+- **A leg's clearance** is the least height of its box's bottom above the true ground of any column
+  that the box touches, with the first place where it's that low. It covers the whole leg, even past
+  the flag. If it's negative, raise the leg by that much, and by a little more to allow for
+  rounding. A leg whose boxes touch no column has none.
+- **A leg's winds** are the worst anywhere in its boxes, as far as the flag. Each comes with the
+  first place where it's met, and a point of that box where it blows. The crosswind is from either
+  side, so it's never negative. A leg with no heading has a headwind of 0, and all of the level wind
+  is its crosswind. A leg that's flagged at its start, or comes after the flag, has no winds.
+
+With every margin zero, the flag and the worst headwind and downdraft are exactly `wind_survey`'s.
+
 ## Time and memory
 
 These are for rough hills and a tolerance of 1e-8, on four cores. Each took 11 cycles.
@@ -78,6 +102,11 @@ It needs about 120 bytes for each cell while it runs. It uses every core unless 
 more if the cells are also much taller than they're wide. At worst the solver never settles, so
 give it a limit on cycles that you can wait for. If a call fails at that limit, check your units:
 x and y in degrees or kilometers are a likely cause.
+
+A corridor's time grows with the columns that it touches, and a survey's with the cells too. On the
+largest grid above, checking and then surveying a thousand crossings, with 30 m level and 15 m up
+and down, takes about a second. Surveying a box that sweeps 24 million cells takes 3 s. Either call
+needs about 40 bytes for each column that its largest leg touches.
 
 ## What's proved, and what's only tested
 
@@ -113,8 +142,29 @@ Proved of `wind_survey`'s samples:
   the last ends at the flag, or at the end of a clear route.
 - The worst headwind and downdraft are samples, and no sample has a larger one.
 
+Proved of a corridor, from `wind_check_corridor` or `wind_survey_corridor`:
+- A survey that succeeds has the same flag and clearances as a check.
+- A flag's position and distance are those of one point on the leg that it names.
+- Every box before the flag, or on a clear route, is within the sides and the top of the grid, and
+  isn't below the ground of any column that it touches. †
+- At a flag that says terrain, the box is at or below the ground of a column that it touches, and
+  its leg takes it lower than that ground. †
+- At a flag that says it leaves the grid, the box is at or beyond a side or the top, and its leg
+  takes it beyond that. Or else it's on rock that's exactly as high as the top, and either its own
+  line has no air there, or the leg takes it past that rock's rim. †
+- No box on a leg is nearer to the ground of a column that it touches than the leg's clearance says,
+  and some box is that near. A leg has a clearance just if a box touches a column. † ‡
+- Each reported wind is that of an open cell at the reported point, which is in that cell and in the
+  box of the reported place. That place is on the wind's leg, and isn't past the flag. † ‡
+- A check is refused just for a route that's refused alone, the wrong number of margins, or a margin
+  that's negative or isn't finite. A survey can also be refused for winds that are the wrong size or
+  aren't finite, and for nothing else.
+
 † This is to within a micrometer along each axis, for a leg whose coordinates are within 100,000 km
 of zero. Closer than that, a graze may be judged either way.
+
+‡ This also needs each margin, and the ground plus the margin below, to be within 100,000 km of
+zero.
 
 Checked on every call:
 - The imbalance meets the tolerance in every open cell before the winds are replaced. It's proved
@@ -130,11 +180,17 @@ Only tested:
   leaves the grid. They're compared with a plain version in exact arithmetic.
 - That no worse wind lies between the two samples of a pair. The formula for a sample's winds is
   also compared with a plain one, at the origin and on map coordinates.
+- That a corridor's reported winds are the worst in its boxes, that each leg before the flag has
+  them, and that only the cells that count are looked at. So are the first place of each wind and
+  clearance, a box's exact grazes and ties, and that rock at the top is never missed. They're all
+  compared with a plain version that finds places in exact arithmetic, and on map coordinates, flags
+  and winds are compared with routes that drift within the margins.
+- That a corridor with no margins has exactly a survey's flag and worst winds.
 - That `wind_Terrain_new` and `wind_adjust` accept good input, that each kind of bad input gets the
   right failure, and that nothing panics. Indexes are checked at run time.
 
 test/hosts.sh runs the demo, and hosts/c/checks.c, which checks every cell of a grid of five million
-from C.
+from C, and long and wide corridors over it.
 
 ## The code
 
@@ -143,10 +199,13 @@ from C.
 | wind.stet | `adjust`, which decides whether the caller's winds are replaced |
 | src/grids, terrains, flow | Cells, blocked cells, and winds with their imbalance |
 | src/rules, route_rules, survey_rules | The rules about winds, flags and samples, as the proofs state them |
+| src/corridor_rules, wind_rules | The same for a corridor's flag, clearances and winds |
 | src/solver, potentials | Conjugate gradients, and the correction that they search for |
 | src/multigrid, levels, smoothing | The cycle that steers them, and its coarser grids |
 | src/crossings, visiting, legs, routes | Where a leg meets edges, cells and the ground, and a route's flag |
 | src/skims | Where a leg has no air, on rock at the top of the grid |
 | src/paths, surveys | The open cells that a leg crosses or runs along, and their samples |
+| src/sweeps, lanes | The cells and columns that a leg's box touches, and where it's flagged |
+| src/clearances, lane_winds, corridors | A leg's clearance and worst winds, and the two calls |
 | src/proofs/ | Lemmas for the modules of the same names |
 | src/problems | Failures |
