@@ -1,7 +1,12 @@
 # Notes
 
 ## Open questions about the spec
-None.
+- **May a spaced survey leave out a gust, to save samples?** Joining pairs by length alone would drop
+  any headwind or downdraft that peaks inside a joined pair, often the route's worst. That breaks
+  rule 5, so for now such a run of pairs isn't joined whole. It costs samples: over rough hills on
+  30 m cells, an 8 km route with 680 samples keeps about 150 with a spacing of 250 m, where length
+  alone would keep 61. If rule 5 only has to cover the route's one worst headwind and downdraft, it
+  would keep about 65, but the drone's table would understate every lesser peak.
 
 ## Rules that must always hold
 1. No air flows through the ground: the wind on every ground face is exactly zero.
@@ -19,6 +24,9 @@ None.
    blows there.
 9. With every margin zero, a corridor's flag and its worst headwind and downdraft are those of the
    route's survey.
+10. Whatever the spacing, a spaced survey's flag is the one that checking the route gives.
+11. Every sample of a spaced survey is one that the route's survey gives, in the same order.
+12. With a spacing of zero, a spaced survey is the route's whole survey.
 
 ## Other rules
 - A cell is blocked only if it lies wholly at or below the ground. Routes are checked against the
@@ -52,6 +60,18 @@ None.
   cells that share it. A cell that a moving leg only touches at one point doesn't count.
 - A survey only looks at the winds of the cells that its route crosses or runs along, and doesn't
   check that they've been adjusted.
+- A spaced survey goes through each leg's pairs in order, and ends a run of them once it's at least
+  the spacing long, from its first distance to its last. Rounding may decide a near tie. What's left
+  at the end of the leg, or at the flag, is a run too, however short.
+- A run becomes one pair, with its first sample and its last, unless that would hide a headwind or a
+  downdraft that's worse than at both ends. A lull may be left out, and so may a wind that's worse
+  by no more than 1e-9 m/s, which is rounding.
+- In a run that would hide such a wind, each pair in turn is joined to the one before it, again and
+  again, for as long as that hides none. The other runs stay as they are.
+- A spaced survey's worst winds are the first of its own samples that have the largest of each. So
+  where a worst wind holds for a while, its place can be later than in the route's survey.
+- A spacing that's negative or isn't finite is refused before the route or the winds are looked at.
+  There's no upper limit. Routes and winds are then refused just as a survey refuses them.
 - Each leg of a corridor has three margins: level, below and above. Each place on it has a box,
   surface included, that reaches the level margin east, west, north and south, whatever the heading.
 - A corridor's flag is at the first place whose box holds a point that's in terrain or outside the
