@@ -5,6 +5,7 @@ import ./src/problems { Problem, Progress }
 import ./src/routes
 import ./src/rules
 import ./src/solver
+import ./src/spacing
 import ./src/surveys
 import ./src/terrains { Terrain }
 

@@ -43,6 +43,8 @@ pub type Problem =
   | wrong_margin_count(WrongSize)
   // One of this leg's margins is negative, or isn't finite.
   | bad_margin(Int)
+  // The spacing is negative, or isn't finite.
+  | bad_spacing
 
 Problem is Shown {
   fn text(self) -> Text { @message() }
@@ -68,5 +70,6 @@ export fn Problem.message(self) -> Text {
     :wrong_margin_count(size) =>
       "the route needs {size.expected} sets of margins, but got {size.given}"
     :bad_margin(leg) => "a margin of leg {leg} is negative, or isn't finite"
+    :bad_spacing => "the spacing is negative, or isn't finite"
   }
 }

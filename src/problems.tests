@@ -7,4 +7,5 @@ test "a message says which item is at fault" {
   expect Problem.wrong_margin_count(WrongSize { expected: 2, given: 1 }).message()
     == "the route needs 2 sets of margins, but got 1"
   expect Problem.bad_margin(1).message() == "a margin of leg 1 is negative, or isn't finite"
+  expect Problem.bad_spacing.message() == "the spacing is negative, or isn't finite"
 }

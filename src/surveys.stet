@@ -33,6 +33,7 @@ pub data Survey {
   flag: Flag,
   // Two for each cell that's crossed before the flag, in order: one on entering, one on leaving.
   // Along a face, one pair has the worst winds of the open cells on both sides.
+  // In a survey with a spacing, one pair may cover several cells of a leg.
   samples: List<Sample>,
   // The first samples that have the largest of each. They're none if there are no samples.
   worst_headwind: Sample?,
@@ -126,7 +127,7 @@ export fn survey(terrain: Terrain, u: [F64], v: [F64], w: [F64], waypoints: [Poi
   Survey { flag: flight.flag, worst_headwind, worst_downdraft, samples }
 }
 
-fn worst_of(samples: [Sample], speed: pure fn(Sample) -> F64) -> Sample? {
+pub fn worst_of(samples: [Sample], speed: pure fn(Sample) -> F64) -> Sample? {
   claim survey_rules.is_worst(samples, result, speed)
 
   samples.max_by(speed)

@@ -1,0 +1,162 @@
+import ./flow { Winds }
+import ./problems { Face }
+import ./routes { check_route }
+import ./samples { grid_of, steady_winds, terrain_of }
+
+fn at(x: F64, y: F64, z: F64) -> Point { Point { x, y, z } }
+
+// The grid is 1,000 by 200 m, and 200 m tall. One column, at (850, 150), is 120 m high.
+fn tower() -> Terrain {
+  grid = grid_of((10, 2, 4), (100.0, 100.0, 50.0))
+  terrain_of(grid, (i, j) => if i == 8 and j == 1 { 120.0 } else { 0.0 })
+}
+
+// An east wind of 8 m/s at x = 0, which gains 1 m/s in each cell. The air sinks at 1 m/s.
+fn rising_winds() -> Winds {
+  var winds = steady_winds(tower().grid, 0.0, 0.0, -1.0)
+  for i in 0..=10 { set_u(edit winds, i, -8.0 - F64(i)) }
+  winds
+}
+
+// Sets every u at x = 100 * i.
+fn set_u(edit winds: Winds, i: Int, speed: F64) {
+  grid = tower().grid
+  for j in 0..2 {
+    for k in 0..4 { winds.u[grid.u_index(i, j, k)] = speed }
+  }
+}
+
+const eastward = [Point { x: 100.0, y: 50.0, z: 75.0 }, Point { x: 900.0, y: 50.0, z: 75.0 }]
+
+fn spaced(winds: Winds, route: [Point], spacing: F64) -> Survey {
+  survey_spaced(tower(), winds.u, winds.v, winds.w, route, spacing)
+}
+
+fn full(winds: Winds, route: [Point]) -> Survey {
+  survey(tower(), winds.u, winds.v, winds.w, route)
+}
+
+fn rounded(x: F64) -> F64 { (x * 1e9).round() / 1e9 }
+fn distances(report: Survey) -> List<F64> { report.samples.map(s => rounded(s.place.distance)) }
+fn headwinds(report: Survey) -> List<F64> { report.samples.map(s => rounded(s.headwind)) }
+
+// Returns the speed and the distance of the worst headwind, and then of the worst downdraft.
+fn worst_winds(report: Survey) -> List<F64> {
+  headwind = report.worst_headwind else return []
+  downdraft = report.worst_downdraft else return []
+  [headwind.headwind, headwind.place.distance, downdraft.downdraft, downdraft.place.distance].map(
+    x => rounded(x)
+  )
+}
+
+test "pairs are joined until they reach the spacing, and what's left is one pair" {
+  report = spaced(rising_winds(), eastward, 300.0)
+  expect report.flag == :clear and full(rising_winds(), eastward).samples.size == 16
+  expect distances(report) == [0.0, 300.0, 300.0, 600.0, 600.0, 800.0]
+  expect headwinds(report) == [9.0, 12.0, 12.0, 15.0, 15.0, 17.0]
+  expect report.samples.all(sample => sample.downdraft == 1.0)
+  expect worst_winds(report) == [17.0, 800.0, 1.0, 0.0]
+}
+
+test "a longer spacing gives fewer pairs, and the same worst winds" {
+  (spacing, expected): (F64, List<F64>) =
+    each((301.0, [0.0, 400.0, 400.0, 800.0]), (1e9, [0.0, 800.0]), (F64.max_value(), [0.0, 800.0]))
+
+  report = spaced(rising_winds(), eastward, spacing)
+  expect distances(report) == expected and worst_winds(report) == [17.0, 800.0, 1.0, 0.0]
+}
+
+test "a spacing that every pair reaches gives the full survey" {
+  report = spaced(rising_winds(), eastward, each(100.0, 0.0, -0.0))
+  expect report == full(rising_winds(), eastward)
+  expect worst_winds(report) == [17.0, 800.0, 1.0, 0.0]
+}
+
+test "a lull inside a pair is left out" {
+  var winds = rising_winds()
+  set_u(edit winds, 2, -2.0)
+  expect spaced(winds, eastward, 300.0) == spaced(rising_winds(), eastward, 300.0)
+}
+
+test "pairs of different legs aren't joined" {
+  route = [at(150.0, 50.0, 0.0), at(150.0, 50.0, 75.0), at(550.0, 50.0, 75.0)]
+  report = spaced(rising_winds(), route, 200.0)
+  expect report.flag == :clear
+  expect report.samples.map(sample => sample.place.leg) == [0, 0, 1, 1, 1, 1]
+  expect distances(report) == [0.0, 75.0, 75.0, 325.0, 325.0, 475.0]
+  expect headwinds(report) == [0.0, 0.0, 9.5, 12.0, 12.0, 13.5]
+}
+
+test "the last pair ends at the flag" {
+  route = [at(100.0, 150.0, 75.0), at(900.0, 150.0, 75.0)]
+  report = spaced(rising_winds(), route, 300.0)
+  expect report.flag == check_route(tower(), route)
+  expect report.flag is :enters_terrain(place)
+    and place.distance == 700.0
+    and place.position == at(800.0, 150.0, 75.0)
+  expect distances(report) == [0.0, 300.0, 300.0, 600.0, 600.0, 700.0]
+  expect worst_winds(report) == [16.0, 700.0, 1.0, 0.0]
+}
+
+test "a route that's flagged at its start has no samples, whatever the spacing" {
+  start = at(850.0, 150.0, 75.0)
+  report = spaced(rising_winds(), [start, at(900.0, 150.0, 75.0)], each(0.0, 300.0))
+  expect report.flag is :enters_terrain(place) and place.position == start
+  expect report.samples.is_empty()
+  expect report.worst_headwind is none and report.worst_downdraft is none
+}
+
+test "a route that doesn't move has one pair" {
+  report = spaced(rising_winds(), [at(150.0, 50.0, 75.0); 2], 300.0)
+  expect report.flag == :clear and distances(report) == [0.0, 0.0]
+}
+
+test "a bad spacing is refused before the route or the winds" {
+  spacing = each(-1.0, -5e-324, F64.infinity(), -F64.infinity(), F64.nan())
+  expect spaced(rising_winds(), eastward, spacing) fails :bad_spacing
+  expect spaced(rising_winds(), eastward[..1], spacing) fails :bad_spacing
+  expect spaced(Winds { ..rising_winds(), u: [] }, eastward, spacing) fails :bad_spacing
+}
+
+test "with a good spacing, routes and winds are refused as a survey refuses them" {
+  var winds = rising_winds()
+  expect spaced(winds, eastward[..1], 300.0) fails :too_few_waypoints
+  expect spaced(Winds { ..winds, u: [] }, eastward[..1], 300.0) fails :wrong_u_count(_)
+
+  // No sample that's kept would have read this face.
+  set_u(edit winds, 2, F64.nan())
+  expect full(winds, eastward) fails :bad_wind(Face { axis: :x, index: 9 })
+  expect spaced(winds, eastward, 300.0) fails :bad_wind(Face { axis: :x, index: 9 })
+}
+
+test "a gust inside a run is kept, and the other runs are joined as usual" {
+  // The first is the route's worst headwind, and the second isn't.
+  gust = each(30.0, 14.0)
+  var winds = rising_winds()
+  set_u(edit winds, 2, -gust)
+
+  report = spaced(winds, eastward, 300.0)
+  expect distances(report) == [0.0, 100.0, 100.0, 200.0, 200.0, 300.0, 300.0, 600.0, 600.0, 800.0]
+  expect headwinds(report) == [9.0, gust, gust, 11.0, 11.0, 12.0, 12.0, 15.0, 15.0, 17.0]
+  expect worst_winds(report) == worst_winds(full(winds, eastward))
+}
+
+test "a downdraft inside a run is kept" {
+  var winds = rising_winds()
+  winds.w[tower().grid.w_index(5, 0, 1)] = -9.0
+  expect worst_winds(spaced(winds, eastward, each(300.0, 1e9))) == [17.0, 800.0, 5.0, 400.0]
+}
+
+test "rounding in a steady wind isn't taken for a gust" {
+  winds = steady_winds(tower().grid, -7.3, 2.9, -0.7)
+  var uneven = 0
+  for y in 1..200 {
+    route = [at(13.0, 7.0, 11.0), at(777.0, F64(y), 187.0)]
+    all = full(winds, route).samples
+    (first, last) = (all[0], all[all.size - 1])
+    if all.any(sample => sample.headwind > max(first.headwind, last.headwind)) { uneven += 1 }
+    expect spaced(winds, route, 1e9).samples == [first, last]
+  }
+
+  expect uneven > 0
+}
