@@ -56,13 +56,28 @@ fn spans_of(samples: [Sample], spacing: F64) -> List<Span> {
   spans
 }
 
-// Joins the pairs from `start` up to `end` into one, unless that would hide a wind.
+// Joins the pairs from `start` up to `end` into one span, or into several if one would hide a wind.
 fn join_run(samples: [Sample], start: Int, end: Int) -> List<Span> {
   var whole = span_of(samples, start)
   for n in start + 1..end { whole = whole.join(span_of(samples, n)) }
   if not whole.hides_a_wind(samples) { return [whole] }
 
-  List.filled_by(end - start, n => span_of(samples, start + n))
+  var spans = List<Span>()
+  for n in start..end { add_pair(edit spans, samples, n) }
+  spans
+}
+
+// Adds a pair, and joins it to the spans before it for as long as that hides no wind.
+fn add_pair(edit spans: List<Span>, samples: [Sample], pair: Int) {
+  var span = span_of(samples, pair)
+  while spans.last() is some(before) {
+    joined = before.join(span)
+    if joined.hides_a_wind(samples) { break }
+    span = joined
+    _ = spans.pop()
+  }
+
+  spans.push(span)
 }
 
 fn span_of(samples: [Sample], pair: Int) -> Span {

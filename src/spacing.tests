@@ -136,15 +136,39 @@ test "a gust inside a run is kept, and the other runs are joined as usual" {
   set_u(edit winds, 2, -gust)
 
   report = spaced(winds, eastward, 300.0)
-  expect distances(report) == [0.0, 100.0, 100.0, 200.0, 200.0, 300.0, 300.0, 600.0, 600.0, 800.0]
-  expect headwinds(report) == [9.0, gust, gust, 11.0, 11.0, 12.0, 12.0, 15.0, 15.0, 17.0]
+  expect distances(report) == [0.0, 100.0, 100.0, 300.0, 300.0, 600.0, 600.0, 800.0]
+  expect headwinds(report) == [9.0, gust, gust, 12.0, 12.0, 15.0, 15.0, 17.0]
   expect worst_winds(report) == worst_winds(full(winds, eastward))
+}
+
+test "a run is only cut at the gusts that it would hide" {
+  var winds = rising_winds()
+  set_u(edit winds, 2, -14.0)
+  set_u(edit winds, 6, -30.0)
+  set_u(edit winds, 8, -20.0)
+
+  // The gust of 30 is worse than the other two, so its pairs can cover them.
+  report = spaced(winds, eastward, 1e9)
+  expect distances(report) == [0.0, 500.0, 500.0, 800.0]
+  expect headwinds(report) == [9.0, 30.0, 30.0, 17.0]
 }
 
 test "a downdraft inside a run is kept" {
   var winds = rising_winds()
   winds.w[tower().grid.w_index(5, 0, 1)] = -9.0
-  expect worst_winds(spaced(winds, eastward, each(300.0, 1e9))) == [17.0, 800.0, 5.0, 400.0]
+
+  // It blows from 400 to 500 m, so that cell can end the first pair.
+  report = spaced(winds, eastward, 1e9)
+  expect distances(report) == [0.0, 500.0, 500.0, 800.0]
+  expect report.samples.map(sample => sample.downdraft) == [1.0, 5.0, 1.0, 1.0]
+  expect worst_winds(report) == [17.0, 800.0, 5.0, 500.0]
+}
+
+test "a worst wind that holds to the end of its pair is reported there" {
+  var winds = rising_winds()
+  for i in 5..10 { winds.w[tower().grid.w_index(i, 0, 1)] = -9.0 }
+  expect worst_winds(full(winds, eastward)) == [17.0, 800.0, 5.0, 400.0]
+  expect worst_winds(spaced(winds, eastward, 300.0)) == [17.0, 800.0, 5.0, 600.0]
 }
 
 test "rounding in a steady wind isn't taken for a gust" {
