@@ -1,0 +1,126 @@
+// Compares a spaced survey with a plain version that moves whole lists of samples about, and checks
+// the rules that must hold without it.
+import random
+import ./flow { Winds }
+import ./grids { Axis }
+import ./legs { Point }
+import ./routes { check_route }
+import ./samples { map_grid, random_winds, steady_winds, terrain_of }
+import ./spacing { survey_spaced }
+import ./surveys { Sample, Survey, survey }
+
+fn hides_a_wind(run: [Sample]) -> Bool {
+  (first, last) = (run[0], run[run.size - 1])
+  run.any(sample => sample.headwind > max(first.headwind, last.headwind) + 1e-9)
+    or run.any(sample => sample.downdraft > max(first.downdraft, last.downdraft) + 1e-9)
+}
+
+// The ticket's rule: a leg's pairs are joined until they're at least the spacing long.
+fn runs_of(samples: [Sample], spacing: F64) -> List<List<Sample>> {
+  var runs = List<List<Sample>>()
+  for leg in samples.chunks_by(sample => sample.place.leg) {
+    var run = List<Sample>()
+    for pair in leg.chunks(2) {
+      run.extend(pair)
+      if pair[1].place.distance - run[0].place.distance >= spacing {
+        runs.push(replace(edit run, []))
+      }
+    }
+
+    if not run.is_empty() { runs.push(run) }
+  }
+
+  runs
+}
+
+// Joins the first two neighbors that hide nothing, until there are none.
+fn pieces_of(run: [Sample]) -> List<List<Sample>> {
+  if not hides_a_wind(run) { return [copy run] }
+  var pieces = run.chunks(2).map(pair => copy pair), n = 1
+  while n < pieces.size {
+    if hides_a_wind(pieces[n - 1] + pieces[n]) {
+      n += 1
+    } else {
+      later = pieces.remove(n)
+      pieces[n - 1].extend(later)
+      n = 1
+    }
+  }
+
+  pieces
+}
+
+data Trial { full: Survey, spaced: Survey, spacing: F64 }
+
+// It's sometimes on a face, and sometimes past the end of the axis.
+fn random_position(axis: Axis, edit rng: random.Rng) -> F64 {
+  if rng.below(4) == 0 { return axis.edge(rng.below(axis.count + 1)) }
+  axis.start + 1.03 * F64(axis.count) * axis.step * rng.float()
+}
+
+// The winds are steady, or steady with a few gusts, or unrelated from face to face.
+fn random_forecast(edit rng: random.Rng) -> Winds {
+  if rng.below(3) == 0 { return random_winds(map_grid, edit rng) }
+  var winds = steady_winds(map_grid, -7.3, 2.9, -0.7)
+  for _ in 0..rng.below(3) * 30 {
+    winds.u[rng.below(winds.u.size)] = F64(rng.below(5) * 10 - 20)
+    winds.w[rng.below(winds.w.size)] = F64(rng.below(5) - 2)
+  }
+
+  winds
+}
+
+fn random_trial(edit rng: random.Rng) -> Trial {
+  grid = map_grid
+  terrain = terrain_of(grid, (_, _) => grid.z.start + 40.0 * rng.float().powi(12))
+  winds = random_forecast(edit rng)
+  var route = List<Point>()
+  for _ in 0..2 + rng.below(4) {
+    var next = Point {
+      x: random_position(grid.x, edit rng),
+      y: random_position(grid.y, edit rng),
+      z: random_position(grid.z, edit rng),
+    }
+
+    // Some legs go straight up or down, and some don't move.
+    if route.last() is some(last) and rng.below(4) == 0 {
+      next = if rng.below(2) == 0 { last } else { Point { ..last, z: next.z } }
+    }
+
+    route.push(next)
+  }
+
+  spacing = [0.0, 1e9, grid.x.step, 200.0 * rng.float(), 200.0 * rng.float()][rng.below(5)]
+  spaced = survey_spaced(terrain, winds.u, winds.v, winds.w, route, spacing)
+  expect spaced.flag == check_route(terrain, route)
+  Trial { full: survey(terrain, winds.u, winds.v, winds.w, route), spaced, spacing }
+}
+
+test "a spaced survey has the samples that the plain version keeps" (seed: u32) {
+  var rng = random.new(seed)
+  for _ in 0..10 {
+    Trial { full, spaced, spacing } = random_trial(edit rng)
+    pieces = runs_of(full.samples, spacing).flat_map(run => pieces_of(run))
+    kept = pieces.flat_map(piece => [piece[0], piece[piece.size - 1]])
+    expect spaced.samples == kept
+    expect spaced.worst_headwind == kept.max_by(sample => sample.headwind)
+    expect spaced.worst_downdraft == kept.max_by(sample => sample.downdraft)
+    if spacing == 0.0 { expect spaced == full }
+  }
+}
+
+test "a drone that reads the spaced table never meets a wind worse than its pair's" (seed: u32) {
+  var rng = random.new(seed)
+  for _ in 0..10 {
+    Trial { full, spaced, .. } = random_trial(edit rng)
+    for met in full.samples {
+      expect spaced.worst_headwind is some(worst) and met.headwind <= worst.headwind + 1e-9
+      expect spaced.worst_downdraft is some(worst) and met.downdraft <= worst.downdraft + 1e-9
+      expect spaced.samples.chunks(2).any(pair => {
+        pair.all(sample => sample.place.leg == met.place.leg)
+          and pair[0].place.distance <= met.place.distance <= pair[1].place.distance
+          and not hides_a_wind([pair[0], met, pair[1]])
+      })
+    }
+  }
+}
