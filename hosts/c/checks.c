@@ -189,6 +189,58 @@ static void check_route_along_the_top(const wind_Grid *grid, Winds winds) {
   wind_drop_Terrain(&made.ok);
 }
 
+static bool is_same_sample(wind_Sample a, wind_Sample b) {
+  return a.place.leg == b.place.leg && a.place.distance == b.place.distance && a.headwind == b.headwind &&
+         a.downdraft == b.downdraft;
+}
+
+// Each pair begins where the last one ended, and covers samples of one leg that are no worse than its ends.
+static void check_pairs_cover(wind_Survey spaced, wind_Survey full) {
+  size_t at = 0;
+  for (size_t n = 0; n < spaced.samples.size; n += 2) {
+    wind_Sample first = spaced.samples.data[n], last = spaced.samples.data[n + 1];
+    EXPECT(at < full.samples.size && is_same_sample(first, full.samples.data[at]));
+    do {
+      EXPECT(at < full.samples.size);
+      wind_Sample met = full.samples.data[at++];
+      EXPECT(met.place.leg == first.place.leg);
+      EXPECT(met.headwind <= fmax(first.headwind, last.headwind) + 1e-9);
+      EXPECT(met.downdraft <= fmax(first.downdraft, last.downdraft) + 1e-9);
+    } while (at % 2 == 1 || !is_same_sample(last, full.samples.data[at - 1]));
+  }
+
+  EXPECT(at == full.samples.size);
+}
+
+// Crosses the whole grid a thousand times above the hills, with each of several spacings.
+static void check_spaced_route(const wind_Terrain *terrain, Winds winds) {
+  enum { CROSSINGS = 1000 };
+  wind_Point route[CROSSINGS + 1];
+  for (int n = 0; n <= CROSSINGS; n++) {
+    route[n] = (wind_Point){n % 2 * nx * DX, ny * DY * n / CROSSINGS, BOTTOM + 1250};
+  }
+
+  wind_F64Slice u = {winds.u.data, winds.u.size}, v = {winds.v.data, winds.v.size}, w = {winds.w.data, winds.w.size};
+  wind_PointSlice waypoints = {route, CROSSINGS + 1};
+  wind_SurveyOrProblem full = wind_survey(terrain, u, v, w, waypoints);
+  EXPECT(full.kind == wind_SurveyOrProblem_ok);
+
+  double spacings[] = {0, 750, 1e9};
+  for (int n = 0; n < 3; n++) {
+    wind_SurveyOrProblem spaced = wind_survey_spaced(terrain, u, v, w, waypoints, spacings[n]);
+    EXPECT(spaced.kind == wind_SurveyOrProblem_ok && spaced.ok.flag.kind == wind_Flag_clear);
+    check_pairs_cover(spaced.ok, full.ok);
+    EXPECT(n == 0 ? spaced.ok.samples.size == full.ok.samples.size : spaced.ok.samples.size < full.ok.samples.size / 2);
+    EXPECT(fabs(spaced.ok.worst_headwind.value.headwind - full.ok.worst_headwind.value.headwind) <= 1e-9);
+    EXPECT(fabs(spaced.ok.worst_downdraft.value.downdraft - full.ok.worst_downdraft.value.downdraft) <= 1e-9);
+    wind_drop_Survey(&spaced.ok);
+  }
+
+  wind_SurveyOrProblem refused = wind_survey_spaced(terrain, u, v, w, waypoints, NAN);
+  EXPECT(refused.kind == wind_SurveyOrProblem_failed && refused.failed.kind == wind_Problem_bad_spacing);
+  wind_drop_Survey(&full.ok);
+}
+
 static wind_CorridorSurvey survey_corridor(const wind_Terrain *terrain, Winds winds, wind_PointSlice route,
                                            wind_MarginsSlice margins) {
   wind_CorridorSurveyOrProblem result = wind_survey_corridor(
@@ -278,6 +330,10 @@ int main(int argc, char **argv) {
   check_long_route(&made.ok, winds);
   printf("A thousand crossings took %.2f s\n", now() - start);
   check_route_along_the_top(&grid, winds);
+
+  start = now();
+  check_spaced_route(&made.ok, winds);
+  printf("Surveying them in full, and with three spacings, took %.2f s\n", now() - start);
 
   start = now();
   check_long_corridor(&made.ok, winds);
