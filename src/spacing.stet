@@ -2,9 +2,14 @@
 //
 // No wind between the two samples of a pair is worse than both of them. Callers rely on that, so a
 // joined pair has to keep it true, even where that leaves it shorter than the spacing.
+part proofs/spacing
+
 import ./legs { Point }
 import ./problems { Problem }
-import ./surveys { Sample, Survey, survey, worst_of }
+import ./routes
+import ./spacing_rules { are_ends, can_join, is_spacing, share_out }
+import ./survey_rules
+import ./surveys { Sample, Survey, survey }
 import ./terrains { Terrain }
 
 // Reports what `survey` does, with each leg's pairs joined until they're at least `spacing` meters
@@ -19,21 +24,56 @@ export fn survey_spaced(
   waypoints: [Point],
   spacing: F64,
 ) -> Survey fails Problem {
+  claim if not is_spacing(spacing) { fails :bad_spacing }
+  claim if is_spacing(spacing) and survey(terrain, u, v, w, waypoints) returns _ { succeeds }
+  claim if succeeds {
+    identical(result.flag, routes.check_route(terrain, waypoints))
+  }
+
+  claim if succeeds {
+    spacing_rules.is_joined(survey(terrain, u, v, w, waypoints).samples, result.samples)
+  }
+
+  claim if succeeds {
+    survey_rules.reaches_flag(waypoints, result.flag, result.samples)
+  }
+
+  claim if succeeds {
+    survey_rules.is_worst(result.samples, result.worst_headwind, sample => sample.headwind)
+      and survey_rules.is_worst(result.samples, result.worst_downdraft, sample => sample.downdraft)
+  }
+
+  // Whatever was left out, the worst winds aren't understated.
+  claim if succeeds {
+    all = survey(terrain, u, v, w, waypoints).samples
+    spacing_rules.misses_none(all, result.worst_headwind, sample => sample.headwind)
+      and spacing_rules.misses_none(all, result.worst_downdraft, sample => sample.downdraft)
+  }
+
+  claim if succeeds and spacing == 0.0 { identical(result, survey(terrain, u, v, w, waypoints)) }
+
   if not (spacing.is_finite() and spacing >= 0.0) { fail :bad_spacing }
 
   full = survey(terrain, u, v, w, waypoints)
-  samples = ends_of(full.samples, spans_of(full.samples, spacing))
-  worst_headwind = worst_of(samples, sample => sample.headwind)
-  worst_downdraft = worst_of(samples, sample => sample.downdraft)
-  Survey { flag: full.flag, worst_headwind, worst_downdraft, samples }
+  prove are_leg_pairs(full.samples)
+  spans = spans_of(full.samples, spacing)
+  spaced = Survey.of(full.flag, ends_of(full.samples, spans))
+  proof worst_winds_are_kept(full.samples, spans, spaced)
+  proof if spacing == 0.0 { single_spans_keep_all(full.samples, spans, spaced.samples) }
+  spaced
 }
 
 // A full survey's pairs from `start` up to `end`, with the worst of their winds.
-data Span { start: Int, end: Int, headwind: F64, downdraft: F64 }
+pub data Span { start: Int, end: Int, headwind: F64, downdraft: F64 }
 
 fn ends_of(samples: [Sample], spans: [Span]) -> List<Sample> {
+  proved require share_out(samples, spans, 0, samples.size / 2)
+  claim are_ends(samples, spans, result)
+
   var ends = List<Sample>()
-  for span in spans {
+  for n, span in spans {
+    invariant are_ends(samples, spans[..n], ends)
+
     ends.extend([samples[2 * span.start], samples[2 * span.end - 1]])
   }
 
@@ -42,12 +82,24 @@ fn ends_of(samples: [Sample], spans: [Span]) -> List<Sample> {
 
 // Cuts each leg's pairs into runs that reach the spacing, and joins each run.
 fn spans_of(samples: [Sample], spacing: F64) -> List<Span> {
+  proved require are_leg_pairs(samples)
+  claim share_out(samples, result, 0, samples.size / 2)
+  claim if spacing == 0.0 { are_single(result, samples.size / 2) }
+
   count = samples.size / 2
   var spans = List<Span>(), start = 0
   for n in 0..count {
+    invariant share_out(samples, spans, 0, start) and is_one_leg(samples, start, n)
+    invariant if start < n {
+      n < count and samples[2 * n].place.leg == samples[2 * start].place.leg
+    }
+
+    invariant if spacing == 0.0 { start == n and are_single(spans, n) }
+
     (first, last) = (samples[2 * start].place, samples[2 * n + 1].place)
     is_leg_over = n + 1 == count or samples[2 * n + 2].place.leg != first.leg
-    if is_leg_over or last.distance - first.distance >= spacing {
+    is_short = (last.distance - first.distance).abs() < spacing
+    if is_leg_over or not is_short {
       spans.extend(join_run(samples, start, n + 1))
       start = n + 1
     }
@@ -58,19 +110,42 @@ fn spans_of(samples: [Sample], spacing: F64) -> List<Span> {
 
 // Joins the pairs from `start` up to `end` into one span, or into several if one would hide a wind.
 fn join_run(samples: [Sample], start: Int, end: Int) -> List<Span> {
+  proved require start < end and is_one_leg(samples, start, end)
+  claim share_out(samples, result, start, end)
+  claim if end == start + 1 { result.size == 1 }
+
   var whole = span_of(samples, start)
-  for n in start + 1..end { whole = whole.join(span_of(samples, n)) }
+  for n in start + 1..end {
+    invariant whole.start == start and whole.end == n and whole.is_bound(samples)
+
+    whole = whole.join(span_of(samples, n))
+  }
+
   if not whole.hides_a_wind(samples) { return [whole] }
 
   var spans = List<Span>()
-  for n in start..end { add_pair(edit spans, samples, n) }
+  for n in start..end {
+    invariant is_run_to(samples, spans, start, n) and spans.size <= n - start
+
+    add_pair(edit spans, samples, n)
+  }
+
   spans
 }
 
 // Adds a pair, and joins it to the spans before it for as long as that hides no wind.
 fn add_pair(edit spans: List<Span>, samples: [Sample], pair: Int) {
+  spec start = (old spans).first()?.start else pair
+
+  proved require is_one_leg(samples, start, pair + 1) and is_run_to(samples, spans, start, pair)
+  claim is_run_to(samples, spans, start, pair + 1) and spans.size <= (old spans).size + 1
+
   var span = span_of(samples, pair)
   while spans.last() is some(before) {
+    invariant is_run_to(samples, spans, start, span.start) and spans.size <= (old spans).size
+    invariant span.end == pair + 1 and span.is_bound(samples)
+    invariant can_join(samples, span.start, span.end)
+
     joined = before.join(span)
     if joined.hides_a_wind(samples) { break }
     span = joined
@@ -100,6 +175,10 @@ fn Span.join(self, next: Span) -> Span {
 }
 
 fn Span.hides_a_wind(self, samples: [Sample]) -> Bool {
+  claim if not result and @is_bound(samples) and is_one_leg(samples, @start, @end) {
+    can_join(samples, @start, @end)
+  }
+
   (first, last) = (samples[2 * @start], samples[2 * @end - 1])
   not (is_shown(@headwind, first.headwind, last.headwind)
     and is_shown(@downdraft, first.downdraft, last.downdraft))

@@ -82,6 +82,8 @@ export fn survey(terrain: Terrain, u: [F64], v: [F64], w: [F64], waypoints: [Poi
       and survey_rules.is_worst(result.samples, result.worst_downdraft, sample => sample.downdraft)
   }
 
+  claim if succeeds { identical(result, Survey.of(result.flag, result.samples)) }
+
   flow.validate_sizes(terrain.grid, u, v, w)
   field = Field { grid: terrain.grid, u, v, w }
   flight = routes.fly(terrain, waypoints)
@@ -122,12 +124,17 @@ export fn survey(terrain: Terrain, u: [F64], v: [F64], w: [F64], waypoints: [Poi
     proof same_fraction_same_distance(waypoints, n, end, paths.reach(path, path.size))
   }
 
-  worst_headwind = worst_of(samples, sample => sample.headwind)
-  worst_downdraft = worst_of(samples, sample => sample.downdraft)
-  Survey { flag: flight.flag, worst_headwind, worst_downdraft, samples }
+  Survey.of(flight.flag, samples)
 }
 
-pub fn worst_of(samples: [Sample], speed: pure fn(Sample) -> F64) -> Sample? {
+// Picks the worst winds from the samples.
+pub fn Survey.of(flag: Flag, take samples: List<Sample>) -> Survey {
+  worst_headwind = worst_of(samples, sample => sample.headwind)
+  worst_downdraft = worst_of(samples, sample => sample.downdraft)
+  Survey { flag, worst_headwind, worst_downdraft, samples }
+}
+
+fn worst_of(samples: [Sample], speed: pure fn(Sample) -> F64) -> Sample? {
   claim survey_rules.is_worst(samples, result, speed)
 
   samples.max_by(speed)

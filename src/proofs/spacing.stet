@@ -1,0 +1,78 @@
+// Lemmas about joining a survey's pairs.
+part of spacing
+
+// Both samples of each pair are on one leg.
+spec fn are_leg_pairs(samples: [Sample]) -> Bool {
+  samples.size % 2 == 0
+    and every n in 0..samples.size / 2 { samples[2 * n].place.leg == samples[2 * n + 1].place.leg }
+}
+
+spec fn is_one_leg(samples: [Sample], start: Int, end: Int) -> Bool {
+  0 <= start <= end
+    and 2 * end <= samples.size
+    and every n in 2 * start..2 * end { samples[n].place.leg == samples[2 * start].place.leg }
+}
+
+// None of the span's samples has a worse wind than it says.
+spec fn Span.is_bound(self, samples: [Sample]) -> Bool {
+  0 <= @start < @end and 2 * @end <= samples.size and every n in 2 * @start..2 * @end {
+    (samples[n].headwind.is_nan() or samples[n].headwind <= @headwind)
+      and (samples[n].downdraft.is_nan() or samples[n].downdraft <= @downdraft)
+  }
+}
+
+spec fn is_run_to(samples: [Sample], spans: [Span], start: Int, end: Int) -> Bool {
+  share_out(samples, spans, start, end)
+    and every span in spans { span.start >= start and span.is_bound(samples) }
+}
+
+spec fn are_single(spans: [Span], count: Int) -> Bool {
+  spans.size == count and every n, span in spans { span.start == n and span.end == n + 1 }
+}
+
+// Returns the span that has a pair in it.
+spec fn span_with(spans: [Span], count: Int, pair: Int) -> Int {
+  if count <= 1 or count > spans.size or pair >= spans[count - 1].start { return count - 1 }
+  span_with(spans, count - 1, pair)
+}
+
+proof fn pair_is_in_a_span(full: [Sample], spans: [Span], count: Int, pair: Int) {
+  require share_out(full, spans, 0, full.size / 2), 0 <= count <= spans.size
+  require 0 <= pair < spacing_rules.reach(spans, 0, count)
+
+  spec n = span_with(spans, count, pair)
+  claim 0 <= n < count and spans[n].start <= pair < spans[n].end
+
+  if pair < spans[count - 1].start { pair_is_in_a_span(full, spans, count - 1, pair) }
+}
+
+proof fn worst_winds_are_kept(full: [Sample], spans: [Span], spaced: Survey) {
+  spec (kept, headwind, downdraft) = (spaced.samples, spaced.worst_headwind, spaced.worst_downdraft)
+
+  require full.size % 2 == 0, share_out(full, spans, 0, full.size / 2), are_ends(full, spans, kept)
+  require survey_rules.is_worst(kept, headwind, sample => sample.headwind)
+  require survey_rules.is_worst(kept, downdraft, sample => sample.downdraft)
+
+  claim spacing_rules.misses_none(full, headwind, sample => sample.headwind)
+  claim spacing_rules.misses_none(full, downdraft, sample => sample.downdraft)
+
+  prove every at, sample in full {
+    headwind is some(a)
+      and downdraft is some(b)
+      and spacing_rules.is_within(sample.headwind, a.headwind)
+      and spacing_rules.is_within(sample.downdraft, b.downdraft)
+  } by {
+    pair_is_in_a_span(full, spans, spans.size, at / 2)
+    n = span_with(spans, spans.size, at / 2)
+    prove spacing_rules.is_covered(sample, kept[2 * n], kept[2 * n + 1])
+  }
+}
+
+proof fn single_spans_keep_all(full: [Sample], spans: [Span], kept: [Sample]) {
+  require full.size % 2 == 0, are_single(spans, full.size / 2), are_ends(full, spans, kept)
+  claim identical(kept, full)
+
+  prove every at, sample in full { identical(kept[at], sample) } by {
+    prove spans[at / 2].start == at / 2
+  }
+}
