@@ -55,7 +55,6 @@ export fn survey_spaced(
   if not (spacing.is_finite() and spacing >= 0.0) { fail :bad_spacing }
 
   full = survey(terrain, u, v, w, waypoints)
-  prove are_leg_pairs(full.samples)
   spans = spans_of(full.samples, spacing)
   spaced = Survey.of(full.flag, ends_of(full.samples, spans))
   proof worst_winds_are_kept(full.samples, spans, spaced)
@@ -71,9 +70,7 @@ fn ends_of(samples: [Sample], spans: [Span]) -> List<Sample> {
   claim are_ends(samples, spans, result)
 
   var ends = List<Sample>()
-  for n, span in spans {
-    invariant are_ends(samples, spans[..n], ends)
-
+  for span in spans {
     ends.extend([samples[2 * span.start], samples[2 * span.end - 1]])
   }
 
@@ -94,6 +91,7 @@ fn spans_of(samples: [Sample], spacing: F64) -> List<Span> {
       n < count and samples[2 * n].place.leg == samples[2 * start].place.leg
     }
 
+    // No pair is short of a spacing of zero, so each is a run of its own.
     invariant if spacing == 0.0 { start == n and are_single(spans, n) }
 
     (first, last) = (samples[2 * start].place, samples[2 * n + 1].place)

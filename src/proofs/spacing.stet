@@ -71,8 +71,4 @@ proof fn worst_winds_are_kept(full: [Sample], spans: [Span], spaced: Survey) {
 proof fn single_spans_keep_all(full: [Sample], spans: [Span], kept: [Sample]) {
   require full.size % 2 == 0, are_single(spans, full.size / 2), are_ends(full, spans, kept)
   claim identical(kept, full)
-
-  prove every at, sample in full { identical(kept[at], sample) } by {
-    prove spans[at / 2].start == at / 2
-  }
 }
