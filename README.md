@@ -36,6 +36,7 @@ Start from [hosts/c/planner.c](hosts/c/planner.c). out/wind.h describes each fun
 | `wind_Terrain_new` | Takes a grid and its ground heights. One terrain serves any number of forecasts. Free it with `wind_drop_Terrain`. |
 | `wind_adjust` | Overwrites a first guess with balanced winds, or fails and leaves it untouched. |
 | `wind_survey` | Gives a route's flag, its samples, and its worst headwind and downdraft. Free that with `wind_drop_Survey`. |
+| `wind_survey_spaced` | Gives the same with [fewer samples](#fewer-samples), for a spacing in meters. Free that with `wind_drop_Survey`. |
 | `wind_check_route` | Gives just the flag, and needs no winds. |
 | `wind_check_corridor` | Gives the flag of a corridor around a route, and each leg's clearance. It needs no winds. Free that with `wind_drop_CorridorCheck`. |
 | `wind_survey_corridor` | Gives the same, and each leg's worst headwind, crosswind and downdraft. Free that with `wind_drop_CorridorSurvey`. |
@@ -65,6 +66,30 @@ its two sides. [NOTES.md](NOTES.md) has the edge cases.
 
 Running out of memory, or passing wind arrays that overlap, aborts the process unless the call is
 inside `wind_TRY` (see out/wind_rt.h).
+
+## Fewer samples
+
+`wind_survey_spaced` takes what `wind_survey` takes and then a *spacing* in meters, and gives the
+same kind of answer:
+
+    wind_SurveyOrProblem result = wind_survey_spaced(terrain, u, v, w, route, 250);
+
+It joins each leg's pairs of samples, in order, until they're at least the spacing long. A joined
+pair has the first sample of its first pair, and the last of its last. What's left at the end of a
+leg, or at the flag, is one pair, however short. The flag is the same for any spacing, and a spacing
+of zero gives the full survey. One that's negative or isn't finite fails with `bad_spacing`.
+
+- **A gust is never joined away.** Where a joined pair would hide a headwind or a downdraft that's
+  worse than at both its ends, it's left as several shorter pairs. A lull may be left out.
+- **So expect more samples than the spacing suggests.** Over rough hills on 30 m cells, an 8 km
+  route with 680 samples typically keeps 150 with a spacing of 250 m, 78 with 1,000 m, and 66 with
+  1,500 m.
+- **The wind isn't linear within a joined pair.** It's only no worse than the worse end, so a line
+  drawn between the two can understate it.
+- **The worst winds** are picked from the samples that are kept. They're as strong as the full
+  survey's, but one that holds for a while may be reported at a later place.
+
+It makes the full survey first, so it takes a little more time and memory than that does.
 
 ## Corridors
 
@@ -142,6 +167,18 @@ Proved of `wind_survey`'s samples:
   the last ends at the flag, or at the end of a clear route.
 - The worst headwind and downdraft are samples, and no sample has a larger one.
 
+Proved of `wind_survey_spaced`, for any spacing:
+- Its flag is the one that a check of the route gives.
+- Its pairs are `wind_survey`'s, in order, with some neighbors on the same leg joined. They run with
+  no gap from the start of the route to the flag, or to the end of a clear route.
+- No sample that's left out has a headwind or a downdraft that's worse than at both ends of its
+  pair. §
+- The worst headwind and downdraft are samples that were kept, and no sample of the full survey has
+  a larger one. §
+- With a spacing of zero, the whole answer is `wind_survey`'s.
+- A spacing that's negative or isn't finite gets its own failure, whatever else is wrong. With any
+  other, the call is refused just when `wind_survey` is.
+
 Proved of a corridor, from `wind_check_corridor` or `wind_survey_corridor`:
 - A survey that succeeds has the same flag and clearances as a check.
 - A flag's position and distance are those of one point on the leg that it names.
@@ -166,6 +203,8 @@ of zero. Closer than that, a graze may be judged either way.
 ‡ This also needs each margin, and the ground plus the margin below, to be within 100,000 km of
 zero.
 
+§ This is to within 1e-9 m/s, since rounding makes even a steady wind's samples differ.
+
 Checked on every call:
 - The imbalance meets the tolerance in every open cell before the winds are replaced. It's proved
   that this check covers every open cell, and the very winds that the caller gets.
@@ -180,6 +219,8 @@ Only tested:
   leaves the grid. They're compared with a plain version in exact arithmetic.
 - That no worse wind lies between the two samples of a pair. The formula for a sample's winds is
   also compared with a plain one, at the origin and on map coordinates.
+- Which pairs a spacing joins, and so how few samples are left. That's compared with a plain
+  version. That a bad route or bad winds get the same failure as from `wind_survey` is tested too.
 - That a corridor's reported winds are the worst in its boxes, that each leg before the flag has
   them, and that only the cells that count are looked at. So are the first place of each wind and
   clearance, a box's exact grazes and ties, and that rock at the top is never missed. They're all
@@ -190,7 +231,7 @@ Only tested:
   right failure, and that nothing panics. Indexes are checked at run time.
 
 test/hosts.sh runs the demo, and hosts/c/checks.c, which checks every cell of a grid of five million
-from C, and long and wide corridors over it.
+from C, and spaced surveys and long and wide corridors over it.
 
 ## The code
 
@@ -199,12 +240,13 @@ from C, and long and wide corridors over it.
 | wind.stet | `adjust`, which decides whether the caller's winds are replaced |
 | src/grids, terrains, flow | Cells, blocked cells, and winds with their imbalance |
 | src/rules, route_rules, survey_rules | The rules about winds, flags and samples, as the proofs state them |
-| src/corridor_rules, wind_rules | The same for a corridor's flag, clearances and winds |
+| src/spacing_rules, corridor_rules, wind_rules | The same for a spaced survey, and for a corridor's flag, clearances and winds |
 | src/solver, potentials | Conjugate gradients, and the correction that they search for |
 | src/multigrid, levels, smoothing | The cycle that steers them, and its coarser grids |
 | src/crossings, visiting, legs, routes | Where a leg meets edges, cells and the ground, and a route's flag |
 | src/skims | Where a leg has no air, on rock at the top of the grid |
 | src/paths, surveys | The open cells that a leg crosses or runs along, and their samples |
+| src/spacing | Which of those samples a spacing keeps |
 | src/sweeps, lanes | The cells and columns that a leg's box touches, and where it's flagged |
 | src/clearances, lane_winds, corridors | A leg's clearance and worst winds, and the two calls |
 | src/proofs/ | Lemmas for the modules of the same names |
