@@ -79,13 +79,14 @@ pair has the first sample of its first pair, and the last of its last. What's le
 leg, or at the flag, is one pair, however short. The flag is the same for any spacing, and a spacing
 of zero gives the full survey. One that's negative or isn't finite fails with `bad_spacing`.
 
-- **A gust is never joined away.** Where a joined pair would hide a headwind or a downdraft that's
-  worse than at both its ends, it's left as several shorter pairs. A lull may be left out.
+- **No wind inside a pair is worse than the pair's worse end.** Where joining would hide such a
+  headwind or downdraft, it's left as several shorter pairs. Anything milder may be left out, even
+  a strong gust: a pair from 9 to 30 m/s can hide one of 29 just after its start.
 - **So expect more samples than the spacing suggests.** Over rough hills on 30 m cells, an 8 km
   route with 680 samples typically keeps 150 with a spacing of 250 m, 78 with 1,000 m, and 66 with
   1,500 m.
-- **The wind isn't linear within a joined pair.** It's only no worse than the worse end, so a line
-  drawn between the two can understate it.
+- **The wind isn't linear within a joined pair.** A line drawn between the two ends can understate
+  it, so use the worse end for the whole pair.
 - **The worst winds** are picked from the samples that are kept. They're as strong as the full
   survey's, but one that holds for a while may be reported at a later place.
 
@@ -137,77 +138,64 @@ needs about 40 bytes for each column that its largest leg touches.
 
 The proofs are about the floats that the library really uses, and cover every call that returns.
 
+A rule marked † is proved to within a micrometer, as long as coordinates, heights and margins are
+within 50,000 km of zero. So a route or a box that passes closer than that to the ground, a wall or
+the edge of the grid may be judged either way.
+
 Proved of `wind_adjust`:
 - After it succeeds, the wind is exactly zero on every face of a blocked cell and on the bottom of
-  the grid. The ground reaches the top of each column's last blocked cell, and doesn't reach the top
-  of its first open one.
-- When it fails, the caller's winds are unchanged.
+  the grid. The blocked cells are those that lie wholly at or below the ground.
+- When it fails, your winds are unchanged.
 
-Proved of a route's flag, from `wind_check_route` or `wind_survey`:
-- A survey that succeeds has the same flag as a check of its route.
-- A route is never clear if a waypoint is under the ground, beyond the sides or the top of the grid,
-  or on rock at the top with no open cell beside it. It's flagged no later than the leg that reaches
-  that waypoint.
-- A flag's position and distance are those of one point on the leg that it names.
-- Every point before the flag, or on a clear route, is in the grid's air: over a column that has an
-  open cell, between its ground and the top. †
-- A flag that says terrain is at or below the ground of a column, and its leg goes lower than that
-  ground. †
-- A flag that says the route leaves the grid is at or beyond a side or the top, and its leg goes
-  beyond that. Or else it's on rock that's exactly as high as the top, and either that point has no
-  air, or the leg runs along the top past that rock's rim, with no open cell beside it. †
-- A route is only refused if it has fewer than two waypoints, or its length isn't finite. A survey
-  can also be refused for winds that are the wrong size or aren't finite, and for nothing else.
+Checked on every call of `wind_adjust`:
+- The imbalance meets the tolerance before your winds are replaced. It's proved that this check
+  covers every open cell, and the very winds that you get.
+
+Proved of the flag, for both routes and corridors:
+- A survey gives the same flag as a check, with or without a spacing.
+- Its position and distance are those of one point on the leg that it names.
+- Up to the flag, or all the way if it's clear, a route is inside the grid, not underground, and
+  over a column that has air. A corridor's boxes are inside the grid, and not underground. †
+- A route is never clear if a waypoint is underground, outside the grid, or on rock at the very top
+  with no open cell beside it. It's flagged no later than the leg that reaches that waypoint.
+- Where the flag says terrain, the route or its box has reached the ground, and some part of that
+  leg or its boxes is lower than that ground. †
+- Where the flag says it leaves the grid, the route or its box has reached a side or the top that
+  the leg takes it past. Or else it has run out of air, on rock that's exactly as high as the top. †
 
 Proved of `wind_survey`'s samples:
-- They come in pairs on the route, and none is past the flag.
-- Both points of a pair are in one open cell. †
-- They have that cell's winds, or along a face, the worst winds of the open cells that share it.
-- The first pair begins at the start of the route, each other one where the one before it ends, and
-  the last ends at the flag, or at the end of a clear route.
-- The worst headwind and downdraft are samples, and no sample has a larger one.
+- They come in pairs, which run with no gap from the start of the route to the flag, or to the end
+  of a clear route. None is past the flag.
+- Both samples of a pair are in one open cell, and have its winds. Along a face, they have the worst
+  winds of the open cells that share it. †
+- The worst headwind and downdraft are the worst of the samples. That no worse wind lies between
+  two samples is only tested.
 
 Proved of `wind_survey_spaced`, for any spacing:
-- Its flag is the one that a check of the route gives.
-- Its pairs are `wind_survey`'s, in order, with some neighbors on the same leg joined. They run with
-  no gap from the start of the route to the flag, or to the end of a clear route.
-- No sample that's left out has a headwind or a downdraft that's worse than at both ends of its
-  pair. §
-- The worst headwind and downdraft are samples that were kept, and no sample of the full survey has
-  a larger one. §
+- Its pairs are `wind_survey`'s, in order and with no gap, except that neighbors on the same leg may
+  be joined. Which ones are joined is only tested, and nothing is proved about how few are left.
+- No sample that's left out has a headwind or a downdraft more than 1e-9 m/s worse than at both
+  ends of its pair.
+- The worst headwind and downdraft are the worst of the samples that were kept, and are within
+  1e-9 m/s of the full survey's.
 - With a spacing of zero, the whole answer is `wind_survey`'s.
-- A spacing that's negative or isn't finite gets its own failure, whatever else is wrong. With any
-  other, the call is refused just when `wind_survey` is.
 
-Proved of a corridor, from `wind_check_corridor` or `wind_survey_corridor`:
-- A survey that succeeds has the same flag and clearances as a check.
-- A flag's position and distance are those of one point on the leg that it names.
-- Every box before the flag, or on a clear route, is within the sides and the top of the grid, and
-  isn't below the ground of any column that it touches. †
-- At a flag that says terrain, the box is at or below the ground of a column that it touches, and
-  its leg takes it lower than that ground. †
-- At a flag that says it leaves the grid, the box is at or beyond a side or the top, and its leg
-  takes it beyond that. Or else it's on rock that's exactly as high as the top, and either its own
-  line has no air there, or the leg takes it past that rock's rim. †
-- No box on a leg is nearer to the ground of a column that it touches than the leg's clearance says,
-  and some box is that near. A leg has a clearance just if a box touches a column. † ‡
-- Each reported wind is that of an open cell at the reported point, which is in that cell and in the
-  box of the reported place. That place is on the wind's leg, and isn't past the flag. † ‡
-- A check is refused just for a route that's refused alone, the wrong number of margins, or a margin
-  that's negative or isn't finite. A survey can also be refused for winds that are the wrong size or
-  aren't finite, and for nothing else.
+Proved of a corridor's clearances and winds:
+- A survey gives the same clearances as a check.
+- A leg's clearance is the least height of its boxes above the ground, and it has none only if they
+  touch no column. The place that comes with a clearance is only tested. †
+- Each reported wind really blows at its reported point, in an open cell. That point is in the box
+  of the reported place, which is on the wind's leg and isn't past the flag. †
+  **That it's the leg's worst wind is only tested,** and so is that each leg before the flag gets
+  its winds.
 
-† This is to within a micrometer along each axis, for a leg whose coordinates are within 100,000 km
-of zero. Closer than that, a graze may be judged either way.
-
-‡ This also needs each margin, and the ground plus the margin below, to be within 100,000 km of
-zero.
-
-§ This is to within 1e-9 m/s, since rounding makes even a steady wind's samples differ.
-
-Checked on every call:
-- The imbalance meets the tolerance in every open cell before the winds are replaced. It's proved
-  that this check covers every open cell, and the very winds that the caller gets.
+Proved of what checks and surveys refuse:
+- A route is refused just if it has fewer than two waypoints, or its length isn't finite.
+- A corridor is also refused for the wrong number of margins, or one that's negative or isn't
+  finite.
+- A spacing that's negative or isn't finite fails with `bad_spacing`, whatever else is wrong. With
+  any other, the call is refused just when `wind_survey` is.
+- The only other thing that a survey may refuse is winds that are the wrong size or aren't finite.
 
 Only tested:
 - That the solver reaches the tolerance, and gives the same winds on one thread as on several, or
@@ -216,19 +204,16 @@ Only tested:
   plain solver of another kind, and with the textbook flow over a cylinder.
 - Exact grazes and ties, such as brushing a wall between waypoints, taking off from a hilltop for
   somewhere lower, touching just the corner of rock at the top, or meeting terrain just as the route
-  leaves the grid. They're compared with a plain version in exact arithmetic.
-- That no worse wind lies between the two samples of a pair. The formula for a sample's winds is
-  also compared with a plain one, at the origin and on map coordinates.
-- Which pairs a spacing joins, and so how few samples are left. That's compared with a plain
-  version. That a bad route or bad winds get the same failure as from `wind_survey` is tested too.
-- That a corridor's reported winds are the worst in its boxes, that each leg before the flag has
-  them, and that only the cells that count are looked at. So are the first place of each wind and
-  clearance, a box's exact grazes and ties, and that rock at the top is never missed. They're all
-  compared with a plain version that finds places in exact arithmetic, and on map coordinates, flags
-  and winds are compared with routes that drift within the margins.
+  leaves the grid. Routes and corridors are both compared with a plain version in exact arithmetic.
+- That a corridor is always flagged where a box rests on rock at the very top, that each wind's
+  place is the first where it's met, and that only the cells that count are looked at. On map
+  coordinates, corridors are also compared with routes that drift within their margins.
 - That a corridor with no margins has exactly a survey's flag and worst winds.
+- That the formula for a sample's winds agrees with a plain one, at the origin and on map
+  coordinates.
 - That `wind_Terrain_new` and `wind_adjust` accept good input, that each kind of bad input gets the
-  right failure, and that nothing panics. Indexes are checked at run time.
+  right failure, with or without a spacing, and that nothing panics. Indexes are checked at run
+  time.
 
 test/hosts.sh runs the demo, and hosts/c/checks.c, which checks every cell of a grid of five million
 from C, and spaced surveys and long and wide corridors over it.
