@@ -4,8 +4,8 @@
 
 I called the released C library from callers that aren't committed. These all held:
 - 350,000 random routes and corridors, most of them on faces, corners and the top, matched a model
-  of NOTES.md in exact fractions: flags, clearances, worst winds, and the pairs that a spacing joins.
-  Only the place of a tied wind differed, which NOTES.md allows.
+  of NOTES.md in exact fractions: flags, clearances, worst winds, and the pairs that a spacing
+  joins. Only the place of a tied wind differed, which NOTES.md allows.
 - `wind_adjust` found a known answer on 1,500 small grids, to 2e-10 m/s. Eight callers at once got
   the same winds, and a failure left them untouched.
 - Grids of up to 26 million cells, a leg of a million cells, 100,000 legs, and a margin and a
@@ -35,8 +35,9 @@ spacings. On 300 random 8 km routes over these hills, the medians were 187, 92 a
 and 354, 266 and 244 when the ends differed by up to 10 m. The hills of hosts/c/checks.c, on 30 m
 cells, gave 338, 245 and 220 with up to 100 m. The open question in NOTES.md also quotes 150.
 
-For a small case, take the ticket's grid and u, with w[j][i][k] = -1 - i / 10 + k / 10. With a
-spacing of 300, (100, 50, 75) to (900, 50, 75) keeps 6 samples. Ending at z = 75.01 keeps all 16.
+For a small case, take the ticket's grid and u (`tower` and `rising_winds` in src/spacing.tests),
+with w[j][i][k] = -1 - i / 10.0 + k / 10.0. With a spacing of 300, (100, 50, 75) to (900, 50, 75)
+keeps 6 samples. Ending at z = 75.01 keeps all 16.
 
 ### Bug 2: a tolerance that floats can't meet can take minutes to fail, or use up every cycle
 **Input.** 300 × 300 × 30 cells of 30 × 30 × 25 m from (0, 0, 0). Every height is 0, except that
@@ -52,10 +53,10 @@ the caller to allow more or to check the units. A tolerance of 1e-17 used all of
 
 ### For the owner to decide
 These are gaps that README.md or NOTES.md already names. I tried each, and it could hurt a user.
-- **A spacing can drop a strong gust.** In the ticket's case 1, set u to -29, -2 and -30 at x = 200,
-  300 and 400. The first pair is 9 at 0 m and 30 at 300 m, and the 29 m/s gust at 100 m is gone. A
-  drone that interpolates expects 16 there. On adjusted winds over rough hills, such a line
-  understated a downdraft by up to 0.8 m/s at 250 m. Does the drone take each pair's worse end?
+- **A spacing can drop a strong gust.** On that small case's level route, set u to -29, -2 and -30
+  at x = 200, 300 and 400. The first pair is 9 at 0 m and 30 at 300 m, and the 29 m/s gust at 100 m
+  is gone. A drone that interpolates expects 16 there. On adjusted winds over rough hills, such a
+  line understated a downdraft by up to 0.8 m/s at 250 m. Does the drone take each pair's worse end?
 - **A route that touches a tower's corner can be called clear.** Take 30.87 m cells from
   (500000.3, 9780000.7), with only column (4, 3) at 90 m, and fly at 50 m between the centers of
   columns (a, a) and (b, b). Of 12 such routes, 11 enter terrain, but a = 2, b = 7 is clear. Should
