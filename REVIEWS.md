@@ -66,3 +66,50 @@ These are gaps that README.md or NOTES.md already names. I tried each, and it co
 - **Very rough ground on fine columns fails at README.md's suggested limit.** With 1 × 1 × 25 m
   cells and 20 m of random roughness, as raw lidar of trees might have, 100 cycles left 6e-4. The
   same hills without the roughness took 14.
+
+## 2027-01-09, a second look, of commit 5a96020
+
+I found no new bug. The code hasn't changed since the review above, so its two bugs still stand.
+I looked where it didn't, from C callers that aren't committed. These all held:
+- **The solver on realistic ground.** 37 grids of up to 17 million cells, with hills, gorges, towns,
+  forest and thin ridges, each met 1e-7 within 52 cycles and 3 s. Cells were 2 m wide and up, and
+  the grids included strips, single rows and single layers. They took 93 to 136 bytes a cell.
+- **Turning the map.** On 400 grids with a noisy, sheared forecast, a quarter turn changed no wind
+  by more than 4e-5 m/s, and nor did a tolerance of 1e-13 in place of 1e-7.
+- **Changing one argument.** 20,000 corridors over adjusted winds, on map coordinates, gave
+  consistent answers when split into eight legs, reversed, widened, or raised by their clearance.
+  None of 35 million points in their boxes had a worse wind than reported, and nor did points inside
+  their routes' spaced pairs.
+- **The host.** Answers were the same to the bit with float traps, flush-to-zero, upward rounding,
+  one to four threads, and a 96 KB stack. Failing each allocation in turn inside `wind_TRY`, in
+  every call that makes a terrain, adjusts, checks or surveys, leaked nothing and left the winds
+  untouched. Calls that were refused for a NaN leaked nothing either.
+
+### For the owner to decide
+Each follows README.md and NOTES.md, but could hurt a user. The worst is first. Cells are
+30 × 30 × 25 m from (0, 0, 0), and the forecast is u = -8 and v = w = 0, unless it says otherwise.
+- **A grid that's cropped to a strip along the route loses most of the downdraft, with no warning.**
+  Take 300 × ny × 80 cells, with a ridge of height 400 exp(-((x - 4500) / 600)²) right across them.
+  Fly from x = 3,000 to 6,000 at z = 460, 15 m north of the middle. README.md asks for "plenty of
+  air" around a route, but not how much. Should it give a figure, such as 1.5 km on each side for
+  hills of this size?
+
+  | The grid's width | 120 m | 300 m | 600 m | 1,200 m | 3,000 m | 9,000 m |
+  |-|-|-|-|-|-|-|
+  | Worst downdraft, m/s | 0.17 | 0.86 | 1.58 | 2.20 | 2.65 | 2.78 |
+  | Worst headwind, m/s | 8.05 | 8.41 | 9.12 | 10.18 | 11.40 | 11.84 |
+
+- **A survey after a failed `wind_adjust` looks like a good one.** Over a round 400 m hill, with a
+  limit of 3 cycles, the route was clear with no downdraft, where the balanced winds give 2.0 m/s.
+  Only the result of `wind_adjust` tells them apart, so a planner has to check it.
+- **A 2 cm step in flat ground can make a 3 m/s downdraft.** On 100 × 100 × 40 cells, give the west
+  half a height of 49.99 and the east half 50.01, as a lake or a marsh at a layer's edge might have.
+  Flying east, the worst downdraft is 3.2 m/s at 10 m above the ground, 1.4 at 40 m and 0.7 at 80 m.
+  With 59.99 and 60.01 it's 0. README.md warns of hills that vanish, but not of ones that appear.
+- **A larger spacing can keep more samples.** On bug 1's grid, (1000, 8600, 510) to
+  (9000, 8600, 560) keeps 96 samples at 1,000 m, 164 at 2,000 m and 136 at 4,000 m. At 8,000 m it
+  keeps 82, though 26 would hide no wind. So a planner can't just raise the spacing until the table
+  fits. Try this again once bug 1 is fixed.
+- **A corridor with a waypoint every meter is slow on 1 m columns.** On 8,400 × 400 × 12 flat cells
+  of 1 × 1 × 25 m, with margins of (100, 15, 15), surveying 8 km takes 0.8 s as one leg, and 107 s
+  as 8,000. Those 8,000 take 0.2 s on 30 m cells.
