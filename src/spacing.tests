@@ -184,3 +184,49 @@ test "rounding in a steady wind isn't taken for a gust" {
 
   expect uneven > 0
 }
+
+test "a ripple of up to 0.05 m/s is left out, and a gust of more is kept" {
+  (peak, expected): (F64, List<F64>) = each(
+    (12.04, [0.0, 300.0, 300.0, 600.0, 600.0, 800.0]),
+    (12.06, [0.0, 100.0, 100.0, 300.0, 300.0, 600.0, 600.0, 800.0]),
+  )
+
+  var winds = rising_winds()
+  set_u(edit winds, 2, -peak)
+  report = spaced(winds, eastward, 300.0)
+  expect distances(report) == expected and worst_winds(report) == [17.0, 800.0, 1.0, 0.0]
+}
+
+test "a ripple is kept if it's the route's worst headwind" {
+  // Of two that are equal, the full survey reports the first.
+  later = each(8.01, 8.02)
+  var winds = steady_winds(tower().grid, -8.0, 0.0, -1.0)
+  set_u(edit winds, 2, -8.02)
+  set_u(edit winds, 5, -later)
+
+  report = spaced(winds, eastward, 300.0)
+  expect distances(report) == [0.0, 100.0, 100.0, 300.0, 300.0, 600.0, 600.0, 800.0]
+  expect headwinds(report) == [8.0, 8.02, 8.02, 8.0, 8.0, 8.0, 8.0, 8.0]
+  expect worst_winds(report) == [8.02, 100.0, 1.0, 0.0]
+}
+
+test "a leg that climbs by a centimeter is only cut at the route's worst downdraft" {
+  grid = tower().grid
+  var winds = rising_winds()
+  for j in 0..2 {
+    for i in 0..10 {
+      for k in 0..=4 {
+        winds.w[grid.w_index(i, j, k)] = -1.0 - F64(i) / 10.0 + F64(k) / 10.0
+      }
+    }
+  }
+
+  expect distances(spaced(winds, eastward, 300.0)) == [0.0, 300.0, 300.0, 600.0, 600.0, 800.0]
+
+  report = spaced(winds, [eastward[0], at(900.0, 50.0, 75.01)], 300.0)
+  expect distances(report).map(x => x.round())
+    == [0.0, 300.0, 300.0, 600.0, 600.0, 700.0, 700.0, 800.0]
+  expect report.worst_downdraft is some(worst)
+    and worst.downdraft.is_near(1.6499825, 1e-9)
+    and worst.place.distance.is_near(700.0, 1e-6)
+}

@@ -17,3 +17,6 @@ compile checks
 dist/checks 37 23 9
 dist/checks 128 96 32
 dist/checks 301 255 64
+
+compile figures
+dist/figures
