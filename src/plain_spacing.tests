@@ -70,10 +70,20 @@ fn random_forecast(edit rng: random.Rng) -> Winds {
   winds
 }
 
-fn random_trial(edit rng: random.Rng) -> Trial {
+// The winds only rise or only fall toward the east, apart from ripples that stay under 0.05 m/s.
+fn rippling_forecast(edit rng: random.Rng) -> Winds {
+  (nx, nz) = (map_grid.x.count, map_grid.z.count)
+  (u_gain, w_gain) = (0.1 * F64(rng.below(5) - 2), 0.1 * F64(rng.below(5) - 2))
+  var winds = steady_winds(map_grid, -7.3, 2.9, -0.7)
+  for at, edit u in winds.u { u += u_gain * F64(at / nz % (nx + 1)) + 0.03 * rng.float() }
+  for edit v in winds.v { v += 0.03 * rng.float() }
+  for at, edit w in winds.w { w += w_gain * F64(at / (nz + 1) % nx) + 0.049 * rng.float() }
+  winds
+}
+
+fn random_trial(winds: Winds, edit rng: random.Rng) -> Trial {
   grid = map_grid
   terrain = terrain_of(grid, (_, _) => grid.z.start + 40.0 * rng.float().powi(12))
-  winds = random_forecast(edit rng)
   var route = List<Point>()
   for _ in 0..2 + rng.below(4) {
     var next = Point {
@@ -99,7 +109,8 @@ fn random_trial(edit rng: random.Rng) -> Trial {
 test "a spaced survey has the samples that the plain version keeps" (seed: u32) {
   var rng = random.new(seed)
   for _ in 0..10 {
-    Trial { full, spaced, spacing } = random_trial(edit rng)
+    winds = random_forecast(edit rng)
+    Trial { full, spaced, spacing } = random_trial(winds, edit rng)
     pieces = runs_of(full.samples, spacing).flat_map(run => pieces_of(run))
     kept = pieces.flat_map(piece => [piece[0], piece[piece.size - 1]])
     expect spaced.samples == kept
@@ -112,7 +123,8 @@ test "a spaced survey has the samples that the plain version keeps" (seed: u32) 
 test "a drone that reads the spaced table never meets a wind worse than its pair's" (seed: u32) {
   var rng = random.new(seed)
   for _ in 0..10 {
-    Trial { full, spaced, .. } = random_trial(edit rng)
+    winds = random_forecast(edit rng)
+    Trial { full, spaced, .. } = random_trial(winds, edit rng)
     for met in full.samples {
       expect spaced.worst_headwind is some(worst) and met.headwind <= worst.headwind + 1e-9
       expect spaced.worst_downdraft is some(worst) and met.downdraft <= worst.downdraft + 1e-9
@@ -121,6 +133,18 @@ test "a drone that reads the spaced table never meets a wind worse than its pair
           and pair[0].place.distance <= met.place.distance <= pair[1].place.distance
           and not hides_a_wind([pair[0], met, pair[1]])
       })
+    }
+  }
+}
+
+test "with no gusts, only the route's worst winds cost more samples than the spacing" (seed: u32) {
+  var rng = random.new(seed)
+  for _ in 0..10 {
+    winds = rippling_forecast(edit rng)
+    Trial { full, spaced, spacing } = random_trial(winds, edit rng)
+    for run in runs_of(full.samples, spacing) {
+      expect run.any(sample => full.worst_headwind == sample or full.worst_downdraft == sample)
+        or spaced.samples.chunks(2).any(pair => pair == [run[0], run[run.size - 1]])
     }
   }
 }
