@@ -1,12 +1,7 @@
 # Notes
 
 ## Open questions about the spec
-- **May a spaced survey leave out a gust, to save samples?** Joining pairs by length alone would drop
-  any headwind or downdraft that peaks inside a joined pair, often the route's worst. That breaks
-  rule 5, so for now such a run of pairs isn't joined whole. It costs samples: over rough hills on
-  30 m cells, an 8 km route with 680 samples keeps about 150 with a spacing of 250 m, where length
-  alone would keep 61. If rule 5 only has to cover the route's one worst headwind and downdraft, it
-  would keep about 65, but the drone's table would understate every lesser peak.
+None.
 
 ## Rules that must always hold
 1. No air flows through the ground: the wind on every ground face is exactly zero.
@@ -15,7 +10,9 @@
 3. My forecast is changed no more than it has to be.
 4. A route is flagged at its first point that's in terrain or outside the grid, even between
    waypoints, and no other route is flagged. Checking it and surveying it give the same flag.
-5. No headwind or downdraft on the way to that point is missed.
+5. No headwind or downdraft on the way to that point is missed. That covers every peak, but in a
+   spaced survey a ripple isn't a gust: no headwind or downdraft inside a pair is more than
+   0.05 m/s worse than that pair's worse end.
 6. Every survey's samples run without a gap from the start of the route to its flag, or to its end
    if it's clear.
 7. A corridor is flagged at the first place where a drone within its margins could be in terrain or
@@ -27,6 +24,7 @@
 10. Whatever the spacing, a spaced survey's flag is the one that checking the route gives.
 11. Every sample of a spaced survey is one that the route's survey gives, in the same order.
 12. With a spacing of zero, a spaced survey is the route's whole survey.
+13. Whatever the spacing, the worst headwind and downdraft are within 1e-9 m/s of the full survey's.
 
 ## Other rules
 - A cell is blocked only if it lies wholly at or below the ground. Routes are checked against the
@@ -64,8 +62,10 @@
   the spacing long, from its first distance to its last. Rounding may decide a near tie. What's left
   at the end of the leg, or at the flag, is a run too, however short.
 - A run becomes one pair, with its first sample and its last, unless that would hide a headwind or a
-  downdraft that's worse than at both ends. A lull may be left out, and so may a wind that's worse
-  by no more than 1e-9 m/s, which is rounding.
+  downdraft that's more than 0.05 m/s worse than at both ends. That's measured against the full
+  survey's samples, so it never adds up. Rounding may decide a near tie.
+- The sample that the full survey reports as its worst headwind gets 1e-9 m/s in place of 0.05, for
+  its headwind alone, and likewise for the worst downdraft. A later sample that ties it gets 0.05.
 - In a run that would hide such a wind, each pair in turn is joined to the one before it, again and
   again, for as long as that hides none. The other runs stay as they are.
 - A spaced survey's worst winds are the first of its own samples that have the largest of each. So

@@ -79,16 +79,16 @@ pair has the first sample of its first pair, and the last of its last. What's le
 leg, or at the flag, is one pair, however short. The flag is the same for any spacing, and a spacing
 of zero gives the full survey. One that's negative or isn't finite fails with `bad_spacing`.
 
-- **No wind inside a pair is worse than the pair's worse end.** Where joining would hide such a
-  headwind or downdraft, it's left as several shorter pairs. Anything milder may be left out, even
-  a strong gust: a pair from 9 to 30 m/s can hide one of 29 just after its start.
+- **No wind inside a pair is more than 0.05 m/s worse than the pair's worse end.** Where joining
+  would hide such a headwind or downdraft, it's left as several shorter pairs. Anything milder may
+  be left out, even a strong gust: a pair from 9 to 30 m/s can hide one of 29 just after its start.
 - **So expect more samples than the spacing suggests.** Over rough hills on 30 m cells, an 8 km
   route with 680 samples typically keeps 150 with a spacing of 250 m, 78 with 1,000 m, and 66 with
   1,500 m.
 - **The wind isn't linear within a joined pair.** A line drawn between the two ends can understate
   it, so use the worse end for the whole pair.
-- **The worst winds** are picked from the samples that are kept. They're as strong as the full
-  survey's, but one that holds for a while may be reported at a later place.
+- **The worst winds** are picked from the samples that are kept. They get no such allowance, and are
+  within 1e-9 m/s of the full survey's. One that holds for a while may be reported at a later place.
 
 It makes the full survey first, so it takes a little more time and memory than that does.
 
@@ -174,8 +174,8 @@ Proved of `wind_survey`'s samples:
 Proved of `wind_survey_spaced`, for any spacing:
 - Its pairs are `wind_survey`'s, in order and with no gap, except that neighbors on the same leg may
   be joined. Which ones are joined is only tested, and nothing is proved about how few are left.
-- No sample that's left out has a headwind or a downdraft more than 1e-9 m/s worse than at both
-  ends of its pair.
+- No sample that's left out has a headwind or a downdraft more than 0.05 m/s worse than at both
+  ends of its pair. For the full survey's worst headwind and worst downdraft, that's 1e-9 m/s.
 - The worst headwind and downdraft are the worst of the samples that were kept, and are within
   1e-9 m/s of the full survey's.
 - With a spacing of zero, the whole answer is `wind_survey`'s.

@@ -9,10 +9,13 @@ import ./samples { map_grid, random_winds, steady_winds, terrain_of }
 import ./spacing { survey_spaced }
 import ./surveys { Sample, Survey, survey }
 
-fn hides_a_wind(run: [Sample]) -> Bool {
+fn hides_a_wind(run: [Sample], full: Survey) -> Bool {
   (first, last) = (run[0], run[run.size - 1])
-  run.any(sample => sample.headwind > max(first.headwind, last.headwind) + 1e-9)
-    or run.any(sample => sample.downdraft > max(first.downdraft, last.downdraft) + 1e-9)
+  (headwind, downdraft) = (max(first.headwind, last.headwind), max(first.downdraft, last.downdraft))
+  run.any(sample => {
+    sample.headwind > headwind + (if full.worst_headwind == sample { 1e-9 } else { 0.05 })
+      or sample.downdraft > downdraft + (if full.worst_downdraft == sample { 1e-9 } else { 0.05 })
+  })
 }
 
 // The ticket's rule: a leg's pairs are joined until they're at least the spacing long.
@@ -34,11 +37,11 @@ fn runs_of(samples: [Sample], spacing: F64) -> List<List<Sample>> {
 }
 
 // Joins the first two neighbors that hide nothing, until there are none.
-fn pieces_of(run: [Sample]) -> List<List<Sample>> {
-  if not hides_a_wind(run) { return [copy run] }
+fn pieces_of(run: [Sample], full: Survey) -> List<List<Sample>> {
+  if not hides_a_wind(run, full) { return [copy run] }
   var pieces = run.chunks(2).map(pair => copy pair), n = 1
   while n < pieces.size {
-    if hides_a_wind(pieces[n - 1] + pieces[n]) {
+    if hides_a_wind(pieces[n - 1] + pieces[n], full) {
       n += 1
     } else {
       later = pieces.remove(n)
@@ -58,10 +61,15 @@ fn random_position(axis: Axis, edit rng: random.Rng) -> F64 {
   axis.start + 1.03 * F64(axis.count) * axis.step * rng.float()
 }
 
-// The winds are steady, or steady with a few gusts, or unrelated from face to face.
+// The winds are unrelated from face to face, or else steady, perhaps with ripples or a few gusts.
 fn random_forecast(edit rng: random.Rng) -> Winds {
-  if rng.below(3) == 0 { return random_winds(map_grid, edit rng) }
+  if rng.below(4) == 0 { return random_winds(map_grid, edit rng) }
   var winds = steady_winds(map_grid, -7.3, 2.9, -0.7)
+
+  // Several of the larger ripples can add up to a gust.
+  ripple = [0.0, 0.0, 0.04, 0.12][rng.below(4)]
+  for edit u in winds.u { u += ripple * rng.float() }
+  for edit w in winds.w { w += ripple * rng.float() }
   for _ in 0..rng.below(3) * 30 {
     winds.u[rng.below(winds.u.size)] = F64(rng.below(5) * 10 - 20)
     winds.w[rng.below(winds.w.size)] = F64(rng.below(5) - 2)
@@ -111,7 +119,7 @@ test "a spaced survey has the samples that the plain version keeps" (seed: u32) 
   for _ in 0..10 {
     winds = random_forecast(edit rng)
     Trial { full, spaced, spacing } = random_trial(winds, edit rng)
-    pieces = runs_of(full.samples, spacing).flat_map(run => pieces_of(run))
+    pieces = runs_of(full.samples, spacing).flat_map(run => pieces_of(run, full))
     kept = pieces.flat_map(piece => [piece[0], piece[piece.size - 1]])
     expect spaced.samples == kept
     expect spaced.worst_headwind == kept.max_by(sample => sample.headwind)
@@ -120,7 +128,7 @@ test "a spaced survey has the samples that the plain version keeps" (seed: u32) 
   }
 }
 
-test "a drone that reads the spaced table never meets a wind worse than its pair's" (seed: u32) {
+test "a drone that reads the spaced table meets nothing but ripples beyond it" (seed: u32) {
   var rng = random.new(seed)
   for _ in 0..10 {
     winds = random_forecast(edit rng)
@@ -131,7 +139,8 @@ test "a drone that reads the spaced table never meets a wind worse than its pair
       expect spaced.samples.chunks(2).any(pair => {
         pair.all(sample => sample.place.leg == met.place.leg)
           and pair[0].place.distance <= met.place.distance <= pair[1].place.distance
-          and not hides_a_wind([pair[0], met, pair[1]])
+          and pair.any(end => met.headwind <= end.headwind + 0.05)
+          and pair.any(end => met.downdraft <= end.downdraft + 0.05)
       })
     }
   }

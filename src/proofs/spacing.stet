@@ -21,8 +21,8 @@ spec fn Span.is_bound(self, samples: [Sample]) -> Bool {
   }
 }
 
-spec fn is_run_to(samples: [Sample], spans: [Span], start: Int, end: Int) -> Bool {
-  share_out(samples, spans, start, end)
+spec fn is_run_to(samples: [Sample], worst: WorstAt, spans: [Span], start: Int, end: Int) -> Bool {
+  share_out(samples, worst, spans, start, end)
     and every span in spans { span.start >= start and span.is_bound(samples) }
 }
 
@@ -36,35 +36,54 @@ spec fn span_with(spans: [Span], count: Int, pair: Int) -> Int {
   span_with(spans, count - 1, pair)
 }
 
-proof fn pair_is_in_a_span(full: [Sample], spans: [Span], count: Int, pair: Int) {
-  require share_out(full, spans, 0, full.size / 2), 0 <= count <= spans.size
+proof fn pair_is_in_a_span(full: [Sample], worst: WorstAt, spans: [Span], count: Int, pair: Int) {
+  require share_out(full, worst, spans, 0, full.size / 2), 0 <= count <= spans.size
   require 0 <= pair < spacing_rules.reach(spans, 0, count)
 
   spec n = span_with(spans, count, pair)
   claim 0 <= n < count and spans[n].start <= pair < spans[n].end
 
-  if pair < spans[count - 1].start { pair_is_in_a_span(full, spans, count - 1, pair) }
+  if pair < spans[count - 1].start { pair_is_in_a_span(full, worst, spans, count - 1, pair) }
 }
 
-proof fn worst_winds_are_kept(full: [Sample], spans: [Span], spaced: Survey) {
+// A wind that's no worse than a pair's ends, to within rounding, is no worse than the worst kept.
+proof fn stays_within(speed: F64, first: F64, last: F64, found: F64) {
+  require spacing_rules.is_within(speed, first, 1e-9) or spacing_rules.is_within(speed, last, 1e-9)
+  require first <= found or first.is_nan(), last <= found or last.is_nan()
+  claim spacing_rules.is_within(speed, found, 1e-9)
+}
+
+proof fn worst_winds_are_kept(full: [Sample], worst: WorstAt, spans: [Span], spaced: Survey) {
   spec (kept, headwind, downdraft) = (spaced.samples, spaced.worst_headwind, spaced.worst_downdraft)
 
-  require full.size % 2 == 0, share_out(full, spans, 0, full.size / 2), are_ends(full, spans, kept)
+  require full.size % 2 == 0, spacing_rules.are_worst_at(full, worst)
+  require share_out(full, worst, spans, 0, full.size / 2), are_ends(full, spans, kept)
   require survey_rules.is_worst(kept, headwind, sample => sample.headwind)
   require survey_rules.is_worst(kept, downdraft, sample => sample.downdraft)
 
   claim spacing_rules.misses_none(full, headwind, sample => sample.headwind)
   claim spacing_rules.misses_none(full, downdraft, sample => sample.downdraft)
 
-  prove every at, sample in full {
-    headwind is some(a)
-      and downdraft is some(b)
-      and spacing_rules.is_within(sample.headwind, a.headwind)
-      and spacing_rules.is_within(sample.downdraft, b.downdraft)
-  } by {
-    pair_is_in_a_span(full, spans, spans.size, at / 2)
+  if worst.headwind is some(at) {
+    pair_is_in_a_span(full, worst, spans, spans.size, at / 2)
     n = span_with(spans, spans.size, at / 2)
-    prove spacing_rules.is_covered(sample, kept[2 * n], kept[2 * n + 1])
+    (first, last) = (kept[2 * n], kept[2 * n + 1])
+    prove spacing_rules.is_covered(full, worst, at, first, last)
+    prove headwind is not none
+    if headwind is some(found) {
+      stays_within(full[at].headwind, first.headwind, last.headwind, found.headwind)
+    }
+  }
+
+  if worst.downdraft is some(at) {
+    pair_is_in_a_span(full, worst, spans, spans.size, at / 2)
+    n = span_with(spans, spans.size, at / 2)
+    (first, last) = (kept[2 * n], kept[2 * n + 1])
+    prove spacing_rules.is_covered(full, worst, at, first, last)
+    prove downdraft is not none
+    if downdraft is some(found) {
+      stays_within(full[at].downdraft, first.downdraft, last.downdraft, found.downdraft)
+    }
   }
 }
 
