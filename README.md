@@ -82,13 +82,26 @@ of zero gives the full survey. One that's negative or isn't finite fails with `b
 - **No wind inside a pair is more than 0.05 m/s worse than the pair's worse end.** Where joining
   would hide such a headwind or downdraft, it's left as several shorter pairs. Anything milder may
   be left out, even a strong gust: a pair from 9 to 30 m/s can hide one of 29 just after its start.
-- **So expect more samples than the spacing suggests.** Over rough hills on 30 m cells, an 8 km
-  route with 680 samples typically keeps 150 with a spacing of 250 m, 78 with 1,000 m, and 66 with
-  1,500 m.
+- **So expect more samples than the spacing suggests.** The count depends on the ground and on the
+  legs, since each gust can cost a pair and each leg ends one. **A larger spacing can keep more:**
+  one of the rough routes below keeps 16 samples at 2,000 m, and 18 at 4,000 m.
 - **The wind isn't linear within a joined pair.** A line drawn between the two ends can understate
   it, so use the worse end for the whole pair.
 - **The worst winds** are picked from the samples that are kept. They get no such allowance, and are
   within 1e-9 m/s of the full survey's. One that holds for a while may be reported at a later place.
+
+These counts are for 1,001 random routes of one 8 km leg, on 30 × 30 × 25 m cells in an 8 m/s wind.
+Each climbs or sinks by up to 100 m, and its lower end is 60 m above the highest ground on its way.
+The smooth hills are 300 m from valley to top. The rough ones are 800 m, with smaller hills on them.
+
+| Spacing | Smooth hills: median | Most | Rough hills: median | Most |
+|-|-|-|-|-|
+| 0 | 706 | 764 | 706 | 766 |
+| 250 m | 66 | 80 | 70 | 98 |
+| 500 m | 38 | 52 | 42 | 58 |
+| 1,000 m | 22 | 34 | 28 | 44 |
+| 2,000 m | 14 | 26 | 18 | 34 |
+| 4,000 m | 10 | 22 | 14 | 28 |
 
 It makes the full survey first, so it takes a little more time and memory than that does.
 
