@@ -130,6 +130,27 @@ test "a tolerance that floats can't meet fails, even with no end of cycles" {
   expect adjust_winds(mesa(), edit winds, 1e-14, 1000) succeeds
 }
 
+test "a tolerance that floats can't meet leaves cycles to spare, around one tower" {
+  grid = grid_of((20, 20, 8), (30.0, 30.0, 25.0))
+  terrain = terrain_of(grid, (i, j) => if i == 5 and j == 5 { 100.0 } else { 0.0 })
+  var winds = steady_winds(grid, -8.0, 3.0, 0.0)
+  (tolerance, limit) = (each(0.0, 1e-17), each(100, 1_000_000))
+  expect adjust_winds(terrain, edit winds, tolerance, limit) fails :not_balanced(left)
+    and left.cycles < 100
+  expect winds == steady_winds(grid, -8.0, 3.0, 0.0)
+}
+
+test "on hard ground, slow progress goes on, and ends soon after only rounding is left" {
+  grid = grid_of((24, 24, 8), (1.0, 1.0, 25.0))
+  terrain =
+    terrain_of(grid, (i, j) => 90.0 + 0.2 * F64((31 * i * i + 17 * j * j + 7 * i * j) % 101))
+  var winds = steady_winds(grid, -8.0, 0.0, 0.0)
+  expect adjust_winds(terrain, edit winds, 0.0, 1_000_000) fails :not_balanced(left)
+    and left.cycles < 200
+    and left.imbalance < 5e-15
+  expect adjust_winds(terrain, edit winds, 5e-15, 1_000_000).cycles > 100
+}
+
 test "the solver stops when rounding swallows its whole correction" {
   // Nearly all of the correction falls on u, which is too large to take it.
   terrain = terrain_of(grid_of((1, 1, 1), (1.0, 1e12, 1e12)), (_, _) => 0.0)

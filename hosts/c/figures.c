@@ -12,14 +12,23 @@ typedef struct {
   wind_MutableF64Slice u, v, w;
 } Scene;
 
-static wind_MutableF64Slice filled(size_t size, double value) {
+static wind_MutableF64Slice allocate(size_t size) {
   double *data = malloc(size * sizeof(double));
   EXPECT(data != NULL);
-  for (size_t at = 0; at < size; at++) data[at] = value;
   return (wind_MutableF64Slice){data, size};
 }
 
+static void fill(wind_MutableF64Slice slice, double value) {
+  for (size_t at = 0; at < slice.size; at++) slice.data[at] = value;
+}
+
 static wind_F64Slice view(wind_MutableF64Slice slice) { return (wind_F64Slice){slice.data, slice.size}; }
+
+static void set_forecast(Scene *scene, double northward) {
+  fill(scene->u, -8);
+  fill(scene->v, northward);
+  fill(scene->w, 0);
+}
 
 // The grid starts at (0, 0, 0) and has 25 m layers. The forecast is an east wind of 8 m/s.
 static Scene make_scene(long nx, long ny, long nz, double column_width, double (*height)(long i, long j)) {
@@ -28,13 +37,15 @@ static Scene make_scene(long nx, long ny, long nz, double column_width, double (
     .y = {.start = 0, .step = column_width, .count = ny},
     .z = {.start = 0, .step = 25, .count = nz},
   };
-  wind_MutableF64Slice heights = filled(nx * ny, 0);
+  wind_MutableF64Slice heights = allocate(nx * ny);
   for (long at = 0; at < nx * ny; at++) heights.data[at] = height(at % nx, at / nx);
   wind_TerrainOrProblem made = wind_Terrain_new(&grid, view(heights));
   EXPECT(made.kind == wind_TerrainOrProblem_ok);
   free(heights.data);
 
-  return (Scene){made.ok, filled((nx + 1) * ny * nz, -8), filled(nx * (ny + 1) * nz, 0), filled(nx * ny * (nz + 1), 0)};
+  Scene scene = {made.ok, allocate((nx + 1) * ny * nz), allocate(nx * (ny + 1) * nz), allocate(nx * ny * (nz + 1))};
+  set_forecast(&scene, 0);
+  return scene;
 }
 
 static void drop_scene(Scene *scene) {
@@ -49,6 +60,23 @@ static long balance(Scene *scene, double tolerance, long max_cycles) {
   wind_ProgressOrProblem result = wind_adjust(&scene->terrain, scene->u, scene->v, scene->w, tolerance, max_cycles);
   EXPECT(result.kind == wind_ProgressOrProblem_ok);
   return result.ok.cycles;
+}
+
+static bool is_all(wind_MutableF64Slice slice, double value) {
+  for (size_t at = 0; at < slice.size; at++) {
+    if (slice.data[at] != value) return false;
+  }
+
+  return true;
+}
+
+// Returns the cycles that it took to fail.
+static long fail_to_balance(Scene *scene, double tolerance, long max_cycles) {
+  double northward = scene->v.data[0];
+  wind_ProgressOrProblem result = wind_adjust(&scene->terrain, scene->u, scene->v, scene->w, tolerance, max_cycles);
+  EXPECT(result.kind == wind_ProgressOrProblem_failed && result.failed.kind == wind_Problem_not_balanced);
+  EXPECT(is_all(scene->u, -8) && is_all(scene->v, northward) && is_all(scene->w, 0));
+  return result.failed.not_balanced.cycles;
 }
 
 static size_t count_samples(const Scene *scene, const wind_Point leg[2], double spacing) {
@@ -78,6 +106,33 @@ static void check_sloping_legs_keep_few_samples(void) {
   drop_scene(&scene);
 }
 
+static double tower(long i, long j) { return i == 5 && j == 5 ? 100 : 0; }
+
+static void check_rounding_ends_an_adjustment(void) {
+  Scene scene = make_scene(300, 300, 30, 30, tower);
+  set_forecast(&scene, 3);
+  EXPECT(fail_to_balance(&scene, 0, 100) < 100 && fail_to_balance(&scene, 0, 1000000) < 100);
+  EXPECT(fail_to_balance(&scene, 1e-17, 100) < 100 && fail_to_balance(&scene, 1e-17, 1000000) < 100);
+  EXPECT(balance(&scene, 1e-16, 100) == 19);
+  set_forecast(&scene, 3);
+  EXPECT(balance(&scene, 1e-7, 100) == 8);
+  drop_scene(&scene);
+}
+
+static double thicket(long i, long j) { return 90 + 0.2 * ((31 * i * i + 17 * j * j + 7 * i * j) % 101); }
+
+static void check_slow_progress_goes_on(void) {
+  Scene scene = make_scene(200, 200, 30, 1, thicket);
+  EXPECT(fail_to_balance(&scene, 1e-7, 100) == 100);
+  EXPECT(fail_to_balance(&scene, 0, 2000) < 450);
+  EXPECT(balance(&scene, 1e-7, 2000) == 175);
+  set_forecast(&scene, 0);
+  EXPECT(balance(&scene, 1e-12, 2000) == 306);
+  drop_scene(&scene);
+}
+
 int main(void) {
   check_sloping_legs_keep_few_samples();
+  check_rounding_ends_an_adjustment();
+  check_slow_progress_goes_on();
 }
