@@ -151,6 +151,43 @@ test "on hard ground, slow progress goes on, and ends soon after only rounding i
   expect adjust_winds(terrain, edit winds, 5e-15, 1_000_000).cycles > 100
 }
 
+// The ground is flat but for a few towers, or it's gently or very rough. Narrow cells make it hard.
+fn random_terrain(edit rng: random.Rng) -> Terrain {
+  width = [1.0, 5.0, 30.0, 300.0][rng.below(4)]
+  counts = (8 + rng.below(13), 8 + rng.below(13), 4 + rng.below(5))
+  grid = grid_of(counts, (width, width * (1.0 + rng.float()), 25.0))
+  (relief, rarity) = [(0.8, 100), (0.3, 1), (0.8, 1)][rng.below(3)]
+  terrain_of(grid, (i, j) => {
+    if i == 5 and j == 5 { return 50.0 }
+    if rng.below(rarity) == 0 { relief * grid.z.end() * rng.float() } else { 0.0 }
+  })
+}
+
+test "any adjustment gets down to rounding, and then ends soon whatever its tolerance" (seed: u32) {
+  var rng = random.new(seed)
+  terrain = random_terrain(edit rng)
+  grid = terrain.grid
+  size = [1e-100, 1.0, 1.0, 1e100][rng.below(4)]
+  guess = steady_winds(grid, -8.0 * size, 3.0 * size * F64(rng.below(2)), 0.0)
+
+  // This is a few dozen times what the last bit of such a wind does to a cell.
+  near_rounding = 5e-14 * size / min(grid.x.step, grid.z.step)
+  var balanced = copy guess
+  needed = adjust_winds(terrain, edit balanced, near_rounding, 10_000).cycles
+
+  for share in [0.0, 0.001, 0.01, 0.1] {
+    for (start, allowed) in [(guess, needed + needed / 2 + 30), (balanced, needed / 2 + 30)] {
+      var winds = copy start
+      progress = adjust_winds(terrain, edit winds, share * near_rounding, 10_000) catch e {
+        :not_balanced(left) = e else panic("the input is good")
+        left
+      }
+
+      expect progress.cycles <= allowed
+    }
+  }
+}
+
 test "the solver stops when rounding swallows its whole correction" {
   // Nearly all of the correction falls on u, which is too large to take it.
   terrain = terrain_of(grid_of((1, 1, 1), (1.0, 1e12, 1e12)), (_, _) => 0.0)
