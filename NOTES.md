@@ -25,6 +25,8 @@ None.
 11. Every sample of a spaced survey is one that the route's survey gives, in the same order.
 12. With a spacing of zero, a spaced survey is the route's whole survey.
 13. Whatever the spacing, the worst headwind and downdraft are within 1e-9 m/s of the full survey's.
+14. Once only rounding is left, an adjustment ends soon, however many cycles I allow. Slow but real
+    progress goes on.
 
 ## Other rules
 - A cell is blocked only if it lies wholly at or below the ground. Routes are checked against the
@@ -39,9 +41,11 @@ None.
 - An axis is refused if its step is so small that rounding leaves its first or last cell with no
   width. A cell between them may have none, and a route that touches it touches both its neighbors.
 - A first guess may hold anything on a ground face, even NaN, since it becomes zero.
-- A tolerance that floats can't meet fails once rounding stops the solver's gains. That leaves
-  cycles to spare, unless the solver never settles. A failure reports the cycles and the imbalance
-  that was left.
+- Only rounding is left once the worst imbalance is no more than the winds' last bits could give a
+  cell that misses the tolerance. The solver then gets at most 12 more cycles, plus an eighth of
+  those that it has run. So a tolerance that floats can't meet fails with cycles to spare, unless
+  the solver never settles, and so may one that they could only just meet.
+- A failure reports the cycles and the imbalance that was left.
 - A point is in terrain if it's below the ground of any column that it touches. So resting on
   ground that's lower than the top of the grid is clear, and brushing the side or the corner of a
   taller column isn't.

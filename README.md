@@ -142,6 +142,10 @@ more if the cells are also much taller than they're wide. At worst the solver ne
 give it a limit on cycles that you can wait for. If a call fails at that limit, check your units:
 x and y in degrees or kilometers are a likely cause.
 
+If it fails with cycles to spare, only rounding was left, so raise the tolerance and not the limit.
+On 30 m cells in an 8 m/s wind, that's at about 1e-16. With one tower on flat ground, 1e-16 is met
+in 19 cycles, and a tolerance of 0 fails after 32.
+
 A corridor's time grows with the columns that it touches, and a survey's with the cells too. On the
 largest grid above, checking and then surveying a thousand crossings, with 30 m level and 15 m up
 and down, takes about a second. Surveying a box that sweeps 24 million cells takes 3 s. Either call
@@ -213,6 +217,7 @@ Proved of what checks and surveys refuse:
 Only tested:
 - That the solver reaches the tolerance, and gives the same winds on one thread as on several, or
   when several callers share a terrain.
+- That it ends soon once only rounding is left, and that slow progress on hard ground goes on.
 - That the correction is the smallest, to within what the tolerance leaves. It's compared with a
   plain solver of another kind, and with the textbook flow over a cylinder.
 - Exact grazes and ties, such as brushing a wall between waypoints, taking off from a hilltop for

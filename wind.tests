@@ -140,15 +140,32 @@ test "a tolerance that floats can't meet leaves cycles to spare, around one towe
   expect winds == steady_winds(grid, -8.0, 3.0, 0.0)
 }
 
+fn thicket_height(i: Int, j: Int) -> F64 {
+  90.0 + 0.2 * F64((31 * i * i + 17 * j * j + 7 * i * j) % 101)
+}
+
 test "on hard ground, slow progress goes on, and ends soon after only rounding is left" {
   grid = grid_of((24, 24, 8), (1.0, 1.0, 25.0))
-  terrain =
-    terrain_of(grid, (i, j) => 90.0 + 0.2 * F64((31 * i * i + 17 * j * j + 7 * i * j) % 101))
+  terrain = terrain_of(grid, thicket_height)
   var winds = steady_winds(grid, -8.0, 0.0, 0.0)
   expect adjust_winds(terrain, edit winds, 0.0, 1_000_000) fails :not_balanced(left)
     and left.cycles < 200
     and left.imbalance < 5e-15
   expect adjust_winds(terrain, edit winds, 5e-15, 1_000_000).cycles > 100
+}
+
+test "a huge wind that's balanced doesn't make slow progress elsewhere look like rounding" {
+  // A wall shuts off the northmost row.
+  grid = grid_of((24, 24, 8), (1.0, 1.0, 25.0))
+  terrain = terrain_of(grid, (i, j) => {
+    if j < 22 { thicket_height(i, j) } else if j == 22 { 200.0 } else { 0.0 }
+  })
+
+  var winds = steady_winds(grid, -8.0, 0.0, 0.0)
+  var with_gale = copy winds
+  with_gale.u[grid.u_index(0, 23, 0)..].fill(1e17)
+  expected = adjust_winds(terrain, edit winds, 1e-7, 1000)
+  expect expected.cycles > 50 and adjust_winds(terrain, edit with_gale, 1e-7, 1000) == expected
 }
 
 // The ground is flat but for a few towers, or it's gently or very rough. Narrow cells make it hard.

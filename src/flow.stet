@@ -116,6 +116,15 @@ pub inline fn Winds.imbalance(self, grid: Grid, i: Int, j: Int, k: Int) -> F64 {
     + (@w[grid.w_index(i, j, k + 1)] - @w[grid.w_index(i, j, k)]) / grid.z.step
 }
 
+// Returns a bound on how much a cell's imbalance changes if each of its winds is off by a last bit.
+pub inline fn Winds.rounding(self, grid: Grid, i: Int, j: Int, k: Int) -> F64 {
+  last_bits(@u[grid.u_index(i + 1, j, k)], @u[grid.u_index(i, j, k)]) / grid.x.step
+    + last_bits(@v[grid.v_index(i, j + 1, k)], @v[grid.v_index(i, j, k)]) / grid.y.step
+    + last_bits(@w[grid.w_index(i, j, k + 1)], @w[grid.w_index(i, j, k)]) / grid.z.step
+}
+
+inline fn last_bits(a: F64, b: F64) -> F64 { F64.epsilon() * a.abs() + F64.epsilon() * b.abs() }
+
 // Returns the size of the largest imbalance in any open cell. It's infinite if one overflows.
 pub fn Winds.worst_imbalance(self, terrain: Terrain) -> F64 {
   claim if result.is_finite() { rules.is_balanced(terrain, @u, @v, @w, result) }

@@ -11,17 +11,24 @@ import ./terrains { Terrain }
 // this share of where they began, a new search starts from the corrected winds.
 const deepest_search = 1e-10
 
-// Corrects the winds until they meet the tolerance, the cycles run out or rounding stops all
-// progress. Returns how many cycles it ran.
+// Corrects the winds until they meet the tolerance, the cycles run out or only rounding is left.
+// Returns how many cycles it ran.
 pub fn correct(edit winds: Winds, terrain: Terrain, tolerance: F64, max_cycles: Int) -> Int {
-  var cycles = 0, worst = winds.worst_imbalance(terrain)
+  var cycles = 0, last_cycle = max_cycles, worst = winds.worst_imbalance(terrain)
   while worst > tolerance and worst.is_finite() and cycles < max_cycles {
+    // The last search may have been ended by running imbalances that were far below the true ones.
+    rounding = rounding_level(winds, terrain, tolerance)
+    if worst > rounding { last_cycle = max_cycles }
+    if cycles == last_cycle { break }
+
     // Imbalances are scaled to at most 1, so that their squares neither overflow nor vanish.
-    var search = Search.new(terrain, scaled_imbalances(winds, terrain, worst))
+    var search = Search.new(terrain, scaled_imbalances(winds, terrain, worst)), left = 1.0
     target = max(tolerance / worst, deepest_search)
-    while cycles < max_cycles {
+    while cycles < last_cycle {
+      if left * worst <= rounding { last_cycle = min(last_cycle, cycles + grace_after(cycles)) }
       cycles += 1
-      if not search.run_cycle(terrain) > target { break }
+      left = search.run_cycle(terrain)
+      if not left > target { break }
     }
 
     for edit value in search.potential { value *= worst }
@@ -32,6 +39,28 @@ pub fn correct(edit winds: Winds, terrain: Terrain, tolerance: F64, max_cycles: 
   }
 
   cycles
+}
+
+// Returns how many more cycles may run once rounding could account for what's left. That's only a
+// bound, so a little more can often be gained, and it takes longer where the ground has been slow.
+fn grace_after(cycles: Int) -> Int { 12 + cycles / 8 }
+
+// Returns the largest imbalance that the winds' last bits could give a cell that misses the
+// tolerance. The other cells are left out, so that strong winds there can't end real progress.
+fn rounding_level(winds: Winds, terrain: Terrain, tolerance: F64) -> F64 {
+  grid = terrain.grid
+  largest_size(parallel.filled_by(grid.y.count, j => {
+    var level = 0.0
+    for i in 0..grid.x.count {
+      for k in terrain.floor(i, j)..grid.z.count {
+        if winds.imbalance(grid, i, j, k).abs() > tolerance {
+          level = max(level, winds.rounding(grid, i, j, k))
+        }
+      }
+    }
+
+    level
+  }))
 }
 
 fn scaled_imbalances(winds: Winds, terrain: Terrain, scale: F64) -> List<F64> {
