@@ -6,7 +6,9 @@ reports headwinds and downdrafts along routes, and the clearance and worst winds
 around them. Flight decisions stay with the caller.
 
 It only conserves air. It doesn't model turbulence, rotors behind a ridge or thermals, so a real
-downdraft can be stronger than the one that it reports. Two more things can mislead you:
+downdraft can be stronger than the one that it reports. These things can mislead you too:
+- A grid that's cropped to the route loses most of the downdraft, and every call still succeeds.
+  [Leave room](#how-large-a-grid) at the sides and the top.
 - A cell is blocked only if it lies wholly at or below the ground, so the air sees the ground as up
   to one layer lower than it is. A hill that blocks no further cell, such as a 24 m one under 25 m
   layers, makes no downdraft. And a point on the true ground can get one.
@@ -56,9 +58,7 @@ exactly as high as the top has no air over it. A route that rests there, with no
 it, is flagged as leaving the grid.
 
 A cell's *imbalance* is the share of its air that it gains or loses in a second. A tolerance of
-1e-7 and a limit of 100 cycles suit most jobs. Leave plenty of air above the hills and around the
-routes, since air escapes freely through the top and the sides, which weakens the hills' effect
-near them.
+1e-7 and a limit of 100 cycles suit most jobs.
 
 A route is straight between its waypoints. It's sampled where it enters and leaves each cell, and
 the wind is linear in between. A leg that runs exactly along a face gets the worse of the winds on
@@ -66,6 +66,32 @@ its two sides. [NOTES.md](NOTES.md) has the edge cases.
 
 Running out of memory, or passing wind arrays that overlap, aborts the process unless the call is
 inside `wind_TRY` (see out/wind_rt.h).
+
+## How large a grid
+
+Air escapes freely through the sides and the top, which weakens the hills' effect near them. The
+library can't know what's beyond the grid, so it gives no warning.
+
+Here a ridge runs right across a grid that's 9 km long, with cells of 30 × 30 × 25 m. It's 400 m
+high, and about 1 km wide at half that height. The route crosses it 60 m above the crest, up the
+middle of the grid, into an 8 m/s wind. The worst winds are in m/s.
+
+| Width | Top | Worst downdraft | Worst headwind |
+|-|-|-|-|
+| 300 m | 2,000 m | 0.86 | 8.41 |
+| 1,200 m | 2,000 m | 2.20 | 10.18 |
+| 3,000 m | 2,000 m | 2.65 | 11.40 |
+| 9,000 m | 2,000 m | 2.78 | 11.84 |
+| 9,000 m | 600 m | 3.09 | 9.58 |
+| 9,000 m | 1,000 m | 2.75 | 11.16 |
+| 9,000 m | 4,000 m | 2.79 | 11.95 |
+
+**A hill like this needs about 3 km on each side of the route, 3 km before and behind the crest,
+and a top at 2,000 m,** which is five times its height. That gives 2.75 and 11.75 m/s, within 3% of
+what a grid three times as long and wide and twice as tall gives. A larger hill needs more.
+
+So for your own ground, **enlarge the grid until the answers stop changing.** Grow its length, its
+width and its top together, since whichever is too tight can hide the effect of the others.
 
 ## Fewer samples
 
@@ -234,7 +260,9 @@ Only tested:
   time.
 
 test/hosts.sh runs the demo, and hosts/c/checks.c, which checks every cell of a grid of five million
-from C, and spaced surveys and long and wide corridors over it.
+from C, and spaced surveys and long and wide corridors over it. It also runs hosts/c/figures.c,
+which checks the cycles, sample counts and worst winds on several large grids, including most of
+the winds that this page quotes.
 
 ## The code
 

@@ -88,6 +88,23 @@ static size_t count_samples(const Scene *scene, const wind_Point leg[2], double 
   return count;
 }
 
+typedef struct {
+  double headwind, downdraft;
+} Worst;
+
+// Flies east along a level line, which has to be clear.
+static Worst fly_east(const Scene *scene, double from_x, double to_x, double y, double z) {
+  wind_Point leg[] = {{from_x, y, z}, {to_x, y, z}};
+  wind_SurveyOrProblem result =
+      wind_survey(&scene->terrain, view(scene->u), view(scene->v), view(scene->w), (wind_PointSlice){leg, 2});
+  EXPECT(result.kind == wind_SurveyOrProblem_ok && result.ok.flag.kind == wind_Flag_clear);
+  Worst worst = {result.ok.worst_headwind.value.headwind, result.ok.worst_downdraft.value.downdraft};
+  wind_drop_Survey(&result.ok);
+  return worst;
+}
+
+static bool rounds_to(double speed, double figure) { return fabs(speed - figure) <= 0.005; }
+
 static double smooth_hills(long i, long j) { return 300 + 150 * sin(i / 30.0) * cos(j / 37.0); }
 
 static void check_sloping_legs_keep_few_samples(void) {
@@ -131,8 +148,31 @@ static void check_slow_progress_goes_on(void) {
   drop_scene(&scene);
 }
 
+static double ridge(long i, long j) {
+  (void)j;
+  return 400 * exp(-pow(((i + 0.5) * 30 - 4500) / 600, 2));
+}
+
+static void check_a_small_grid_weakens_a_ridge(void) {
+  struct {
+    long width, top;
+    double downdraft, headwind;
+  } rows[] = {
+    {300, 2000, 0.86, 8.41}, {1200, 2000, 2.20, 10.18}, {3000, 2000, 2.65, 11.40}, {9000, 2000, 2.78, 11.84},
+    {9000, 600, 3.09, 9.58}, {9000, 1000, 2.75, 11.16}, {9000, 4000, 2.79, 11.95},
+  };
+  for (size_t n = 0; n < sizeof rows / sizeof rows[0]; n++) {
+    Scene scene = make_scene(300, rows[n].width / 30, rows[n].top / 25, 30, ridge);
+    balance(&scene, 1e-7, 100);
+    Worst worst = fly_east(&scene, 3000, 6000, rows[n].width / 2 + 15, 460);
+    EXPECT(rounds_to(worst.downdraft, rows[n].downdraft) && rounds_to(worst.headwind, rows[n].headwind));
+    drop_scene(&scene);
+  }
+}
+
 int main(void) {
   check_sloping_legs_keep_few_samples();
   check_rounding_ends_an_adjustment();
   check_slow_progress_goes_on();
+  check_a_small_grid_weakens_a_ridge();
 }
