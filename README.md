@@ -12,6 +12,11 @@ downdraft can be stronger than the one that it reports. These things can mislead
 - A cell is blocked only if it lies wholly at or below the ground, so the air sees the ground as up
   to one layer lower than it is. A hill that blocks no further cell, such as a 24 m one under 25 m
   layers, makes no downdraft. And a point on the true ground can get one.
+- By the same rule, a step appears wherever the ground crosses a layer's edge, and the air sees it
+  as a whole layer tall. A marsh that goes from 49.99 to 50.01 m under 25 m layers makes a false
+  downdraft of 3.2 m/s at 10 m up in an 8 m/s wind, 1.4 at 40 m and 0.7 at 80 m. To be rid of it,
+  start the grid a little lower, so that flat ground lies well between two edges, or raise all of
+  that ground to its highest height. Thinner layers only shrink it: 5 m ones leave 0.8 at 10 m up.
 - `wind_survey` covers the line of its route alone, and the wind just beside it can be much worse.
   Just inside a 200 m cliff's lee rim in an 8 m/s wind, the worst downdraft is 1.4 m/s. On the rim
   it's 6.0. To allow for drift, survey a [corridor](#corridors).

@@ -170,9 +170,31 @@ static void check_a_small_grid_weakens_a_ridge(void) {
   }
 }
 
+static double step_across_an_edge(long i, long j) {
+  (void)j;
+  return i < 50 ? 49.99 : 50.01;
+}
+
+static double step_within_a_layer(long i, long j) { return step_across_an_edge(i, j) + 10; }
+
+static void check_a_step_is_a_layer_or_nothing(void) {
+  Scene scene = make_scene(100, 100, 40, 30, step_across_an_edge);
+  balance(&scene, 1e-7, 100);
+  EXPECT(rounds_to(fly_east(&scene, 300, 2700, 1515, 60).downdraft, 3.19));
+  EXPECT(rounds_to(fly_east(&scene, 300, 2700, 1515, 90).downdraft, 1.42));
+  EXPECT(rounds_to(fly_east(&scene, 300, 2700, 1515, 130).downdraft, 0.72));
+  drop_scene(&scene);
+
+  scene = make_scene(100, 100, 40, 30, step_within_a_layer);
+  balance(&scene, 1e-7, 100);
+  EXPECT(fly_east(&scene, 300, 2700, 1515, 70).downdraft == 0);
+  drop_scene(&scene);
+}
+
 int main(void) {
   check_sloping_legs_keep_few_samples();
   check_rounding_ends_an_adjustment();
   check_slow_progress_goes_on();
   check_a_small_grid_weakens_a_ridge();
+  check_a_step_is_a_layer_or_nothing();
 }
