@@ -49,6 +49,11 @@ Start from [hosts/c/planner.c](hosts/c/planner.c). out/wind.h describes each fun
 | `wind_survey_corridor` | Gives the same, and each leg's worst headwind, crosswind and downdraft. Free that with `wind_drop_CorridorSurvey`. |
 | `wind_Problem_message` | Puts a failure in words. Free them with `wind_drop_Text`. |
 
+**No survey checks that the winds were adjusted,** whether of a route or a corridor, so always look
+at what `wind_adjust` returns. If you ignore a failure, you survey your first guess, which knows
+nothing of the hills, and the answer looks like any other. Over a 400 m hill, such a route was clear
+with no downdraft, where balanced winds give 2.0 m/s.
+
 Units are meters and seconds. x runs east, y north and z up, and heights and waypoints are on the
 same scale as z. Winds are on the faces of cells, so each array is one longer in its own direction:
 

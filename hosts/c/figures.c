@@ -191,10 +191,22 @@ static void check_a_step_is_a_layer_or_nothing(void) {
   drop_scene(&scene);
 }
 
+static double round_hill(long i, long j) { return 400 * exp(-(pow(i - 75, 2) + pow(j - 75, 2)) / 400); }
+
+static void check_a_survey_takes_unadjusted_winds(void) {
+  Scene scene = make_scene(150, 150, 60, 30, round_hill);
+  EXPECT(fail_to_balance(&scene, 1e-7, 3) == 3);
+  EXPECT(fly_east(&scene, 500, 4000, 2265, 460).downdraft == 0);
+  balance(&scene, 1e-7, 100);
+  EXPECT(rounds_to(fly_east(&scene, 500, 4000, 2265, 460).downdraft, 2.00));
+  drop_scene(&scene);
+}
+
 int main(void) {
   check_sloping_legs_keep_few_samples();
   check_rounding_ends_an_adjustment();
   check_slow_progress_goes_on();
   check_a_small_grid_weakens_a_ridge();
   check_a_step_is_a_layer_or_nothing();
+  check_a_survey_takes_unadjusted_winds();
 }
