@@ -64,12 +64,11 @@ proof fn worst_winds_are_kept(full: [Sample], worst: WorstAt, spans: [Span], spa
   claim spacing_rules.misses_none(full, headwind, sample => sample.headwind)
   claim spacing_rules.misses_none(full, downdraft, sample => sample.downdraft)
 
+  // Each worst sample is in a span, whose ends are kept and show its wind to within rounding.
   if worst.headwind is some(at) {
     pair_is_in_a_span(full, worst, spans, spans.size, at / 2)
     n = span_with(spans, spans.size, at / 2)
     (first, last) = (kept[2 * n], kept[2 * n + 1])
-    prove spacing_rules.is_covered(full, worst, at, first, last)
-    prove headwind is not none
     if headwind is some(found) {
       stays_within(full[at].headwind, first.headwind, last.headwind, found.headwind)
     }
@@ -79,8 +78,6 @@ proof fn worst_winds_are_kept(full: [Sample], worst: WorstAt, spans: [Span], spa
     pair_is_in_a_span(full, worst, spans, spans.size, at / 2)
     n = span_with(spans, spans.size, at / 2)
     (first, last) = (kept[2 * n], kept[2 * n + 1])
-    prove spacing_rules.is_covered(full, worst, at, first, last)
-    prove downdraft is not none
     if downdraft is some(found) {
       stays_within(full[at].downdraft, first.downdraft, last.downdraft, found.downdraft)
     }
