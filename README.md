@@ -15,8 +15,8 @@ downdraft can be stronger than the one that it reports. These things can mislead
 - By the same rule, a step appears wherever the ground crosses a layer's edge, and the air sees it
   as a whole layer tall. A marsh that goes from 49.99 to 50.01 m under 25 m layers makes a false
   downdraft of 3.2 m/s at 10 m up in an 8 m/s wind, 1.4 at 40 m and 0.7 at 80 m. To be rid of it,
-  start the grid a little lower, so that flat ground lies well between two edges, or raise all of
-  that ground to its highest height. Thinner layers only shrink it: 5 m ones leave 0.8 at 10 m up.
+  start the grid a little lower, so that flat ground lies well between two edges, or give the whole
+  marsh one height, its highest. Thinner layers only shrink it: 5 m ones leave 0.8 at 10 m up.
 - `wind_survey` covers the line of its route alone, and the wind just beside it can be much worse.
   Just inside a 200 m cliff's lee rim in an 8 m/s wind, the worst downdraft is 1.4 m/s. On the rim
   it's 6.0. To allow for drift, survey a [corridor](#corridors).
@@ -226,7 +226,8 @@ Proved of `wind_survey`'s samples:
 
 Proved of `wind_survey_spaced`, for any spacing:
 - Its pairs are `wind_survey`'s, in order and with no gap, except that neighbors on the same leg may
-  be joined. Which ones are joined is only tested, and nothing is proved about how few are left.
+  be joined. Which ones are joined is only tested, and so is that a ripple costs no samples. Nothing
+  is proved about how few are left.
 - No sample that's left out has a headwind or a downdraft more than 0.05 m/s worse than at both
   ends of its pair. For the full survey's worst headwind and worst downdraft, that's 1e-9 m/s.
 - The worst headwind and downdraft are the worst of the samples that were kept, and are within
