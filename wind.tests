@@ -26,6 +26,47 @@ test "the winds over a hill are the plain version's" {
   expect largest_difference(end_to_end(winds), expected) < 1e-7
 }
 
+fn one_cell() -> Terrain {
+  terrain_of(grid_of((1, 1, 1), (10.0, 10.0, 10.0)), (_, _) => 0.0)
+}
+
+test "the five open faces of one cell share its correction equally" {
+  var winds = Winds { u: [0.0, 6.0], v: [0.0, 0.0], w: [0.0, 0.0] }
+  _ = adjust_winds(one_cell(), edit winds, 1e-12, 100)
+  expect largest_difference(end_to_end(winds), [1.2, 4.8, 1.2, -1.2, 0.0, -1.2]) < 1e-10
+}
+
+test "with no cycles, the ground is still closed, but only if the tolerance is met" {
+  guess = Winds { u: [0.0, 6.0], v: [0.0, 0.0], w: [3.0, 0.0] }
+  var winds = copy guess
+  expect refusal(one_cell(), edit winds, 0.59, 0)
+    == "an imbalance of 0.6 a second was left after 0 cycles"
+  expect winds == guess
+
+  expect adjust_winds(one_cell(), edit winds, 0.6, 0) == Progress { cycles: 0, imbalance: 0.6 }
+  expect winds == Winds { ..guess, w: [0.0, 0.0] }
+}
+
+test "the limits are refused first, then the sizes of the winds, and then their values" {
+  var winds = Winds { u: [0.0, 0.0, 0.0], v: [0.0], w: [0.0, F64.nan()] }
+  expect refusal(one_cell(), edit winds, -1.0, -1) == "the tolerance is negative, or isn't finite"
+  expect refusal(one_cell(), edit winds, 0.0, -1) == "the limit on cycles is negative"
+  expect refusal(one_cell(), edit winds, 0.0, 0) == "u needs 2 winds, but has 3"
+  winds.u = [0.0, 0.0]
+  expect refusal(one_cell(), edit winds, 0.0, 0) == "v needs 2 winds, but has 1"
+  winds.v = [0.0, 0.0]
+  expect refusal(one_cell(), edit winds, 0.0, 0) == "w[1] isn't finite"
+}
+
+// Returns the message that an adjustment fails with, or none if it succeeds.
+fn refusal(terrain: Terrain, edit winds: Winds, tolerance: F64, max_cycles: Int) -> Text? {
+  _ = adjust(terrain, edit winds.u, edit winds.v, edit winds.w, tolerance, max_cycles) catch e {
+    return e.message()
+  }
+
+  none
+}
+
 type FewCells = Int where 1 <= it <= 5
 
 test "any small grid gets the plain version's winds" (
@@ -74,6 +115,25 @@ test "a level wind over flat ground is left exactly as it is" {
   var winds = steady_winds(terrain.grid, 8.1, -2.7, 0.0)
   expect adjust_winds(terrain, edit winds, 0.0, 0) == Progress { cycles: 0, imbalance: 0.0 }
   expect winds == steady_winds(terrain.grid, 8.1, -2.7, 0.0)
+}
+
+test "a hill that blocks no cell changes no wind, but still stops a route" {
+  grid = grid_of((5, 3, 4), (30.0, 30.0, 25.0))
+  terrain = terrain_of(grid, (i, j) => if i == 2 and j == 1 { 24.0 } else { 0.0 })
+  var winds = steady_winds(grid, -8.0, 0.0, 0.0)
+  expect adjust_winds(terrain, edit winds, 0.0, 100).cycles == 0
+  expect winds == steady_winds(grid, -8.0, 0.0, 0.0)
+
+  route = [Point { x: 15.0, y: 45.0, z: 24.0 }, Point { x: 135.0, y: 45.0, z: 24.0 }]
+  over = survey(terrain, winds.u, winds.v, winds.w, route)
+  expect over.flag == :clear and over.samples.size == 10
+  expect over.worst_headwind?.headwind == 8.0 and over.worst_downdraft?.downdraft == 0.0
+
+  lower = survey(terrain, winds.u, winds.v, winds.w, route.map(point => Point { ..point, z: 23.0 }))
+  expect lower.flag is :enters_terrain(place)
+    and place.distance == 45.0
+    and place.position == Point { x: 60.0, y: 45.0, z: 23.0 }
+  expect lower.samples.size == 4
 }
 
 test "winds that already meet the tolerance aren't changed again" {

@@ -1,5 +1,5 @@
 import ./corridor_samples { at, eastward, is_at, overshoot, room, small_grid, take_off, tower }
-import ./samples { terrain_of }
+import ./samples { steady_winds, terrain_of }
 
 fn flag_of(route: [Point], margins: [Margins]) -> Flag {
   check_corridor(tower(120.0), route, margins).flag
@@ -14,6 +14,20 @@ test "a corridor that stays in open air is clear" {
 test "a box that brushes a wall enters terrain, and the flag is on the route's own line" {
   expect flag_of(eastward(100.0), [room(50.0, 20.0, 20.0)]) is :enters_terrain(place)
     and is_at(place, 0, 100.0, at(150.0, 150.0, 100.0))
+}
+
+// It passes 14.1 m from the tower's southwest corner.
+const diagonal = [at(120.0, 260.0, 100.0), at(260.0, 120.0, 100.0)]
+
+test "a box doesn't turn with the heading, so on a diagonal it reaches past its level margin" {
+  narrow = check_corridor(tower(120.0), diagonal, [room(9.0, 0.0, 0.0)])
+  expect narrow.flag == :clear
+  expect narrow.clearances is [some(open)] and open.height == 100.0 and open.place.distance == 0.0
+
+  wide = check_corridor(tower(120.0), diagonal, [room(10.0, 0.0, 0.0)])
+  expect wide.flag is :enters_terrain(place)
+    and is_at(place, 0, 70.0 * 2.0.sqrt(), at(190.0, 190.0, 100.0))
+    and wide.clearances == [Clearance { height: -20.0, place }]
 }
 
 test "a box may rest on the ground, and touch the sides and the top of the grid" {
@@ -86,4 +100,15 @@ test "a bad margin is refused by its leg, even past the flag" {
 test "a bad route is refused as it is without margins" {
   expect flag_of([take_off[0]], []) fails :too_few_waypoints
   expect flag_of([take_off[0], at(0.0, F64.nan(), 0.0)], []) fails :bad_waypoint(1)
+}
+
+test "a survey refuses winds that don't fit before it looks at the route" {
+  winds = steady_winds(small_grid, 0.0, 0.0, 0.0)
+  (w, message) = each(
+    (winds.w[..1], "w needs 60 winds, but has 1"),
+    (winds.w[..], "a route needs at least two waypoints"),
+  )
+
+  expect survey_corridor(tower(120.0), winds.u, winds.v, w, diagonal[..1], []) fails problem
+    and problem.message() == message
 }

@@ -210,6 +210,35 @@ test "a ripple is kept if it's the route's worst headwind" {
   expect worst_winds(report) == [8.02, 100.0, 1.0, 0.0]
 }
 
+fn spaced_over_flat_ground(winds: Winds, route: [Point], spacing: F64) -> Survey {
+  survey_spaced(terrain_of(tower().grid, (_, _) => 0.0), winds.u, winds.v, winds.w, route, spacing)
+}
+
+test "a ripple is kept if it's the route's worst downdraft, and a lesser one is left out" {
+  grid = tower().grid
+  var winds = steady_winds(grid, -8.0, 0.0, -1.0)
+  for j in 0..2 {
+    for k in 0..=4 {
+      winds.w[grid.w_index(2, j, k)] = -1.02
+      winds.w[grid.w_index(5, j, k)] = -1.01
+    }
+  }
+
+  report = spaced_over_flat_ground(winds, eastward, 300.0)
+  expect distances(report) == [0.0, 200.0, 200.0, 300.0, 300.0, 600.0, 600.0, 800.0]
+  expect worst_winds(report) == [8.0, 0.0, 1.02, 200.0]
+  expect report.samples.all(sample => rounded(sample.downdraft) != 1.01)
+}
+
+test "the last pair ends where the route leaves the grid" {
+  report = spaced_over_flat_ground(rising_winds(), [eastward[0], at(1200.0, 50.0, 75.0)], 350.0)
+  expect report.flag is :leaves_grid(place)
+    and rounded(place.distance) == 900.0
+    and Point { ..place.position, x: rounded(place.position.x) } == at(1000.0, 50.0, 75.0)
+  expect distances(report) == [0.0, 400.0, 400.0, 800.0, 800.0, 900.0]
+  expect worst_winds(report) == [18.0, 900.0, 1.0, 0.0]
+}
+
 test "a leg that climbs by a centimeter is only cut at the route's worst downdraft" {
   grid = tower().grid
   var winds = rising_winds()

@@ -1,4 +1,5 @@
 import ./grids { Axis }
+import ./samples { grid_of }
 
 const small_grid = Grid {
   x: Axis { start: 0.0, step: 50.0, count: 3 },
@@ -26,4 +27,21 @@ test "each column needs one height" {
     expected: 6,
     given,
   })
+}
+
+// Returns the message that making a terrain fails with, or none if it succeeds.
+fn refusal(grid: Grid, heights: [F64]) -> Text? {
+  _ = Terrain.new(grid, heights) catch e { return e.message() }
+  none
+}
+
+test "the axes are refused first, then the grid's size, the count of heights and their values" {
+  expect refusal(grid_of((2, 1, 0), (10.0, 0.0, 10.0)), [0.0])
+    == "the y axis needs at least one cell, and finite, rising edges"
+  expect refusal(grid_of((1 << 20, 1 << 20, 1 << 20), (10.0, 10.0, 10.0)), [0.0])
+    == "the grid has more faces than an array can hold"
+
+  grid = grid_of((2, 1, 1), (10.0, 10.0, 10.0))
+  expect refusal(grid, [-1.0]) == "the grid needs 2 heights, but got 1"
+  expect refusal(grid, [0.0, -1.0]) == "height 1 isn't finite, or is below the bottom of the grid"
 }
