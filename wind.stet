@@ -1,9 +1,9 @@
 // Adjusts a wind grid so that air flows over and around terrain, and samples it along routes.
+import ./src/adjust_rules
 import ./src/corridors
 import ./src/flow { Winds }
 import ./src/problems { Problem, Progress }
 import ./src/routes
-import ./src/rules
 import ./src/solver
 import ./src/spacing
 import ./src/surveys
@@ -28,8 +28,8 @@ export fn adjust(
   tolerance: F64,
   max_cycles: Int,
 ) -> Progress fails Problem {
-  claim if succeeds { rules.is_sealed(terrain, u, v, w) }
-  claim if succeeds { rules.is_balanced(terrain, u, v, w, result.imbalance) }
+  claim if succeeds { adjust_rules.is_sealed(terrain, u, v, w) }
+  claim if succeeds { adjust_rules.is_balanced(terrain, u, v, w, result.imbalance) }
   claim if succeeds { result.imbalance <= tolerance }
   claim if fails {
     identical(u, old u) and identical(v, old v) and identical(w, old w)

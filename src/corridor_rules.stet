@@ -1,11 +1,12 @@
 // The rules about corridors, as terms for claims. They're stated in meters, and use none of the
-// code that follows a box through the grid. As in route_rules, `margin` is the allowance for
-// rounding.
+// code that follows a box through the grid.
 import ./clearances { Clearance }
 import ./grids { Axis, Grid }
 import ./lanes { Margins }
 import ./legs { Leg, Point }
-import ./route_rules { edge, ground, is_on_map, is_place, leg_of, map_limit, margin, point_on, top }
+import ./route_rules {
+  edge, ground, is_on_map, is_place, leg_of, map_limit, micrometer, point_on, top,
+}
 import ./routes { Flag, Place }
 import ./terrains { Terrain }
 
@@ -28,8 +29,8 @@ pub spec fn may_touch(grid: Grid, room: Margins, i: Int, j: Int, point: Point) -
 }
 
 pub spec fn may_reach(axis: Axis, before: F64, after: F64, cell: Int, position: F64) -> Bool {
-  edge(axis, cell) - after <= position + margin
-    and position - margin <= edge(axis, cell + 1) + before
+  edge(axis, cell) - after <= position + micrometer
+    and position - micrometer <= edge(axis, cell + 1) + before
 }
 
 // The box around `point` touches column (i, j), whatever the rounding.
@@ -51,16 +52,16 @@ pub spec fn must_reach(
   if from == to {
     low <= from <= high
   } else {
-    low < position - margin and position + margin < high
+    low < position - micrometer and position + micrometer < high
   }
 }
 
 pub spec fn is_box_within(grid: Grid, room: Margins, point: Point) -> Bool {
-  grid.x.start + room.level <= point.x + margin
-    and point.x - margin <= edge(grid.x, grid.x.count) - room.level
-    and grid.y.start + room.level <= point.y + margin
-    and point.y - margin <= edge(grid.y, grid.y.count) - room.level
-    and point.z - margin <= top(grid) - room.above
+  grid.x.start + room.level <= point.x + micrometer
+    and point.x - micrometer <= edge(grid.x, grid.x.count) - room.level
+    and grid.y.start + room.level <= point.y + micrometer
+    and point.y - micrometer <= edge(grid.y, grid.y.count) - room.level
+    and point.z - micrometer <= top(grid) - room.above
 }
 
 // The box is within the sides and the top, and isn't below the ground of any column that it
@@ -69,7 +70,7 @@ pub spec fn is_box_free(terrain: Terrain, leg: Leg, room: Margins, point: Point)
   is_box_within(terrain.grid, room, point) and every i in 0..terrain.grid.x.count {
     every j in 0..terrain.grid.y.count {
       if must_touch(terrain.grid, leg, room, i, j, point) {
-        point.z + margin >= ground(terrain, i, j) + room.below
+        point.z + micrometer >= ground(terrain, i, j) + room.below
       }
     }
   }
@@ -86,7 +87,7 @@ pub spec fn has_reached_ground(terrain: Terrain, leg: Leg, room: Margins, point:
   not is_on_map(leg) or any i in 0..terrain.grid.x.count {
     any j in 0..terrain.grid.y.count {
       may_touch(terrain.grid, room, i, j, point)
-        and point.z - margin <= ground(terrain, i, j) + room.below
+        and point.z - micrometer <= ground(terrain, i, j) + room.below
         and min(leg.from.z, leg.to.z) < ground(terrain, i, j) + room.below
     }
   }
@@ -104,11 +105,11 @@ pub spec fn has_reached_edge(grid: Grid, leg: Leg, room: Margins, point: Point) 
 }
 
 spec fn has_sunk_to(limit: F64, from: F64, to: F64, position: F64) -> Bool {
-  position - margin <= limit and min(from, to) < limit
+  position - micrometer <= limit and min(from, to) < limit
 }
 
 spec fn has_risen_to(limit: F64, from: F64, to: F64, position: F64) -> Bool {
-  position + margin >= limit and max(from, to) > limit
+  position + micrometer >= limit and max(from, to) > limit
 }
 
 // The box does more than reach an edge of the cell.
@@ -181,11 +182,11 @@ pub spec fn is_reached_freely(
 // A box whose leg rests it on the ground at the height `rest` is at least `height` above it.
 // Rounding is only bounded while `rest` is on the map.
 pub spec fn is_at_least_above(height: F64, z: F64, rest: F64) -> Bool {
-  not rest.abs() <= map_limit or height <= z - rest + margin
+  not rest.abs() <= map_limit or height <= z - rest + micrometer
 }
 
 pub spec fn is_at_most_above(height: F64, z: F64, rest: F64) -> Bool {
-  not rest.abs() <= map_limit or height >= z - rest - margin
+  not rest.abs() <= map_limit or height >= z - rest - micrometer
 }
 
 // No box on the leg is nearer to the ground of a column that it touches.

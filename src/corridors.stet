@@ -2,6 +2,7 @@
 // into.
 import ./clearances { Clearance, clearance_of }
 import ./corridor_rules { are_clearances, flags_first_box, is_corridor }
+import ./corridor_wind_rules { are_real }
 import ./flow
 import ./lane_winds { LegWinds, worst_winds }
 import ./lanes { Contact, Lane, Margins }
@@ -12,7 +13,6 @@ import ./routes { Course, Flag }
 import ./survey_rules { is_no_later }
 import ./surveys { Field }
 import ./terrains { Terrain }
-import ./wind_rules { are_real }
 
 pub data CorridorCheck {
   // The first place on the route whose box holds a point that's in terrain or outside the grid.
@@ -40,8 +40,8 @@ export fn check_corridor(terrain: Terrain, waypoints: [Point], margins: [Margins
     are_clearances(terrain, waypoints, margins, result.clearances)
   }
 
-  passage = pass(terrain, waypoints, margins)
-  CorridorCheck { flag: passage.flag, clearances: passage.clearances }
+  checked = check_legs(terrain, waypoints, margins)
+  CorridorCheck { flag: checked.flag, clearances: checked.clearances }
 }
 
 // Checks a corridor, and finds each leg's worst winds as far as the flag. u, v and w are laid out
@@ -79,32 +79,37 @@ export fn survey_corridor(
 
   flow.validate_sizes(terrain.grid, u, v, w)
   field = Field { grid: terrain.grid, u, v, w }
-  passage = pass(terrain, waypoints, margins)
+  checked = check_legs(terrain, waypoints, margins)
 
   var winds = List<LegWinds?>()
-  for n, course in passage.courses {
-    (lane, end) = (Lane { leg: course.leg, margins: margins[n] }, passage.flown[n])
+  for n, course in checked.courses {
+    (lane, end) = (Lane { leg: course.leg, margins: margins[n] }, checked.flown[n])
     worst = if end > 0.0 { worst_winds(terrain, field, course, lane, end) } else { none }
     proof if worst is some(met) {
       lane_winds.met_is_real(
-        terrain, field, waypoints, passage.flag, course, lane, end, :headwind, met.headwind,
+        terrain, field, waypoints, checked.flag, course, lane, end, :headwind, met.headwind,
       )
       lane_winds.met_is_real(
-        terrain, field, waypoints, passage.flag, course, lane, end, :crosswind, met.crosswind,
+        terrain, field, waypoints, checked.flag, course, lane, end, :crosswind, met.crosswind,
       )
       lane_winds.met_is_real(
-        terrain, field, waypoints, passage.flag, course, lane, end, :downdraft, met.downdraft,
+        terrain, field, waypoints, checked.flag, course, lane, end, :downdraft, met.downdraft,
       )
     }
 
     winds.push(worst)
   }
 
-  CorridorSurvey { flag: passage.flag, clearances: passage.clearances, winds }
+  CorridorSurvey { flag: checked.flag, clearances: checked.clearances, winds }
 }
 
-// A corridor that has been checked. `flown` has the fraction of each leg that's before the flag.
-data Passage { courses: List<Course>, flag: Flag, flown: List<F64>, clearances: List<Clearance?> }
+// `flown` has the fraction of each leg that's before the flag.
+data CheckedCorridor {
+  courses: List<Course>,
+  flag: Flag,
+  flown: List<F64>,
+  clearances: List<Clearance?>,
+}
 
 spec fn are_flown(waypoints: [Point], flag: Flag, flown: [F64]) -> Bool {
   every n, end in flown {
@@ -112,7 +117,7 @@ spec fn are_flown(waypoints: [Point], flag: Flag, flown: [F64]) -> Bool {
   }
 }
 
-fn pass(terrain: Terrain, waypoints: [Point], margins: [Margins]) -> Passage {
+fn check_legs(terrain: Terrain, waypoints: [Point], margins: [Margins]) -> CheckedCorridor {
   claim succeeds == is_corridor(waypoints, margins)
   claim if succeeds { flags_first_box(terrain, waypoints, margins, result.flag) }
   claim if succeeds {
@@ -152,7 +157,7 @@ fn pass(terrain: Terrain, waypoints: [Point], margins: [Margins]) -> Passage {
     flown.push(end)
   }
 
-  Passage { courses, flag, flown, clearances }
+  CheckedCorridor { courses, flag, flown, clearances }
 }
 
 fn validate(margins: [Margins], leg_count: Int) {

@@ -1,7 +1,7 @@
 // Where one coordinate of a leg is, in terms of the fractions at which it passes given values.
 // Comparing those is exact, so the claims about legs are stated this way.
 import ./grids { Axis }
-import ./route_rules { along, map_limit, margin }
+import ./route_rules { along, map_limit, micrometer }
 
 // Returns the fraction at which a coordinate that goes from `from` to `to` passes `value`.
 pub fn crossing(from: F64, to: F64, value: F64) -> F64 { (value - from) / (to - from) }
@@ -84,16 +84,16 @@ pub proof fn ends_are_where_they_lie(from: F64, to: F64, low: F64, high: F64) {
   }
 }
 
-// Comparing fractions agrees with comparing meters, to within the margin.
+// Comparing fractions agrees with comparing meters, to within a micrometer.
 pub proof fn fractions_match_meters(from: F64, to: F64, value: F64, fraction: F64) {
   require from.abs() <= map_limit, to.abs() <= map_limit, 0.0 <= fraction <= 1.0
 
   spec position = along(from, to, fraction)
 
-  claim if is_at_least(from, to, value, fraction) { position + margin >= value }
-  claim if is_at_most(from, to, value, fraction) { position - margin <= value }
+  claim if is_at_least(from, to, value, fraction) { position + micrometer >= value }
+  claim if is_at_most(from, to, value, fraction) { position - micrometer <= value }
 
-  prove min(from, to) <= position + margin and position - margin <= max(from, to) by {
+  prove min(from, to) <= position + micrometer and position - micrometer <= max(from, to) by {
     cases from <= to
   }
 

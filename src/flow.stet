@@ -1,7 +1,7 @@
 // Winds on the faces of a grid, and how much air they pile up in each cell.
+import ./adjust_rules
 import ./grids { Grid }
 import ./problems { Face, Problem, WrongSize }
-import ./rules
 import ./terrains { Terrain }
 
 // The wind through each face in meters a second. u blows east, v blows north and w blows up.
@@ -33,7 +33,7 @@ pub fn Winds.from_guess(terrain: Terrain, u: [F64], v: [F64], w: [F64]) -> Winds
 }
 
 pub fn Winds.close_ground(edit self, terrain: Terrain) {
-  claim rules.is_sealed(terrain, @u, @v, @w)
+  claim adjust_rules.is_sealed(terrain, @u, @v, @w)
 
   close_u(edit @u, terrain)
   close_v(edit @v, terrain)
@@ -41,21 +41,21 @@ pub fn Winds.close_ground(edit self, terrain: Terrain) {
 }
 
 fn close_u(edit u: [F64], terrain: Terrain) {
-  claim rules.is_u_sealed(terrain, u)
+  claim adjust_rules.is_u_sealed(terrain, u)
 
   grid = terrain.grid
   close_below(edit u, grid.x.count + 1, grid.y.count, grid.z.count, (i, j) => terrain.u_floor(i, j))
 }
 
 fn close_v(edit v: [F64], terrain: Terrain) {
-  claim rules.is_v_sealed(terrain, v)
+  claim adjust_rules.is_v_sealed(terrain, v)
 
   grid = terrain.grid
   close_below(edit v, grid.x.count, grid.y.count + 1, grid.z.count, (i, j) => terrain.v_floor(i, j))
 }
 
 fn close_w(edit w: [F64], terrain: Terrain) {
-  claim rules.is_w_sealed(terrain, w)
+  claim adjust_rules.is_w_sealed(terrain, w)
 
   grid = terrain.grid
   close_below(edit w, grid.x.count, grid.y.count, grid.z.count + 1, (i, j) => terrain.w_floor(i, j))
@@ -65,26 +65,26 @@ fn close_w(edit w: [F64], terrain: Terrain) {
 fn close_below(edit speeds: [F64], nx: Int, ny: Int, nz: Int, floor: pure fn(Int, Int) -> Int) {
   claim every j in 0..ny {
     every i in 0..nx {
-      every k in 0..floor(i, j) { rules.is_zero(speeds, (j * nx + i) * nz + k) }
+      every k in 0..floor(i, j) { adjust_rules.is_zero(speeds, (j * nx + i) * nz + k) }
     }
   }
 
   for j in 0..ny {
     invariant every b in 0..j {
       every a in 0..nx {
-        every k in 0..floor(a, b) { rules.is_zero(speeds, (b * nx + a) * nz + k) }
+        every k in 0..floor(a, b) { adjust_rules.is_zero(speeds, (b * nx + a) * nz + k) }
       }
     }
 
     for i in 0..nx {
       invariant every b in 0..j {
         every a in 0..nx {
-          every k in 0..floor(a, b) { rules.is_zero(speeds, (b * nx + a) * nz + k) }
+          every k in 0..floor(a, b) { adjust_rules.is_zero(speeds, (b * nx + a) * nz + k) }
         }
       }
 
       invariant every a in 0..i {
-        every k in 0..floor(a, j) { rules.is_zero(speeds, (j * nx + a) * nz + k) }
+        every k in 0..floor(a, j) { adjust_rules.is_zero(speeds, (j * nx + a) * nz + k) }
       }
 
       bottom = (j * nx + i) * nz
@@ -127,23 +127,29 @@ inline fn last_bits(a: F64, b: F64) -> F64 { F64.epsilon() * a.abs() + F64.epsil
 
 // Returns the size of the largest imbalance in any open cell. It's infinite if one overflows.
 pub fn Winds.worst_imbalance(self, terrain: Terrain) -> F64 {
-  claim if result.is_finite() { rules.is_balanced(terrain, @u, @v, @w, result) }
+  claim if result.is_finite() { adjust_rules.is_balanced(terrain, @u, @v, @w, result) }
 
   grid = terrain.grid
   var worst = 0.0
   for j in 0..grid.y.count {
     invariant worst.is_finite()
     invariant every b in 0..j {
-      every a in 0..grid.x.count { rules.is_column_balanced(terrain, @u, @v, @w, a, b, worst) }
+      every a in 0..grid.x.count {
+        adjust_rules.is_column_balanced(terrain, @u, @v, @w, a, b, worst)
+      }
     }
 
     for i in 0..grid.x.count {
       invariant worst.is_finite()
       invariant every b in 0..j {
-        every a in 0..grid.x.count { rules.is_column_balanced(terrain, @u, @v, @w, a, b, worst) }
+        every a in 0..grid.x.count {
+          adjust_rules.is_column_balanced(terrain, @u, @v, @w, a, b, worst)
+        }
       }
 
-      invariant every a in 0..i { rules.is_column_balanced(terrain, @u, @v, @w, a, j, worst) }
+      invariant every a in 0..i {
+        adjust_rules.is_column_balanced(terrain, @u, @v, @w, a, j, worst)
+      }
 
       size = @worst_in_column(terrain, i, j) else return F64.infinity()
       if size > worst { worst = size }
@@ -157,7 +163,7 @@ pub fn Winds.worst_imbalance(self, terrain: Terrain) -> F64 {
 fn Winds.worst_in_column(self, terrain: Terrain, i: Int, j: Int) -> F64? {
   require terrain.grid.has_column(i, j)
   claim if result is some(limit) {
-    limit.is_finite() and rules.is_column_balanced(terrain, @u, @v, @w, i, j, limit)
+    limit.is_finite() and adjust_rules.is_column_balanced(terrain, @u, @v, @w, i, j, limit)
   }
 
   floor = terrain.floor(i, j)
@@ -165,7 +171,7 @@ fn Winds.worst_in_column(self, terrain: Terrain, i: Int, j: Int) -> F64? {
   for k in floor..terrain.grid.z.count {
     invariant worst.is_finite()
     invariant every c in floor..k {
-      rules.outflow(terrain.grid, @u, @v, @w, i, j, c).abs() <= worst
+      adjust_rules.outflow(terrain.grid, @u, @v, @w, i, j, c).abs() <= worst
     }
 
     size = @imbalance(terrain.grid, i, j, k).abs()

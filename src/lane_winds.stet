@@ -6,20 +6,20 @@
 // the box reaches the cell, where it leaves, and at those turns.
 part proofs/lane_winds
 
+import ./adjust_rules
 import ./corridor_rules
+import ./corridor_wind_rules { Air, Kind, is_component, is_in_both, is_in_box, speed_of }
 import ./crossings { is_at_least, is_at_most }
 import ./grids { Axis, Cell }
 import ./lanes { Lane }
 import ./legs { Leg, Point }
-import ./route_rules { along, edge, map_limit, margin }
+import ./route_rules { along, edge, map_limit, micrometer }
 import ./routes { Course, Flag, Place }
-import ./rules
 import ./survey_rules { are_usable }
 import ./surveys { Faces, Field, Heading, heading_of, share, tailwind }
 import ./sweeps { Sweep }
 import ./terrains { Terrain }
 import ./visiting { Visit }
-import ./wind_rules { Air, Kind, is_component, is_in_both, is_in_box, speed_of }
 
 pub data WorstWind {
   // Meters a second.

@@ -1,11 +1,11 @@
 // Finds the open cells that a leg crosses.
 part proofs/paths
 
+import ./adjust_rules
 import ./crossings { is_at_least, is_between, is_finite_move, is_in_cell }
 import ./grids { Axis, Cell }
 import ./legs { Leg }
 import ./route_rules { ground }
-import ./rules
 import ./survey_rules { is_air_beside }
 import ./terrains { Terrain }
 import ./visiting {

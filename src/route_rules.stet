@@ -59,10 +59,10 @@ pub spec fn flags_bad_waypoints(terrain: Terrain, waypoints: [Point], flag: Flag
   }
 }
 
-// A point between waypoints is rounded, so the rules about one allow it this many meters each way.
-pub const margin = 1e-6
+// A point between waypoints is rounded, so the rules about one allow it this much each way.
+pub const micrometer = 1e-6
 
-// The margin is enough for coordinates up to this size, which is over twice around the earth.
+// A micrometer is enough for coordinates up to this size, which is over twice around the earth.
 pub const map_limit = 1e8
 
 pub spec fn is_on_map(leg: Leg) -> Bool {
@@ -111,7 +111,7 @@ pub spec fn is_place(waypoints: [Point], place: Place, fraction: F64) -> Bool {
 }
 
 pub spec fn is_by_cell(axis: Axis, cell: Int, position: F64) -> Bool {
-  edge(axis, cell) <= position + margin and position - margin <= edge(axis, cell + 1)
+  edge(axis, cell) <= position + micrometer and position - micrometer <= edge(axis, cell + 1)
 }
 
 pub spec fn is_by_column(grid: Grid, i: Int, j: Int, point: Point) -> Bool {
@@ -122,10 +122,10 @@ pub spec fn is_by_column(grid: Grid, i: Int, j: Int, point: Point) -> Bool {
 // top.
 pub spec fn is_in_air(terrain: Terrain, point: Point) -> Bool {
   grid = terrain.grid
-  point.z - margin <= top(grid) and any i in 0..grid.x.count {
+  point.z - micrometer <= top(grid) and any i in 0..grid.x.count {
     any j in 0..grid.y.count {
       is_by_column(grid, i, j, point)
-        and point.z + margin >= ground(terrain, i, j)
+        and point.z + micrometer >= ground(terrain, i, j)
         and ground(terrain, i, j) < top(grid)
     }
   }
@@ -142,7 +142,7 @@ pub spec fn has_reached_ground(terrain: Terrain, leg: Leg, point: Point) -> Bool
   not is_on_map(leg) or any i in 0..terrain.grid.x.count {
     any j in 0..terrain.grid.y.count {
       is_by_column(terrain.grid, i, j, point)
-        and point.z - margin <= ground(terrain, i, j)
+        and point.z - micrometer <= ground(terrain, i, j)
         and min(leg.from.z, leg.to.z) < ground(terrain, i, j)
     }
   }
@@ -159,11 +159,11 @@ pub spec fn has_reached_edge(grid: Grid, leg: Leg, point: Point) -> Bool {
 }
 
 spec fn has_reached_start(axis: Axis, from: F64, to: F64, position: F64) -> Bool {
-  position - margin <= axis.start and min(from, to) < axis.start
+  position - micrometer <= axis.start and min(from, to) < axis.start
 }
 
 spec fn has_reached_end(axis: Axis, from: F64, to: F64, position: F64) -> Bool {
-  position + margin >= edge(axis, axis.count) and max(from, to) > edge(axis, axis.count)
+  position + micrometer >= edge(axis, axis.count) and max(from, to) > edge(axis, axis.count)
 }
 
 // A coordinate is in the cell `other` for all the time that it's in `cell`.

@@ -1,12 +1,12 @@
 // The rules about a survey's samples, as terms for claims. They work out their own indexes and
 // sums, so that a slip in the code's isn't repeated here.
+import ./adjust_rules
 import ./grids { Axis, Cell, Grid }
 import ./legs { Leg, Point }
 import ./route_rules {
   distance_to, edge, is_alongside, is_by_cell, is_by_column, is_on_map, is_place, leg_of,
 }
 import ./routes { Flag }
-import ./rules
 import ./surveys { Field, Sample }
 import ./terrains { Terrain }
 
@@ -36,7 +36,7 @@ pub spec fn is_air_beside(terrain: Terrain, leg: Leg, cell: Cell, other: Cell) -
   is_alongside(terrain.grid.x, leg.from.x, leg.to.x, cell.i, other.i)
     and is_alongside(terrain.grid.y, leg.from.y, leg.to.y, cell.j, other.j)
     and is_alongside(terrain.grid.z, leg.from.z, leg.to.z, cell.k, other.k)
-    and not rules.is_blocked(terrain, other.i, other.j, other.k)
+    and not adjust_rules.is_blocked(terrain, other.i, other.j, other.k)
 }
 
 // The samples come in pairs, and each pair crosses an open cell on the way to the flag.
@@ -159,7 +159,7 @@ spec fn across(axis: Axis, cell: Int, position: F64) -> F64 {
 }
 
 spec fn between(speeds: [F64], near: Int, far: Int, share: F64) -> F64 {
-  (1.0 - share) * rules.speed_at(speeds, near) + share * rules.speed_at(speeds, far)
+  (1.0 - share) * adjust_rules.speed_at(speeds, near) + share * adjust_rules.speed_at(speeds, far)
 }
 
 // This fraction of a leg isn't past the flag.

@@ -7,6 +7,7 @@
 // one side of it to the other, so a flight along a face gets the worse of the two.
 part proofs/surveys
 
+import ./adjust_rules
 import ./crossings
 import ./flow
 import ./grids { Axis, Cell, Grid }
@@ -15,7 +16,6 @@ import ./paths { Stretch, stretches }
 import ./problems { AxisName, Face, Problem }
 import ./route_rules
 import ./routes { Course, Flag, Flight, Place }
-import ./rules
 import ./survey_rules { are_pairs, downdraft_in, headwind_in }
 import ./terrains { Terrain }
 
@@ -191,8 +191,8 @@ pub data Faces { near: F64, far: F64 }
 pub spec fn Faces.are_at(self, speeds: [F64], near: Int, far: Int) -> Bool {
   @near.is_finite()
     and @far.is_finite()
-    and identical(@near, rules.speed_at(speeds, near))
-    and identical(@far, rules.speed_at(speeds, far))
+    and identical(@near, adjust_rules.speed_at(speeds, near))
+    and identical(@far, adjust_rules.speed_at(speeds, far))
 }
 
 pub spec fn Field.has_faces(self, cell: Cell, u: Faces, v: Faces, w: Faces) -> Bool {

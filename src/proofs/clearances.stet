@@ -48,9 +48,9 @@ proof fn height_is_least(leg: Leg, contact: Contact, level: F64, height: F64, fr
     prove from + lowest * (to - from) <= from + fraction * (to - from) by { cases to < from }
     prove (from + fraction * (to - from) - along(from, to, fraction)).abs() <= 2e-7
     prove least.abs() <= 1e9
-    prove least <= along(from, to, fraction) - level + route_rules.margin
+    prove least <= along(from, to, fraction) - level + route_rules.micrometer
     prove if fraction == lowest {
-      least >= along(from, to, fraction) - level - route_rules.margin
+      least >= along(from, to, fraction) - level - route_rules.micrometer
     }
   }
 }

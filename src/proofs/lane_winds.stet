@@ -41,9 +41,9 @@ proof fn box_matches_meters(overlap: Overlap, fraction: F64) {
     center.abs() <= 2.0 * map_limit
       and corridor_rules.may_reach(axis, before, after, cell, center)
       and (not sweeps.covers(overlap.near, fraction)
-        or center - margin <= edge(axis, cell) + before)
+        or center - micrometer <= edge(axis, cell) + before)
       and (not sweeps.covers(overlap.far, fraction)
-        or edge(axis, cell + 1) - after <= center + margin)
+        or edge(axis, cell + 1) - after <= center + micrometer)
   }
 
   grids.edges_rise(axis, cell, cell + 1)
@@ -77,32 +77,38 @@ proof fn clamp_stays_in_box(
   require identical(position, center - before) or identical(position, center + after)
 
   claim is_in_both(axis, cell, center, before, after, position.clamp(low, high))
-  claim if center - margin <= low + before { is_in_both(axis, cell, center, before, after, low) }
-  claim if high - after <= center + margin { is_in_both(axis, cell, center, before, after, high) }
+  claim if center - micrometer <= low + before {
+    is_in_both(axis, cell, center, before, after, low)
+  }
+
+  claim if high - after <= center + micrometer {
+    is_in_both(axis, cell, center, before, after, high)
+  }
+
   claim if before == 0.0 and after == 0.0 { is_in_both(axis, cell, center, before, after, center) }
 
   if before <= map_limit and after <= map_limit {
-    prove (center - before) - after <= center + margin
-      and center - margin <= (center - before) + before
-    prove (center + after) - after <= center + margin
-      and center - margin <= (center + after) + before
+    prove (center - before) - after <= center + micrometer
+      and center - micrometer <= (center - before) + before
+    prove (center + after) - after <= center + micrometer
+      and center - micrometer <= (center + after) + before
     prove position.is_finite()
     prove if before == 0.0 and after == 0.0 { low - after == low and high + before == high }
     inside = position.clamp(low, high)
     prove low <= inside <= high
-    prove position - after <= center + margin and center - margin <= position + before
+    prove position - after <= center + micrometer and center - micrometer <= position + before
     prove if position <= inside { position + before <= inside + before }
     prove if position >= inside { position - after >= inside - after }
     prove inside <= position or inside == low
     prove inside >= position or inside == high
     prove if inside == low { inside - after == low - after }
     prove if inside == high { inside + before == high + before }
-    prove inside - after <= center + margin
-    prove center - margin <= inside + before
-    prove low <= inside + margin and inside - margin <= high
-    prove inside <= inside + margin and inside - margin <= inside
-    prove low <= low + margin and low - margin <= low
-    prove high <= high + margin and high - margin <= high
+    prove inside - after <= center + micrometer
+    prove center - micrometer <= inside + before
+    prove low <= inside + micrometer and inside - micrometer <= high
+    prove inside <= inside + micrometer and inside - micrometer <= inside
+    prove low <= low + micrometer and low - micrometer <= low
+    prove high <= high + micrometer and high - micrometer <= high
   }
 }
 
@@ -238,7 +244,7 @@ proof fn corner_is_real(
 spec fn is_open(terrain: Terrain, cell: Cell) -> Bool {
   terrain.grid.has_column(cell.i, cell.j)
     and 0 <= cell.k < terrain.grid.z.count
-    and not rules.is_blocked(terrain, cell.i, cell.j, cell.k)
+    and not adjust_rules.is_blocked(terrain, cell.i, cell.j, cell.k)
 }
 
 // The wind is a real peak of the lane, at a fraction up to `end`.
@@ -287,7 +293,9 @@ pub proof fn met_is_real(
   require course.is_leg_of(waypoints, course.index), identical(lane.leg, course.leg), end <= 1.0
   require survey_rules.is_no_later(waypoints, course.index, end, flag)
   require is_met(terrain, field, course, lane, end, kind, wind)
-  claim wind_rules.is_real(terrain, field, waypoints, course.index, lane.margins, flag, kind, wind)
+  claim corridor_wind_rules.is_real(
+    terrain, field, waypoints, course.index, lane.margins, flag, kind, wind,
+  )
 }
 
 spec fn is_lane(lane: Lane, x: Sweep, y: Sweep, z: Sweep) -> Bool {

@@ -78,7 +78,7 @@ proof fn open_box_is_free(terrain: Terrain, lane: Lane, end: F64, fraction: F64)
   prove every i in 0..terrain.grid.x.count {
     every j in 0..terrain.grid.y.count {
       if corridor_rules.must_touch(terrain.grid, lane.leg, lane.margins, i, j, point) {
-        point.z + route_rules.margin >= lane.rest(terrain, i, j)
+        point.z + route_rules.micrometer >= lane.rest(terrain, i, j)
       }
     }
   } by {
@@ -121,7 +121,7 @@ pub proof fn hit_has_reached_ground(terrain: Terrain, lane: Lane, fraction: F64)
           and lane.is_over(terrain.grid, i, j, fraction)
           and is_at_most(lane.leg.from.z, lane.leg.to.z, lane.rest(terrain, i, j), fraction) {
         corridor_rules.may_touch(terrain.grid, lane.margins, i, j, point)
-          and point.z - route_rules.margin <= lane.rest(terrain, i, j)
+          and point.z - route_rules.micrometer <= lane.rest(terrain, i, j)
       }
     }
   } by {

@@ -210,7 +210,7 @@ pub proof fn hit_has_reached_ground(terrain: Terrain, leg: Leg, fraction: F64) {
           and leg.is_over(terrain.grid, i, j, fraction)
           and is_at_most(leg.from.z, leg.to.z, ground(terrain, i, j), fraction) {
         route_rules.is_by_column(terrain.grid, i, j, point)
-          and point.z - route_rules.margin <= ground(terrain, i, j)
+          and point.z - route_rules.micrometer <= ground(terrain, i, j)
       }
     }
   } by {

@@ -65,7 +65,7 @@ proof fn part_has_air(
   claim cells.size > 0
 
   legs.open_part_has_air(terrain, leg, end, i, j, enters, leaves)
-  if rules.is_blocked(terrain, i, j, k) {
+  if adjust_rules.is_blocked(terrain, i, j, k) {
     legs.part_is_above_ground(terrain, leg, end, i, j, enters, leaves)
     floor = terrain.floors[j * terrain.grid.x.count + i]
     height = ground(terrain, i, j)

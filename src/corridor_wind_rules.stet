@@ -1,12 +1,14 @@
 // The rules about a corridor's winds, as terms for claims. They work out their own indexes and
 // sums, so that a slip in the code's isn't repeated here.
+import ./adjust_rules { speed_at }
 import ./grids { Axis, Cell }
 import ./lane_winds { LegWinds, WorstWind }
 import ./lanes { Margins }
 import ./legs { Leg, Point }
-import ./route_rules { edge, is_by_cell, is_on_map, is_place, leg_of, map_limit, margin, point_on }
+import ./route_rules {
+  edge, is_by_cell, is_on_map, is_place, leg_of, map_limit, micrometer, point_on,
+}
 import ./routes { Flag }
-import ./rules { speed_at }
 import ./survey_rules
 import ./surveys { Field }
 import ./terrains { Terrain }
@@ -76,8 +78,8 @@ pub spec fn is_in_both(
   before > map_limit
     or after > map_limit
     or is_by_cell(axis, cell, position)
-      and position - after <= center + margin
-      and center - margin <= position + before
+      and position - after <= center + micrometer
+      and center - micrometer <= position + before
 }
 
 // The air is that of an open cell at `point`, which is in the box at this fraction of the leg.
@@ -95,7 +97,7 @@ pub spec fn is_in_box(
   0 <= i < grid.x.count
     and 0 <= j < grid.y.count
     and 0 <= k < grid.z.count
-    and not rules.is_blocked(terrain, i, j, k)
+    and not adjust_rules.is_blocked(terrain, i, j, k)
     and blows_at(field, air, point)
     and (not is_on_map(leg)
       or is_in_both(grid.x, i, center.x, room.level, room.level, point.x)
