@@ -287,6 +287,7 @@ the winds that this page quotes.
 | src/multigrid, levels, smoothing | The cycle that steers them, and its coarser grids |
 | src/crossings, visiting, legs, routes | Where a leg meets edges, cells and the ground, and a route's flag |
 | src/skims | Where a leg has no air, on rock at the top of the grid |
+| src/fields | The wind inside a cell, and how much of it is along and across a leg |
 | src/paths, surveys | The open cells that a leg crosses or runs along, and their samples |
 | src/spacing | Which of those samples a spacing keeps |
 | src/sweeps, lanes | The cells and columns that a leg's box touches, and where it's flagged |

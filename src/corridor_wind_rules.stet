@@ -1,6 +1,7 @@
 // The rules about a corridor's winds, as terms for claims. They work out their own indexes and
 // sums, so that a slip in the code's isn't repeated here.
 import ./adjust_rules { speed_at }
+import ./fields { Field }
 import ./grids { Axis, Cell }
 import ./lane_winds { LegWinds, WorstWind }
 import ./lanes { Margins }
@@ -10,7 +11,6 @@ import ./route_rules {
 }
 import ./routes { Flag }
 import ./survey_rules
-import ./surveys { Field }
 import ./terrains { Terrain }
 
 pub type Kind = headwind | crosswind | downdraft

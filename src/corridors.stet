@@ -3,6 +3,7 @@
 import ./clearances { Clearance, clearance_of }
 import ./corridor_rules { are_clearances, flags_first_box, is_corridor }
 import ./corridor_wind_rules { are_real }
+import ./fields { Field }
 import ./flow
 import ./lane_winds { LegWinds, worst_winds }
 import ./lanes { Contact, Lane, Margins }
@@ -11,7 +12,6 @@ import ./problems { Problem, WrongSize }
 import ./route_rules
 import ./routes { Course, Flag }
 import ./survey_rules { is_no_later }
-import ./surveys { Field }
 import ./terrains { Terrain }
 
 pub data CorridorCheck {

@@ -10,13 +10,13 @@ import ./adjust_rules
 import ./corridor_rules
 import ./corridor_wind_rules { Air, Kind, is_component, is_in_both, is_in_box, speed_of }
 import ./crossings { is_at_least, is_at_most }
+import ./fields { Faces, Field, Heading, crosswind, heading_of, share, tailwind }
 import ./grids { Axis, Cell }
 import ./lanes { Lane }
 import ./legs { Leg, Point }
 import ./route_rules { along, edge, map_limit, micrometer }
 import ./routes { Course, Flag, Place }
 import ./survey_rules { are_usable }
-import ./surveys { Faces, Field, Heading, heading_of, share, tailwind }
 import ./sweeps { Sweep }
 import ./terrains { Terrain }
 import ./visiting { Visit }
@@ -218,11 +218,6 @@ fn corner(heading: Heading?, fraction: F64, x: Side, y: Side, z: Side) -> Peaks 
     crosswind: Peak { speed: crosswind(heading, x.speed, y.speed), fraction, point },
     downdraft: Peak { speed: 0.0 - z.speed, fraction, point },
   }
-}
-
-fn crosswind(heading: Heading?, east: F64, north: F64) -> F64 {
-  toward = heading else return east.hypot(north)
-  (east * toward.north - north * toward.east).abs()
 }
 
 // A box and a cell, along one axis. `near` and `far` are the parts of the leg in which the box

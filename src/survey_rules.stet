@@ -1,13 +1,14 @@
 // The rules about a survey's samples, as terms for claims. They work out their own indexes and
 // sums, so that a slip in the code's isn't repeated here.
 import ./adjust_rules
+import ./fields { Field }
 import ./grids { Axis, Cell, Grid }
 import ./legs { Leg, Point }
 import ./route_rules {
   distance_to, edge, is_alongside, is_by_cell, is_by_column, is_on_map, is_place, leg_of,
 }
 import ./routes { Flag }
-import ./surveys { Field, Sample }
+import ./surveys { Sample }
 import ./terrains { Terrain }
 
 // There's a finite wind for each face.

@@ -1,19 +1,17 @@
 // Samples the wind along a route.
 //
-// Inside a cell, each component of the wind changes linearly between the two faces that carry it.
-// That keeps the solver's balance at every point, and lets no air through a ground face. It also
-// makes the wind linear along a straight flight, so its extremes are where the flight enters and
-// leaves each cell. Those are the points that are sampled. The wind along a face can differ from
-// one side of it to the other, so a flight along a face gets the worse of the two.
+// The wind is linear along a straight flight through a cell, so its extremes are where the flight
+// enters and leaves each cell. Those are the points that are sampled. The wind along a face can
+// differ from one side of it to the other, so a flight along a face gets the worse of the two.
 part proofs/surveys
 
-import ./adjust_rules
 import ./crossings
+import ./fields { Field, heading_of, share, tailwind }
 import ./flow
-import ./grids { Axis, Cell, Grid }
+import ./grids { Cell }
 import ./legs { Leg, Point }
 import ./paths { Stretch, stretches }
-import ./problems { AxisName, Face, Problem }
+import ./problems { Problem }
 import ./route_rules
 import ./routes { Course, Flag, Flight, Place }
 import ./survey_rules { are_pairs, downdraft_in, headwind_in }
@@ -113,8 +111,8 @@ export fn survey(terrain: Terrain, u: [F64], v: [F64], w: [F64], waypoints: [Poi
         distance_at(waypoints, n, paths.reach(path, m)),
       )
 
-      first = field.sample(course, stretch.cells, stretch.enters)
-      last = field.sample(course, stretch.cells, stretch.leaves)
+      first = sample_at(field, course, stretch.cells, stretch.enters)
+      last = sample_at(field, course, stretch.cells, stretch.leaves)
       proof stretch_gives_a_pair(terrain, field, waypoints, flight, n, end, stretch, first, last)
       proof same_fraction_same_distance(waypoints, n, stretch.enters, paths.reach(path, m))
       proof pair_extends(terrain, field, waypoints, flight.flag, samples, first, last)
@@ -140,19 +138,16 @@ fn worst_of(samples: [Sample], speed: pure fn(Sample) -> F64) -> Sample? {
   samples.max_by(speed)
 }
 
-// The caller's winds, borrowed.
-pub data Field { grid: Grid, u: [F64], v: [F64], w: [F64] }
-
 // Returns the worst headwind and the worst downdraft that any of a stretch's cells has at a point.
-fn Field.sample(self, course: Course, cells: [Cell], fraction: F64) -> Sample {
+fn sample_at(field: Field, course: Course, cells: [Cell], fraction: F64) -> Sample {
   require cells.size > 0
-  claim if survey_rules.are_usable(@grid, @u, @v, @w) { succeeds }
+  claim if survey_rules.are_usable(field.grid, field.u, field.v, field.w) { succeeds }
   claim if succeeds { identical(result.place, course.place_at(fraction)) }
-  claim if succeeds { has_worst_of(self, course.leg, cells, result) }
+  claim if succeeds { has_worst_of(field, course.leg, cells, result) }
 
-  var worst = @sample_in(course, cells[0], fraction)
+  var worst = sample_in(field, course, cells[0], fraction)
   for n in 1..cells.size {
-    other = @sample_in(course, cells[n], fraction)
+    other = sample_in(field, course, cells[n], fraction)
     if other.headwind > worst.headwind { worst.headwind = other.headwind }
     if other.downdraft > worst.downdraft { worst.downdraft = other.downdraft }
   }
@@ -160,88 +155,22 @@ fn Field.sample(self, course: Course, cells: [Cell], fraction: F64) -> Sample {
   worst
 }
 
-fn Field.sample_in(self, course: Course, cell: Cell, fraction: F64) -> Sample {
-  claim if survey_rules.are_usable(@grid, @u, @v, @w) { succeeds }
+fn sample_in(field: Field, course: Course, cell: Cell, fraction: F64) -> Sample {
+  claim if survey_rules.are_usable(field.grid, field.u, field.v, field.w) { succeeds }
   claim if succeeds { identical(result.place, course.place_at(fraction)) }
   claim if succeeds {
-    identical(result.headwind, headwind_in(self, course.leg, cell, result.place.position))
-      and identical(result.downdraft, downdraft_in(self, cell, result.place.position))
+    identical(result.headwind, headwind_in(field, course.leg, cell, result.place.position))
+      and identical(result.downdraft, downdraft_in(field, cell, result.place.position))
   }
 
   place = course.place_at(fraction)
   at = place.position
-  (u, v, w) = @faces(cell)
-  east = u.blend(share(@grid.x, cell.i, at.x))
-  north = v.blend(share(@grid.y, cell.j, at.y))
-  up = w.blend(share(@grid.z, cell.k, at.z))
+  (u, v, w) = field.faces(cell)
+  east = u.blend(share(field.grid.x, cell.i, at.x))
+  north = v.blend(share(field.grid.y, cell.j, at.y))
+  up = w.blend(share(field.grid.z, cell.k, at.z))
 
   // Subtracting from zero keeps calm air from being reported as -0.
   headwind = 0.0 - tailwind(heading_of(course.leg), east, north)
   Sample { place, headwind, downdraft: 0.0 - up }
-}
-
-// Returns how far across a cell a position is, which rounding may have put just outside it.
-pub fn share(axis: Axis, cell: Int, position: F64) -> F64 {
-  ((position - axis.edge(cell)) / axis.step).clamp(0.0, 1.0)
-}
-
-// The winds on the two faces of a cell that carry one component.
-pub data Faces { near: F64, far: F64 }
-
-pub spec fn Faces.are_at(self, speeds: [F64], near: Int, far: Int) -> Bool {
-  @near.is_finite()
-    and @far.is_finite()
-    and identical(@near, adjust_rules.speed_at(speeds, near))
-    and identical(@far, adjust_rules.speed_at(speeds, far))
-}
-
-pub spec fn Field.has_faces(self, cell: Cell, u: Faces, v: Faces, w: Faces) -> Bool {
-  Cell { i, j, k } = cell
-  (nx, nz) = (@grid.x.count, @grid.z.count)
-  u.are_at(@u, (j * (nx + 1) + i) * nz + k, (j * (nx + 1) + (i + 1)) * nz + k)
-    and v.are_at(@v, (j * nx + i) * nz + k, ((j + 1) * nx + i) * nz + k)
-    and w.are_at(@w, (j * nx + i) * (nz + 1) + k, (j * nx + i) * (nz + 1) + k + 1)
-}
-
-// Returns a cell's faces in u, v and w.
-pub fn Field.faces(self, cell: Cell) -> (Faces, Faces, Faces) {
-  claim if survey_rules.are_usable(@grid, @u, @v, @w) { succeeds }
-  claim if succeeds { @has_faces(cell, result.0, result.1, result.2) }
-
-  Cell { i, j, k } = cell
-  (
-    read_faces(:x, @u, @grid.u_index(i, j, k), @grid.u_index(i + 1, j, k)),
-    read_faces(:y, @v, @grid.v_index(i, j, k), @grid.v_index(i, j + 1, k)),
-    read_faces(:z, @w, @grid.w_index(i, j, k), @grid.w_index(i, j, k + 1)),
-  )
-}
-
-fn read_faces(axis: AxisName, speeds: [F64], near: Int, far: Int) -> Faces {
-  for index in [near, far] {
-    if not speeds[index].is_finite() { fail Problem.bad_wind(Face { axis, index }) }
-  }
-
-  Faces { near: speeds[near], far: speeds[far] }
-}
-
-pub fn Faces.blend(self, far_share: F64) -> F64 { (1.0 - far_share) * @near + far_share * @far }
-
-// The level direction of a leg, which is 1 long.
-pub data Heading { east: F64, north: F64 }
-
-// Returns none if the leg goes straight up or down, or doesn't move.
-pub fn heading_of(leg: Leg) -> Heading? {
-  (dx, dy) = (leg.to.x - leg.from.x, leg.to.y - leg.from.y)
-  longer = max(dx.abs(), dy.abs())
-  if longer == 0.0 { return none }
-
-  // A tiny leg's own length is rounded too coarsely to divide by.
-  (x, y) = (dx / longer, dy / longer)
-  length = x.hypot(y)
-  Heading { east: x / length, north: y / length }
-}
-
-pub fn tailwind(heading: Heading?, east: F64, north: F64) -> F64 {
-  toward = heading else return 0.0
-  east * toward.east + north * toward.north
 }

@@ -1,5 +1,7 @@
 import random
 import ./flow { Winds }
+import ./grids { Axis, Grid }
+import ./problems { Face }
 import ./routes { check_route }
 import ./samples { grid_of, map_grid, random_winds, steady_winds, terrain_of }
 
