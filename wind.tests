@@ -1,8 +1,10 @@
 import random
+import ./src/fixtures {
+  at, flat_but_for, grid_of, heights_of, map_grid, random_winds, steady_winds, terrain_of,
+}
 import ./src/grids { Grid }
 import ./src/legs { Point }
 import ./src/plain_flow { Air, end_to_end, largest_difference }
-import ./src/samples { grid_of, heights_of, map_grid, random_winds, steady_winds, terrain_of }
 import ./src/surveys { survey }
 
 fn adjust_winds(terrain: Terrain, edit winds: Winds, tolerance: F64, max_cycles: Int) -> Progress {
@@ -105,7 +107,7 @@ test "a flight along a hill's lee rim meets the downdraft behind it, in an east 
   var winds = steady_winds(grid, speed, 0.0, 0.0)
   _ = adjust_winds(mesa(), edit winds, 1e-9, 200)
 
-  route = [Point { x: rim, y: 100.0, z: 50.0 }, Point { x: rim, y: 170.0, z: 50.0 }]
+  route = [at(rim, 100.0, 50.0), at(rim, 170.0, 50.0)]
   expect survey(mesa(), winds.u, winds.v, winds.w, route).worst_downdraft is some(worst)
     and worst.downdraft.is_near(-winds.w[grid.w_index(behind, 4, 5)], 1e-12)
 }
@@ -119,12 +121,12 @@ test "a level wind over flat ground is left exactly as it is" {
 
 test "a hill that blocks no cell changes no wind, but still stops a route" {
   grid = grid_of((5, 3, 4), (30.0, 30.0, 25.0))
-  terrain = terrain_of(grid, (i, j) => if i == 2 and j == 1 { 24.0 } else { 0.0 })
+  terrain = flat_but_for(grid, (2, 1), 24.0)
   var winds = steady_winds(grid, -8.0, 0.0, 0.0)
   expect adjust_winds(terrain, edit winds, 0.0, 100).cycles == 0
   expect winds == steady_winds(grid, -8.0, 0.0, 0.0)
 
-  route = [Point { x: 15.0, y: 45.0, z: 24.0 }, Point { x: 135.0, y: 45.0, z: 24.0 }]
+  route = [at(15.0, 45.0, 24.0), at(135.0, 45.0, 24.0)]
   over = survey(terrain, winds.u, winds.v, winds.w, route)
   expect over.flag == :clear and over.samples.size == 10
   expect over.worst_headwind?.headwind == 8.0 and over.worst_downdraft?.downdraft == 0.0
@@ -132,7 +134,7 @@ test "a hill that blocks no cell changes no wind, but still stops a route" {
   lower = survey(terrain, winds.u, winds.v, winds.w, route.map(point => Point { ..point, z: 23.0 }))
   expect lower.flag is :enters_terrain(place)
     and place.distance == 45.0
-    and place.position == Point { x: 60.0, y: 45.0, z: 23.0 }
+    and place.position == at(60.0, 45.0, 23.0)
   expect lower.samples.size == 4
 }
 
@@ -192,7 +194,7 @@ test "a tolerance that floats can't meet fails, even with no end of cycles" {
 
 test "a tolerance that floats can't meet leaves cycles to spare, around one tower" {
   grid = grid_of((20, 20, 8), (30.0, 30.0, 25.0))
-  terrain = terrain_of(grid, (i, j) => if i == 5 and j == 5 { 100.0 } else { 0.0 })
+  terrain = flat_but_for(grid, (5, 5), 100.0)
   var winds = steady_winds(grid, -8.0, 3.0, 0.0)
   (tolerance, limit) = (each(0.0, 1e-17), each(100, 1_000_000))
   expect adjust_winds(terrain, edit winds, tolerance, limit) fails :not_balanced(left)

@@ -1,5 +1,5 @@
-import ./corridor_samples { at, eastward, is_at, overshoot, room, small_grid, take_off, tower }
-import ./samples { steady_winds, terrain_of }
+import ./corridor_fixtures { eastward, overshoot, room, small_grid, take_off, tower }
+import ./fixtures { at, is_at, steady_winds, terrain_of }
 
 fn flag_of(route: [Point], margins: [Margins]) -> Flag {
   check_corridor(tower(120.0), route, margins).flag

@@ -1,4 +1,4 @@
-import ./samples { grid_of, steady_winds, terrain_of }
+import ./fixtures { grid_of, steady_winds, terrain_of }
 
 // Three columns from west to east, each two cells tall. The middle one's lower cell is blocked.
 fn bump() -> Terrain {

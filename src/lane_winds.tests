@@ -1,7 +1,6 @@
-import ./corridor_samples {
-  at, eastward, gusty_winds, is_at, is_near, overshoot, room, small_grid, take_off, tower,
-}
+import ./corridor_fixtures { eastward, gusty_winds, overshoot, room, small_grid, take_off, tower }
 import ./corridors { survey_corridor }
+import ./fixtures { at, is_at, is_near }
 import ./flow { Winds }
 import ./lanes { Margins }
 import ./problems { Face, WrongSize }

@@ -1,4 +1,4 @@
-import ./samples { grid_of, terrain_of }
+import ./fixtures { grid_of, terrain_of }
 
 fn shapes(counts: (Int, Int, Int), steps: (F64, F64, F64)) -> List<(Int, Int)> {
   build(terrain_of(grid_of(counts, steps), (_, _) => 0.0)).map(level => (level.nx, level.ny))

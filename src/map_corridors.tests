@@ -1,12 +1,12 @@
 // Corridors on map coordinates, where nothing is a round number, and on absurd input.
 import random
-import ./corridor_samples { at, gusty_winds, room, tower }
+import ./corridor_fixtures { gusty_winds, room, tower }
 import ./corridors { check_corridor, survey_corridor }
+import ./fixtures { Spread, at, map_grid, random_point, random_winds, steady_winds, terrain_of }
 import ./grids { Axis }
 import ./lanes { Margins }
-import ./legs { Leg, Point }
+import ./legs { Point }
 import ./routes { Flag, check_route }
-import ./samples { map_grid, random_winds, steady_winds, terrain_of }
 import ./surveys { survey }
 import ./terrains { Terrain }
 
@@ -16,24 +16,16 @@ fn random_hills(edit rng: random.Rng) -> Terrain {
   terrain_of(map_grid, (_, _) => min(z.start + 130.0 * rng.float().powi(20), z.end()))
 }
 
-// It's sometimes on an edge, or where the last waypoint was, and sometimes outside the grid.
-fn random_position(axis: Axis, last: F64, edit rng: random.Rng) -> F64 {
-  match rng.below(5) {
-    0 => axis.edge(1 + rng.below(axis.count))
-    1 => last
-    else => axis.start + (0.1 + 0.92 * rng.float()) * (axis.end() - axis.start)
-  }
-}
-
+// A coordinate is sometimes on an edge, or as it was at the last waypoint, and sometimes outside
+// the grid.
 fn random_route(edit rng: random.Rng) -> List<Point> {
+  spread = Spread { from: 0.1, to: 1.02, on_edges: 0.25, first_edge: 1 }
   var last = at(map_grid.x.edge(5), map_grid.y.edge(3), map_grid.z.end())
   List.filled_by(2 + rng.below(3), _ => {
-    last = at(
-      random_position(map_grid.x, last.x, edit rng),
-      random_position(map_grid.y, last.y, edit rng),
-      random_position(map_grid.z, last.z, edit rng),
-    )
-
+    next = random_point(map_grid, spread, edit rng)
+    if rng.below(5) > 0 { last.x = next.x }
+    if rng.below(5) > 0 { last.y = next.y }
+    if rng.below(5) > 0 { last.z = next.z }
     last
   })
 }

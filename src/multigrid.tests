@@ -1,6 +1,6 @@
 import math
 import random
-import ./samples { grid_of, terrain_of }
+import ./fixtures { grid_of, terrain_of }
 
 type FewCells = Int where 1 <= it <= 9
 

@@ -5,13 +5,13 @@
 // box can only reach an edge or a height at a multiple of 1/60 of its leg, and it's enough to look
 // at those places and at one between each pair. Whole numbers also make grazes and ties common.
 import random
-import ./corridor_samples
+import ./corridor_fixtures
 import ./corridors { check_corridor, survey_corridor }
+import ./fixtures { grid_of, random_winds }
 import ./flow { Winds }
 import ./lanes { Margins }
 import ./legs { Point }
 import ./routes { Place }
-import ./samples { grid_of, random_winds }
 import ./terrains { Terrain }
 
 // Positions are multiplied by this, so that they stay whole.
@@ -124,7 +124,7 @@ fn PlainLeg.point(self, tick: Int) -> Point {
 fn World.is_at(self, place: Place, leg: Int, tick: Int) -> Bool {
   before = @legs[..leg].sum(earlier => earlier.length())
   distance = before + @legs[leg].length() * F64(tick) / F64(ticks)
-  corridor_samples.is_at(place, leg, distance, @legs[leg].point(tick))
+  fixtures.is_at(place, leg, distance, @legs[leg].point(tick))
 }
 
 fn World.terrain(self) -> Terrain { Terrain.new(grid, @heights.map(height => F64(height))) }
@@ -133,7 +133,7 @@ fn World.route(self) -> List<Point> { [@legs[0].point(0)] + @legs.map(leg => leg
 
 fn World.margins(self) -> List<Margins> {
   @legs.map(
-    leg => corridor_samples.room(F64(leg.margins[0]), F64(leg.margins[1]), F64(leg.margins[2]))
+    leg => corridor_fixtures.room(F64(leg.margins[0]), F64(leg.margins[1]), F64(leg.margins[2]))
   )
 }
 

@@ -1,11 +1,10 @@
 // Compares a spaced survey with a plain version that moves whole lists of samples about, and checks
 // the rules that must hold without it.
 import random
+import ./fixtures { Spread, map_grid, random_point, random_winds, steady_winds, terrain_of }
 import ./flow { Winds }
-import ./grids { Axis }
 import ./legs { Point }
 import ./routes { check_route }
-import ./samples { map_grid, random_winds, steady_winds, terrain_of }
 import ./spacing { survey_spaced }
 import ./surveys { Sample, Survey, survey }
 
@@ -18,7 +17,7 @@ fn hides_a_wind(run: [Sample], full: Survey) -> Bool {
   })
 }
 
-// The ticket's rule: a leg's pairs are joined until they're at least the spacing long.
+// A leg's pairs are joined until they're at least the spacing long.
 fn runs_of(samples: [Sample], spacing: F64) -> List<List<Sample>> {
   var runs = List<List<Sample>>()
   for leg in samples.chunks_by(sample => sample.place.leg) {
@@ -55,12 +54,6 @@ fn pieces_of(run: [Sample], full: Survey) -> List<List<Sample>> {
 
 data Trial { full: Survey, spaced: Survey, spacing: F64 }
 
-// It's sometimes on a face, and sometimes past the end of the axis.
-fn random_position(axis: Axis, edit rng: random.Rng) -> F64 {
-  if rng.below(4) == 0 { return axis.edge(rng.below(axis.count + 1)) }
-  axis.start + 1.03 * F64(axis.count) * axis.step * rng.float()
-}
-
 // The winds are unrelated from face to face, or else steady, perhaps with ripples or a few gusts.
 fn random_forecast(edit rng: random.Rng) -> Winds {
   if rng.below(4) == 0 { return random_winds(map_grid, edit rng) }
@@ -94,11 +87,7 @@ fn random_trial(winds: Winds, edit rng: random.Rng) -> Trial {
   terrain = terrain_of(grid, (_, _) => grid.z.start + 40.0 * rng.float().powi(12))
   var route = List<Point>()
   for _ in 0..2 + rng.below(4) {
-    var next = Point {
-      x: random_position(grid.x, edit rng),
-      y: random_position(grid.y, edit rng),
-      z: random_position(grid.z, edit rng),
-    }
+    var next = random_point(grid, Spread { to: 1.03, on_edges: 0.25 }, edit rng)
 
     // Some legs go straight up or down, and some don't move.
     if route.last() is some(last) and rng.below(4) == 0 {

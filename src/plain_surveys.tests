@@ -4,10 +4,10 @@
 // cross an edge or a height at a multiple of 1/60 of its length. Whole numbers also make legs along
 // faces, edges and the top of the grid common.
 import random
+import ./fixtures { random_winds }
 import ./flow { Winds }
 import ./grids { Axis, Grid }
 import ./legs { Point }
-import ./samples { random_winds }
 import ./surveys { survey }
 import ./terrains { Terrain }
 

@@ -1,20 +1,14 @@
 import random
+import ./fixtures { at, flat_but_for, grid_of, heights_of, map_grid, terrain_of }
 import ./grids { Axis, Grid }
-import ./samples { grid_of, heights_of, map_grid, terrain_of }
 
-fn at(x: F64, y: F64, z: F64) -> Point { Point { x, y, z } }
-
-// The grid is 400 m square and 100 m tall. Its ground is at 0, apart from a tower that's 55 m tall,
+// The grid is 400 m square and 100 m tall. Its ground is at 0, apart from a butte that's 55 m tall,
 // from 100 to 200 m in both x and y.
-fn tower() -> Terrain {
-  terrain_of(grid_of((4, 4, 10), (100.0, 100.0, 10.0)), (i, j) => if i == 1 and j == 1 {
-    55.0
-  } else {
-    0.0
-  })
+fn butte() -> Terrain {
+  flat_but_for(grid_of((4, 4, 10), (100.0, 100.0, 10.0)), (1, 1), 55.0)
 }
 
-fn flag_of(waypoints: [Point]) -> Flag { check_route(tower(), waypoints) }
+fn flag_of(waypoints: [Point]) -> Flag { check_route(butte(), waypoints) }
 
 test "a route is flagged at the wall that it meets first, by the true height" {
   (west, east) = (at(0.0, 150.0, 54.0), at(400.0, 150.0, 54.0))
@@ -59,7 +53,7 @@ test "touching a wall or a corner below its top is entering terrain" {
 test "a wall is touched even across a column that rounding has left with no width" {
   // Floats are 2 m apart here, so the edges are 0, 2, 2 and 4 m from the start.
   start = F64(1 << 53)
-  grid = Grid { ..tower().grid, x: Axis { start, step: 1.2, count: 3 } }
+  grid = Grid { ..butte().grid, x: Axis { start, step: 1.2, count: 3 } }
   terrain = terrain_of(grid, (i, _) => if i == 0 { 55.0 } else { 0.0 })
   by_wall = at(start + 2.0, 150.0, 30.0)
   expect check_route(terrain, [by_wall, at(start + 4.0, 150.0, 30.0)])

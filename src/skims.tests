@@ -1,11 +1,9 @@
 // Routes at the top of the grid, over rock that reaches that high.
+import ./fixtures { at, grid_of, steady_winds }
 import ./legs { Point }
 import ./routes { Flag, Place, check_route }
-import ./samples { grid_of, steady_winds }
 import ./surveys { Survey, survey }
 import ./terrains { Terrain }
-
-fn at(x: F64, y: F64, z: F64) -> Point { Point { x, y, z } }
 
 // The grid has 3 by 2 columns that are 100 m square, and its top is at 200 m.
 const grid = grid_of((3, 2, 4), (100.0, 100.0, 50.0))

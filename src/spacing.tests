@@ -1,39 +1,36 @@
+import ./fixtures { at, flat_but_for, grid_of, steady_winds, terrain_of }
 import ./flow { Winds }
 import ./problems { Face }
 import ./routes { check_route }
-import ./samples { grid_of, steady_winds, terrain_of }
 
-fn at(x: F64, y: F64, z: F64) -> Point { Point { x, y, z } }
+// It's 1,000 by 200 m, and 200 m tall.
+const strip_grid = grid_of((10, 2, 4), (100.0, 100.0, 50.0))
 
-// The grid is 1,000 by 200 m, and 200 m tall. One column, at (850, 150), is 120 m high.
-fn tower() -> Terrain {
-  grid = grid_of((10, 2, 4), (100.0, 100.0, 50.0))
-  terrain_of(grid, (i, j) => if i == 8 and j == 1 { 120.0 } else { 0.0 })
-}
+// One column, at (850, 150), is 120 m high.
+fn strip() -> Terrain { flat_but_for(strip_grid, (8, 1), 120.0) }
 
 // An east wind of 8 m/s at x = 0, which gains 1 m/s in each cell. The air sinks at 1 m/s.
 fn rising_winds() -> Winds {
-  var winds = steady_winds(tower().grid, 0.0, 0.0, -1.0)
+  var winds = steady_winds(strip_grid, 0.0, 0.0, -1.0)
   for i in 0..=10 { set_u(edit winds, i, -8.0 - F64(i)) }
   winds
 }
 
 // Sets every u at x = 100 * i.
 fn set_u(edit winds: Winds, i: Int, speed: F64) {
-  grid = tower().grid
   for j in 0..2 {
-    for k in 0..4 { winds.u[grid.u_index(i, j, k)] = speed }
+    for k in 0..4 { winds.u[strip_grid.u_index(i, j, k)] = speed }
   }
 }
 
-const eastward = [Point { x: 100.0, y: 50.0, z: 75.0 }, Point { x: 900.0, y: 50.0, z: 75.0 }]
+const eastward = [at(100.0, 50.0, 75.0), at(900.0, 50.0, 75.0)]
 
 fn spaced(winds: Winds, route: [Point], spacing: F64) -> Survey {
-  survey_spaced(tower(), winds.u, winds.v, winds.w, route, spacing)
+  survey_spaced(strip(), winds.u, winds.v, winds.w, route, spacing)
 }
 
 fn full(winds: Winds, route: [Point]) -> Survey {
-  survey(tower(), winds.u, winds.v, winds.w, route)
+  survey(strip(), winds.u, winds.v, winds.w, route)
 }
 
 fn rounded(x: F64) -> F64 { (x * 1e9).round() / 1e9 }
@@ -90,7 +87,7 @@ test "pairs of different legs aren't joined" {
 test "the last pair ends at the flag" {
   route = [at(100.0, 150.0, 75.0), at(900.0, 150.0, 75.0)]
   report = spaced(rising_winds(), route, 300.0)
-  expect report.flag == check_route(tower(), route)
+  expect report.flag == check_route(strip(), route)
   expect report.flag is :enters_terrain(place)
     and place.distance == 700.0
     and place.position == at(800.0, 150.0, 75.0)
@@ -155,7 +152,7 @@ test "a run is only cut at the gusts that it would hide" {
 
 test "a downdraft inside a run is kept" {
   var winds = rising_winds()
-  winds.w[tower().grid.w_index(5, 0, 1)] = -9.0
+  winds.w[strip_grid.w_index(5, 0, 1)] = -9.0
 
   // It blows from 400 to 500 m, so that cell can end the first pair.
   report = spaced(winds, eastward, 1e9)
@@ -166,13 +163,13 @@ test "a downdraft inside a run is kept" {
 
 test "a worst wind that holds to the end of its pair is reported there" {
   var winds = rising_winds()
-  for i in 5..10 { winds.w[tower().grid.w_index(i, 0, 1)] = -9.0 }
+  for i in 5..10 { winds.w[strip_grid.w_index(i, 0, 1)] = -9.0 }
   expect worst_winds(full(winds, eastward)) == [17.0, 800.0, 5.0, 400.0]
   expect worst_winds(spaced(winds, eastward, 300.0)) == [17.0, 800.0, 5.0, 600.0]
 }
 
 test "rounding in a steady wind isn't taken for a gust" {
-  winds = steady_winds(tower().grid, -7.3, 2.9, -0.7)
+  winds = steady_winds(strip_grid, -7.3, 2.9, -0.7)
   var uneven = 0
   for y in 1..200 {
     route = [at(13.0, 7.0, 11.0), at(777.0, F64(y), 187.0)]
@@ -200,7 +197,7 @@ test "a ripple of up to 0.05 m/s is left out, and a gust of more is kept" {
 test "a ripple is kept if it's the route's worst headwind" {
   // Of two that are equal, the full survey reports the first.
   later = each(8.01, 8.02)
-  var winds = steady_winds(tower().grid, -8.0, 0.0, -1.0)
+  var winds = steady_winds(strip_grid, -8.0, 0.0, -1.0)
   set_u(edit winds, 2, -8.02)
   set_u(edit winds, 5, -later)
 
@@ -211,16 +208,15 @@ test "a ripple is kept if it's the route's worst headwind" {
 }
 
 fn spaced_over_flat_ground(winds: Winds, route: [Point], spacing: F64) -> Survey {
-  survey_spaced(terrain_of(tower().grid, (_, _) => 0.0), winds.u, winds.v, winds.w, route, spacing)
+  survey_spaced(terrain_of(strip_grid, (_, _) => 0.0), winds.u, winds.v, winds.w, route, spacing)
 }
 
 test "a ripple is kept if it's the route's worst downdraft, and a lesser one is left out" {
-  grid = tower().grid
-  var winds = steady_winds(grid, -8.0, 0.0, -1.0)
+  var winds = steady_winds(strip_grid, -8.0, 0.0, -1.0)
   for j in 0..2 {
     for k in 0..=4 {
-      winds.w[grid.w_index(2, j, k)] = -1.02
-      winds.w[grid.w_index(5, j, k)] = -1.01
+      winds.w[strip_grid.w_index(2, j, k)] = -1.02
+      winds.w[strip_grid.w_index(5, j, k)] = -1.01
     }
   }
 
@@ -240,12 +236,11 @@ test "the last pair ends where the route leaves the grid" {
 }
 
 test "a leg that climbs by a centimeter is only cut at the route's worst downdraft" {
-  grid = tower().grid
   var winds = rising_winds()
   for j in 0..2 {
     for i in 0..10 {
       for k in 0..=4 {
-        winds.w[grid.w_index(i, j, k)] = -1.0 - F64(i) / 10.0 + F64(k) / 10.0
+        winds.w[strip_grid.w_index(i, j, k)] = -1.0 - F64(i) / 10.0 + F64(k) / 10.0
       }
     }
   }

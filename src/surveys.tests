@@ -1,11 +1,11 @@
 import random
+import ./fixtures {
+  Spread, at, grid_of, map_grid, random_point, random_winds, steady_winds, terrain_of,
+}
 import ./flow { Winds }
 import ./grids { Axis, Grid }
 import ./problems { Face }
 import ./routes { check_route }
-import ./samples { grid_of, map_grid, random_winds, steady_winds, terrain_of }
-
-fn at(x: F64, y: F64, z: F64) -> Point { Point { x, y, z } }
 
 // The grid is 400 m square and 100 m tall. East of 300 m, the ground is at 50 m.
 fn plateau() -> Terrain {
@@ -173,22 +173,13 @@ fn plain_wind(grid: Grid, winds: Winds, from: Point, to: Point, fraction: F64) -
   (-east * heading.cos() - north * heading.sin(), -up)
 }
 
-// It's sometimes past the end of the axis, so that some routes leave the grid.
-fn random_position(axis: Axis, edit rng: random.Rng) -> F64 {
-  axis.start + 1.05 * F64(axis.count) * axis.step * rng.float()
-}
-
 // Surveys a random route in random winds, and compares that with `plain_wind`.
 fn expect_plain_survey(terrain: Terrain, edit rng: random.Rng, tolerance: F64) {
   grid = terrain.grid
   winds = random_winds(grid, edit rng)
-  waypoints = List.filled_by(4, _ => {
-    at(
-      random_position(grid.x, edit rng),
-      random_position(grid.y, edit rng),
-      random_position(grid.z, edit rng),
-    )
-  })
+
+  // No waypoint is on a face, which `plain_wind` can't read. Some are outside the grid.
+  waypoints = List.filled_by(4, _ => random_point(grid, Spread { to: 1.05 }, edit rng))
 
   report = survey(terrain, winds.u, winds.v, winds.w, waypoints)
   expect report.flag == check_route(terrain, waypoints)

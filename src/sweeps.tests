@@ -1,5 +1,5 @@
 import random
-import ./samples { map_grid }
+import ./fixtures { map_grid }
 
 const whole = Visit { cell: 0, enters: 0.0, leaves: 1.0 }
 const axis = Axis { start: 0.0, step: 100.0, count: 4 }

@@ -1,5 +1,5 @@
+import ./fixtures { grid_of }
 import ./grids { Axis }
-import ./samples { grid_of }
 
 const small_grid = Grid {
   x: Axis { start: 0.0, step: 50.0, count: 3 },

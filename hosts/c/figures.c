@@ -123,10 +123,10 @@ static void check_sloping_legs_keep_few_samples(void) {
   drop_scene(&scene);
 }
 
-static double tower(long i, long j) { return i == 5 && j == 5 ? 100 : 0; }
+static double lone_pillar(long i, long j) { return i == 5 && j == 5 ? 100 : 0; }
 
 static void check_rounding_ends_an_adjustment(void) {
-  Scene scene = make_scene(300, 300, 30, 30, tower);
+  Scene scene = make_scene(300, 300, 30, 30, lone_pillar);
   set_forecast(&scene, 3);
   EXPECT(fail_to_balance(&scene, 0, 100) < 100 && fail_to_balance(&scene, 0, 1000000) < 100);
   EXPECT(fail_to_balance(&scene, 1e-17, 100) < 100 && fail_to_balance(&scene, 1e-17, 1000000) < 100);
