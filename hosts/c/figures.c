@@ -1,33 +1,17 @@
 // Checks the built library's answers on particular large grids, from C.
 #include <math.h>
-#include <stdio.h>
 #include <stdlib.h>
-#include "wind.h"
-
-#define EXPECT(condition) \
-  ((condition) ? (void)0 : (fprintf(stderr, "line %d failed: %s\n", __LINE__, #condition), exit(1)))
+#include "testing.h"
 
 typedef struct {
   wind_Terrain terrain;
-  wind_MutableF64Slice u, v, w;
+  Winds winds;
 } Scene;
 
-static wind_MutableF64Slice allocate(size_t size) {
-  double *data = malloc(size * sizeof(double));
-  EXPECT(data != NULL);
-  return (wind_MutableF64Slice){data, size};
-}
-
-static void fill(wind_MutableF64Slice slice, double value) {
-  for (size_t at = 0; at < slice.size; at++) slice.data[at] = value;
-}
-
-static wind_F64Slice view(wind_MutableF64Slice slice) { return (wind_F64Slice){slice.data, slice.size}; }
-
 static void set_forecast(Scene *scene, double northward) {
-  fill(scene->u, -8);
-  fill(scene->v, northward);
-  fill(scene->w, 0);
+  fill(scene->winds.u, -8);
+  fill(scene->winds.v, northward);
+  fill(scene->winds.w, 0);
 }
 
 // The grid starts at (0, 0, 0) and has 25 m layers. The forecast is an east wind of 8 m/s.
@@ -37,27 +21,24 @@ static Scene make_scene(long nx, long ny, long nz, double column_width, double (
     .y = {.start = 0, .step = column_width, .count = ny},
     .z = {.start = 0, .step = 25, .count = nz},
   };
-  wind_MutableF64Slice heights = allocate(nx * ny);
-  for (long at = 0; at < nx * ny; at++) heights.data[at] = height(at % nx, at / nx);
-  wind_TerrainOrProblem made = wind_Terrain_new(&grid, view(heights));
-  EXPECT(made.kind == wind_TerrainOrProblem_ok);
-  free(heights.data);
+  double *heights = malloc(nx * ny * sizeof(double));
+  EXPECT(heights != NULL);
+  for (long at = 0; at < nx * ny; at++) heights[at] = height(at % nx, at / nx);
+  Scene scene = {new_terrain(&grid, heights), allocate_winds(nx, ny, nz)};
+  free(heights);
 
-  Scene scene = {made.ok, allocate((nx + 1) * ny * nz), allocate(nx * (ny + 1) * nz), allocate(nx * ny * (nz + 1))};
   set_forecast(&scene, 0);
   return scene;
 }
 
 static void drop_scene(Scene *scene) {
   wind_drop_Terrain(&scene->terrain);
-  free(scene->u.data);
-  free(scene->v.data);
-  free(scene->w.data);
+  free_winds(scene->winds);
 }
 
 // Returns the cycles that it took.
 static long balance(Scene *scene, double tolerance, long max_cycles) {
-  wind_ProgressOrProblem result = wind_adjust(&scene->terrain, scene->u, scene->v, scene->w, tolerance, max_cycles);
+  wind_ProgressOrProblem result = adjust(&scene->terrain, scene->winds, tolerance, max_cycles);
   EXPECT(result.kind == wind_ProgressOrProblem_ok);
   return result.ok.cycles;
 }
@@ -72,19 +53,18 @@ static bool is_all(wind_MutableF64Slice slice, double value) {
 
 // Returns the cycles that it took to fail.
 static long fail_to_balance(Scene *scene, double tolerance, long max_cycles) {
-  double northward = scene->v.data[0];
-  wind_ProgressOrProblem result = wind_adjust(&scene->terrain, scene->u, scene->v, scene->w, tolerance, max_cycles);
+  double northward = scene->winds.v.data[0];
+  wind_ProgressOrProblem result = adjust(&scene->terrain, scene->winds, tolerance, max_cycles);
   EXPECT(result.kind == wind_ProgressOrProblem_failed && result.failed.kind == wind_Problem_not_balanced);
-  EXPECT(is_all(scene->u, -8) && is_all(scene->v, northward) && is_all(scene->w, 0));
+  EXPECT(is_all(scene->winds.u, -8) && is_all(scene->winds.v, northward) && is_all(scene->winds.w, 0));
   return result.failed.not_balanced.cycles;
 }
 
 static size_t count_samples(const Scene *scene, const wind_Point leg[2], double spacing) {
-  wind_SurveyOrProblem result = wind_survey_spaced(&scene->terrain, view(scene->u), view(scene->v), view(scene->w),
-                                                   (wind_PointSlice){leg, 2}, spacing);
-  EXPECT(result.kind == wind_SurveyOrProblem_ok && result.ok.flag.kind == wind_Flag_clear);
-  size_t count = result.ok.samples.size;
-  wind_drop_Survey(&result.ok);
+  wind_Survey report = survey_spaced(&scene->terrain, scene->winds, (wind_PointSlice){leg, 2}, spacing);
+  EXPECT(report.flag.kind == wind_Flag_clear);
+  size_t count = report.samples.size;
+  wind_drop_Survey(&report);
   return count;
 }
 
@@ -95,11 +75,10 @@ typedef struct {
 // Flies east along a level line, which has to be clear.
 static Worst fly_east(const Scene *scene, double from_x, double to_x, double y, double z) {
   wind_Point leg[] = {{from_x, y, z}, {to_x, y, z}};
-  wind_SurveyOrProblem result =
-      wind_survey(&scene->terrain, view(scene->u), view(scene->v), view(scene->w), (wind_PointSlice){leg, 2});
-  EXPECT(result.kind == wind_SurveyOrProblem_ok && result.ok.flag.kind == wind_Flag_clear);
-  Worst worst = {result.ok.worst_headwind.value.headwind, result.ok.worst_downdraft.value.downdraft};
-  wind_drop_Survey(&result.ok);
+  wind_Survey report = survey(&scene->terrain, scene->winds, (wind_PointSlice){leg, 2});
+  EXPECT(report.flag.kind == wind_Flag_clear);
+  Worst worst = {report.worst_headwind.value.headwind, report.worst_downdraft.value.downdraft};
+  wind_drop_Survey(&report);
   return worst;
 }
 
