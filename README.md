@@ -284,6 +284,7 @@ the winds that this page quotes.
 | src/adjust_rules, route_rules, survey_rules | The rules about winds, flags and samples, as the proofs state them |
 | src/spacing_rules, corridor_rules, corridor_wind_rules | The same for a spaced survey, and for a corridor's flag, clearances and winds |
 | src/solver, potentials | Conjugate gradients, and the correction that they search for |
+| src/stopping | The rule for when the solver stops |
 | src/multigrid, levels, smoothing | The cycle that steers them, and its coarser grids |
 | src/crossings, visiting, legs, routes | Where a leg meets edges, cells and the ground, and a route's flag |
 | src/skims | Where a leg has no air, on rock at the top of the grid |

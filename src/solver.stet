@@ -5,45 +5,26 @@ import parallel
 import ./flow { Winds }
 import ./multigrid { Multigrid }
 import ./potentials
+import ./stopping { StoppingRule }
 import ./terrains { Terrain }
 
-// A search's running imbalances drift from the true ones by rounding. So once they've fallen to
-// this share of where they began, a new search starts from the corrected winds.
-const deepest_search = 1e-10
-
-// Corrects the winds until they meet the tolerance, the cycles run out or only rounding is left.
-// Returns how many cycles it ran.
+// Corrects the winds until the stopping rule ends the work. Returns how many cycles it ran.
 pub fn correct(edit winds: Winds, terrain: Terrain, tolerance: F64, max_cycles: Int) -> Int {
-  var cycles = 0, last_cycle = max_cycles, worst = winds.worst_imbalance(terrain)
-  while worst > tolerance and worst.is_finite() and cycles < max_cycles {
-    // The last search may have been ended by running imbalances that were far below the true ones.
-    rounding = rounding_level(winds, terrain, tolerance)
-    if worst > rounding { last_cycle = max_cycles }
-    if cycles == last_cycle { break }
-
-    // Imbalances are scaled to at most 1, so that their squares neither overflow nor vanish.
-    var search = Search.new(terrain, scaled_imbalances(winds, terrain, worst)), left = 1.0
-    target = max(tolerance / worst, deepest_search)
-    while cycles < last_cycle {
-      if left * worst <= rounding { last_cycle = min(last_cycle, cycles + grace_after(cycles)) }
-      cycles += 1
-      left = search.run_cycle(terrain)
-      if not left > target { break }
+  var rule = StoppingRule.new(tolerance, max_cycles)
+  loop {
+    worst = winds.worst_imbalance(terrain)
+    if not rule.begins_search(worst, () => rounding_level(winds, terrain, tolerance)) {
+      return rule.cycles
     }
 
-    for edit value in search.potential { value *= worst }
-    potentials.add_gradient(edit winds, terrain, search.potential)
+    var search = Search.new(winds, terrain, worst)
+    while not search.is_ready_to_measure(tolerance) and rule.begins_cycle(search.imbalance()) {
+      search.run_cycle(terrain)
+    }
 
-    before = replace(edit worst, winds.worst_imbalance(terrain))
-    if worst >= before { break }
+    search.apply(edit winds, terrain)
   }
-
-  cycles
 }
-
-// Returns how many more cycles may run once rounding could account for what's left. That's only a
-// bound, so a little more can often be gained, and it takes longer where the ground has been slow.
-fn grace_after(cycles: Int) -> Int { 12 + cycles / 8 }
 
 // Returns the largest imbalance that the winds' last bits could give a cell that misses the
 // tolerance. The other cells are left out, so that strong winds there can't end real progress.
@@ -78,7 +59,12 @@ fn scaled_imbalances(winds: Winds, terrain: Terrain, scale: F64) -> List<F64> {
   imbalances
 }
 
+// A search works in shares of the worst imbalance that it began with, so that their squares neither
+// overflow nor vanish. Its potential and its residual are on that scale.
 type Search {
+  scale: F64,
+  // The size of the largest residual.
+  share_left: F64 = 1.0,
   multigrid: Multigrid,
   potential: List<F64>,
   // The imbalance that the potential would leave in each cell.
@@ -90,9 +76,11 @@ type Search {
   alignment: F64? = none,
 }
 
-fn Search.new(terrain: Terrain, take residual: List<F64>) -> Search {
+fn Search.new(winds: Winds, terrain: Terrain, worst: F64) -> Search {
+  residual = scaled_imbalances(winds, terrain, worst)
   size = residual.size
   Search {
+    scale: worst,
     multigrid: Multigrid.new(terrain),
     potential: List.filled(size, 0.0),
     residual,
@@ -101,8 +89,26 @@ fn Search.new(terrain: Terrain, take residual: List<F64>) -> Search {
   }
 }
 
-// Improves the potential, and returns the size of the largest imbalance that it now leaves.
-fn Search.run_cycle(edit self, terrain: Terrain) -> F64 {
+// Returns an estimate of the worst imbalance that the winds would have, if the search ended now.
+fn Search.imbalance(self) -> F64 { @share_left * @scale }
+
+// That estimate drifts from the truth by rounding, so it isn't trusted below this share.
+const deepest_share = 1e-10
+
+// The estimate meets the tolerance, or can't be trusted any further.
+fn Search.is_ready_to_measure(self, tolerance: F64) -> Bool {
+  not @share_left > max(tolerance / @scale, deepest_share)
+}
+
+// Adds the correction that the search has found to the winds.
+fn Search.apply(take self, edit winds: Winds, terrain: Terrain) {
+  var potential = take @potential
+  for edit value in potential { value *= @scale }
+  potentials.add_gradient(edit winds, terrain, potential)
+}
+
+// Improves the potential.
+fn Search.run_cycle(edit self, terrain: Terrain) {
   rows = terrain.grid.y.count
 
   // The last cycle's relief is spent, so its memory holds the estimate for now.
@@ -119,7 +125,7 @@ fn Search.run_cycle(edit self, terrain: Terrain) -> F64 {
   @move(distance, rows)
 }
 
-fn Search.move(edit self, distance: F64, row_count: Int) -> F64 {
+fn Search.move(edit self, distance: F64, row_count: Int) {
   row_size = @residual.size / row_count
   edit potential = @potential[..]
   edit residual = @residual[..]
@@ -133,7 +139,7 @@ fn Search.move(edit self, distance: F64, row_count: Int) -> F64 {
     worst[j] = largest_size(residual.chunk(j, row_size))
   })
 
-  largest_size(worst)
+  @share_left = largest_size(worst)
 }
 
 // Each row has its own sum, so the result is the same on any number of cores.
