@@ -66,15 +66,13 @@ fn first_lowest(terrain: Terrain, leg: Leg, contacts: [Contact]) -> F64 {
 
 // Returns the first fraction of a contact at which the leg is at its lowest.
 fn lowest_fraction(leg: Leg, contact: Contact) -> F64 {
-  if leg.to.z < leg.from.z { contact.leaves } else { contact.enters }
+  if leg.to.z < leg.from.z { contact.part.leaves } else { contact.part.enters }
 }
 
 // Returns how far above `level` the leg stays during a contact. It settles the leg's ends and an
 // exact graze as the flag does, so that rounding never makes a clear leg's clearance negative.
 fn least_height(leg: Leg, contact: Contact, level: F64) -> F64 {
-  claim if leg.is_finite()
-      and 0.0 <= contact.enters <= contact.leaves <= 1.0
-      and not level.is_nan() {
+  claim if leg.is_finite() and contact.part.is_sound() and not level.is_nan() {
     not result.is_nan()
   }
 

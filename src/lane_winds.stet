@@ -11,6 +11,7 @@ import ./corridor_rules
 import ./corridor_wind_rules { Air, Kind, is_component, is_in_both, is_in_box, speed_of }
 import ./crossings { is_at_least, is_at_most }
 import ./fields { Faces, Field, Heading, crosswind, heading_of, share, tailwind }
+import ./fractions { Part }
 import ./grids { Axis, Cell }
 import ./lanes { Lane }
 import ./legs { Leg, Point }
@@ -19,7 +20,6 @@ import ./routes { Course, Flag, Place }
 import ./survey_rules { are_usable }
 import ./sweeps { Sweep }
 import ./terrains { Terrain }
-import ./visiting { Visit }
 
 pub data WorstWind {
   // Meters a second.
@@ -65,14 +65,12 @@ pub fn worst_winds(
     }
 
     prove contact.is_exact(lane, grid, end)
-    for layer in lane.z(grid).visits(contact.part()) {
+    for layer in lane.z(grid).visits(contact.part) {
       // A leg that doesn't move touches its cells from 0 to 1, so they all count.
-      if layer.enters == layer.leaves or layer.cell < terrain.floor(contact.i, contact.j) {
-        continue
-      }
+      if layer.part.is_instant() or layer.cell < terrain.floor(contact.i, contact.j) { continue }
 
       cell = Cell { i: contact.i, j: contact.j, k: layer.cell }
-      worst = peaks_in(terrain, field, lane, heading, cell, layer).or_worse(worst)
+      worst = peaks_in(terrain, field, lane, heading, cell, layer.part).or_worse(worst)
     }
   }
 
@@ -121,9 +119,9 @@ fn peaks_in(
   lane: Lane,
   heading: Heading?,
   cell: Cell,
-  part: Visit,
+  part: Part,
 ) -> Peaks {
-  proved require lane.is_sound() and identical(field.grid, terrain.grid) and sweeps.is_part(part)
+  proved require lane.is_sound() and identical(field.grid, terrain.grid) and part.is_sound()
   proved require identical(heading, heading_of(lane.leg)) and is_open(terrain, cell)
   proved require every fraction: F64 {
     if part.covers(fraction) {
@@ -145,7 +143,7 @@ fn peaks_in(
   var worst = peaks_at(lane, heading, x, y, z, part.leaves)
   worst = peaks_at(lane, heading, x, y, z, part.enters).or_worse(worst)
   for held in [x.near, x.far, y.near, y.far, z.near, z.far] {
-    Visit { enters, leaves, .. } = held else continue
+    Part { enters, leaves } = held else continue
     for turn in [enters, leaves] {
       if part.enters < turn < part.leaves {
         worst = peaks_at(lane, heading, x, y, z, turn).or_worse(worst)
@@ -222,10 +220,10 @@ fn corner(heading: Heading?, fraction: F64, x: Side, y: Side, z: Side) -> Peaks 
 
 // A box and a cell, along one axis. `near` and `far` are the parts of the leg in which the box
 // holds each of the cell's faces.
-data Overlap { sweep: Sweep, cell: Int, faces: Faces, near: Visit?, far: Visit? }
+data Overlap { sweep: Sweep, cell: Int, faces: Faces, near: Part?, far: Part? }
 
-fn Overlap.new(sweep: Sweep, cell: Int, faces: Faces, part: Visit) -> Overlap {
-  proved require sweep.is_sound() and sweeps.is_part(part) and 0 <= cell < sweep.axis.count
+fn Overlap.new(sweep: Sweep, cell: Int, faces: Faces, part: Part) -> Overlap {
+  proved require sweep.is_sound() and part.is_sound() and 0 <= cell < sweep.axis.count
   proved require faces.near.is_finite() and faces.far.is_finite()
   proved require every fraction: F64 {
     if part.covers(fraction) { sweep.touches(cell, fraction) }
@@ -262,8 +260,8 @@ fn Overlap.sides(self, fraction: F64, position: F64) -> (Side, Side) {
   )
 }
 
-fn is_during(part: Visit?, fraction: F64) -> Bool {
-  part is some(visit) and visit.enters <= fraction <= visit.leaves
+fn is_during(held: Part?, fraction: F64) -> Bool {
+  held is some(part) and part.enters <= fraction <= part.leaves
 }
 
 // Rounding could put the position just outside the cell, or the wind just beyond both faces'.

@@ -3,13 +3,13 @@ part proofs/lanes
 
 import ./corridor_rules { goes_into }
 import ./crossings { is_at_least, is_at_most, is_below, is_between }
+import ./fractions { Part }
 import ./grids { Grid }
 import ./legs { Leg, Point, exit_from, is_leaving }
 import ./route_rules { edge, ground, is_on_map, point_on, top }
 import ./skims
 import ./sweeps { Sweep }
 import ./terrains { Terrain }
-import ./visiting { Visit }
 
 // How many meters a drone may stray from a leg. Each place on the leg has a box, surface included,
 // that reaches `level` east, west, north and south, whatever the heading, and the others down and
@@ -64,14 +64,12 @@ pub spec fn Lane.is_over(self, grid: Grid, i: Int, j: Int, fraction: F64) -> Boo
 }
 
 // The part of a leg in which its box touches column (i, j). It may be a single point.
-pub data Contact { i: Int, j: Int, enters: F64, leaves: F64 }
-
-pub fn Contact.part(self) -> Visit { Visit { cell: 0, enters: @enters, leaves: @leaves } }
+pub data Contact { i: Int, j: Int, part: Part }
 
 // The contact is all of the lane that's over its column up to the fraction `end`, and no more.
 pub spec fn Contact.is_exact(self, lane: Lane, grid: Grid, end: F64) -> Bool {
-  grid.has_column(@i, @j) and 0.0 <= @enters <= @leaves <= end and every fraction: F64 {
-    (@enters <= fraction <= @leaves) == (fraction <= end and lane.is_over(grid, @i, @j, fraction))
+  grid.has_column(@i, @j) and 0.0 <= @part.enters <= @part.leaves <= end and every fraction: F64 {
+    @part.covers(fraction) == (fraction <= end and lane.is_over(grid, @i, @j, fraction))
   }
 }
 
@@ -102,19 +100,19 @@ pub fn Lane.contacts(self, grid: Grid, end: F64) -> List<Contact> {
   var found = List<Contact>()
 
   // Rows that the box only passes while it's east or west of the grid would be wasted work.
-  beside = x.on_axis(Visit { cell: 0, enters: 0.0, leaves: end }) else return found
+  beside = x.on_axis(Part.until(end)) else return found
   rows = y.visits(beside)
   for n, row in rows {
     invariant every contact in found { contact.is_exact(self, grid, end) }
     invariant every done in rows[..n] { @has_row(found, grid, end, done.cell) }
 
     prove y.is_visit(row, beside)
-    columns = x.visits(row)
+    columns = x.visits(row.part)
     for m, visit in columns {
       invariant every done in rows[..n] { @has_row(found, grid, end, done.cell) }
       invariant every done in columns[..m] { has_column(found, done.cell, row.cell) }
 
-      contact = Contact { i: visit.cell, j: row.cell, enters: visit.enters, leaves: visit.leaves }
+      contact = Contact { i: visit.cell, j: row.cell, part: visit.part }
       prove contact.is_exact(self, grid, end)
       found.push(contact)
     }
@@ -184,7 +182,7 @@ pub fn Lane.terrain_entry(self, terrain: Terrain, contacts: [Contact]) -> F64? {
       crossings.below_is_at_most(@leg.from.z, @leg.to.z, height, fraction)
     }
 
-    entry = @leg.entry_below(height, contact.part()) else continue
+    entry = @leg.entry_below(height, contact.part) else continue
     prove @is_over(terrain.grid, contact.i, contact.j, entry)
     first = min(entry, first else entry)
   }
@@ -303,11 +301,11 @@ fn Lane.first_skim(self, terrain: Terrain, contacts: [Contact]) -> F64? {
     prove contact.is_exact(self, grid, 1.0)
     prove identical(terrain.height(contact.i, contact.j), ground(terrain, contact.i, contact.j))
     if terrain.height(contact.i, contact.j) == grid.z.end()
-        and contact.enters < contact.leaves
+        and not contact.part.is_instant()
         and @x(grid).goes_into(contact.i)
         and @y(grid).goes_into(contact.j) {
-      prove @is_over(grid, contact.i, contact.j, contact.enters)
-      first = min(contact.enters, first else contact.enters)
+      prove @is_over(grid, contact.i, contact.j, contact.part.enters)
+      first = min(contact.part.enters, first else contact.part.enters)
     }
   }
 

@@ -1,10 +1,10 @@
-// Follows a straight flight through a grid. How far along a leg something happens is a fraction,
-// from 0 at its start to 1 at its end.
+// Follows a straight flight through a grid.
 part proofs/legs
 
 import ./crossings {
   crossing, is_at_least, is_at_most, is_below, is_between, is_finite_move, is_in_cell,
 }
+import ./fractions { Part }
 import ./grids { Axis, Grid }
 import ./route_rules { ground, is_within }
 import ./skims
@@ -107,7 +107,7 @@ fn Leg.entry_across(self, terrain: Terrain, across: Visit, rows: [Visit]) -> F64
 
     height = terrain.height(across.cell, along.cell)
     prove identical(height, ground(terrain, across.cell, along.cell))
-    entry = @entry_below(height, along) else continue
+    entry = @entry_below(height, along.part) else continue
     prove @is_over(terrain.grid, across.cell, along.cell, entry)
     first = min(entry, first else entry)
   }
@@ -120,11 +120,9 @@ pub fn Leg.parts_across(self, grid: Grid, across: Visit, rows: [Visit]) -> List<
   proved require @is_finite() and grid.is_sound() and across.is_exact(grid.x, @from.x, @to.x)
   proved require are_visits(rows, grid.y, @from.y, @to.y)
   claim every along in result {
-    0.0 <= along.enters <= along.leaves <= 1.0
-      and 0 <= along.cell < grid.y.count
-      and every fraction: F64 {
-        along.covers(fraction) == @is_over(grid, across.cell, along.cell, fraction)
-      }
+    along.part.is_sound() and 0 <= along.cell < grid.y.count and every fraction: F64 {
+      along.part.covers(fraction) == @is_over(grid, across.cell, along.cell, fraction)
+    }
   }
 
   claim every j in 0..grid.y.count {
@@ -135,13 +133,13 @@ pub fn Leg.parts_across(self, grid: Grid, across: Visit, rows: [Visit]) -> List<
     }
   }
 
-  during(rows, across)
+  during(rows, across.part)
 }
 
 // This compares fractions and not heights. Each is rounded only once from round numbers, so a leg
 // that exactly grazes an edge gives a tie. The ends are settled by their own heights.
-pub fn Leg.entry_below(self, height: F64, part: Visit) -> F64? {
-  proved require @is_finite() and not height.is_nan() and 0.0 <= part.enters <= part.leaves <= 1.0
+pub fn Leg.entry_below(self, height: F64, part: Part) -> F64? {
+  proved require @is_finite() and not height.is_nan() and part.is_sound()
   claim if result is some(entry) {
     part.covers(entry)
       and is_at_most(@from.z, @to.z, height, entry)

@@ -2,19 +2,18 @@
 part proofs/paths
 
 import ./adjust_rules
-import ./crossings { is_at_least, is_between, is_finite_move, is_in_cell }
+import ./crossings { is_between, is_finite_move, is_in_cell }
+import ./fractions { Part }
 import ./grids { Axis, Cell }
 import ./legs { Leg }
 import ./route_rules { ground }
 import ./survey_rules { is_air_beside }
 import ./terrains { Terrain }
-import ./visiting {
-  Visit, alongside, during, is_chain, is_ordered, is_reached, start_of, tiles, visits,
-}
+import ./visiting { Visit, alongside, during, is_chain, is_ordered, is_reached, start_of, visits }
 
 // A part of a leg, and the open cells that hold all of it. There's more than one only if the leg
 // runs along a face.
-pub data Stretch { cells: List<Cell>, enters: F64, leaves: F64 }
+pub data Stretch { cells: List<Cell>, part: Part }
 
 pub spec fn holds(terrain: Terrain, leg: Leg, cell: Cell, fraction: F64) -> Bool {
   leg.is_over(terrain.grid, cell.i, cell.j, fraction)
@@ -28,21 +27,21 @@ pub spec fn is_all_air(cells: [Cell], terrain: Terrain, leg: Leg, cell: Cell) ->
 
 // The stretch has all of its open cells, and is over by the fraction `end`.
 pub spec fn Stretch.is_on(self, terrain: Terrain, leg: Leg, end: F64) -> Bool {
-  @enters < @leaves <= end
+  @part.enters < @part.leaves <= end
     and @cells.size > 0
-    and holds(terrain, leg, @cells[0], @enters)
-    and holds(terrain, leg, @cells[0], @leaves)
+    and holds(terrain, leg, @cells[0], @part.enters)
+    and holds(terrain, leg, @cells[0], @part.leaves)
     and is_all_air(@cells, terrain, leg, @cells[0])
 }
 
 // Returns the fraction that the first n stretches have got to.
 pub spec fn reach(all: [Stretch], n: Int) -> F64 {
-  if 0 < n <= all.size { all[n - 1].leaves } else { 0.0 }
+  if 0 < n <= all.size { all[n - 1].part.leaves } else { 0.0 }
 }
 
 // The stretches go from the start of their leg to the fraction `end`, with no gap.
 pub spec fn leads_to(all: [Stretch], end: F64) -> Bool {
-  reach(all, all.size) == end and every n, stretch in all { stretch.enters == reach(all, n) }
+  reach(all, all.size) == end and every n, stretch in all { stretch.part.enters == reach(all, n) }
 }
 
 // Returns the stretches of a leg before the fraction `end`, in order.
@@ -56,7 +55,7 @@ pub fn stretches(terrain: Terrain, leg: Leg, end: F64) -> List<Stretch> {
   rows = crossed(grid.y, leg.from.y, leg.to.y)
   layers = crossed(grid.z, leg.from.z, leg.to.z)
 
-  flown = Visit { cell: 0, enters: 0.0, leaves: end }
+  flown = Part.until(end)
   prove end == 0.0 or leg.is_inside(grid, 0.0) and leg.is_inside(grid, end)
   xs = during(columns, flown)
 
@@ -64,17 +63,17 @@ pub fn stretches(terrain: Terrain, leg: Leg, end: F64) -> List<Stretch> {
   for a, x in xs {
     invariant leads_to(found, start_of(xs, flown, a))
 
-    prove 0.0 <= x.enters <= x.leaves <= end
-    prove is_in_cell(grid.x, leg.from.x, leg.to.x, x.cell, x.enters)
-      and is_in_cell(grid.x, leg.from.x, leg.to.x, x.cell, x.leaves)
-    prove end == 0.0 or leg.is_inside(grid, x.enters) and leg.is_inside(grid, x.leaves)
-    ys = during(rows, x)
+    prove 0.0 <= x.part.enters <= x.part.leaves <= end
+    prove is_in_cell(grid.x, leg.from.x, leg.to.x, x.cell, x.part.enters)
+      and is_in_cell(grid.x, leg.from.x, leg.to.x, x.cell, x.part.leaves)
+    prove end == 0.0 or leg.is_inside(grid, x.part.enters) and leg.is_inside(grid, x.part.leaves)
+    ys = during(rows, x.part)
     for b, y in ys {
-      invariant leads_to(found, start_of(ys, x, b))
+      invariant leads_to(found, start_of(ys, x.part, b))
 
-      prove x.enters <= y.enters <= y.leaves <= x.leaves
-      prove leg.is_over(grid, x.cell, y.cell, y.enters)
-        and leg.is_over(grid, x.cell, y.cell, y.leaves)
+      prove y.part.is_within(x.part)
+      prove leg.is_over(grid, x.cell, y.cell, y.part.enters)
+        and leg.is_over(grid, x.cell, y.cell, y.part.leaves)
       add_layers(edit found, terrain, leg, end, layers, x.cell, y)
     }
   }
@@ -92,35 +91,36 @@ fn add_layers(
   i: Int,
   row: Visit,
 ) {
-  proved require leg.is_open_until(terrain, end) and row.enters <= row.leaves <= end
+  proved require leg.is_open_until(terrain, end) and row.part.enters <= row.part.leaves <= end
   proved require are_crossed(layers, terrain.grid.z, leg.from.z, leg.to.z)
-  proved require leg.is_over(terrain.grid, i, row.cell, row.enters)
-    and leg.is_over(terrain.grid, i, row.cell, row.leaves)
+  proved require leg.is_over(terrain.grid, i, row.cell, row.part.enters)
+    and leg.is_over(terrain.grid, i, row.cell, row.part.leaves)
   proved require every stretch in found { stretch.is_on(terrain, leg, end) }
-  proved require leads_to(found, row.enters)
+  proved require leads_to(found, row.part.enters)
   claim every stretch in found { stretch.is_on(terrain, leg, end) }
-  claim leads_to(found, row.leaves)
+  claim leads_to(found, row.part.leaves)
 
   j = row.cell
-  proof if row.enters < row.leaves {
-    part_is_in_layers(terrain, leg, end, i, j, row.enters, row.leaves)
+  proof if row.part.enters < row.part.leaves {
+    part_is_in_layers(terrain, leg, end, i, j, row.part)
   }
 
-  zs = during(layers, row)
+  zs = during(layers, row.part)
   for n, z in zs {
-    invariant leads_to(found, start_of(zs, row, n))
+    invariant leads_to(found, start_of(zs, row.part, n))
 
-    prove row.enters <= z.enters <= z.leaves <= row.leaves and z.enters == start_of(zs, row, n)
-    if z.enters == z.leaves { continue }
+    prove z.part.is_within(row.part) and z.part.enters == start_of(zs, row.part, n)
+    if z.part.is_instant() { continue }
 
     cell = Cell { i, j, k: z.cell }
-    prove leg.is_over(terrain.grid, i, j, z.enters) and leg.is_over(terrain.grid, i, j, z.leaves)
-    prove is_in_cell(terrain.grid.z, leg.from.z, leg.to.z, z.cell, z.enters)
-      and is_in_cell(terrain.grid.z, leg.from.z, leg.to.z, z.cell, z.leaves)
+    prove leg.is_over(terrain.grid, i, j, z.part.enters)
+      and leg.is_over(terrain.grid, i, j, z.part.leaves)
+    prove is_in_cell(terrain.grid.z, leg.from.z, leg.to.z, z.cell, z.part.enters)
+      and is_in_cell(terrain.grid.z, leg.from.z, leg.to.z, z.cell, z.part.leaves)
 
     cells = air_beside(terrain, leg, cell)
-    proof part_has_air(terrain, leg, end, cell, z.enters, z.leaves, cells)
-    stretch = Stretch { cells, enters: z.enters, leaves: z.leaves }
+    proof part_has_air(terrain, leg, end, cell, z.part, cells)
+    stretch = Stretch { cells, part: z.part }
     proof air_makes_a_stretch(terrain, leg, end, cell, stretch)
     found.push(stretch)
   }

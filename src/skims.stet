@@ -7,7 +7,7 @@ import ./grids
 import ./legs { Leg, Point }
 import ./route_rules { ground, is_airless, is_skim, point_on, top }
 import ./terrains { Terrain }
-import ./visiting { Visit, alongside, are_visits, during, touched_cells, visits }
+import ./visiting { Visit, alongside, are_visits, touched_cells, visits }
 
 // If the leg skims column (i, j) for more than a point, it doesn't reach that column before `end`.
 pub spec fn skims_no_sooner(terrain: Terrain, leg: Leg, i: Int, j: Int, end: F64) -> Bool {
@@ -121,13 +121,13 @@ fn skim_across(terrain: Terrain, leg: Leg, across: Visit, rows: [Visit]) -> F64?
     }
 
     // A leg that touches a column at just one point is on its rim.
-    if along.enters == along.leaves { continue }
+    if along.part.is_instant() { continue }
     if is_level_with_top(
       terrain,
       columns,
       alongside(terrain.grid.y, leg.from.y, leg.to.y, along.cell),
     ) {
-      first = min(along.enters, first else along.enters)
+      first = min(along.part.enters, first else along.part.enters)
     }
   }
 

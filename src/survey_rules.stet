@@ -2,6 +2,7 @@
 // sums, so that a slip in the code's isn't repeated here.
 import ./adjust_rules
 import ./fields { Field }
+import ./fractions { Part }
 import ./grids { Axis, Cell, Grid }
 import ./legs { Leg, Point }
 import ./route_rules {
@@ -67,8 +68,8 @@ pub spec fn is_pair(
   }
 }
 
-// A cell, and the fractions of a leg at which a pair of samples is taken in it.
-pub data Passage { cell: Cell, enters: F64, leaves: F64 }
+// A cell, and the part of a leg in it at whose ends a pair of samples is taken.
+pub data Passage { cell: Cell, part: Part }
 
 pub spec fn is_pair_for(
   passage: Passage,
@@ -80,10 +81,10 @@ pub spec fn is_pair_for(
   last: Sample,
 ) -> Bool {
   first.place.leg == last.place.leg
-    and passage.enters < passage.leaves
-    and is_sample(terrain, field, waypoints, passage.cell, passage.enters, first)
-    and is_sample(terrain, field, waypoints, passage.cell, passage.leaves, last)
-    and is_no_later(waypoints, last.place.leg, passage.leaves, flag)
+    and passage.part.enters < passage.part.leaves
+    and is_sample(terrain, field, waypoints, passage.cell, passage.part.enters, first)
+    and is_sample(terrain, field, waypoints, passage.cell, passage.part.leaves, last)
+    and is_no_later(waypoints, last.place.leg, passage.part.leaves, flag)
 }
 
 // The sample is at this fraction of its leg, in the cell, which is open.

@@ -5,7 +5,6 @@
 // differ from one side of it to the other, so a flight along a face gets the worse of the two.
 part proofs/surveys
 
-import ./crossings
 import ./fields { Field, heading_of, share, tailwind }
 import ./flow
 import ./grids { Cell }
@@ -111,10 +110,10 @@ export fn survey(terrain: Terrain, u: [F64], v: [F64], w: [F64], waypoints: [Poi
         distance_at(waypoints, n, paths.reach(path, m)),
       )
 
-      first = sample_at(field, course, stretch.cells, stretch.enters)
-      last = sample_at(field, course, stretch.cells, stretch.leaves)
+      first = sample_at(field, course, stretch.cells, stretch.part.enters)
+      last = sample_at(field, course, stretch.cells, stretch.part.leaves)
       proof stretch_gives_a_pair(terrain, field, waypoints, flight, n, end, stretch, first, last)
-      proof same_fraction_same_distance(waypoints, n, stretch.enters, paths.reach(path, m))
+      proof same_fraction_same_distance(waypoints, n, stretch.part.enters, paths.reach(path, m))
       proof pair_extends(terrain, field, waypoints, flight.flag, samples, first, last)
       samples.extend([first, last])
     }

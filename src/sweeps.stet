@@ -5,6 +5,7 @@
 part proofs/sweeps
 
 import ./crossings { crossing, is_at_least, is_at_most, is_between, is_finite_move }
+import ./fractions { Part }
 import ./grids { Axis }
 import ./route_rules { edge }
 import ./visiting { Visit }
@@ -33,24 +34,20 @@ pub spec fn Sweep.touches(self, cell: Int, fraction: F64) -> Bool {
     )
 }
 
-pub spec fn is_part(part: Visit) -> Bool { 0.0 <= part.enters <= part.leaves <= 1.0 }
-
-pub spec fn covers(part: Visit?, fraction: F64) -> Bool {
-  part is some(visit) and visit.covers(fraction)
+pub spec fn covers(cut: Part?, fraction: F64) -> Bool {
+  cut is some(part) and part.covers(fraction)
 }
 
-pub spec fn is_cut_from(cut: Visit?, part: Visit) -> Bool {
-  visit = cut else return true
-  visit.cell == part.cell and part.enters <= visit.enters <= visit.leaves <= part.leaves
+pub spec fn is_cut_from(cut: Part?, whole: Part) -> Bool {
+  part = cut else return true
+  part.is_within(whole)
 }
 
 // The visit is all of the part in which the box touches its cell, and no more.
-pub spec fn Sweep.is_visit(self, visit: Visit, part: Visit) -> Bool {
-  0 <= visit.cell < @axis.count
-    and part.enters <= visit.enters <= visit.leaves <= part.leaves
-    and every fraction: F64 {
-      visit.covers(fraction) == (part.covers(fraction) and @touches(visit.cell, fraction))
-    }
+pub spec fn Sweep.is_visit(self, visit: Visit, part: Part) -> Bool {
+  0 <= visit.cell < @axis.count and visit.part.is_within(part) and every fraction: F64 {
+    visit.part.covers(fraction) == (part.covers(fraction) and @touches(visit.cell, fraction))
+  }
 }
 
 // The box touches a cell while the coordinate is between these two.
@@ -66,8 +63,8 @@ pub fn Sweep.goes_into(self, cell: Int) -> Bool {
 }
 
 // Cuts a part of the leg down to where the coordinate is at least `value`.
-pub fn Sweep.at_least(self, value: F64, part: Visit) -> Visit? {
-  proved require @is_sound() and is_part(part) and not value.is_nan()
+pub fn Sweep.at_least(self, value: F64, part: Part) -> Part? {
+  proved require @is_sound() and part.is_sound() and not value.is_nan()
   claim is_cut_from(result, part)
   claim every fraction: F64 {
     covers(result, fraction) == (part.covers(fraction) and is_at_least(@from, @to, value, fraction))
@@ -76,8 +73,8 @@ pub fn Sweep.at_least(self, value: F64, part: Visit) -> Visit? {
   @cut(part, value, @from >= value, @to >= value)
 }
 
-pub fn Sweep.at_most(self, value: F64, part: Visit) -> Visit? {
-  proved require @is_sound() and is_part(part) and not value.is_nan()
+pub fn Sweep.at_most(self, value: F64, part: Part) -> Part? {
+  proved require @is_sound() and part.is_sound() and not value.is_nan()
   claim is_cut_from(result, part)
   claim every fraction: F64 {
     covers(result, fraction) == (part.covers(fraction) and is_at_most(@from, @to, value, fraction))
@@ -87,22 +84,22 @@ pub fn Sweep.at_most(self, value: F64, part: Visit) -> Visit? {
 }
 
 // The ends of the leg are settled by their own values, whatever the fraction rounds to.
-fn Sweep.cut(self, part: Visit, value: F64, keeps_start: Bool, keeps_end: Bool) -> Visit? {
+fn Sweep.cut(self, part: Part, value: F64, keeps_start: Bool, keeps_end: Bool) -> Part? {
   if keeps_start == keeps_end {
     return if keeps_start { part } else { none }
   }
 
   level = crossing(@from, @to, value)
   if keeps_start {
-    if part.enters <= level { Visit { ..part, leaves: min(part.leaves, level) } } else { none }
+    if part.enters <= level { Part { ..part, leaves: min(part.leaves, level) } } else { none }
   } else {
-    if level <= part.leaves { Visit { ..part, enters: max(part.enters, level) } } else { none }
+    if level <= part.leaves { Part { ..part, enters: max(part.enters, level) } } else { none }
   }
 }
 
 // Cuts a part of the leg down to where the box touches any cell of the axis.
-pub fn Sweep.on_axis(self, part: Visit) -> Visit? {
-  proved require @is_sound() and is_part(part)
+pub fn Sweep.on_axis(self, part: Part) -> Part? {
+  proved require @is_sound() and part.is_sound()
   claim is_cut_from(result, part)
   claim every cell in 0..@axis.count {
     every fraction: F64 {
@@ -117,8 +114,8 @@ pub fn Sweep.on_axis(self, part: Visit) -> Visit? {
 
 // Returns a visit for each cell that the box touches during a part of the leg, cut down to that
 // part. They're in the order of their cells.
-pub fn Sweep.visits(self, part: Visit) -> List<Visit> {
-  proved require @is_sound() and is_part(part)
+pub fn Sweep.visits(self, part: Part) -> List<Visit> {
+  proved require @is_sound() and part.is_sound()
   claim every visit in result { @is_visit(visit, part) }
   claim every cell in 0..@axis.count {
     every fraction: F64 {
@@ -133,7 +130,7 @@ pub fn Sweep.visits(self, part: Visit) -> List<Visit> {
     invariant every visit in found { @is_visit(visit, part) }
 
     proof grids.edges_rise(@axis, cell, cell + 1)
-    reached = @at_least(@low(cell), Visit { ..part, cell }) else {
+    reached = @at_least(@low(cell), part) else {
       prove every later in cell..@axis.count {
         every fraction: F64 { not (part.covers(fraction) and @touches(later, fraction)) }
       } by {
@@ -143,15 +140,17 @@ pub fn Sweep.visits(self, part: Visit) -> List<Visit> {
       return found
     }
 
-    if @at_most(@high(cell), reached) is some(visit) { found.push(visit) }
+    if @at_most(@high(cell), reached) is some(touching) {
+      found.push(Visit { cell, part: touching })
+    }
   }
 
   found
 }
 
 // Returns how many cells lie wholly before the box throughout a part of the leg.
-fn Sweep.cells_behind(self, part: Visit) -> Int {
-  proved require @is_sound() and is_part(part)
+fn Sweep.cells_behind(self, part: Part) -> Int {
+  proved require @is_sound() and part.is_sound()
   claim 0 <= result <= @axis.count
   claim every cell in 0..result {
     every fraction: F64 { not (part.covers(fraction) and @touches(cell, fraction)) }

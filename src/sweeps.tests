@@ -1,11 +1,11 @@
 import random
 import ./fixtures { map_grid }
 
-const whole = Visit { cell: 0, enters: 0.0, leaves: 1.0 }
+const whole = Part { enters: 0.0, leaves: 1.0 }
 const axis = Axis { start: 0.0, step: 100.0, count: 4 }
 
-fn visits_of(sweep: Sweep, part: Visit) -> List<(Int, F64, F64)> {
-  sweep.visits(part).map(visit => (visit.cell, visit.enters, visit.leaves))
+fn visits_of(sweep: Sweep, part: Part) -> List<(Int, F64, F64)> {
+  sweep.visits(part).map(visit => (visit.cell, visit.part.enters, visit.part.leaves))
 }
 
 test "a box is in a cell from when its front reaches it until its back leaves" {
@@ -13,8 +13,7 @@ test "a box is in a cell from when its front reaches it until its back leaves" {
   expect visits_of(sweep, whole) == [(0, 0.0, 0.375), (1, 0.0, 0.875), (2, 0.5, 1.0), (3, 1.0, 1.0)]
   expect visits_of(Sweep { ..sweep, from: 250.0, to: 50.0 }, whole)
     == [(0, 0.625, 1.0), (1, 0.125, 1.0), (2, 0.0, 0.5), (3, 0.0, 0.0)]
-  expect visits_of(sweep, Visit { cell: 0, enters: 0.4, leaves: 0.5 })
-    == [(1, 0.4, 0.5), (2, 0.5, 0.5)]
+  expect visits_of(sweep, Part { enters: 0.4, leaves: 0.5 }) == [(1, 0.4, 0.5), (2, 0.5, 0.5)]
 }
 
 test "a box can touch the axis from beyond it, or miss it" {
@@ -28,7 +27,7 @@ test "a box can touch the axis from beyond it, or miss it" {
 test "only the cells that are touched are looked at" {
   long = Axis { start: 0.0, step: 1.0, count: 1 << 40 }
   sweep = Sweep { axis: long, from: 0.0, to: long.end(), before: 1.5, after: 1.5 }
-  expect sweep.visits(Visit { cell: 0, enters: 0.5, leaves: 0.5 }).size == 4
+  expect sweep.visits(Part { enters: 0.5, leaves: 0.5 }).size == 4
 }
 
 test "with no margins, the visits are exactly those of the leg's own line" (seed: u32) {

@@ -1,47 +1,46 @@
 // Follows one coordinate of a leg through the cells of its axis.
 import ./crossings { crossing, is_finite_move, is_in_cell }
+import ./fractions { Part }
 import ./grids { Axis }
 import ./route_rules { is_alongside }
 
 // The part of a leg that's in one cell of an axis, edges included.
-pub data Visit { cell: Int, enters: F64, leaves: F64 }
-
-pub spec fn Visit.covers(self, fraction: F64) -> Bool { @enters <= fraction <= @leaves }
+pub data Visit { cell: Int, part: Part }
 
 // The visit is all of the leg that's in its cell, and no more.
 pub spec fn Visit.is_exact(self, axis: Axis, from: F64, to: F64) -> Bool {
-  0 <= @cell < axis.count and 0.0 <= @enters <= @leaves <= 1.0 and every fraction: F64 {
-    @covers(fraction) == is_in_cell(axis, from, to, @cell, fraction)
+  0 <= @cell < axis.count and @part.is_sound() and every fraction: F64 {
+    @part.covers(fraction) == is_in_cell(axis, from, to, @cell, fraction)
   }
 }
 
 pub spec fn is_ordered(all: [Visit]) -> Bool {
   every n in 0..all.size {
-    all[n].enters <= all[n].leaves and every m in n..all.size {
-      all[n].enters <= all[m].enters and all[n].leaves <= all[m].leaves
+    all[n].part.enters <= all[n].part.leaves and every m in n..all.size {
+      all[n].part.enters <= all[m].part.enters and all[n].part.leaves <= all[m].part.leaves
     }
   }
 }
 
 // Each visit begins where the one before it ends.
 pub spec fn is_chain(all: [Visit]) -> Bool {
-  every n in 1..all.size { all[n - 1].leaves == all[n].enters }
+  every n in 1..all.size { all[n - 1].part.leaves == all[n].part.enters }
 }
 
 // The fraction is between the start of the first visit and the end of the last.
 pub spec fn is_reached(all: [Visit], fraction: F64) -> Bool {
-  all.size > 0 and all[0].enters <= fraction <= all[all.size - 1].leaves
+  all.size > 0 and all[0].part.enters <= fraction <= all[all.size - 1].part.leaves
 }
 
-// Returns how far the first n parts of a visit have got.
-pub spec fn start_of(parts: [Visit], whole: Visit, n: Int) -> F64 {
-  if 0 < n <= parts.size { parts[n - 1].leaves } else { whole.enters }
+// Returns how far the first n visits have got through a part of the leg.
+pub spec fn start_of(all: [Visit], whole: Part, n: Int) -> F64 {
+  if 0 < n <= all.size { all[n - 1].part.leaves } else { whole.enters }
 }
 
-// The parts make up the whole, with no gap.
-pub spec fn tiles(parts: [Visit], whole: Visit) -> Bool {
-  start_of(parts, whole, parts.size) == whole.leaves
-    and every n, part in parts { part.enters == start_of(parts, whole, n) }
+// The visits make up the whole part, with no gap.
+pub spec fn tiles(all: [Visit], whole: Part) -> Bool {
+  start_of(all, whole, all.size) == whole.leaves
+    and every n, visit in all { visit.part.enters == start_of(all, whole, n) }
 }
 
 pub spec fn touches(axis: Axis, from: F64, to: F64, cell: Int) -> Bool {
@@ -81,13 +80,15 @@ pub fn visits(axis: Axis, from: F64, to: F64) -> List<Visit> {
 
   prove every n in 0..found.size {
     every m in n..found.size {
-      found[n].enters <= found[m].enters and found[n].leaves <= found[m].leaves
+      found[n].part.enters <= found[m].part.enters and found[n].part.leaves <= found[m].part.leaves
     }
   } by {
     visits_keep_order(axis, from, to, found[n], found[m])
   }
 
-  prove every n in 1..found.size { from == to or found[n - 1].leaves == found[n].enters } by {
+  prove every n in 1..found.size {
+    from == to or found[n - 1].part.leaves == found[n].part.enters
+  } by {
     if from != to { neighbors_meet(axis, from, to, found[n - 1], found[n]) }
   }
 
@@ -129,35 +130,31 @@ fn visit_to(axis: Axis, from: F64, to: F64, cell: Int) -> Visit {
   proved require axis.is_sound() and is_finite_move(from, to) and touches(axis, from, to, cell)
   claim result.cell == cell and result.is_exact(axis, from, to)
 
-  if from == to { return Visit { cell, enters: 0.0, leaves: 1.0 } }
+  if from == to { return Visit { cell, part: Part.until(1.0) } }
   proof grids.edges_rise(axis, cell, cell + 1)
   proof crossings.crossings_keep_order(from, to, axis.edge(cell), axis.edge(cell + 1))
   proof crossings.crossing_keeps_to_its_side(from, to, axis.edge(cell))
   proof crossings.crossing_keeps_to_its_side(from, to, axis.edge(cell + 1))
   (a, b) = (crossing(from, to, axis.edge(cell)), crossing(from, to, axis.edge(cell + 1)))
-  Visit { cell, enters: max(min(a, b), 0.0), leaves: min(max(a, b), 1.0) }
+  Visit { cell, part: Part { enters: max(min(a, b), 0.0), leaves: min(max(a, b), 1.0) } }
 }
 
-pub spec fn Visit.overlaps(self, part: Visit) -> Bool {
-  @enters <= part.leaves and part.enters <= @leaves
-}
-
-pub spec fn Visit.is_cut_from(self, whole: Visit, part: Visit) -> Bool {
-  whole.overlaps(part)
+pub spec fn Visit.is_cut_from(self, whole: Visit, part: Part) -> Bool {
+  whole.part.overlaps(part)
     and @cell == whole.cell
-    and @enters == max(whole.enters, part.enters)
-    and @leaves == min(whole.leaves, part.leaves)
+    and @part.enters == max(whole.part.enters, part.enters)
+    and @part.leaves == min(whole.part.leaves, part.leaves)
 }
 
 // Returns the visits that overlap a part of the leg, each cut down to that part.
-pub fn during(all: [Visit], part: Visit) -> List<Visit> {
+pub fn during(all: [Visit], part: Part) -> List<Visit> {
   proved require is_ordered(all) and part.enters <= part.leaves
   claim every cut in result {
     any visit in all { cut.is_cut_from(visit, part) }
   }
 
   claim every visit in all {
-    if visit.overlaps(part) {
+    if visit.part.overlaps(part) {
       any cut in result { cut.is_cut_from(visit, part) }
     }
   }
@@ -168,19 +165,19 @@ pub fn during(all: [Visit], part: Visit) -> List<Visit> {
     tiles(result, part)
   }
 
-  first = all.partition_point(visit => visit.leaves < part.enters)
-  end = first + all[first..].partition_point(visit => visit.enters <= part.leaves)
+  first = all.partition_point(visit => visit.part.leaves < part.enters)
+  end = first + all[first..].partition_point(visit => visit.part.enters <= part.leaves)
 
   cuts = all[first..end].map(visit => {
-    Visit {
-      ..visit,
-      enters: max(visit.enters, part.enters),
-      leaves: min(visit.leaves, part.leaves),
-    }
+    enters = max(visit.part.enters, part.enters)
+    leaves = min(visit.part.leaves, part.leaves)
+    Visit { ..visit, part: Part { enters, leaves } }
   })
 
   prove if is_chain(all) and is_reached(all, part.enters) and is_reached(all, part.leaves) {
-    first < end and all[first].enters <= part.enters and part.leaves <= all[end - 1].leaves
+    first < end
+      and all[first].part.enters <= part.enters
+      and part.leaves <= all[end - 1].part.leaves
   }
 
   prove if is_chain(all) { is_chain(cuts) }
@@ -193,7 +190,7 @@ proof fn visits_keep_order(axis: Axis, from: F64, to: F64, a: Visit, b: Visit) {
     a.is_exact(axis, from, to),
     b.is_exact(axis, from, to)
   require if to < from { a.cell >= b.cell } else { a.cell <= b.cell }
-  claim a.enters <= b.enters and a.leaves <= b.leaves
+  claim a.part.enters <= b.part.enters and a.part.leaves <= b.part.leaves
 
   (low, high) = (min(a.cell, b.cell), max(a.cell, b.cell))
   grids.edges_rise(axis, low, high)
@@ -206,7 +203,7 @@ proof fn neighbors_meet(axis: Axis, from: F64, to: F64, a: Visit, b: Visit) {
   require axis.is_sound(), is_finite_move(from, to), from != to
   require a.is_exact(axis, from, to), b.is_exact(axis, from, to)
   require b.cell == if to < from { a.cell - 1 } else { a.cell + 1 }
-  claim a.leaves == b.enters
+  claim a.part.leaves == b.part.enters
 
   shared = max(a.cell, b.cell)
   crossings.crossing_keeps_to_its_side(from, to, axis.edge(shared))

@@ -2,7 +2,7 @@
 part of clearances
 
 proof fn height_matches_meters(leg: Leg, contact: Contact, level: F64) {
-  require is_on_map(leg), level.abs() <= map_limit, 0.0 <= contact.enters <= contact.leaves <= 1.0
+  require is_on_map(leg), level.abs() <= map_limit, contact.part.is_sound()
 
   spec (from, to, lowest) = (leg.from.z, leg.to.z, lowest_fraction(leg, contact))
 
@@ -33,7 +33,7 @@ proof fn crossing_is_level(from: F64, to: F64, level: F64) {
 }
 
 proof fn height_is_least(leg: Leg, contact: Contact, level: F64, height: F64, fraction: F64) {
-  require is_on_map(leg), 0.0 <= contact.enters <= fraction <= contact.leaves <= 1.0
+  require is_on_map(leg), 0.0 <= contact.part.enters <= fraction <= contact.part.leaves <= 1.0
 
   spec (from, to, lowest) = (leg.from.z, leg.to.z, lowest_fraction(leg, contact))
   spec least = least_height(leg, contact, level)

@@ -2,7 +2,7 @@
 part of lane_winds
 
 // The overlap is that of a box that touches its cell all through `part`.
-spec fn Overlap.is_of(self, sweep: Sweep, cell: Int, part: Visit) -> Bool {
+spec fn Overlap.is_of(self, sweep: Sweep, cell: Int, part: Part) -> Bool {
   identical(@sweep, sweep) and @cell == cell and every fraction: F64 {
     if part.covers(fraction) { @holds(fraction) }
   }

@@ -59,20 +59,19 @@ pub proof fn part_is_above_ground(
   end: F64,
   i: Int,
   j: Int,
-  enters: F64,
-  leaves: F64,
+  part: Part,
 ) {
-  require leg.is_open_until(terrain, end), enters < leaves <= end
-  require leg.is_over(terrain.grid, i, j, enters), leg.is_over(terrain.grid, i, j, leaves)
+  require leg.is_open_until(terrain, end), part.enters < part.leaves <= end
+  require leg.is_over(terrain.grid, i, j, part.enters), leg.is_over(terrain.grid, i, j, part.leaves)
 
   spec height = ground(terrain, i, j)
 
-  claim is_at_least(leg.from.z, leg.to.z, height, enters)
-    and is_at_least(leg.from.z, leg.to.z, height, leaves)
+  claim is_at_least(leg.from.z, leg.to.z, height, part.enters)
+    and is_at_least(leg.from.z, leg.to.z, height, part.leaves)
 
-  entry_comes_first(terrain, leg, i, j, end, enters)
+  entry_comes_first(terrain, leg, i, j, end, part.enters)
 
-  if not is_at_least(leg.from.z, leg.to.z, height, leaves) {
+  if not is_at_least(leg.from.z, leg.to.z, height, part.leaves) {
     level = crossing(leg.from.z, leg.to.z, height)
     prove leg.is_over(terrain.grid, i, j, level) and is_at_most(leg.from.z, leg.to.z, height, level)
   }
@@ -91,22 +90,14 @@ pub spec fn has_air_by(terrain: Terrain, leg: Leg, i: Int, j: Int) -> Bool {
     }
 }
 
-pub proof fn open_part_has_air(
-  terrain: Terrain,
-  leg: Leg,
-  end: F64,
-  i: Int,
-  j: Int,
-  enters: F64,
-  leaves: F64,
-) {
-  require leg.is_open_until(terrain, end), enters < leaves <= end
-  require leg.is_over(terrain.grid, i, j, enters), leg.is_over(terrain.grid, i, j, leaves)
+pub proof fn open_part_has_air(terrain: Terrain, leg: Leg, end: F64, i: Int, j: Int, part: Part) {
+  require leg.is_open_until(terrain, end), part.enters < part.leaves <= end
+  require leg.is_over(terrain.grid, i, j, part.enters), leg.is_over(terrain.grid, i, j, part.leaves)
   claim has_air_by(terrain, leg, i, j)
 
   Grid { x, y, z } = terrain.grid
-  part_is_above_ground(terrain, leg, end, i, j, enters, leaves)
-  prove leg.is_inside(terrain.grid, enters) and leg.is_inside(terrain.grid, leaves)
+  part_is_above_ground(terrain, leg, end, i, j, part)
+  prove leg.is_inside(terrain.grid, part.enters) and leg.is_inside(terrain.grid, part.leaves)
   if ground(terrain, i, j) >= z.end() {
     crossings.crossings_keep_order(leg.from.z, leg.to.z, z.end(), ground(terrain, i, j))
     if leg.from.z != leg.to.z {
@@ -127,8 +118,8 @@ pub proof fn open_part_has_air(
         }
       }
     } by {
-      prove leg.is_over(terrain.grid, other_i, other_j, enters)
-      entry_comes_first(terrain, leg, other_i, other_j, end, enters)
+      prove leg.is_over(terrain.grid, other_i, other_j, part.enters)
+      entry_comes_first(terrain, leg, other_i, other_j, end, part.enters)
     }
   }
 }
@@ -163,7 +154,7 @@ proof fn open_point_is_in_air(terrain: Terrain, leg: Leg, end: F64, fraction: F6
   prove leg.is_inside(terrain.grid, leaves_x)
   prove is_between(leg.from.y, leg.to.y, y.edge(0), y.edge(y.count), leaves_x)
   (j, leaves) = crossings.cell_ahead(y, leg.from.y, leg.to.y, fraction, leaves_x, y.count)
-  open_part_has_air(terrain, leg, end, i, j, fraction, leaves)
+  open_part_has_air(terrain, leg, end, i, j, Part { enters: fraction, leaves })
   prove any open_i in 0..x.count {
     any open_j in 0..y.count {
       leg.is_over(terrain.grid, open_i, open_j, fraction)

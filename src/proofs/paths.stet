@@ -9,7 +9,7 @@ proof fn visits_reach(all: [Visit], axis: Axis, from: F64, to: F64, fraction: F6
   grids.edges_rise(axis, 0, 0)
   cell = crossings.cell_at(axis, from, to, fraction, axis.count)
   prove visiting.touches(axis, from, to, cell)
-  prove any visit in all { visit.cell == cell and visit.covers(fraction) }
+  prove any visit in all { visit.cell == cell and visit.part.covers(fraction) }
 }
 
 proof fn last_visit_is_last_choice(all: [Visit], axis: Axis, from: F64, to: F64) {
@@ -18,55 +18,41 @@ proof fn last_visit_is_last_choice(all: [Visit], axis: Axis, from: F64, to: F64)
 
   spec last = all[all.size - 1]
 
-  claim is_last_choice(axis, from, to, last.cell) and last.covers(0.0) and last.covers(1.0)
+  claim is_last_choice(axis, from, to, last.cell)
+    and last.part.covers(0.0)
+    and last.part.covers(1.0)
 
   if not is_last_choice(axis, from, to, last.cell) {
     grids.edges_rise(axis, last.cell + 1, last.cell + 2)
   }
 }
 
-proof fn part_is_in_layers(
-  terrain: Terrain,
-  leg: Leg,
-  end: F64,
-  i: Int,
-  j: Int,
-  enters: F64,
-  leaves: F64,
-) {
-  require leg.is_open_until(terrain, end), enters < leaves <= end
-  require leg.is_over(terrain.grid, i, j, enters), leg.is_over(terrain.grid, i, j, leaves)
+proof fn part_is_in_layers(terrain: Terrain, leg: Leg, end: F64, i: Int, j: Int, part: Part) {
+  require leg.is_open_until(terrain, end), part.enters < part.leaves <= end
+  require leg.is_over(terrain.grid, i, j, part.enters), leg.is_over(terrain.grid, i, j, part.leaves)
 
   spec z = terrain.grid.z
 
-  claim is_between(leg.from.z, leg.to.z, z.start, z.end(), enters)
-    and is_between(leg.from.z, leg.to.z, z.start, z.end(), leaves)
+  claim is_between(leg.from.z, leg.to.z, z.start, z.end(), part.enters)
+    and is_between(leg.from.z, leg.to.z, z.start, z.end(), part.leaves)
 
-  legs.part_is_above_ground(terrain, leg, end, i, j, enters, leaves)
+  legs.part_is_above_ground(terrain, leg, end, i, j, part)
   crossings.crossings_keep_order(leg.from.z, leg.to.z, z.start, ground(terrain, i, j))
 }
 
-proof fn part_has_air(
-  terrain: Terrain,
-  leg: Leg,
-  end: F64,
-  cell: Cell,
-  enters: F64,
-  leaves: F64,
-  cells: [Cell],
-) {
+proof fn part_has_air(terrain: Terrain, leg: Leg, end: F64, cell: Cell, part: Part, cells: [Cell]) {
   spec z = terrain.grid.z
   spec (i, j, k) = (cell.i, cell.j, cell.k)
 
-  require leg.is_open_until(terrain, end), enters < leaves <= end
-  require holds(terrain, leg, cell, enters), holds(terrain, leg, cell, leaves)
+  require leg.is_open_until(terrain, end), part.enters < part.leaves <= end
+  require holds(terrain, leg, cell, part.enters), holds(terrain, leg, cell, part.leaves)
   require is_last_choice(z, leg.from.z, leg.to.z, k), is_all_air(cells, terrain, leg, cell)
 
   claim cells.size > 0
 
-  legs.open_part_has_air(terrain, leg, end, i, j, enters, leaves)
+  legs.open_part_has_air(terrain, leg, end, i, j, part)
   if adjust_rules.is_blocked(terrain, i, j, k) {
-    legs.part_is_above_ground(terrain, leg, end, i, j, enters, leaves)
+    legs.part_is_above_ground(terrain, leg, end, i, j, part)
     floor = terrain.floors[j * terrain.grid.x.count + i]
     height = ground(terrain, i, j)
     grids.edges_rise(z, k + 1, floor)
@@ -104,8 +90,9 @@ spec fn has_air_before(cells: [Cell], terrain: Terrain, leg: Leg, cell: Cell, ne
 }
 
 proof fn air_makes_a_stretch(terrain: Terrain, leg: Leg, end: F64, cell: Cell, stretch: Stretch) {
-  require holds(terrain, leg, cell, stretch.enters), holds(terrain, leg, cell, stretch.leaves)
-  require stretch.enters < stretch.leaves <= end
+  require holds(terrain, leg, cell, stretch.part.enters),
+    holds(terrain, leg, cell, stretch.part.leaves)
+  require stretch.part.enters < stretch.part.leaves <= end
   require stretch.cells.size > 0, is_all_air(stretch.cells, terrain, leg, cell)
   claim stretch.is_on(terrain, leg, end)
 }

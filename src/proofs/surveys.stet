@@ -97,24 +97,19 @@ proof fn stretch_gives_a_pair(
   require stretch.is_on(terrain, course.leg, end)
   require has_worst_of(field, course.leg, stretch.cells, first),
     has_worst_of(field, course.leg, stretch.cells, last)
-  require identical(first.place, course.place_at(stretch.enters)),
-    identical(last.place, course.place_at(stretch.leaves))
+  require identical(first.place, course.place_at(stretch.part.enters)),
+    identical(last.place, course.place_at(stretch.part.leaves))
 
   claim survey_rules.is_pair(terrain, field, waypoints, flight.flag, first, last)
-  claim identical(first.place.distance, distance_at(waypoints, n, stretch.enters))
-  claim last.place.distance == distance_at(waypoints, n, stretch.leaves)
+  claim identical(first.place.distance, distance_at(waypoints, n, stretch.part.enters))
+  claim last.place.distance == distance_at(waypoints, n, stretch.part.leaves)
 
   prove course.is_leg_of(waypoints, n)
-  same_fraction_same_distance(waypoints, n, stretch.leaves, stretch.leaves)
-  place_is_in_cell(terrain, field, waypoints, course, stretch.cells, stretch.enters, first)
-  place_is_in_cell(terrain, field, waypoints, course, stretch.cells, stretch.leaves, last)
-  prove survey_rules.is_no_later(waypoints, n, stretch.leaves, flight.flag)
-  passage = survey_rules.Passage {
-    cell: stretch.cells[0],
-    enters: stretch.enters,
-    leaves: stretch.leaves,
-  }
-
+  same_fraction_same_distance(waypoints, n, stretch.part.leaves, stretch.part.leaves)
+  place_is_in_cell(terrain, field, waypoints, course, stretch.cells, stretch.part.enters, first)
+  place_is_in_cell(terrain, field, waypoints, course, stretch.cells, stretch.part.leaves, last)
+  prove survey_rules.is_no_later(waypoints, n, stretch.part.leaves, flight.flag)
+  passage = survey_rules.Passage { cell: stretch.cells[0], part: stretch.part }
   prove survey_rules.is_pair_for(passage, terrain, field, waypoints, flight.flag, first, last)
 }
 
