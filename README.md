@@ -286,7 +286,7 @@ the winds that this page quotes.
 | src/solver, potentials | Conjugate gradients, and the correction that they search for |
 | src/stopping | The rule for when the solver stops |
 | src/multigrid, levels, smoothing | The cycle that steers them, and its coarser grids |
-| src/fractions | Parts of a leg, by how far along it they are |
+| src/fractions | How far along a leg things happen: its parts, and the earlier of two places |
 | src/crossings, visiting, legs, routes | Where a leg meets edges, cells and the ground, and a route's flag |
 | src/skims | Where a leg has no air, on rock at the top of the grid |
 | src/fields | The wind inside a cell, and how much of it is along and across a leg |

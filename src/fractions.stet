@@ -1,5 +1,12 @@
 // How far along a leg something happens is a fraction, from 0 at its start to 1 at its end.
 
+// Returns the earlier of two fractions, or the only one. The first wins a tie, even of 0 with -0.
+pub fn earliest(a: F64?, b: F64?) -> F64? {
+  first = a else return b
+  second = b else return a
+  if second < first { b } else { a }
+}
+
 // The part of a leg between two fractions, which are included. It may be a single point.
 pub data Part { enters: F64, leaves: F64 }
 

@@ -3,7 +3,7 @@ part proofs/lanes
 
 import ./corridor_rules { goes_into }
 import ./crossings { is_at_least, is_at_most, is_below, is_between }
-import ./fractions { Part }
+import ./fractions { Part, earliest }
 import ./grids { Grid }
 import ./legs { Leg, Point, exit_from, is_leaving }
 import ./route_rules { edge, ground, is_on_map, point_on, top }
@@ -184,7 +184,7 @@ pub fn Lane.terrain_entry(self, terrain: Terrain, contacts: [Contact]) -> F64? {
 
     entry = @leg.entry_below(height, contact.part) else continue
     prove @is_over(terrain.grid, contact.i, contact.j, entry)
-    first = min(entry, first else entry)
+    first = earliest(first, entry)
   }
 
   first
@@ -241,8 +241,8 @@ pub fn Lane.first_exit(self, terrain: Terrain, contacts: [Contact]) -> F64? {
   claim if result is some(exit) { @is_exit(terrain, exit) }
   claim @stays_inside(terrain.grid, result else 1.0)
 
-  exits = [@grid_exit(terrain.grid), skims.air_exit(terrain, @leg), @air_exit(terrain, contacts)]
-  exits.filter_map(exit => exit).min_by(exit => exit)
+  airless = earliest(skims.air_exit(terrain, @leg), @air_exit(terrain, contacts))
+  earliest(@grid_exit(terrain.grid), airless)
 }
 
 // Returns where the box first goes beyond the sides or the top of the grid.
@@ -252,13 +252,10 @@ fn Lane.grid_exit(self, grid: Grid) -> F64? {
   claim @stays_inside(grid, result else 1.0)
 
   Margins { level, above, .. } = @margins
-  exits = [
-    exit_from(grid.x.start + level, grid.x.end() - level, @leg.from.x, @leg.to.x),
-    exit_from(grid.y.start + level, grid.y.end() - level, @leg.from.y, @leg.to.y),
-    exit_from(-F64.infinity(), grid.z.end() - above, @leg.from.z, @leg.to.z),
-  ]
-
-  exits.filter_map(exit => exit).min_by(exit => exit)
+  x = exit_from(grid.x.start + level, grid.x.end() - level, @leg.from.x, @leg.to.x)
+  y = exit_from(grid.y.start + level, grid.y.end() - level, @leg.from.y, @leg.to.y)
+  z = exit_from(-F64.infinity(), grid.z.end() - above, @leg.from.z, @leg.to.z)
+  earliest(earliest(x, y), z)
 }
 
 // Returns where a box first has no air beside its leg's own line. That only matters while the leg
@@ -305,7 +302,7 @@ fn Lane.first_skim(self, terrain: Terrain, contacts: [Contact]) -> F64? {
         and @x(grid).goes_into(contact.i)
         and @y(grid).goes_into(contact.j) {
       prove @is_over(grid, contact.i, contact.j, contact.part.enters)
-      first = min(contact.part.enters, first else contact.part.enters)
+      first = earliest(first, contact.part.enters)
     }
   }
 

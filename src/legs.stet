@@ -4,7 +4,7 @@ part proofs/legs
 import ./crossings {
   crossing, is_at_least, is_at_most, is_below, is_between, is_finite_move, is_in_cell,
 }
-import ./fractions { Part }
+import ./fractions { Part, earliest }
 import ./grids { Axis, Grid }
 import ./route_rules { ground, is_within }
 import ./skims
@@ -85,8 +85,7 @@ pub fn Leg.terrain_entry(self, terrain: Terrain) -> F64? {
       every j in 0..terrain.grid.y.count { @spares(terrain, done.cell, j, first) }
     }
 
-    entry = @entry_across(terrain, across, rows) else continue
-    first = min(entry, first else entry)
+    first = earliest(first, @entry_across(terrain, across, rows))
   }
 
   first
@@ -109,7 +108,7 @@ fn Leg.entry_across(self, terrain: Terrain, across: Visit, rows: [Visit]) -> F64
     prove identical(height, ground(terrain, across.cell, along.cell))
     entry = @entry_below(height, along.part) else continue
     prove @is_over(terrain.grid, across.cell, along.cell, entry)
-    first = min(entry, first else entry)
+    first = earliest(first, entry)
   }
 
   first
@@ -215,13 +214,10 @@ pub fn Leg.grid_exit(self, grid: Grid) -> F64? {
   claim if result is some(exit) { 0.0 <= exit <= 1.0 and @leaves(grid, exit) }
   claim @stays_inside(grid, result else 1.0)
 
-  exits = [
-    exit_from(grid.x.start, grid.x.end(), @from.x, @to.x),
-    exit_from(grid.y.start, grid.y.end(), @from.y, @to.y),
-    exit_from(-F64.infinity(), grid.z.end(), @from.z, @to.z),
-  ]
-
-  exits.filter_map(exit => exit).min_by(exit => exit)
+  x = exit_from(grid.x.start, grid.x.end(), @from.x, @to.x)
+  y = exit_from(grid.y.start, grid.y.end(), @from.y, @to.y)
+  z = exit_from(-F64.infinity(), grid.z.end(), @from.z, @to.z)
+  earliest(earliest(x, y), z)
 }
 
 pub fn exit_from(low: F64, high: F64, from: F64, to: F64) -> F64? {

@@ -1,6 +1,7 @@
 // Finds the first point at which a route enters terrain or leaves the grid.
 part proofs/routes
 
+import ./fractions { earliest }
 import ./legs { Leg, Point }
 import ./problems { Problem }
 import ./route_rules { distance_to, leg_of, point_on }
@@ -78,9 +79,7 @@ pub spec fn is_exit(terrain: Terrain, leg: Leg, fraction: F64) -> Bool {
 fn first_exit(terrain: Terrain, leg: Leg) -> F64? {
   proved require leg.is_finite()
 
-  beyond = leg.grid_exit(terrain.grid)
-  airless = skims.air_exit(terrain, leg) else return beyond
-  min(airless, beyond else airless)
+  earliest(leg.grid_exit(terrain.grid), skims.air_exit(terrain, leg))
 }
 
 // Returns the leg's flag, and the fraction of it that can be flown.

@@ -3,6 +3,7 @@
 part proofs/skims
 
 import ./crossings
+import ./fractions { earliest }
 import ./grids
 import ./legs { Leg, Point }
 import ./route_rules { ground, is_airless, is_skim, point_on, top }
@@ -94,8 +95,7 @@ fn first_skim(terrain: Terrain, leg: Leg) -> F64? {
       every j in 0..grid.y.count { skims_no_sooner(terrain, leg, done.cell, j, first else 1.0) }
     }
 
-    start = skim_across(terrain, leg, across, rows) else continue
-    first = min(start, first else start)
+    first = earliest(first, skim_across(terrain, leg, across, rows))
   }
 
   first
@@ -127,7 +127,7 @@ fn skim_across(terrain: Terrain, leg: Leg, across: Visit, rows: [Visit]) -> F64?
       columns,
       alongside(terrain.grid.y, leg.from.y, leg.to.y, along.cell),
     ) {
-      first = min(along.part.enters, first else along.part.enters)
+      first = earliest(first, along.part.enters)
     }
   }
 
