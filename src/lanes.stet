@@ -1,12 +1,12 @@
 // Follows the box around a leg over the columns of a grid.
 part proofs/lanes
 
-import ./corridor_rules { goes_into }
+import ./corridor_rules
 import ./crossings { is_at_least, is_at_most, is_below, is_between }
 import ./fractions { Part, earliest }
 import ./grids { Grid }
-import ./legs { Leg, Point, exit_from, is_leaving }
-import ./route_rules { edge, ground, is_on_map, point_on, top }
+import ./legs { Leg, exit_from, is_leaving }
+import ./route_rules { edge, ground, is_on_map, point_on }
 import ./skims
 import ./sweeps { Sweep }
 import ./terrains { Terrain }
@@ -210,28 +210,9 @@ pub spec fn Lane.leaves(self, grid: Grid, fraction: F64) -> Bool {
     or is_leaving(-F64.infinity(), grid.z.end() - @margins.above, from.z, to.z, fraction)
 }
 
-pub spec fn is_exactly(from: F64, to: F64, value: F64, fraction: F64) -> Bool {
-  (from == value or fraction == 1.0) and (to == value or fraction == 0.0)
-}
-
-// The box is at the top of the grid, and touches rock that's as high and that it goes into.
-pub spec fn Lane.starts_skim(self, terrain: Terrain, fraction: F64) -> Bool {
-  (grid, from, to) = (terrain.grid, @leg.from, @leg.to)
-  is_exactly(from.z, to.z, top(grid), fraction) and any i in 0..grid.x.count {
-    any j in 0..grid.y.count {
-      @is_over(grid, i, j, fraction)
-        and ground(terrain, i, j) == top(grid)
-        and goes_into(grid.x, from.x, to.x, @margins.level, i)
-        and goes_into(grid.y, from.y, to.y, @margins.level, j)
-    }
-  }
-}
-
 pub spec fn Lane.is_exit(self, terrain: Terrain, fraction: F64) -> Bool {
   0.0 <= fraction <= 1.0
-    and (@leaves(terrain.grid, fraction)
-      or skims.runs_out_of_air(terrain, @leg, fraction)
-      or @starts_skim(terrain, fraction))
+    and (@leaves(terrain.grid, fraction) or skims.box_runs_out_of_air(terrain, self, fraction))
 }
 
 // Returns where the box first leaves the grid: by a side, by the top, or onto rock with no air over
@@ -241,8 +222,7 @@ pub fn Lane.first_exit(self, terrain: Terrain, contacts: [Contact]) -> F64? {
   claim if result is some(exit) { @is_exit(terrain, exit) }
   claim @stays_inside(terrain.grid, result else 1.0)
 
-  airless = earliest(skims.air_exit(terrain, @leg), @air_exit(terrain, contacts))
-  earliest(@grid_exit(terrain.grid), airless)
+  earliest(@grid_exit(terrain.grid), skims.box_air_exit(terrain, self, contacts))
 }
 
 // Returns where the box first goes beyond the sides or the top of the grid.
@@ -256,55 +236,4 @@ fn Lane.grid_exit(self, grid: Grid) -> F64? {
   y = exit_from(grid.y.start + level, grid.y.end() - level, @leg.from.y, @leg.to.y)
   z = exit_from(-F64.infinity(), grid.z.end() - above, @leg.from.z, @leg.to.z)
   earliest(earliest(x, y), z)
-}
-
-// Returns where a box first has no air beside its leg's own line. That only matters while the leg
-// is at the top of the grid, since a box that's any lower is in terrain when it touches such rock.
-// The ends are settled by their own positions, whatever the fractions round to.
-fn Lane.air_exit(self, terrain: Terrain, contacts: [Contact]) -> F64? {
-  proved require @is_sound() and @has_contacts(contacts, terrain.grid, 1.0)
-  claim if result is some(exit) { 0.0 <= exit <= 1.0 and @starts_skim(terrain, exit) }
-
-  if @margins.level == 0.0 { return none }
-  if @overlaps_rock_at(terrain, 0.0) { return 0.0 }
-  if @first_skim(terrain, contacts) is some(start) { return start }
-  if @overlaps_rock_at(terrain, 1.0) { 1.0 } else { none }
-}
-
-// `end` is 0 for the start of the leg, or 1 for its end.
-fn Lane.overlaps_rock_at(self, terrain: Terrain, end: F64) -> Bool {
-  proved require @is_sound() and (end == 0.0 or end == 1.0)
-  claim if result { @starts_skim(terrain, end) }
-
-  point = if end == 0.0 { @leg.from } else { @leg.to }
-  if point.z != terrain.grid.z.end() { return false }
-
-  hover = Lane { ..self, leg: Leg { from: point, to: point } }
-  start = hover.first_skim(terrain, hover.contacts(terrain.grid, 1.0))
-  proof if start is some(hovered) { hover_is_an_end(terrain, self, point, hovered, end) }
-  start is not none
-}
-
-// Returns where a box along the top of the grid first goes past the rim of rock that's as high.
-fn Lane.first_skim(self, terrain: Terrain, contacts: [Contact]) -> F64? {
-  proved require @is_sound() and @has_contacts(contacts, terrain.grid, 1.0)
-  claim if result is some(start) { 0.0 <= start <= 1.0 and @starts_skim(terrain, start) }
-
-  grid = terrain.grid
-  if @leg.from.z != grid.z.end() or @leg.to.z != grid.z.end() { return none }
-
-  var first: F64? = none
-  for contact in contacts {
-    prove contact.is_exact(self, grid, 1.0)
-    prove identical(terrain.height(contact.i, contact.j), ground(terrain, contact.i, contact.j))
-    if terrain.height(contact.i, contact.j) == grid.z.end()
-        and not contact.part.is_instant()
-        and @x(grid).goes_into(contact.i)
-        and @y(grid).goes_into(contact.j) {
-      prove @is_over(grid, contact.i, contact.j, contact.part.enters)
-      first = earliest(first, contact.part.enters)
-    }
-  }
-
-  first
 }

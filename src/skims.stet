@@ -1,12 +1,21 @@
-// Finds where a leg has no air, because it's at the top of the grid on rock that's exactly as high.
-// Anywhere lower, the ground has an open cell over it.
+// The rule for rock at the top of the grid, for a leg's own line and then for the box around it.
+//
+// Ground that's exactly as high as the top has no open cell over it, so what rests there has left
+// the grid. It may reach the rim of such rock, or run along it, if there's an open cell beside it.
+// - A line has no air where every column that it touches is such rock.
+// - A box has none where its line has none, or where it reaches past the rim of any such column.
+//
+// This only matters while the leg is at the top. Lower ground has an open cell over it, and a lower
+// leg or box that touches this rock is in terrain.
 part proofs/skims
 
+import ./corridor_rules
 import ./crossings
 import ./fractions { earliest }
 import ./grids
+import ./lanes { Contact, Lane }
 import ./legs { Leg, Point }
-import ./route_rules { ground, is_airless, is_skim, point_on, top }
+import ./route_rules { edge, ground, is_airless, is_skim, point_on, top }
 import ./terrains { Terrain }
 import ./visiting { Visit, alongside, are_visits, touched_cells, visits }
 
@@ -151,4 +160,87 @@ fn is_level_with_top(terrain: Terrain, columns: (Int, Int), rows: (Int, Int)) ->
   }
 
   true
+}
+
+spec fn is_exactly(from: F64, to: F64, value: F64, fraction: F64) -> Bool {
+  (from == value or fraction == 1.0) and (to == value or fraction == 0.0)
+}
+
+// The box is at the top of the grid, and touches rock that's as high and that it goes into.
+spec fn box_starts_skim(terrain: Terrain, lane: Lane, fraction: F64) -> Bool {
+  (grid, from, to) = (terrain.grid, lane.leg.from, lane.leg.to)
+  is_exactly(from.z, to.z, top(grid), fraction) and any i in 0..grid.x.count {
+    any j in 0..grid.y.count {
+      lane.is_over(grid, i, j, fraction)
+        and ground(terrain, i, j) == top(grid)
+        and corridor_rules.goes_into(grid.x, from.x, to.x, lane.margins.level, i)
+        and corridor_rules.goes_into(grid.y, from.y, to.y, lane.margins.level, j)
+    }
+  }
+}
+
+pub spec fn box_runs_out_of_air(terrain: Terrain, lane: Lane, fraction: F64) -> Bool {
+  runs_out_of_air(terrain, lane.leg, fraction) or box_starts_skim(terrain, lane, fraction)
+}
+
+// Returns where a box first has no air, on its leg's own line or beside it.
+pub fn box_air_exit(terrain: Terrain, lane: Lane, contacts: [Contact]) -> F64? {
+  proved require lane.is_sound() and lane.has_contacts(contacts, terrain.grid, 1.0)
+  claim if result is some(exit) {
+    0.0 <= exit <= 1.0 and box_runs_out_of_air(terrain, lane, exit)
+  }
+
+  earliest(air_exit(terrain, lane.leg), air_exit_beside(terrain, lane, contacts))
+}
+
+// Returns where a box first has no air beside its leg's own line. The ends are settled by their own
+// positions, whatever the fractions round to.
+fn air_exit_beside(terrain: Terrain, lane: Lane, contacts: [Contact]) -> F64? {
+  proved require lane.is_sound() and lane.has_contacts(contacts, terrain.grid, 1.0)
+  claim if result is some(exit) { 0.0 <= exit <= 1.0 and box_starts_skim(terrain, lane, exit) }
+
+  if lane.margins.level == 0.0 { return none }
+  if box_overlaps_rock_at(terrain, lane, 0.0) { return 0.0 }
+  if first_box_skim(terrain, lane, contacts) is some(start) { return start }
+  if box_overlaps_rock_at(terrain, lane, 1.0) { 1.0 } else { none }
+}
+
+// `end` is 0 for the start of the leg, or 1 for its end.
+fn box_overlaps_rock_at(terrain: Terrain, lane: Lane, end: F64) -> Bool {
+  proved require lane.is_sound() and (end == 0.0 or end == 1.0)
+  claim if result { box_starts_skim(terrain, lane, end) }
+
+  point = if end == 0.0 { lane.leg.from } else { lane.leg.to }
+  if point.z != terrain.grid.z.end() { return false }
+
+  hover = Lane { ..lane, leg: Leg { from: point, to: point } }
+  start = first_box_skim(terrain, hover, hover.contacts(terrain.grid, 1.0))
+  proof if start is some(hovered) { hover_is_an_end(terrain, lane, point, hovered, end) }
+  start is not none
+}
+
+// Returns where a box along the top of the grid first goes past the rim of rock that's as high.
+fn first_box_skim(terrain: Terrain, lane: Lane, contacts: [Contact]) -> F64? {
+  proved require lane.is_sound() and lane.has_contacts(contacts, terrain.grid, 1.0)
+  claim if result is some(start) {
+    0.0 <= start <= 1.0 and box_starts_skim(terrain, lane, start)
+  }
+
+  grid = terrain.grid
+  if lane.leg.from.z != grid.z.end() or lane.leg.to.z != grid.z.end() { return none }
+
+  var first: F64? = none
+  for contact in contacts {
+    prove contact.is_exact(lane, grid, 1.0)
+    prove identical(terrain.height(contact.i, contact.j), ground(terrain, contact.i, contact.j))
+    if terrain.height(contact.i, contact.j) == grid.z.end()
+        and not contact.part.is_instant()
+        and lane.x(grid).goes_into(contact.i)
+        and lane.y(grid).goes_into(contact.j) {
+      prove lane.is_over(grid, contact.i, contact.j, contact.part.enters)
+      first = earliest(first, contact.part.enters)
+    }
+  }
+
+  first
 }

@@ -135,44 +135,6 @@ pub proof fn hit_has_reached_ground(terrain: Terrain, lane: Lane, fraction: F64)
   }
 }
 
-// What a hovering box overlaps, the box at either end of a leg that's there overlaps too.
-proof fn hover_is_an_end(terrain: Terrain, lane: Lane, at: Point, hovered: F64, fraction: F64) {
-  spec hover = Lane { ..lane, leg: Leg { from: at, to: at } }
-
-  require lane.is_sound(), hover.starts_skim(terrain, hovered), at.z == top(terrain.grid)
-  require fraction == 0.0 and identical(at, lane.leg.from)
-    or fraction == 1.0 and identical(at, lane.leg.to)
-
-  claim lane.starts_skim(terrain, fraction)
-
-  grid = terrain.grid
-  prove every i in 0..grid.x.count {
-    every j in 0..grid.y.count {
-      if hover.is_over(grid, i, j, hovered) { lane.is_over(grid, i, j, fraction) }
-    }
-  } by {
-    level = lane.margins.level
-    crossings.ends_are_where_they_lie(
-      lane.leg.from.x,
-      lane.leg.to.x,
-      edge(grid.x, i) - level,
-      edge(grid.x, i + 1) + level,
-    )
-    crossings.ends_are_where_they_lie(
-      lane.leg.from.y,
-      lane.leg.to.y,
-      edge(grid.y, j) - level,
-      edge(grid.y, j + 1) + level,
-    )
-  }
-}
-
-proof fn exactly_matches_meters(from: F64, to: F64, value: F64, fraction: F64) {
-  require crossings.is_finite_move(from, to), 0.0 <= fraction <= 1.0
-  require is_exactly(from, to, value, fraction)
-  claim route_rules.along(from, to, fraction) == value
-}
-
 pub proof fn exit_has_left_grid(terrain: Terrain, lane: Lane, fraction: F64) {
   require lane.is_sound(), lane.is_exit(terrain, fraction)
 
@@ -181,21 +143,7 @@ pub proof fn exit_has_left_grid(terrain: Terrain, lane: Lane, fraction: F64) {
   claim corridor_rules.has_left_grid(terrain, lane.leg, lane.margins, point)
 
   if is_on_map(lane.leg) { edges_match_meters(terrain.grid, lane, fraction) }
-  if skims.runs_out_of_air(terrain, lane.leg, fraction) {
-    skims.exit_has_reached_rock(terrain, lane.leg, fraction)
-  }
-
-  prove every i in 0..terrain.grid.x.count {
-    every j in 0..terrain.grid.y.count {
-      if is_on_map(lane.leg) and lane.is_over(terrain.grid, i, j, fraction) {
-        corridor_rules.may_touch(terrain.grid, lane.margins, i, j, point)
-      }
-    }
-  } by {
-    column_matches_meters(terrain.grid, lane, i, j, fraction)
-  }
-
-  if lane.starts_skim(terrain, fraction) {
-    exactly_matches_meters(lane.leg.from.z, lane.leg.to.z, top(terrain.grid), fraction)
+  if skims.box_runs_out_of_air(terrain, lane, fraction) {
+    skims.box_exit_has_reached_rock(terrain, lane, fraction)
   }
 }
