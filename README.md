@@ -288,6 +288,7 @@ the winds that this page quotes.
 | src/multigrid, levels, smoothing | The cycle that steers them, and its coarser grids |
 | src/fractions | How far along a leg things happen: its parts, and the earlier of two places |
 | src/crossings, visiting, legs, routes | Where a leg meets edges, cells and the ground, and a route's flag |
+| src/exits | Where a leg or its box leaves the grid |
 | src/skims | The rule for rock at the top of the grid, for a leg and for its box |
 | src/fields | The wind inside a cell, and how much of it is along and across a leg |
 | src/paths, surveys | The open cells that a leg crosses or runs along, and their samples |

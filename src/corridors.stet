@@ -3,6 +3,7 @@
 import ./clearances { Clearance, clearance_of }
 import ./corridor_rules { are_clearances, flags_first_box, is_corridor }
 import ./corridor_wind_rules { are_real }
+import ./exits
 import ./fields { Field }
 import ./flow
 import ./lane_winds { LegWinds, worst_winds }
@@ -185,10 +186,12 @@ fn check_lane(terrain: Terrain, course: Course, lane: Lane, contacts: [Contact])
       and corridor_rules.has_left_grid(terrain, lane.leg, lane.margins, place.position)
   }
 
-  (flag, end) =
-    course.first_flag(lane.terrain_entry(terrain, contacts), lane.first_exit(terrain, contacts))
+  (flag, end) = course.first_flag(
+    lane.terrain_entry(terrain, contacts),
+    exits.first_box_exit(terrain, lane, contacts),
+  )
   proof lanes.open_lane_is_free(terrain, lane, end)
   proof if flag is :enters_terrain(_) { lanes.hit_has_reached_ground(terrain, lane, end) }
-  proof if flag is :leaves_grid(_) { lanes.exit_has_left_grid(terrain, lane, end) }
+  proof if flag is :leaves_grid(_) { exits.box_exit_has_left_grid(terrain, lane, end) }
   (flag, end)
 }

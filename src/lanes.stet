@@ -2,12 +2,12 @@
 part proofs/lanes
 
 import ./corridor_rules
-import ./crossings { is_at_least, is_at_most, is_below, is_between }
+import ./crossings { is_at_least, is_at_most, is_below }
+import ./exits
 import ./fractions { Part, earliest }
 import ./grids { Grid }
-import ./legs { Leg, exit_from, is_leaving }
+import ./legs { Leg }
 import ./route_rules { edge, ground, is_on_map, point_on }
-import ./skims
 import ./sweeps { Sweep }
 import ./terrains { Terrain }
 
@@ -188,52 +188,4 @@ pub fn Lane.terrain_entry(self, terrain: Terrain, contacts: [Contact]) -> F64? {
   }
 
   first
-}
-
-pub spec fn Lane.is_inside(self, grid: Grid, fraction: F64) -> Bool {
-  (from, to, level) = (@leg.from, @leg.to, @margins.level)
-  is_between(from.x, to.x, grid.x.start + level, grid.x.end() - level, fraction)
-    and is_between(from.y, to.y, grid.y.start + level, grid.y.end() - level, fraction)
-    and is_at_most(from.z, to.z, grid.z.end() - @margins.above, fraction)
-}
-
-pub spec fn Lane.stays_inside(self, grid: Grid, end: F64) -> Bool {
-  every fraction: F64 {
-    if 0.0 <= fraction < end { @is_inside(grid, fraction) }
-  }
-}
-
-pub spec fn Lane.leaves(self, grid: Grid, fraction: F64) -> Bool {
-  (from, to, level) = (@leg.from, @leg.to, @margins.level)
-  is_leaving(grid.x.start + level, grid.x.end() - level, from.x, to.x, fraction)
-    or is_leaving(grid.y.start + level, grid.y.end() - level, from.y, to.y, fraction)
-    or is_leaving(-F64.infinity(), grid.z.end() - @margins.above, from.z, to.z, fraction)
-}
-
-pub spec fn Lane.is_exit(self, terrain: Terrain, fraction: F64) -> Bool {
-  0.0 <= fraction <= 1.0
-    and (@leaves(terrain.grid, fraction) or skims.box_runs_out_of_air(terrain, self, fraction))
-}
-
-// Returns where the box first leaves the grid: by a side, by the top, or onto rock with no air over
-// it.
-pub fn Lane.first_exit(self, terrain: Terrain, contacts: [Contact]) -> F64? {
-  proved require @is_sound() and @has_contacts(contacts, terrain.grid, 1.0)
-  claim if result is some(exit) { @is_exit(terrain, exit) }
-  claim @stays_inside(terrain.grid, result else 1.0)
-
-  earliest(@grid_exit(terrain.grid), skims.box_air_exit(terrain, self, contacts))
-}
-
-// Returns where the box first goes beyond the sides or the top of the grid.
-fn Lane.grid_exit(self, grid: Grid) -> F64? {
-  proved require @is_sound() and grid.is_sound()
-  claim if result is some(exit) { 0.0 <= exit <= 1.0 and @leaves(grid, exit) }
-  claim @stays_inside(grid, result else 1.0)
-
-  Margins { level, above, .. } = @margins
-  x = exit_from(grid.x.start + level, grid.x.end() - level, @leg.from.x, @leg.to.x)
-  y = exit_from(grid.y.start + level, grid.y.end() - level, @leg.from.y, @leg.to.y)
-  z = exit_from(-F64.infinity(), grid.z.end() - above, @leg.from.z, @leg.to.z)
-  earliest(earliest(x, y), z)
 }

@@ -193,51 +193,3 @@ pub spec fn Leg.stays_inside(self, grid: Grid, end: F64) -> Bool {
       if 0.0 <= fraction <= end { @is_inside(grid, fraction) }
     }
 }
-
-// The coordinate is at or past `low` or `high`, and one of its ends is beyond that.
-pub spec fn is_leaving(low: F64, high: F64, from: F64, to: F64, fraction: F64) -> Bool {
-  is_at_most(from, to, low, fraction) and min(from, to) < low
-    or is_at_least(from, to, high, fraction) and max(from, to) > high
-}
-
-pub spec fn Leg.leaves(self, grid: Grid, fraction: F64) -> Bool {
-  is_leaving(grid.x.start, grid.x.end(), @from.x, @to.x, fraction)
-    or is_leaving(grid.y.start, grid.y.end(), @from.y, @to.y, fraction)
-    or is_leaving(-F64.infinity(), grid.z.end(), @from.z, @to.z, fraction)
-}
-
-// Returns where the leg first goes beyond the sides or the top of the grid. Going below the bottom
-// is entering terrain.
-pub fn Leg.grid_exit(self, grid: Grid) -> F64? {
-  proved require @is_finite() and grid.is_sound()
-  claim (result is none) == (is_within(grid, @from) and is_within(grid, @to))
-  claim if result is some(exit) { 0.0 <= exit <= 1.0 and @leaves(grid, exit) }
-  claim @stays_inside(grid, result else 1.0)
-
-  x = exit_from(grid.x.start, grid.x.end(), @from.x, @to.x)
-  y = exit_from(grid.y.start, grid.y.end(), @from.y, @to.y)
-  z = exit_from(-F64.infinity(), grid.z.end(), @from.z, @to.z)
-  earliest(earliest(x, y), z)
-}
-
-pub fn exit_from(low: F64, high: F64, from: F64, to: F64) -> F64? {
-  proved require is_finite_move(from, to) and not low.is_nan() and not high.is_nan()
-  claim (result is none) == (low <= from <= high and low <= to <= high)
-  claim if result is some(exit) { 0.0 <= exit <= 1.0 and is_leaving(low, high, from, to, exit) }
-  claim if low <= from <= high {
-    every fraction: F64 {
-      if 0.0 <= fraction <= (result else 1.0) { is_between(from, to, low, high, fraction) }
-    }
-  } else {
-    result == 0.0
-  }
-
-  proof if from != to {
-    crossings.crossing_keeps_to_its_side(from, to, low)
-    crossings.crossing_keeps_to_its_side(from, to, high)
-  }
-
-  if not low <= from <= high { return 0.0 }
-  if low <= to <= high { return none }
-  crossing(from, to, if to < low { low } else { high })
-}

@@ -1,7 +1,7 @@
 // Finds the first point at which a route enters terrain or leaves the grid.
 part proofs/routes
 
-import ./fractions { earliest }
+import ./exits { first_exit, is_exit }
 import ./legs { Leg, Point }
 import ./problems { Problem }
 import ./route_rules { distance_to, leg_of, point_on }
@@ -68,18 +68,6 @@ pub fn courses_of(waypoints: [Point]) -> List<Course> {
   }
 
   courses
-}
-
-pub spec fn is_exit(terrain: Terrain, leg: Leg, fraction: F64) -> Bool {
-  leg.leaves(terrain.grid, fraction) or skims.runs_out_of_air(terrain, leg, fraction)
-}
-
-// Returns where a leg first leaves the grid: by a side, by the top, or onto rock with no air over
-// it.
-fn first_exit(terrain: Terrain, leg: Leg) -> F64? {
-  proved require leg.is_finite()
-
-  earliest(leg.grid_exit(terrain.grid), skims.air_exit(terrain, leg))
 }
 
 // Returns the leg's flag, and the fraction of it that can be flown.

@@ -45,36 +45,15 @@ pub proof fn column_matches_meters(grid: Grid, lane: Lane, i: Int, j: Int, fract
   touch_matches_meters(lane.y(grid), j, fraction)
 }
 
-proof fn edges_match_meters(grid: Grid, lane: Lane, fraction: F64) {
-  require grid.is_sound(), lane.is_sound(), is_on_map(lane.leg), 0.0 <= fraction <= 1.0
-
-  spec point = point_on(lane.leg, fraction)
-
-  claim if lane.is_inside(grid, fraction) {
-    corridor_rules.is_box_within(grid, lane.margins, point)
-  }
-
-  claim if lane.leaves(grid, fraction) {
-    corridor_rules.has_reached_edge(grid, lane.leg, lane.margins, point)
-  }
-
-  (from, to, level) = (lane.leg.from, lane.leg.to, lane.margins.level)
-  crossings.fractions_match_meters(from.x, to.x, grid.x.start + level, fraction)
-  crossings.fractions_match_meters(from.x, to.x, grid.x.end() - level, fraction)
-  crossings.fractions_match_meters(from.y, to.y, grid.y.start + level, fraction)
-  crossings.fractions_match_meters(from.y, to.y, grid.y.end() - level, fraction)
-  crossings.fractions_match_meters(from.z, to.z, grid.z.end() - lane.margins.above, fraction)
-}
-
 proof fn open_box_is_free(terrain: Terrain, lane: Lane, end: F64, fraction: F64) {
   require lane.is_sound(), is_on_map(lane.leg), 0.0 <= fraction < end <= 1.0
-  require lane.stays_inside(terrain.grid, end), lane.stays_above(terrain, end)
+  require exits.box_stays_inside(terrain.grid, lane, end), lane.stays_above(terrain, end)
 
   spec point = point_on(lane.leg, fraction)
 
   claim corridor_rules.is_box_free(terrain, lane.leg, lane.margins, point)
 
-  edges_match_meters(terrain.grid, lane, fraction)
+  exits.edges_match_meters(terrain.grid, lane, fraction)
   prove every i in 0..terrain.grid.x.count {
     every j in 0..terrain.grid.y.count {
       if corridor_rules.must_touch(terrain.grid, lane.leg, lane.margins, i, j, point) {
@@ -96,7 +75,7 @@ proof fn open_box_is_free(terrain: Terrain, lane: Lane, end: F64, fraction: F64)
 
 pub proof fn open_lane_is_free(terrain: Terrain, lane: Lane, end: F64) {
   require lane.is_sound(), end <= 1.0
-  require lane.stays_inside(terrain.grid, end), lane.stays_above(terrain, end)
+  require exits.box_stays_inside(terrain.grid, lane, end), lane.stays_above(terrain, end)
   claim corridor_rules.is_free_before(terrain, lane.leg, lane.margins, end)
 
   prove every fraction: F64 {
@@ -132,18 +111,5 @@ pub proof fn hit_has_reached_ground(terrain: Terrain, lane: Lane, fraction: F64)
       lane.rest(terrain, i, j),
       fraction,
     )
-  }
-}
-
-pub proof fn exit_has_left_grid(terrain: Terrain, lane: Lane, fraction: F64) {
-  require lane.is_sound(), lane.is_exit(terrain, fraction)
-
-  spec point = point_on(lane.leg, fraction)
-
-  claim corridor_rules.has_left_grid(terrain, lane.leg, lane.margins, point)
-
-  if is_on_map(lane.leg) { edges_match_meters(terrain.grid, lane, fraction) }
-  if skims.box_runs_out_of_air(terrain, lane, fraction) {
-    skims.box_exit_has_reached_rock(terrain, lane, fraction)
   }
 }

@@ -209,16 +209,3 @@ pub proof fn hit_has_reached_ground(terrain: Terrain, leg: Leg, fraction: F64) {
     crossings.fractions_match_meters(leg.from.z, leg.to.z, ground(terrain, i, j), fraction)
   }
 }
-
-pub proof fn exit_has_reached_edge(grid: Grid, leg: Leg, fraction: F64) {
-  require leg.leaves(grid, fraction), 0.0 <= fraction <= 1.0
-  claim route_rules.has_reached_edge(grid, leg, route_rules.point_on(leg, fraction))
-
-  if route_rules.is_on_map(leg) {
-    crossings.fractions_match_meters(leg.from.x, leg.to.x, grid.x.start, fraction)
-    crossings.fractions_match_meters(leg.from.x, leg.to.x, grid.x.end(), fraction)
-    crossings.fractions_match_meters(leg.from.y, leg.to.y, grid.y.start, fraction)
-    crossings.fractions_match_meters(leg.from.y, leg.to.y, grid.y.end(), fraction)
-    crossings.fractions_match_meters(leg.from.z, leg.to.z, grid.z.end(), fraction)
-  }
-}

@@ -33,8 +33,8 @@ pub proof fn flight_keeps_the_rules(terrain: Terrain, waypoints: [Point], flight
     legs.hit_has_reached_ground(terrain, leg, flight.last_fraction)
   }
 
-  if leg.leaves(terrain.grid, flight.last_fraction) {
-    legs.exit_has_reached_edge(terrain.grid, leg, flight.last_fraction)
+  if exits.leaves(terrain.grid, leg, flight.last_fraction) {
+    exits.exit_has_reached_edge(terrain.grid, leg, flight.last_fraction)
   }
 
   if skims.runs_out_of_air(terrain, leg, flight.last_fraction) {
