@@ -293,7 +293,7 @@ the winds that this page quotes.
 | src/fields | The wind inside a cell, and how much of it is along and across a leg |
 | src/paths, surveys | The open cells that a leg crosses or runs along, and their samples |
 | src/spacing | Which of those samples a spacing keeps |
-| src/sweeps, lanes | The cells and columns that a leg's box touches, and where it's flagged |
-| src/clearances, lane_winds, corridors | A leg's clearance and worst winds, and the two calls |
+| src/margins, sweeps, lanes | A leg's box, and the cells and columns that it touches |
+| src/lane_flags, clearances, lane_winds, corridors | A leg's flag, clearance and worst winds, and the two calls |
 | src/proofs/ | Lemmas for the modules of the same names |
 | src/problems | Failures |

@@ -1,8 +1,8 @@
 import ./corridor_fixtures { eastward, overshoot, room, take_off, tower }
 import ./corridors { check_corridor }
 import ./fixtures { at, grid_of, is_at, terrain_of }
-import ./lanes { Margins }
 import ./legs { Point }
+import ./margins { Margins }
 
 fn clearances_of(route: [Point], margins: [Margins]) -> List<Clearance?> {
   check_corridor(tower(120.0), route, margins).clearances

@@ -1,8 +1,8 @@
 // A small world with one tower and a few gusts, for the tests of corridors to share.
 import ./fixtures { at, flat_but_for, grid_of, steady_winds }
 import ./flow { Winds }
-import ./lanes { Margins }
 import ./legs { Point }
+import ./margins { Margins }
 import ./terrains { Terrain }
 
 pub fn room(level: F64, below: F64, above: F64) -> Margins { Margins { level, below, above } }

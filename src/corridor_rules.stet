@@ -2,8 +2,8 @@
 // code that follows a box through the grid.
 import ./clearances { Clearance }
 import ./grids { Axis, Grid }
-import ./lanes { Margins }
 import ./legs { Leg, Point }
+import ./margins { Margins }
 import ./route_rules {
   edge, ground, is_on_map, is_place, leg_of, map_limit, micrometer, point_on, top,
 }

@@ -4,8 +4,8 @@ import ./adjust_rules { speed_at }
 import ./fields { Field }
 import ./grids { Axis, Cell }
 import ./lane_winds { LegWinds, WorstWind }
-import ./lanes { Margins }
 import ./legs { Leg, Point }
+import ./margins { Margins }
 import ./route_rules {
   edge, is_by_cell, is_on_map, is_place, leg_of, map_limit, micrometer, point_on,
 }

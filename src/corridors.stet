@@ -3,12 +3,13 @@
 import ./clearances { Clearance, clearance_of }
 import ./corridor_rules { are_clearances, flags_first_box, is_corridor }
 import ./corridor_wind_rules { are_real }
-import ./exits
 import ./fields { Field }
 import ./flow
+import ./lane_flags { check_lane }
 import ./lane_winds { LegWinds, worst_winds }
-import ./lanes { Contact, Lane, Margins }
+import ./lanes { Lane }
 import ./legs { Point }
+import ./margins { Margins }
 import ./problems { Problem, WrongSize }
 import ./route_rules
 import ./routes { Course, Flag }
@@ -170,28 +171,4 @@ fn validate(margins: [Margins], leg_count: Int) {
   }
 
   if margins.find_where(each => not each.are_valid()) is some(leg) { fail Problem.bad_margin(leg) }
-}
-
-// Returns a lane's flag, and the fraction of it that can be flown.
-fn check_lane(terrain: Terrain, course: Course, lane: Lane, contacts: [Contact]) -> (Flag, F64) {
-  proved require lane.is_sound() and lane.has_contacts(contacts, terrain.grid, 1.0)
-  proved require identical(lane.leg, course.leg)
-  claim 0.0 <= result.1 <= 1.0
-    and corridor_rules.is_free_before(terrain, lane.leg, lane.margins, result.1)
-  claim match result.0 {
-    :clear => result.1 == 1.0
-    :enters_terrain(place) => identical(place, course.place_at(result.1))
-      and corridor_rules.has_reached_ground(terrain, lane.leg, lane.margins, place.position)
-    :leaves_grid(place) => identical(place, course.place_at(result.1))
-      and corridor_rules.has_left_grid(terrain, lane.leg, lane.margins, place.position)
-  }
-
-  (flag, end) = course.first_flag(
-    lane.terrain_entry(terrain, contacts),
-    exits.first_box_exit(terrain, lane, contacts),
-  )
-  proof lanes.open_lane_is_free(terrain, lane, end)
-  proof if flag is :enters_terrain(_) { lanes.hit_has_reached_ground(terrain, lane, end) }
-  proof if flag is :leaves_grid(_) { exits.box_exit_has_left_grid(terrain, lane, end) }
-  (flag, end)
 }

@@ -6,8 +6,9 @@ import ./corridor_rules
 import ./crossings { crossing, is_at_least, is_at_most, is_between, is_finite_move }
 import ./fractions { earliest }
 import ./grids { Grid }
-import ./lanes { Contact, Lane, Margins }
+import ./lanes { Contact, Lane }
 import ./legs { Leg, Point }
+import ./margins { Margins }
 import ./route_rules { is_on_map, is_within, point_on }
 import ./skims
 import ./terrains { Terrain }

@@ -2,7 +2,7 @@ import ./corridor_fixtures { eastward, gusty_winds, overshoot, room, small_grid,
 import ./corridors { survey_corridor }
 import ./fixtures { at, is_at, is_near }
 import ./flow { Winds }
-import ./lanes { Margins }
+import ./margins { Margins }
 import ./problems { Face, WrongSize }
 
 fn winds_in(winds: Winds, route: [Point], margins: [Margins]) -> List<LegWinds?> {

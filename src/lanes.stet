@@ -2,27 +2,14 @@
 part proofs/lanes
 
 import ./corridor_rules
-import ./crossings { is_at_least, is_at_most, is_below }
-import ./exits
-import ./fractions { Part, earliest }
+import ./crossings
+import ./fractions { Part }
 import ./grids { Grid }
 import ./legs { Leg }
+import ./margins { Margins }
 import ./route_rules { edge, ground, is_on_map, point_on }
 import ./sweeps { Sweep }
 import ./terrains { Terrain }
-
-// How many meters a drone may stray from a leg. Each place on the leg has a box, surface included,
-// that reaches `level` east, west, north and south, whatever the heading, and the others down and
-// up.
-pub data Margins { level: F64, below: F64, above: F64 }
-
-pub fn Margins.are_valid(self) -> Bool {
-  claim result == corridor_rules.are_sound(self)
-
-  [@level, @below, @above].all(margin => margin.is_finite() and margin >= 0.0)
-}
-
-pub fn Margins.are_zero(self) -> Bool { @level == 0.0 and @below == 0.0 and @above == 0.0 }
 
 // One leg of a corridor.
 pub data Lane { leg: Leg, margins: Margins }
@@ -133,59 +120,4 @@ pub fn Lane.resting_height(self, terrain: Terrain, contact: Contact) -> F64 {
   claim identical(result, @rest(terrain, contact.i, contact.j)) and not result.is_nan()
 
   terrain.height(contact.i, contact.j) + @margins.below
-}
-
-// The box is at or below the ground of a column, and an end of its leg takes it lower than that.
-pub spec fn Lane.hits(self, terrain: Terrain, fraction: F64) -> Bool {
-  any i in 0..terrain.grid.x.count {
-    any j in 0..terrain.grid.y.count {
-      @is_over(terrain.grid, i, j, fraction)
-        and is_at_most(@leg.from.z, @leg.to.z, @rest(terrain, i, j), fraction)
-        and min(@leg.from.z, @leg.to.z) < @rest(terrain, i, j)
-    }
-  }
-}
-
-// The box isn't below the ground of column (i, j) before the fraction `end`.
-pub spec fn Lane.spares(self, terrain: Terrain, i: Int, j: Int, end: F64) -> Bool {
-  every fraction: F64 {
-    if fraction < end and @is_over(terrain.grid, i, j, fraction) {
-      is_at_least(@leg.from.z, @leg.to.z, @rest(terrain, i, j), fraction)
-    }
-  }
-}
-
-pub spec fn Lane.stays_above(self, terrain: Terrain, end: F64) -> Bool {
-  every i in 0..terrain.grid.x.count {
-    every j in 0..terrain.grid.y.count { @spares(terrain, i, j, end) }
-  }
-}
-
-// Returns where the box first goes below the ground of a column that it touches.
-pub fn Lane.terrain_entry(self, terrain: Terrain, contacts: [Contact]) -> F64? {
-  proved require @is_sound() and @has_contacts(contacts, terrain.grid, 1.0)
-  claim if result is some(entry) { 0.0 <= entry <= 1.0 and @hits(terrain, entry) }
-  claim @stays_above(terrain, result else 1.0)
-
-  var first: F64? = none
-  for n, contact in contacts {
-    invariant if first is some(entry) { 0.0 <= entry <= 1.0 and @hits(terrain, entry) }
-    invariant every done in contacts[..n] { @spares(terrain, done.i, done.j, first else 1.0) }
-
-    prove contact.is_exact(self, terrain.grid, 1.0)
-    height = @resting_height(terrain, contact)
-    prove every fraction: F64 {
-      if 0.0 <= fraction <= 1.0 and is_below(@leg.from.z, @leg.to.z, height, fraction) {
-        is_at_most(@leg.from.z, @leg.to.z, height, fraction)
-      }
-    } by {
-      crossings.below_is_at_most(@leg.from.z, @leg.to.z, height, fraction)
-    }
-
-    entry = @leg.entry_below(height, contact.part) else continue
-    prove @is_over(terrain.grid, contact.i, contact.j, entry)
-    first = earliest(first, entry)
-  }
-
-  first
 }

@@ -4,8 +4,8 @@ import ./corridor_fixtures { gusty_winds, room, tower }
 import ./corridors { check_corridor, survey_corridor }
 import ./fixtures { Spread, at, map_grid, random_point, random_winds, steady_winds, terrain_of }
 import ./grids { Axis }
-import ./lanes { Margins }
 import ./legs { Point }
+import ./margins { Margins }
 import ./routes { Flag, check_route }
 import ./surveys { survey }
 import ./terrains { Terrain }

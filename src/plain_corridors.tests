@@ -9,8 +9,8 @@ import ./corridor_fixtures
 import ./corridors { check_corridor, survey_corridor }
 import ./fixtures { grid_of, random_winds }
 import ./flow { Winds }
-import ./lanes { Margins }
 import ./legs { Point }
+import ./margins { Margins }
 import ./routes { Place }
 import ./terrains { Terrain }
 
