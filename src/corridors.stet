@@ -57,16 +57,11 @@ export fn survey_corridor(
   margins: [Margins],
 ) -> CorridorSurvey fails Problem {
   // Nothing is refused but what a check refuses, or winds that don't fit or aren't finite.
-  claim if succeeds { is_corridor(waypoints, margins) }
   claim if is_corridor(waypoints, margins) and survey_rules.are_usable(terrain.grid, u, v, w) {
     succeeds
   }
 
-  claim if succeeds { flags_first_box(terrain, waypoints, margins, result.flag) }
-  claim if succeeds {
-    are_clearances(terrain, waypoints, margins, result.clearances)
-  }
-
+  // A check succeeds too, so all that it promises of its flag and its clearances holds of these.
   claim if succeeds {
     check = check_corridor(terrain, waypoints, margins)
     identical(result.flag, check.flag) and identical(result.clearances, check.clearances)

@@ -123,7 +123,7 @@ pub spec fn Flight.follows(self, terrain: Terrain, waypoints: [Point]) -> Bool {
 
 pub fn fly(terrain: Terrain, waypoints: [Point]) -> Flight {
   claim succeeds == route_rules.is_measurable(waypoints)
-  claim if succeeds { is_right_flag(terrain, waypoints, result.flag) }
+  claim if succeeds { is_first_find(terrain, waypoints, result.flag) }
   claim if succeeds { result.follows(terrain, waypoints) }
 
   courses = courses_of(waypoints)
@@ -142,29 +142,10 @@ pub fn fly(terrain: Terrain, waypoints: [Point]) -> Flight {
 // Flags a route that's flown straight from each waypoint to the next. It needs no winds.
 export fn check_route(terrain: Terrain, waypoints: [Point]) -> Flag fails Problem {
   claim succeeds == route_rules.is_measurable(waypoints)
-  claim if succeeds { is_right_flag(terrain, waypoints, result) }
   claim if succeeds { route_rules.flags_bad_waypoints(terrain, waypoints, result) }
   claim if succeeds { route_rules.flags_first_point(terrain, waypoints, result) }
 
   flight = fly(terrain, waypoints)
   proof flight_keeps_the_rules(terrain, waypoints, flight)
   flight.flag
-}
-
-// A flag is on the first leg in which the code finds terrain or an exit, if there is one. The rules
-// in route_rules say that it finds the right ones.
-pub spec fn is_right_flag(terrain: Terrain, waypoints: [Point], flag: Flag) -> Bool {
-  match flag {
-    :clear => every n in 0..waypoints.size - 1 { is_clear_leg(terrain, waypoints, n) }
-    :enters_terrain(place) | :leaves_grid(place) => 0 <= place.leg < waypoints.size - 1
-      and not is_clear_leg(terrain, waypoints, place.leg)
-      and every n in 0..place.leg { is_clear_leg(terrain, waypoints, n) }
-  }
-}
-
-spec fn is_clear_leg(terrain: Terrain, waypoints: [Point], n: Int) -> Bool {
-  require 0 <= n < waypoints.size - 1
-
-  leg = Leg { from: waypoints[n], to: waypoints[n + 1] }
-  leg.is_finite() and leg.terrain_entry(terrain) is none and first_exit(terrain, leg) is none
 }

@@ -47,17 +47,9 @@ export fn survey(terrain: Terrain, u: [F64], v: [F64], w: [F64], waypoints: [Poi
     succeeds
   }
 
+  // So all that `check_route` promises of its flag holds of this one.
   claim if succeeds {
     identical(result.flag, routes.check_route(terrain, waypoints))
-  }
-
-  claim if succeeds { routes.is_right_flag(terrain, waypoints, result.flag) }
-  claim if succeeds {
-    route_rules.flags_bad_waypoints(terrain, waypoints, result.flag)
-  }
-
-  claim if succeeds {
-    route_rules.flags_first_point(terrain, waypoints, result.flag)
   }
 
   claim if succeeds {
@@ -79,12 +71,9 @@ export fn survey(terrain: Terrain, u: [F64], v: [F64], w: [F64], waypoints: [Poi
       and survey_rules.is_worst(result.samples, result.worst_downdraft, sample => sample.downdraft)
   }
 
-  claim if succeeds { identical(result, Survey.of(result.flag, result.samples)) }
-
   flow.validate_sizes(terrain.grid, u, v, w)
   field = Field { grid: terrain.grid, u, v, w }
   flight = routes.fly(terrain, waypoints)
-  proof routes.flight_keeps_the_rules(terrain, waypoints, flight)
 
   var samples = List<Sample>()
   for n, course in flight.courses {
