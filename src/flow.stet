@@ -70,12 +70,6 @@ fn close_below(edit speeds: [F64], nx: Int, ny: Int, nz: Int, floor: pure fn(Int
   }
 
   for j in 0..ny {
-    invariant every b in 0..j {
-      every a in 0..nx {
-        every k in 0..floor(a, b) { adjust_rules.is_zero(speeds, (b * nx + a) * nz + k) }
-      }
-    }
-
     for i in 0..nx {
       invariant every b in 0..j {
         every a in 0..nx {
@@ -132,13 +126,6 @@ pub fn Winds.worst_imbalance(self, terrain: Terrain) -> F64 {
   grid = terrain.grid
   var worst = 0.0
   for j in 0..grid.y.count {
-    invariant worst.is_finite()
-    invariant every b in 0..j {
-      every a in 0..grid.x.count {
-        adjust_rules.is_column_balanced(terrain, @u, @v, @w, a, b, worst)
-      }
-    }
-
     for i in 0..grid.x.count {
       invariant worst.is_finite()
       invariant every b in 0..j {

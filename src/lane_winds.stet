@@ -75,6 +75,8 @@ pub fn worst_winds(
   }
 
   Peaks { headwind, crosswind, downdraft } = try worst
+
+  // Each of the three peaks is met on the way to `end`.
   proof peak_is_met(terrain, field, course, lane, end, :headwind, headwind)
   proof peak_is_met(terrain, field, course, lane, end, :crosswind, crosswind)
   proof peak_is_met(terrain, field, course, lane, end, :downdraft, downdraft)

@@ -138,8 +138,6 @@ fn air_beside(terrain: Terrain, leg: Leg, cell: Cell) -> List<Cell> {
 
   var cells = List<Cell>()
   for i in west..east {
-    invariant has_air_before(cells, terrain, leg, cell, Cell { i, j: south, k: low })
-
     for j in south..north {
       for k in low..high {
         invariant has_air_before(cells, terrain, leg, cell, Cell { i, j, k })

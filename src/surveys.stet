@@ -103,6 +103,8 @@ export fn survey(terrain: Terrain, u: [F64], v: [F64], w: [F64], waypoints: [Poi
       last = sample_at(field, course, stretch.cells, stretch.part.leaves)
       proof stretch_gives_a_pair(terrain, field, waypoints, flight, n, end, stretch, first, last)
       proof same_fraction_same_distance(waypoints, n, stretch.part.enters, paths.reach(path, m))
+
+      // The new pair begins where the last one ended, so the samples still have no gap.
       proof pair_extends(terrain, field, waypoints, flight.flag, samples, first, last)
       samples.extend([first, last])
     }

@@ -61,6 +61,7 @@ proof fn part_has_air(terrain: Terrain, leg: Leg, end: F64, cell: Cell, part: Pa
       crossings.crossing_keeps_to_its_side(leg.from.z, leg.to.z, z.edge(k + 1))
     }
 
+    // A leg can only be on a blocked cell at the top of the grid, where it has air beside it.
     prove k == z.count - 1 and height >= z.end()
     prove every other_i in 0..terrain.grid.x.count {
       every other_j in 0..terrain.grid.y.count {
@@ -71,11 +72,10 @@ proof fn part_has_air(terrain: Terrain, leg: Leg, end: F64, cell: Cell, part: Pa
         }
       }
     } by {
-      prove is_air_beside(terrain, leg, cell, Cell { i: other_i, j: other_j, k })
       prove cells.has(Cell { i: other_i, j: other_j, k })
     }
   } else {
-    prove is_air_beside(terrain, leg, cell, cell)
+    // An open cell is in its own list.
     prove cells.has(cell)
   }
 }
