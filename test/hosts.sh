@@ -9,6 +9,14 @@ compile() {
     -pthread -lm -o "dist/$1"
 }
 
+# Prints the README's block in one language.
+shown() { sed -n "/^\`\`\`$1\$/,/^\`\`\`\$/p" README.md | sed '1d;$d'; }
+
+shown c | diff - hosts/c/first_job.c
+compile first_job
+dist/first_job > dist/first_job.txt
+shown text | diff - dist/first_job.txt
+
 compile planner
 dist/planner > dist/planner.txt
 diff hosts/c/planner.expected dist/planner.txt
